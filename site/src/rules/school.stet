@@ -1,0 +1,113 @@
+// The stored timetable: who works at the school, and what each of them does in each period.
+import json { Json }
+import time { TimeOfDay }
+import unicode
+
+pub const max_periods = 16
+
+pub type Period = Int where 1 <= it <= max_periods
+
+pub type StaffId = distinct Int
+
+// `weekday` is 1 for Monday.
+pub data Slot { weekday: Int, period: Period }
+
+// Teachers who have equal lessons in the same slot are teaching it together.
+pub data Lesson { classes: List<Text>, subject: Text, room: Text }
+
+pub type Duty = free | planning | off | teaching(Lesson)
+
+pub table Role | label: Str {
+  teacher      | "Teacher"
+  substitute   | "Substitute"
+}
+
+// A slot that isn't in `week` is free. Someone who leaves is kept, so that the cover they gave
+// still has a name.
+pub data Person {
+  name: Text,
+  role: Role = :teacher,
+  other_subjects: List<Text> = [],
+  week: Map<Slot, Duty> = Map(),
+  has_left: Bool = false,
+}
+
+// `bells` has the time at which a period starts, for those that have been given one.
+pub data School {
+  name: Text,
+  period_count: Period = 6,
+  bells: Map<Period, TimeOfDay> = Map(),
+  staff: Map<StaffId, Person> = Map(),
+}
+
+pub School is Json
+
+pub fn is_same_name(a: Str, b: Str) -> Bool { a == b or unicode.name_key(a) == unicode.name_key(b) }
+
+pub fn Lesson.class_names(self) -> Text { @classes.join(" + ") }
+
+pub fn Lesson.title(self) -> Text { "{@class_names()} {@subject}" }
+
+pub fn Duty.lesson(self) -> Lesson? {
+  if self is :teaching(lesson) { lesson } else { none }
+}
+
+pub fn Person.lessons(self) -> List<Lesson> { @week.filter_map((_, duty) => duty.lesson()) }
+
+// The subjects that they're timetabled for, and any others that they can teach.
+pub fn Person.subjects(self) -> List<Text> {
+  Set.of(@lessons().map(lesson => lesson.subject) + @other_subjects).keys()
+}
+
+pub fn Person.set_duty(edit self, slot: Slot, duty: Duty) {
+  if duty is :free { @week.swap_remove(slot) } else { @week[slot] = duty }
+}
+
+pub fn School.periods(self) -> List<Period> { List.filled_by(@period_count, index => index + 1) }
+
+pub fn School.duty(self, id: StaffId, slot: Slot) -> Duty {
+  person = @staff.get(id) else return :off
+  if person.has_left { return :off }
+  person.week.get(slot) else :free
+}
+
+pub fn School.name_of(self, id: StaffId) -> Text { @staff.get(id)?.name else "Someone unknown" }
+
+// Finds someone by name, even if they have left.
+pub fn School.find(self, name: Str) -> StaffId? {
+  for id, person in @staff {
+    if is_same_name(person.name, name) { return id }
+  }
+
+  none
+}
+
+pub fn School.hire(edit self, take person: Person) -> StaffId {
+  id = StaffId((@staff.map((other, _) => Int(other)).max() else 0) + 1)
+  @staff[id] = person
+  id
+}
+
+// Everyone who still works here, in order of name.
+pub fn School.current_staff(self) -> List<StaffId> {
+  ids = @staff.filter_map((id, person) => if person.has_left { none } else { id })
+  ids.sorted_by(id => unicode.name_key(@name_of(id)))
+}
+
+pub fn School.lessons(self) -> List<Lesson> {
+  var lessons = List<Lesson>()
+  for _, person in @staff {
+    if not person.has_left { lessons.append(person.lessons()) }
+  }
+
+  lessons
+}
+
+pub fn School.classes(self) -> List<Text> {
+  Set.of(@lessons().flat_map(lesson => lesson.classes)).keys().sorted_by(name => class_order(name))
+}
+
+// A key that sorts classes by their year, so that 7A comes before 10A.
+pub fn class_order(name: Str) -> (Int, Text) {
+  (name.bytes.count(byte => byte.is_digit()), name.lower_ascii())
+}
