@@ -1,0 +1,34 @@
+// Who is out of school on one day, and for which periods. It serves for both staff and classes.
+import ./school { Period, max_periods }
+
+pub type When = all_day | during(Period)
+
+pub fn When.includes(self, period: Period) -> Bool {
+  match self {
+    :all_day => true
+    :during(only) => only == period
+  }
+}
+
+// A whole day is every period that a school could have, so it's still whole if the day gets longer.
+pub data Away<Who: Key> { periods: Map<Who, Set<Period>> = Map() }
+
+pub fn Away.has<Who: Key>(self, who: Who, period: Period) -> Bool {
+  @periods.get(who) is some(periods) and periods.has(period)
+}
+
+pub fn Away.mark<Who: Key + Copy>(edit self, who: Who, when: When) {
+  from who
+
+  edit periods = @periods.get_or_insert(who, Set())
+  for period in 1..=max_periods {
+    if when.includes(period) { periods.add(period) }
+  }
+}
+
+pub fn Away.unmark<Who: Key>(edit self, who: Who, when: When) {
+  match when {
+    :all_day => @periods.swap_remove(who)
+    :during(period) => if edit @periods.get(who) is some(periods) { periods.swap_remove(period) }
+  }
+}
