@@ -1,0 +1,75 @@
+// The things that the secretary can do to a day's sheet, and what each of them does to its cover.
+import ./away { When }
+import ./day { Day, Session }
+import ./school { School, StaffId }
+
+pub type Change =
+  | mark_absent(StaffId, When)
+  | mark_present(StaffId, When)
+  | send_away(class: Text, When)
+  | bring_back(class: Text, When)
+  | assign(Session, StaffId)
+  | reopen(Session)
+
+// All cover is for a lesson that needs it, by someone who is spare and has no other cover then.
+pub spec fn is_sound(sheet: Day, timetable: School) -> Bool {
+  every session, id in sheet.covers {
+    sheet.needs_cover(timetable, session)
+      and sheet.is_spare(timetable, id, session.period)
+      and every other, holder in sheet.covers {
+        other == session or holder != id or other.period != session.period
+      }
+  }
+}
+
+// Drops the cover that's no longer needed, or can no longer be given, and keeps the rest.
+pub fn settle(edit sheet: Day, timetable: School) {
+  sheet.covers = sheet.covers.filter(
+    (session, id) => sheet.needs_cover(timetable, session)
+      and sheet.is_spare(timetable, id, session.period)
+  )
+}
+
+// Returns false, and changes nothing, for an assignment that the rules don't allow.
+pub fn apply(edit sheet: Day, timetable: School, change: Change) -> Bool {
+  claim if is_sound(old sheet, timetable) { is_sound(sheet, timetable) }
+  claim sheet.date == old sheet.date
+  claim result or identical(sheet, old sheet)
+
+  // Someone who is marked absent, even for one period, is left with no cover that day.
+  claim if change is :mark_absent(id, _) {
+    every _, holder in sheet.covers { holder != id }
+  }
+
+  // An assignment is made just when it's allowed, and touches no other lesson.
+  claim if change is :assign(session, id) {
+    result
+        == ((old sheet).needs_cover(timetable, session)
+          and (old sheet).can_cover(timetable, id, session))
+      and (not result or sheet.covers.get(session) == id)
+      and every other: Session {
+        other == session or sheet.covers.get(other) == (old sheet).covers.get(other)
+      }
+  }
+
+  match change {
+    :mark_absent(id, when) => {
+      sheet.absent.mark(id, when)
+      sheet.covers.retain((_, holder) => holder != id)
+    }
+    :mark_present(id, when) => sheet.absent.unmark(id, when)
+    :send_away(class, when) => sheet.trips.mark(class, when)
+    :bring_back(class, when) => sheet.trips.unmark(class, when)
+    :assign(session, id) => return assign(edit sheet, timetable, session, id)
+    :reopen(session) => sheet.covers.swap_remove(session)
+  }
+
+  settle(edit sheet, timetable)
+  true
+}
+
+fn assign(edit sheet: Day, timetable: School, session: Session, id: StaffId) -> Bool {
+  is_allowed = sheet.needs_cover(timetable, session) and sheet.can_cover(timetable, id, session)
+  if is_allowed { sheet.covers[session] = id }
+  is_allowed
+}
