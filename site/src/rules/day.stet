@@ -7,11 +7,13 @@ import ./school { Duty, Lesson, Period, School, Slot, StaffId, class_order }
 pub data Session { period: Period, lesson: Lesson }
 
 // `covers` has one entry for each covered lesson, so reassigning a lesson replaces its entry.
+// A past day is filed when the timetable stops matching it, and is then just a record of its cover.
 pub data Day {
   date: Date,
   absent: Away<StaffId> = Away {},
   trips: Away<Text> = Away {},
   covers: Map<Session, StaffId> = Map(),
+  is_filed: Bool = false,
 }
 
 pub fn Day.duty(self, school: School, id: StaffId, period: Period) -> Duty {

@@ -1,0 +1,82 @@
+// The cover book is everything that's saved: the timetable, the terms and each day's sheet.
+import json { Json }
+import time { Date }
+import ./changes { Change, is_sound, settle }
+import ./day { Day }
+import ./school { School }
+
+pub type Book {
+  pub readonly timetable: School,
+  pub readonly days: Map<Date, Day> = Map(),
+  pub term_starts: Set<Date> = Set(),
+  pub is_sample: Bool = false,
+}
+  claim every date, sheet in @days { sheet.date == date }
+  claim every _, sheet in @days { sheet.is_filed or is_sound(sheet, @timetable) }
+
+pub Book is Json
+
+pub fn Book.new(take timetable: School) -> Book { Book { timetable } }
+
+pub fn Book.day(self, date: Date) -> Day { @days.get(date) else Day { date } }
+
+// Returns false, and changes nothing, if the day is filed or the rules don't allow the change.
+pub fn Book.apply(edit self, date: Date, change: Change) -> ignorable Bool {
+  claim result or identical(self, old self)
+  claim every other: Date {
+    other == date or identical(@days.get(other), old @days.get(other))
+  }
+
+  claim if change is :mark_absent(id, _) and not old @day(date).is_filed {
+    result and every _, holder in @day(date).covers { holder != id }
+  }
+
+  var sheet = @day(date)
+  if sheet.is_filed or not changes.apply(edit sheet, @timetable, change) { return false }
+  @days[date] = sheet
+  true
+}
+
+// Replaces the timetable. From today on, cover that it rules out is reopened.
+pub fn Book.revise(edit self, timetable: School, today: Date) {
+  // What was covered before today stays covered, and so stays in the tallies.
+  claim every date, sheet in old @days {
+    date >= today or identical(@day(date).covers, sheet.covers)
+  }
+
+  var days = Map<Date, Day>()
+  for date, sheet in @days {
+    invariant every done, kept in days {
+      kept.date == done and (kept.is_filed or is_sound(kept, timetable))
+    }
+
+    invariant every done, was in @days {
+      _rest.has(done)
+        or done >= today
+        or (days.get(done) is some(kept) and identical(kept.covers, was.covers))
+    }
+
+    days[date] = revised(sheet, @timetable, timetable, today)
+  }
+
+  self = Book { ..self, timetable, days }
+}
+
+fn revised(sheet: Day, before: School, after: School, today: Date) -> Day {
+  claim result.date == sheet.date
+  claim if sheet.is_filed or is_sound(sheet, before) { result.is_filed or is_sound(result, after) }
+  claim sheet.date >= today or identical(result.covers, sheet.covers)
+
+  if sheet.is_filed { return sheet }
+  var settled = copy sheet
+  settle(edit settled, after)
+  if sheet.date >= today { return settled }
+
+  still_matches = sheet.covers.all((session, _) => settled.covers.has(session))
+    and sheet.gaps(before) == sheet.gaps(after)
+  Day { ..sheet, is_filed: not still_matches }
+}
+
+pub fn Book.forget_days_before(edit self, first_kept: Date) {
+  @days.retain((date, _) => date >= first_kept)
+}
