@@ -2,6 +2,7 @@
 import json { Json }
 import time { TimeOfDay }
 import unicode
+import ./plan { Plan }
 
 pub const max_periods = 16
 
@@ -38,6 +39,7 @@ pub data School {
   period_count: Period = 6,
   bells: Map<Period, TimeOfDay> = Map(),
   staff: Map<StaffId, Person> = Map(),
+  plan: Plan = Plan {},
 }
 
 pub School is Json

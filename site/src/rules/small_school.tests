@@ -7,8 +7,9 @@
 //   Dev    planning            free                10A Art, A1
 //   Sue    free                free                off          (a substitute, who can teach Art)
 //
-// On Tuesday there's just Ann's first lesson.
+// On Tuesday there's just Ann's first lesson. The Gym isn't on the site plan.
 import time { Date, TimeOfDay }
+import ./plan { Place, Square }
 import ./school { Duty, Lesson, Person, School, Slot, StaffId }
 
 pub const ann = StaffId(1)
@@ -52,6 +53,10 @@ pub fn small_school() -> School {
   school.staff[ann].set_duty(Slot { weekday: 2, period: 1 }, :teaching(maths_7a))
   for period in school.periods() {
     school.bells[period] = TimeOfDay { hour: 8 + period, minute: 0, second: 0, ms: 0 }
+  }
+
+  for (room, column, row) in [("Staff room", 0, 0), ("M1", 3, 0), ("M2", 4, 0), ("A1", 1, 4)] {
+    school.plan.rooms[room] = Place { square: Square { column, row } }
   }
 
   school
