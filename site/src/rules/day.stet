@@ -76,6 +76,10 @@ pub fn Day.gaps(self, school: School) -> List<Session> {
   in_order(@missed(school).keys().filter(session => @needs_cover(school, session)))
 }
 
+pub fn Day.open_gaps(self, school: School) -> List<Session> {
+  @gaps(school).filter(session => not @covers.has(session))
+}
+
 // The lessons that at least one teacher is absent from.
 fn Day.missed(self, school: School) -> Set<Session> {
   claim every id: StaffId {
