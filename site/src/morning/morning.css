@@ -1,0 +1,7 @@
+.desk { display: grid; gap: 0.75rem; }
+
+/* On an office monitor the whole morning fits in the window, and each column scrolls by itself. */
+@media (min-width: 68.01rem) {
+  .morning { height: calc(100dvh - var(--bar-height)); min-height: 34rem; grid-template-rows: auto minmax(0, 1fr); gap: 0.75rem; padding-bottom: 0.625rem; }
+  .desk { grid-template: minmax(0, 1fr) / 20rem minmax(0, 1fr) minmax(25rem, 0.9fr); }
+}

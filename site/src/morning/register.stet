@@ -1,0 +1,84 @@
+// The lists on which absent staff and classes on trips are ticked off.
+import ../office
+import ../rules/away { When }
+import ../rules/changes { Change }
+import ../rules/school { Period, StaffId }
+
+type Entry = person(StaffId) | class(Text)
+
+live people = office.timetable.current_staff().map(id => Entry.person(id))
+live classes = office.timetable.classes().map(name => Entry.class(name))
+
+fn name_of(entry: Entry) -> Text {
+  match entry {
+    :person(id) => office.timetable.name_of(id)
+    :class(name) => name
+  }
+}
+
+fn periods_out(entry: Entry) -> List<Period> {
+  office.timetable.periods().filter(period => match entry {
+    :person(id) => office.sheet.absent.has(id, period)
+    :class(name) => office.sheet.trips.has(name, period)
+  })
+}
+
+fn mark(entry: Entry, when: When, is_out: Bool) {
+  change: Change = match entry {
+    :person(id) => if is_out { :mark_absent(id, when) } else { :mark_present(id, when) }
+    :class(name) => if is_out { :send_away(name, when) } else { :bring_back(name, when) }
+  }
+
+  office.apply(change)
+}
+
+fn toggle_period(entry: Entry, period: Period) {
+  out = periods_out(entry)
+  if out == [period] { return mark(entry, :all_day, false) }
+  mark(entry, :during(period), not out.has(period))
+}
+
+pub view Register() {
+  <section class="panel register" aria-labelledby="register-title">
+    <h2 id="register-title">"Who is out?"</h2>
+    <Checklist title="Staff absent" entries={@people} class="people"/>
+    <Checklist title="Classes away" entries={@classes} class="classes"/>
+  </section>
+}
+
+view Checklist(title: Str, entries: [Entry], ...ul) {
+  <h3 class="eyebrow">"{title}: {entries.count(entry => not periods_out(entry).is_empty())}"</h3>
+  <ul aria-label={title} ...>
+    for entry in entries key entry { <EntryRow entry={entry}/> }
+  </ul>
+}
+
+view EntryRow(entry: Entry) {
+  live name = name_of(entry)
+  live out = periods_out(entry)
+
+  <li class.out={not @out.is_empty()}>
+    <label>
+      <input
+        type="checkbox"
+        checked={not @out.is_empty()}
+        on.change={mark(entry, :all_day, checked)}
+      />
+      <span>{@name}</span>
+    </label>
+    if not @out.is_empty() {
+      <div class="periods">
+        for period in office.timetable.periods() {
+          <button
+            class="plain"
+            aria-label="{@name} is out in period {period}"
+            aria-pressed={@out.has(period)}
+            on.click={toggle_period(entry, period)}
+          >
+            "{period}"
+          </button>
+        }
+      </div>
+    }
+  </li>
+}

@@ -1,0 +1,55 @@
+// The state that every screen shares: the saved book, and the day that it's open at.
+import locale
+import storage
+import time { Date }
+import widgets/toasts
+import ./rules/book { Book }
+import ./rules/changes { Change }
+import ./rules/sample { sample_book }
+import ./rules/school_days { first_school_day_from }
+import ./rules/tallies { Tallies, term_of }
+
+pub var today = date_now()
+pub var date = first_school_day_from(date_now())
+
+live saved = storage.slot("cover-book", sample_book(@today))
+
+pub live kept = @saved.value
+pub live timetable = @kept.timetable
+pub live sheet = @kept.day(@date)
+pub live gaps = @sheet.gaps(@timetable)
+pub live open_gaps = @sheet.open_gaps(@timetable)
+pub live term = term_of(@date, @kept.term_starts)
+pub live term_tallies = Tallies(@kept, @term)
+
+fn date_now() -> Date { locale.local_date(Clock.now()) else time.date(Clock.now()) }
+
+// An office computer is left on overnight, and the morning's absences mustn't go on yesterday.
+task follow_the_calendar {
+  loop {
+    await sleep(30s)
+    if date_now() != @today {
+      @today = date_now()
+      open_day(@today)
+    }
+  }
+}
+
+pub fn open_day(wanted: Date) { @date = first_school_day_from(wanted) }
+
+// Every edit goes through here, so that cover is never reopened without a word.
+pub fn edit_book<R: Owned>(make_change: pure fn(edit Book) -> R) -> R {
+  were_covered = @sheet.covers.keys()
+  outcome = @saved.change(make_change)
+  reopened = @open_gaps.count(session => were_covered.has(session))
+  if reopened > 0 {
+    toasts.show("{reopened.with_noun("lesson needs", "lessons need")} cover again.")
+  }
+
+  outcome
+}
+
+pub fn apply(change: Change) -> ignorable Bool {
+  open_date = @date
+  edit_book(it => it.apply(open_date, change))
+}

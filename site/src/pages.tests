@@ -1,0 +1,25 @@
+// Helpers for the page tests. Their clock starts on Monday, 1 March 2027.
+import json
+import test_tabs { BrowserTab, css, open_tab }
+import ./rules/book { Book }
+import ./rules/small_school { small_school }
+
+pub fn open_book(kept: Book) -> BrowserTab {
+  tab = open_tab("/")
+  tab.store(:local, "cover-book", json.encode(kept))
+  tab.reload()
+  tab
+}
+
+// Opens the small school, and ticks these people and classes as out.
+pub fn open_without(names: [Str]) -> BrowserTab {
+  tab = open_book(Book(small_school()))
+  for name in names { tick(tab, name) }
+  tab
+}
+
+pub fn tick(tab: BrowserTab, name: Str) { tab.click(test_tabs.role(:checkbox, name)) }
+
+pub fn covers(tab: BrowserTab) -> List<Text> { tab.texts(css(".lesson .cover")) }
+
+pub fn progress(tab: BrowserTab) -> Text { tab.texts(css("#progress")).join("") }
