@@ -18,6 +18,8 @@
 }
 
 body { background: var(--desk); }
+h1, h2, h3, p { margin: 0; }
+h2 { font-family: var(--font-heading); }
 
 .screen { max-width: 96rem; margin-inline: auto; padding: 1rem 1.25rem; display: grid; gap: 1rem; grid-template-columns: minmax(0, 1fr); }
 .screen-head { display: flex; flex-wrap: wrap; align-items: center; justify-content: space-between; gap: 0.5rem 1.5rem; }
@@ -34,7 +36,7 @@ body { background: var(--desk); }
   border-radius: 0.75rem;
   background: var(--card);
 }
-.panel h2 { font-size: 1.1875rem; }
+.panel h2 { font-size: 1.25rem; }
 
 .eyebrow {
   color: var(--muted-foreground);

@@ -23,3 +23,9 @@ pub fn tick(tab: BrowserTab, name: Str) { tab.click(test_tabs.role(:checkbox, na
 pub fn covers(tab: BrowserTab) -> List<Text> { tab.texts(css(".lesson .cover")) }
 
 pub fn progress(tab: BrowserTab) -> Text { tab.texts(css("#progress")).join("") }
+
+// Clicks an offer, and pauses so that the next pick isn't taken for a double click.
+pub fn pick(tab: BrowserTab, name: Str) {
+  tab.click(css(".offer .name", text: name))
+  test_tabs.wait(1s)
+}

@@ -20,6 +20,8 @@
   scroll-margin-block: 2.5rem;
 }
 .lesson.covered { --tone: var(--covered); --wash: var(--covered-wash); }
+.lesson:hover { border-color: var(--muted-foreground); }
+.lesson[aria-current="true"] { border-color: var(--foreground); background: var(--highlight); }
 .what small { display: inline-block; margin-inline-start: 0.125rem; color: var(--muted-foreground); }
 
 .cover {
@@ -35,3 +37,4 @@
   font-size: 0.8125rem;
   font-weight: 600;
 }
+.cover.stuck { background: var(--tone); color: var(--card); }

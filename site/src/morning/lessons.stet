@@ -3,6 +3,7 @@ import icons { Icon }
 import ../office
 import ../rules/lines { Line, lines_for, period_title }
 import ../rules/school { Period }
+import ./picking
 
 live day_lines = lines_for(office.timetable, office.sheet)
 
@@ -42,14 +43,33 @@ view PeriodGroup(period: Period) {
 
 view LessonRow(line: Line) {
   lesson = line.session.lesson
+  is_selected = picking.selected == line.session
 
-  <div class="lesson" class.covered={line.cover is not none}>
+  <button
+    class="plain lesson"
+    class.covered={line.cover is not none}
+    id={if is_selected { "selected-lesson" }}
+    aria-current={is_selected}
+    tabindex={if is_selected { 0 } else { -1 }}
+    on.click={
+      picking.select(line.session)
+      Window.focus("cover-search")
+    }
+  >
     <span class="what">
       <b>{lesson.title()}</b> " " <small>"{lesson.room} · {line.absent}"</small>
     </span>
     " "
-    <span class="cover">
-      if line.cover is some(name) { <Icon name={icons.check}/> {name} } else { "Needs cover" }
-    </span>
-  </div>
+    if line.cover is some(name) {
+      <span class="cover"><Icon name={icons.check}/>{name}</span>
+    } else if is_anyone_free(line) {
+      <span class="cover">"Needs cover"</span>
+    } else {
+      <span class="cover stuck">"Nobody free"</span>
+    }
+  </button>
+}
+
+fn is_anyone_free(line: Line) -> Bool {
+  office.timetable.staff.any((id, _) => office.sheet.can_cover(office.timetable, id, line.session))
 }

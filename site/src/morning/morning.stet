@@ -1,14 +1,23 @@
 // The screen on which the morning's work is done.
+import icons { Icon }
 import ../day_heading { DayHeading }
+import ../office
 import ./lessons { Lessons }
+import ./picker { Picker }
+import ./picking
 import ./register { Register }
 
 pub view Morning() {
   <div class="screen morning">
-    <DayHeading></DayHeading>
+    <DayHeading>
+      <button disabled={office.open_gaps.is_empty()} on.click={picking.fill_the_rest()}>
+        <Icon name={icons.wand_sparkles}/>"Fill the rest"
+      </button>
+    </DayHeading>
     <div class="desk">
       <Register/>
       <Lessons/>
+      <Picker/>
     </div>
   </div>
 }

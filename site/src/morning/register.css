@@ -5,7 +5,8 @@ h3 { padding-top: 0.5rem; border-top: 1px solid var(--border); }
 
 li { display: flex; flex-wrap: wrap; align-items: center; margin: 0 0 2px; padding-inline: 0.375rem; border-radius: 0.375rem; }
 li:hover { background: var(--muted); }
-li.out { background: var(--wash); --primary: var(--tone); }
+li.out { background: var(--wash); }
+input:checked { border-color: var(--tone); background-color: var(--tone); }
 label { display: flex; flex: 1 1 auto; align-items: center; gap: 0.5rem; padding-block: 0.25rem; font-weight: 400; cursor: pointer; }
 .out label { color: var(--tone); font-weight: 600; }
 

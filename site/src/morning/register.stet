@@ -3,6 +3,7 @@ import ../office
 import ../rules/away { When }
 import ../rules/changes { Change }
 import ../rules/school { Period, StaffId }
+import ./picking
 
 type Entry = person(StaffId) | class(Text)
 
@@ -30,6 +31,7 @@ fn mark(entry: Entry, when: When, is_out: Bool) {
   }
 
   office.apply(change)
+  picking.select_first_open()
 }
 
 fn toggle_period(entry: Entry, period: Period) {

@@ -1,0 +1,100 @@
+import test_tabs { BrowserTab, css, open_tab }
+import ../pages { covers, open_without, pick, progress, tick }
+
+with test_tabs
+
+fn offer_column(tab: BrowserTab, class: Str) -> List<Text> { tab.texts(css(".offer .{class}")) }
+
+test "each offer shows its source, subject match, walk and tally" {
+  tab = open_without(["Ann"])
+  expect tab.is_visible("7A Maths in M1") and tab.is_visible("For Ann")
+  expect offer_column(tab, "name") == ["Sue", "Cat"]
+  expect offer_column(tab, "source") == ["Substitute", "Free period"]
+  expect offer_column(tab, "subject") == ["Other", "Match"]
+  expect offer_column(tab, "walk") == ["30 m", "30 m"]
+
+  pick(tab, "Sue")
+  expect covers(tab) == ["Sue", "Needs cover"]
+  expect offer_column(tab, "name") == ["Sue", "Dev"]
+  expect offer_column(tab, "source") == ["Substitute · 1 today", "Free period"]
+  expect offer_column(tab, "walk") == ["0 m", "30 m"]
+
+  tab.click("Next day")
+  tick(tab, "Ann")
+  expect offer_column(tab, "source")[0] == "Substitute"
+  expect offer_column(tab, "term-count") == ["1 cover", "0 covers", "0 covers", "0 covers"]
+}
+
+test "ticking a covering teacher as absent reopens all of their lessons, and says so" {
+  tab = open_without(["Ann"])
+  for _ in 0..2 { pick(tab, "Sue") }
+  expect progress(tab) == "2 of 2 lessons covered. Ready to print."
+  tick(tab, "Sue")
+  expect covers(tab) == ["Needs cover", "Needs cover"]
+  expect tab.is_visible("2 lessons need cover again.")
+  expect offer_column(tab, "name") == ["Cat"]
+}
+
+test "a covered lesson can be given to someone else, or reopened" {
+  tab = open_without(["Ann"])
+  pick(tab, "Sue")
+  tab.click(css(".lesson b", text: "7A Maths"))
+  expect offer_column(tab, "source") == ["Covering this · 1 today", "Free period"]
+  pick(tab, "Cat")
+  expect covers(tab) == ["Cat", "Needs cover"]
+
+  tab.click(css(".lesson b", text: "7A Maths"))
+  expect offer_column(tab, "term-count") == ["0 covers", "1 cover"]
+  tab.click("Reopen")
+  expect covers(tab) == ["Needs cover", "Needs cover"]
+}
+
+test "typing finds only those who are offered" {
+  tab = open_without(["Ann"])
+  tab.type("Choose cover", "dev")
+  tab.press("enter")
+  expect tab.is_visible("Nobody of that name is free then.")
+  tab.type("Choose cover", "ca")
+  tab.press("enter")
+  expect covers(tab) == ["Cat", "Needs cover"] and tab.value("Choose cover") == ""
+}
+
+test "a double click, or an Enter that's held down, assigns one lesson" {
+  tab = open_without(["Ann"])
+  if each(true, false) {
+    tab.double_click(css(".offer .name", text: "Sue"))
+  } else {
+    tab.focus("Choose cover")
+    tab.key_down("enter")
+    tab.key_repeat("enter")
+  }
+
+  expect covers(tab) == ["Sue", "Needs cover"]
+}
+
+test "filling the rest says what nobody is free for" {
+  tab = open_without(["Ann", "Ben", "Cat"])
+  tab.click("Fill the rest")
+  expect covers(tab) == ["Nobody free", "Sue", "Sue", "Dev", "Nobody free"]
+  expect tab.is_visible("Filled 3 lessons. Nobody is free for the 2 left.")
+  expect tab.has_text(css(".picker"), "Nobody is free in period 1.")
+}
+
+test "two tabs share one sheet" {
+  first = open_without(["Ann"])
+  second = open_tab("/")
+  pick(first, "Sue")
+  expect covers(second) == ["Sue", "Needs cover"]
+  tick(second, "Sue")
+  expect covers(first) == ["Needs cover", "Needs cover"]
+}
+
+test "a pick is refused if another tab has just marked that person absent" {
+  tab = open_without(["Ann", "Sue"])
+  with_sue_absent = tab.stored(:local, "cover-book")
+  tick(tab, "Sue")
+  tab.store(:local, "cover-book", with_sue_absent, is_heard: false)
+  pick(tab, "Sue")
+  expect covers(tab) == ["Needs cover", "Needs cover"]
+  expect tab.is_visible("The sheet has changed, so Sue wasn't assigned.")
+}

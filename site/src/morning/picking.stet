@@ -1,0 +1,55 @@
+// The lesson that the secretary is working on, and who is offered for it.
+import widgets/toasts
+import ../office
+import ../rules/day { Session }
+import ../rules/fill { fill_open_lessons }
+import ../rules/offers { Offer, offers_for }
+
+var chosen: Session? = none
+
+// Until she chooses a lesson, or once it's no longer listed, this is the first that's open.
+pub live selected: Session? = if @chosen is some(session) and office.gaps.has(session) {
+  session
+} else {
+  (office.open_gaps + office.gaps).first()
+}
+
+pub live offered: List<Offer> = if @selected is some(session) {
+  offers_for(office.timetable, office.sheet, office.term_tallies, session)
+} else {
+  []
+}
+
+pub fn select(session: Session) { @chosen = session }
+
+pub fn select_first_open() { @chosen = none }
+
+// Gives the selected lesson to this person, and moves on to the next that's open.
+pub fn assign(offer: Offer) {
+  session = copy (@selected else return)
+  if not office.apply(:assign(session, offer.id)) {
+    return toasts.show("The sheet has changed, so {offer.name} wasn't assigned.", kind: :warning)
+  }
+
+  @chosen = next_open_after(session) else session
+}
+
+fn next_open_after(session: Session) -> Session? {
+  at = try office.gaps.find(session)
+  (office.gaps[at..] + office.gaps[..at]).first_where(gap => office.open_gaps.has(gap))
+}
+
+pub fn reopen() {
+  session = copy (@selected else return)
+  office.apply(:reopen(session))
+  @chosen = session
+}
+
+pub fn fill_the_rest() {
+  open_date = office.date
+  filled = office.edit_book(it => fill_open_lessons(edit it, open_date))
+  left = office.open_gaps.size
+  remainder = if left == 0 { "" } else { " Nobody is free for the {left} left." }
+  toasts.show("Filled {filled.with_noun("lesson", "lessons")}.{remainder}")
+  select_first_open()
+}
