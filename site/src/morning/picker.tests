@@ -11,7 +11,7 @@ test "each offer shows its source, subject match, walk and tally" {
   expect offer_column(tab, "name") == ["Sue", "Cat"]
   expect offer_column(tab, "source") == ["Substitute", "Free period"]
   expect offer_column(tab, "subject") == ["Other", "Match"]
-  expect offer_column(tab, "walk") == ["30 m", "30 m"]
+  expect offer_column(tab, "walk") == ["30 m", "10 m"]
 
   pick(tab, "Sue")
   expect covers(tab) == ["Sue", "Needs cover"]

@@ -81,9 +81,10 @@ pub fn source_of(timetable: School, sheet: Day, id: StaffId, period: Period) -> 
   if timetable.staff.get(id)?.role == :substitute { :substitute } else { :free_period }
 }
 
-// Where someone is teaching or covering in the period before this one.
+// Where someone is teaching or covering in the period before this one. A teacher starts the day in
+// their usual room.
 fn room_before(timetable: School, sheet: Day, id: StaffId, period: Period) -> Text? {
-  previous = try Period.of(period - 1)
+  previous = Period.of(period - 1) else return timetable.staff[id].usual_room()
   if sheet.absent.has(id, previous) { return none }
   for session, holder in sheet.covers {
     if holder == id and session.period == previous { return session.lesson.room }

@@ -58,10 +58,11 @@ test "a walk starts from the last lesson or cover, or else from the staff room" 
     :send_away("7A", :during(2)),
   ])
   (timetable, sheet) = (kept.timetable, kept.day(monday))
-  expect room_before(timetable, sheet, ann, 1) is none
+  expect room_before(timetable, sheet, ann, 1) == "M1"
+  expect room_before(timetable, sheet, sue, 1) is none
   expect room_before(timetable, sheet, ann, 2) == "M1"
   expect room_before(timetable, sheet, sue, 2) == "A1"
   expect room_before(timetable, sheet, ben, 2) is none
   expect room_before(timetable, sheet, cat, 3) is none
-  expect offered(kept, first_art).map(offer => offer.metres else -1) == [50, 50]
+  expect offered(kept, first_art).map(offer => offer.metres else -1) == [50, 70]
 }

@@ -1,7 +1,7 @@
 // A made-up school with a few weeks behind it, so that there's something to try on the first visit.
+import random
 import time { Date, TimeOfDay }
 import ./book { Book }
-import ./fill { fill_open_lessons }
 import ./plan { Place, Square, staff_room }
 import ./school { Lesson, Person, School, Slot, StaffId }
 import ./school_days { first_school_day_from, is_school_day, weekdays }
@@ -64,7 +64,14 @@ fn add_past_day(edit kept: Book, date: Date, index: Int) {
     kept.apply(date, :mark_absent(StaffId((index + 1) * stride % teachers.size + 1), :all_day))
   }
 
-  fill_open_lessons(edit kept, date)
+  var chance = random.new(u64(index))
+  for session in kept.day(date).gaps(kept.timetable) {
+    sheet = kept.day(date)
+    free = kept.timetable.staff.keys().filter(id => sheet.can_cover(kept.timetable, id, session))
+    if not free.is_empty() {
+      kept.apply(date, :assign(session, free[chance.below(free.size)]))
+    }
+  }
 }
 
 pub fn sample_school() -> School {

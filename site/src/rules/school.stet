@@ -61,6 +61,12 @@ pub fn Person.subjects(self) -> List<Text> {
   Set.of(@lessons().map(lesson => lesson.subject) + @other_subjects).keys()
 }
 
+// The room that they teach in most.
+pub fn Person.usual_room(self) -> Text? {
+  rooms = @lessons().map(lesson => lesson.room)
+  rooms.min_by(room => -rooms.count(other => other == room))
+}
+
 pub fn Person.set_duty(edit self, slot: Slot, duty: Duty) {
   if duty is :free { @week.swap_remove(slot) } else { @week[slot] = duty }
 }
