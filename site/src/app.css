@@ -15,3 +15,8 @@
 .masthead :global(svg) { flex: none; width: 1.375rem; height: 1.375rem; color: var(--pencil); }
 .masthead b { font: 600 1.125rem var(--font-heading); }
 .masthead span { overflow: hidden; font-size: 0.8125rem; text-overflow: ellipsis; opacity: 0.8; }
+
+.tools { display: flex; }
+.tools button { color: inherit; }
+.tools button:hover { background: #fff2; }
+.bar :global(:focus-visible) { outline-color: var(--pencil); }

@@ -1,21 +1,57 @@
 import icons { Icon }
 import site
 import widgets/toasts
+import widgets/tooltips
+import ./commands
 import ./morning/morning { Morning }
 import ./office
 
 const config = site.Config { base: "./" }
 
 view Page() {
-  <div class="app">
+  <div class="app" on.keydown={commands.press(event)}>
     <header class="bar">
       <div class="masthead">
         <Icon name={icons.sunrise}/>
         <b>"Morning Cover Sheet"</b>
         <span>{office.timetable.name}</span>
       </div>
+      <Tools/>
     </header>
     <main><Morning/></main>
+    <commands.Overlays/>
     <toasts.ToastList/>
+    <tooltips.Tooltips/>
+  </div>
+}
+
+view Tools() {
+  <div class="tools">
+    <button
+      class="ghost icon"
+      aria-label="Undo"
+      data-tip="Undo"
+      disabled={not office.can_undo}
+      on.click={office.undo_edit()}
+    >
+      <Icon name={icons.undo_2}/>
+    </button>
+    <button
+      class="ghost icon"
+      aria-label="Redo"
+      data-tip="Redo"
+      disabled={not office.can_redo}
+      on.click={office.redo_edit()}
+    >
+      <Icon name={icons.redo_2}/>
+    </button>
+    <button
+      class="ghost icon wide-only"
+      aria-label="Keyboard help"
+      data-tip="Keyboard help"
+      on.click={commands.show_help()}
+    >
+      <Icon name={icons.keyboard}/>
+    </button>
   </div>
 }

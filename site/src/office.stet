@@ -2,6 +2,7 @@
 import locale
 import storage
 import time { Date }
+import extra/undo
 import widgets/toasts
 import ./rules/book { Book }
 import ./rules/changes { Change }
@@ -12,8 +13,12 @@ import ./rules/tallies { Tallies, term_of }
 pub var today = date_now()
 pub var date = first_school_day_from(date_now())
 
-live saved = storage.slot("cover-book", sample_book(@today))
+var history = undo.History<Book>.new(max_steps: 50)
 
+live saved = storage.slot("cover-book", sample_book(@today), on.outside_change: @history.clear())
+
+pub live can_undo = @history.can_undo()
+pub live can_redo = @history.can_redo()
 pub live kept = @saved.value
 pub live timetable = @kept.timetable
 pub live sheet = @kept.day(@date)
@@ -37,10 +42,12 @@ task follow_the_calendar {
 
 pub fn open_day(wanted: Date) { @date = first_school_day_from(wanted) }
 
-// Every edit goes through here, so that cover is never reopened without a word.
+// Every edit goes through here, so that it can be undone, and never reopens cover without a word.
 pub fn edit_book<R: Owned>(make_change: pure fn(edit Book) -> R) -> R {
   were_covered = @sheet.covers.keys()
-  outcome = @saved.change(make_change)
+  (before, outcome) = @saved.change(it => (copy it, make_change(edit it)))
+  if before != @kept { @history.record(before) }
+
   reopened = @open_gaps.count(session => were_covered.has(session))
   if reopened > 0 {
     toasts.show("{reopened.with_noun("lesson needs", "lessons need")} cover again.")
@@ -52,4 +59,22 @@ pub fn edit_book<R: Owned>(make_change: pure fn(edit Book) -> R) -> R {
 pub fn apply(change: Change) -> ignorable Bool {
   open_date = @date
   edit_book(it => it.apply(open_date, change))
+}
+
+pub fn undo_edit() {
+  @saved.read_again()
+  var version = copy @kept
+  if @history.undo(edit version) { show_version(version) }
+}
+
+pub fn redo_edit() {
+  @saved.read_again()
+  var version = copy @kept
+  if @history.redo(edit version) { show_version(version) }
+}
+
+// If that changes one day's sheet, the day is opened, so that nothing is undone out of sight.
+fn show_version(version: Book) {
+  if version.days_unlike(@kept) is [changed] { @date = changed }
+  @saved.set(version)
 }

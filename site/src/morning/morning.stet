@@ -7,6 +7,11 @@ import ./picker { Picker }
 import ./picking
 import ./register { Register }
 
+const hints = [
+  ("A", "tick by name"), ("↑ ↓", "choose a lesson"), ("1–9", "assign"), ("C", "assign by name"),
+  ("R", "reopen"), ("F", "fill the rest"), ("Esc", "leave a field"), ("?", "all keys"),
+]
+
 pub view Morning() {
   <div class="screen morning">
     <DayHeading>
@@ -19,5 +24,8 @@ pub view Morning() {
       <Lessons/>
       <Picker/>
     </div>
+    <p class="hints">
+      for (keys, meaning) in hints key keys { <span><kbd>{keys}</kbd> " {meaning}"</span> }
+    </p>
   </div>
 }

@@ -2,6 +2,7 @@
 import icons { Icon }
 import text_search
 import widgets/combobox
+import ../commands
 import ../office
 import ../rules/day { Session }
 import ../rules/lines { line_for, period_title }
@@ -18,6 +19,10 @@ fn pick_by_pointer(offer: Offer) {
   if @last_click is some(last) and last <= now < last + double_click_time { return }
   @last_click = now
   picking.assign(offer)
+}
+
+fn offer_number(key: KeyEvent) -> Int? {
+  if key.ctrl or key.meta or key.alt { none } else { key.key.to_int() }
 }
 
 pub view Picker() {
@@ -72,7 +77,10 @@ view OfferList(session: Session) {
   }
 
   fn press(key: KeyEvent) {
-    if key.key != "Enter" {
+    if @typed.is_empty() and offer_number(key) is some(number) {
+      key.prevent_default()
+      if not key.repeat { picking.assign_numbered(number - 1) }
+    } else if key.key != "Enter" {
       _ = @list.press(key)
     } else if not key.repeat and @list.active is some(index) {
       picking.assign(copy @matches[index])
@@ -84,14 +92,17 @@ view OfferList(session: Session) {
     id="cover-search"
     role="combobox"
     aria-label="Choose cover"
-    placeholder="Type a name, or press ↓ and Enter"
+    placeholder="Press a number, or type a name and Enter"
     autocomplete="off"
     aria-expanded="true"
     aria-controls={@list.id}
     aria-activedescendant={@list.active_id}
     value={edit @typed}
     on.input={@list.start_over()}
-    on.keydown={press(event)}
+    on.keydown={
+      press(event)
+      if @typed.is_empty() { commands.press_in_empty_field(event) }
+    }
   />
   <div class="offer-grid eyebrow headings" aria-hidden="true">
     <span></span><span>"Who"</span><span>"Subject"</span><span>"Walk"</span><span>"This term"</span>
@@ -112,7 +123,9 @@ view OfferRow(offer: Offer, session: Session) {
 
   <div class="offer offer-grid" class.assigned={is_assigned}>
     <span>
-      if picking.offered.find(offer) is some(index) and index < 9 { <kbd>"{index + 1}"</kbd> }
+      if picking.offered.find(offer) is some(index) and index < picking.numbered_offers {
+        <kbd>"{index + 1}"</kbd>
+      }
     </span>
     <span>
       <b class="name">{offer.name}</b>

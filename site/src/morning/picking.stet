@@ -5,6 +5,9 @@ import ../rules/day { Session }
 import ../rules/fill { fill_open_lessons }
 import ../rules/offers { Offer, offers_for }
 
+// The first offers can be assigned by the keys 1 to 9.
+pub const numbered_offers = 9
+
 var chosen: Session? = none
 
 // Until she chooses a lesson, or once it's no longer listed, this is the first that's open.
@@ -24,6 +27,16 @@ pub fn select(session: Session) { @chosen = session }
 
 pub fn select_first_open() { @chosen = none }
 
+pub fn focus_selected() { Window.focus("selected-lesson") }
+
+pub fn move_by(step: Int) {
+  at = office.gaps.find(@selected else return) else return
+  @chosen = office.gaps[(at + step).clamp(0, office.gaps.size - 1)]
+  focus_selected()
+}
+
+pub fn assign_numbered(index: Int) { assign(copy (@offered.get(index) else return)) }
+
 // Gives the selected lesson to this person, and moves on to the next that's open.
 pub fn assign(offer: Offer) {
   session = copy (@selected else return)
@@ -32,6 +45,7 @@ pub fn assign(offer: Offer) {
   }
 
   @chosen = next_open_after(session) else session
+  Window.scroll_into_view("selected-lesson")
 }
 
 fn next_open_after(session: Session) -> Session? {
@@ -46,6 +60,7 @@ pub fn reopen() {
 }
 
 pub fn fill_the_rest() {
+  if office.open_gaps.is_empty() { return }
   open_date = office.date
   filled = office.edit_book(it => fill_open_lessons(edit it, open_date))
   left = office.open_gaps.size

@@ -1,4 +1,7 @@
 // The lists on which absent staff and classes on trips are ticked off.
+import text_search
+import widgets/combobox
+import ../commands
 import ../office
 import ../rules/away { When }
 import ../rules/changes { Change }
@@ -43,9 +46,43 @@ fn toggle_period(entry: Entry, period: Period) {
 pub view Register() {
   <section class="panel register" aria-labelledby="register-title">
     <h2 id="register-title">"Who is out?"</h2>
+    <Search/>
     <Checklist title="Staff absent" entries={@people} class="people"/>
     <Checklist title="Classes away" entries={@classes} class="classes"/>
   </section>
+}
+
+// A pick only ever ticks, so that a name that's entered twice isn't marked present again.
+view Search() {
+  var typed = ""
+  live matches = if @typed.is_blank() { [] } else { named(@typed.trim()) }
+
+  <combobox.Combobox
+    id="register-search"
+    aria-label="Tick by name"
+    placeholder="Type a name or class, then Enter"
+    mode={:auto_highlight}
+    text={@typed}
+    options={@matches}
+    on.input={@typed = value}
+    on.keydown={if @typed.is_empty() { commands.press_in_empty_field(event) }}
+    on.pick={
+      if periods_out(value).is_empty() { mark(value, :all_day, true) }
+      @typed = ""
+    }
+  >
+    view row(entry) {
+      {name_of(entry)}
+      if not periods_out(entry).is_empty() { <small class="muted">" (already out)"</small> }
+    }
+  </combobox.Combobox>
+}
+
+// Names with a word that begins this way come first, so "an" finds Ann before Daniel.
+fn named(typed: Str) -> List<Entry> {
+  found = (@people + @classes).filter(entry => text_search.contains(name_of(entry), typed))
+  start = text_search.fold(typed)
+  found.sorted_by(entry => not " {text_search.fold(name_of(entry))}".contains(" {start}"))
 }
 
 view Checklist(title: Str, entries: [Entry], ...ul) {

@@ -80,3 +80,7 @@ fn revised(sheet: Day, before: School, after: School, today: Date) -> Day {
 pub fn Book.forget_days_before(edit self, first_kept: Date) {
   @days.retain((date, _) => date >= first_kept)
 }
+
+pub fn Book.days_unlike(self, other: Book) -> List<Date> {
+  Set.of(@days.keys() + other.days.keys()).keys().filter(date => @day(date) != other.day(date))
+}

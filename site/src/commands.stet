@@ -1,0 +1,110 @@
+// Everything that has a key. One list feeds the shortcuts, the palette and the help sheet.
+import widgets/dialog
+import widgets/shortcuts { Command, Keys }
+import ./morning/picking
+import ./office
+import ./rules/school_days { next_school_day, previous_school_day }
+
+type Action =
+  | find_absentee
+  | move_lesson(step: Int)
+  | find_cover
+  | assign(index: Int)
+  | reopen
+  | fill
+  | previous_day
+  | next_day
+  | undo
+  | redo
+  | show(Overlay)
+
+type Overlay = help | palette
+
+var listener = shortcuts.Listener()
+var overlay: Overlay? = none
+
+live available = morning_commands() + general_commands()
+
+fn command(id: Action, keys: Keys, label: Str) -> Command<Action> { Command { id, keys, label } }
+
+fn morning_commands() -> List<Command<Action>> {
+  var listed: List<Command<Action>> = [
+    command(:find_absentee, "a", "Tick someone absent, or a class away"),
+    command(:move_lesson(1), "down", "Next lesson"),
+    command(:move_lesson(-1), "up", "Previous lesson"),
+    command(:find_cover, "c", "Choose cover by name"),
+    command(:move_lesson(0), "escape", "Back to the lessons"),
+    command(:reopen, "r", "Reopen this lesson"),
+    command(:fill, "f", "Fill the open lessons"),
+  ]
+  for index, offer in picking.offered {
+    if index < picking.numbered_offers {
+      listed.push(command(:assign(index), "{index + 1}", "Assign {offer.name}"))
+    }
+  }
+
+  listed
+}
+
+fn general_commands() -> List<Command<Action>> {
+  [
+    command(:previous_day, "[", "Go to the day before"),
+    command(:next_day, "]", "Go to the day after"),
+    command(:undo, "mod+z", "Undo the last change"),
+    command(:redo, "mod+shift+z", "Redo it"),
+    command(:show(:palette), "mod+k", "Find a command"),
+    command(:show(:help), "?", "Show the keys"),
+  ]
+}
+
+fn perform(chosen: Action) {
+  match chosen {
+    :find_absentee => Window.focus("register-search")
+    :move_lesson(step) => picking.move_by(step)
+    :find_cover => Window.focus("cover-search")
+    :assign(index) => {
+      picking.assign_numbered(index)
+      picking.focus_selected()
+    }
+    :reopen => picking.reopen()
+    :fill => picking.fill_the_rest()
+    :previous_day => office.open_day(previous_school_day(office.date))
+    :next_day => office.open_day(next_school_day(office.date))
+    :undo => office.undo_edit()
+    :redo => office.redo_edit()
+    :show(wanted) => @overlay = wanted
+  }
+}
+
+// A key that's held down only repeats a move, so that it can't assign the whole day.
+pub fn press(key: KeyEvent) {
+  chosen = @listener.press(key, @available) else return
+  if not key.repeat or chosen is :move_lesson(_) { perform(chosen) }
+}
+
+// A search field keeps Ctrl+Z for its own text, but once it's empty that means the sheet's Undo.
+pub fn press_in_empty_field(key: KeyEvent) {
+  if shortcuts.keys_of(key) is some("mod+z" | "mod+shift+z") {
+    press(KeyEvent { ..key, in_text_field: false })
+  }
+}
+
+pub fn show_help() { @overlay = :help }
+
+pub view Overlays() {
+  match @overlay {
+    some(:palette) => <shortcuts.Palette
+      commands={@available}
+      on.run={perform(value)}
+      on.close={@overlay = none}
+    />
+    some(:help) => <dialog.Dialog aria-label="Keys" on.close={@overlay = none}>
+      <header class="row">
+        <h2>"Keys"</h2>
+        <button class="end" on.click={@overlay = none}>"Close"</button>
+      </header>
+      <shortcuts.Sheet commands={@available}/>
+    </dialog.Dialog>
+    none => {}
+  }
+}
