@@ -8,6 +8,7 @@ import ../rules/day { Session }
 import ../rules/lines { line_for, period_title }
 import ../rules/offers { Offer }
 import ./picking
+import ./walk_map { WalkMap }
 
 const double_click_time = 400ms
 
@@ -116,6 +117,9 @@ view OfferList(session: Session) {
       view row(offer) { <OfferRow offer={offer} session={session}/> }
     </combobox.Listbox>
   </div>
+  if @list.active is some(index) and @matches.get(index) is some(offer) {
+    <WalkMap offer={offer} to={session.lesson.room}/>
+  }
 }
 
 view OfferRow(offer: Offer, session: Session) {

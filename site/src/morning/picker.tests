@@ -98,3 +98,18 @@ test "a pick is refused if another tab has just marked that person absent" {
   expect covers(tab) == ["Needs cover", "Needs cover"]
   expect tab.is_visible("The sheet has changed, so Sue wasn't assigned.")
 }
+
+test "the map draws the walk of whoever is highlighted" {
+  tab = open_without(["Ben"])
+  expect tab.texts(css("figcaption")) == ["Sue: Staff room to A1"]
+  expect tab.attribute(css(".walk-map polyline"), "points") == "10,10 10,90 30,90"
+  tab.press_in("Choose cover", "down")
+  expect tab.texts(css("figcaption")) == ["Cat: M2 to A1"]
+  expect tab.attribute(css(".walk-map polyline"), "points") == "90,10 90,90 30,90"
+}
+
+test "a room that isn't on the plan has no distance and no map" {
+  tab = open_without(["Ben", "Cat"])
+  tab.click(css(".lesson b", text: "7A + 8A Games"))
+  expect offer_column(tab, "walk") == ["? m"] and tab.count(css(".walk-map")) == 0
+}

@@ -23,6 +23,16 @@ pub fn Plan.metres(self, from: Str, to: Str) -> Int? {
   squares * metres_per_square + (start.floor - end.floor).abs() * metres_per_flight
 }
 
+// As much of a room's name as fits in its square. A word with a number in it tells rooms apart
+// best.
+pub fn short_label(room: Str) -> Text {
+  words = room.split(' ').list()
+  word = words.last_where(it => it.bytes.any(byte => byte.is_digit())) else room
+  word.first_bytes(5).trim()
+}
+
+expect ["M1", "Room 214", "Staff room"].map(room => short_label(room)) == ["M1", "214", "Staff"]
+
 test "a walk counts the squares each way, and the stairs" {
   var plan = Plan {}
   plan.rooms["A1"] = Place { square: Square { column: 1, row: 5 } }
