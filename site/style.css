@@ -38,6 +38,9 @@ h2 { font-family: var(--font-heading); }
 }
 .panel h2 { font-size: 1.25rem; }
 
+.panel, .paper { --background: var(--card); }
+.paper { background: var(--card); box-shadow: 0 1px 2px #0002, 0 6px 16px -8px #0003; }
+
 .eyebrow {
   color: var(--muted-foreground);
   font: 600 0.6875rem/1.5 var(--font-sans);
@@ -48,4 +51,10 @@ h2 { font-family: var(--font-heading); }
 @media (max-width: 40rem) {
   .screen { padding-inline: 0.625rem; }
   .screen-head h1 { font-size: 1.375rem; }
+}
+
+@media print {
+  html, body, .paper { background: none; box-shadow: none; }
+  .screen { display: block; padding: 0; }
+  .no-print { display: none !important; }
 }

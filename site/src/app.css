@@ -20,3 +20,15 @@
 .tools button { color: inherit; }
 .tools button:hover { background: #fff2; }
 .bar :global(:focus-visible) { outline-color: var(--pencil); }
+
+.bar :global([role="tablist"]) { gap: 0.25rem; margin: 0; padding: 0; border: 0; box-shadow: none; }
+.bar :global([role="tab"]) { min-height: 2rem; margin: 0; padding: 0.25rem 0.75rem; border: 0; border-radius: 1rem; box-shadow: none; color: inherit; }
+.bar :global([role="tab"]:hover) { background: #fff2; }
+.bar :global([role="tab"][aria-selected="true"]) { background: var(--chalk); color: var(--chalkboard); }
+main > :global([role="tabpanel"]) { margin: 0; padding: 0; outline: none; }
+
+@media (max-width: 56rem) {
+  .bar { padding: 0.25rem 0.625rem 0.5rem; }
+  .bar :global([role="tablist"]) { order: 1; width: 100%; gap: 0; }
+  .bar :global([role="tab"]) { padding-inline: 0.5rem; font-size: 0.8125rem; }
+}

@@ -1,28 +1,47 @@
 import icons { Icon }
 import site
+import widgets/tabs
 import widgets/toasts
 import widgets/tooltips
 import ./commands
 import ./morning/morning { Morning }
 import ./office
+import ./papers/papers { Papers }
+import ./screens { Screen }
 
 const config = site.Config { base: "./" }
 
 view Page() {
   <div class="app" on.keydown={commands.press(event)}>
-    <header class="bar">
+    <header class="bar no-print">
       <div class="masthead">
         <Icon name={icons.sunrise}/>
         <b>"Morning Cover Sheet"</b>
         <span>{office.timetable.name}</span>
       </div>
+      <tabs.Tabs
+        id="screens"
+        aria-label="Screens"
+        items={Screen.all}
+        selected={screens.showing}
+        on.select={screens.show(value)}
+      >
+        view label(screen) { {screen.title} }
+      </tabs.Tabs>
       <Tools/>
     </header>
-    <main><Morning/></main>
+    <main><tabs.Panel id="screens"><CurrentScreen/></tabs.Panel></main>
     <commands.Overlays/>
     <toasts.ToastList/>
     <tooltips.Tooltips/>
   </div>
+}
+
+view CurrentScreen() {
+  match screens.showing {
+    :morning => <Morning/>
+    :papers => <Papers/>
+  }
 }
 
 view Tools() {

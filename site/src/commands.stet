@@ -4,6 +4,7 @@ import widgets/shortcuts { Command, Keys }
 import ./morning/picking
 import ./office
 import ./rules/school_days { next_school_day, previous_school_day }
+import ./screens { Screen }
 
 type Action =
   | find_absentee
@@ -12,6 +13,7 @@ type Action =
   | assign(index: Int)
   | reopen
   | fill
+  | go_to(Screen)
   | previous_day
   | next_day
   | undo
@@ -23,11 +25,12 @@ type Overlay = help | palette
 var listener = shortcuts.Listener()
 var overlay: Overlay? = none
 
-live available = morning_commands() + general_commands()
+live available = morning_commands() + screen_commands() + general_commands()
 
 fn command(id: Action, keys: Keys, label: Str) -> Command<Action> { Command { id, keys, label } }
 
 fn morning_commands() -> List<Command<Action>> {
+  if screens.showing != :morning { return [] }
   var listed: List<Command<Action>> = [
     command(:find_absentee, "a", "Tick someone absent, or a class away"),
     command(:move_lesson(1), "down", "Next lesson"),
@@ -44,6 +47,10 @@ fn morning_commands() -> List<Command<Action>> {
   }
 
   listed
+}
+
+fn screen_commands() -> List<Command<Action>> {
+  Screen.all.map(screen => command(:go_to(screen), "{screen.keys}", "Go to {screen.title}"))
 }
 
 fn general_commands() -> List<Command<Action>> {
@@ -68,6 +75,7 @@ fn perform(chosen: Action) {
     }
     :reopen => picking.reopen()
     :fill => picking.fill_the_rest()
+    :go_to(screen) => screens.show(screen)
     :previous_day => office.open_day(previous_school_day(office.date))
     :next_day => office.open_day(next_school_day(office.date))
     :undo => office.undo_edit()

@@ -7,7 +7,7 @@ import ./rules/school_days { first_school_day_from, next_school_day, previous_sc
 
 // The open day with its state of cover, and the controls for going to another.
 pub view DayHeading(children: view()) {
-  <header class="screen-head">
+  <header class="screen-head no-print">
     <div>
       <h1>
         {locale.date(office.date, :full)}

@@ -29,3 +29,9 @@ pub fn pick(tab: BrowserTab, name: Str) {
   tab.click(css(".offer .name", text: name))
   test_tabs.wait(1s)
 }
+
+// The rows of a table that has this many columns, with a bar between their cells.
+pub fn table_rows(tab: BrowserTab, within: Str, columns: Int) -> List<Text> {
+  cells = tab.texts(css("{within} tbody td:not([colspan])"))
+  List.filled_by(cells.size / columns, row => cells[row * columns..(row + 1) * columns].join(" | "))
+}

@@ -2,6 +2,7 @@
 import icons { Icon }
 import ../day_heading { DayHeading }
 import ../office
+import ../screens
 import ./lessons { Lessons }
 import ./picker { Picker }
 import ./picking
@@ -17,6 +18,9 @@ pub view Morning() {
     <DayHeading>
       <button disabled={office.open_gaps.is_empty()} on.click={picking.fill_the_rest()}>
         <Icon name={icons.wand_sparkles}/>"Fill the rest"
+      </button>
+      <button class="primary" on.click={screens.show(:papers)}>
+        <Icon name={icons.printer}/>"Review and print"
       </button>
     </DayHeading>
     <div class="desk">

@@ -10,6 +10,7 @@ pub type Change =
   | bring_back(class: Text, When)
   | assign(Session, StaffId)
   | reopen(Session)
+  | set_work(Session, Text)
 
 // All cover is for a lesson that needs it, by someone who is spare and has no other cover then.
 pub spec fn is_sound(sheet: Day, timetable: School) -> Bool {
@@ -62,6 +63,7 @@ pub fn apply(edit sheet: Day, timetable: School, change: Change) -> Bool {
     :bring_back(class, when) => sheet.trips.unmark(class, when)
     :assign(session, id) => return assign(edit sheet, timetable, session, id)
     :reopen(session) => sheet.covers.swap_remove(session)
+    :set_work(session, work) => sheet.work_set[session] = work
   }
 
   settle(edit sheet, timetable)

@@ -13,6 +13,7 @@ pub data Day {
   absent: Away<StaffId> = Away {},
   trips: Away<Text> = Away {},
   covers: Map<Session, StaffId> = Map(),
+  work_set: Map<Session, Text> = Map(),
   is_filed: Bool = false,
 }
 

@@ -1,0 +1,36 @@
+// The slip that goes in a covering teacher's pigeonhole.
+import locale
+import ../office
+import ../rules/day { Session }
+import ../rules/lines { line_for, period_title }
+import ../rules/printouts { Slip }
+
+pub view SlipPaper(slip: Slip) {
+  name = office.timetable.name_of(slip.id)
+
+  <article class="paper slip" aria-label="Slip for {name}">
+    <header>
+      <p class="eyebrow">"Cover · {locale.date(office.date, :full)}"</p>
+      <h2>{name}</h2>
+    </header>
+    for session in slip.sessions key session { <SlipLesson session={session}/> }
+  </article>
+}
+
+view SlipLesson(session: Session) {
+  line = line_for(office.timetable, office.sheet, session)
+  work = office.sheet.work_set.get(session) else ""
+
+  <section>
+    <h3>{period_title(office.timetable, session.period)}</h3>
+    <p><b>"{session.lesson.title()} in {session.lesson.room}"</b> ", for {line.absent}"</p>
+    <textarea
+      rows="1"
+      aria-label="Work set for {session.lesson.title()} in period {session.period}"
+      placeholder="Add the work set…"
+      key={office.date}
+      value={work}
+      on.change={office.apply(:set_work(session, value.trim()))}
+    ></textarea>
+  </section>
+}

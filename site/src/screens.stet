@@ -1,0 +1,9 @@
+// Which screen is showing.
+pub table Screen | title: Str       | keys: Str {
+  morning        | "Cover"          | "g c"
+  papers         | "Notice & slips" | "g n"
+}
+
+pub var showing = Screen.morning
+
+pub fn show(screen: Screen) { @showing = screen }
