@@ -4,6 +4,7 @@
 
 :root {
   --font-heading: "Iowan Old Style", Charter, Georgia, "Liberation Serif", serif;
+  --background: var(--card);
   --desk: light-dark(#f4f0e6, #151713);
   --chalkboard: #17392e;
   --chalk: #f6f1e1;
@@ -26,6 +27,7 @@ h2 { font-family: var(--font-heading); }
 .screen-head h1 { font-size: 1.75rem; line-height: 1.15; }
 .screen-head p { color: var(--muted-foreground); }
 
+.panels { display: grid; grid-template-columns: repeat(auto-fit, minmax(min(32rem, 100%), 1fr)); align-items: start; gap: 0.75rem; }
 .panel {
   display: flex;
   flex-direction: column;
@@ -38,7 +40,6 @@ h2 { font-family: var(--font-heading); }
 }
 .panel h2 { font-size: 1.25rem; }
 
-.panel, .paper { --background: var(--card); }
 .paper { background: var(--card); box-shadow: 0 1px 2px #0002, 0 6px 16px -8px #0003; }
 
 .eyebrow {

@@ -8,6 +8,7 @@ import ./morning/morning { Morning }
 import ./office
 import ./papers/papers { Papers }
 import ./screens { Screen }
+import ./term/term_tallies { TermTallies }
 
 const config = site.Config { base: "./" }
 
@@ -41,6 +42,7 @@ view CurrentScreen() {
   match screens.showing {
     :morning => <Morning/>
     :papers => <Papers/>
+    :tallies => <TermTallies/>
   }
 }
 

@@ -2,6 +2,7 @@
 pub table Screen | title: Str       | keys: Str {
   morning        | "Cover"          | "g c"
   papers         | "Notice & slips" | "g n"
+  tallies        | "Term tallies"   | "g t"
 }
 
 pub var showing = Screen.morning
