@@ -4,10 +4,12 @@ import widgets/tabs
 import widgets/toasts
 import widgets/tooltips
 import ./commands
+import ./filed_day { FiledDay }
 import ./morning/morning { Morning }
 import ./office
 import ./papers/papers { Papers }
 import ./screens { Screen }
+import ./staffing/staffing { Staffing }
 import ./term/term_tallies { TermTallies }
 
 const config = site.Config { base: "./" }
@@ -40,9 +42,11 @@ view Page() {
 
 view CurrentScreen() {
   match screens.showing {
+    :morning | :papers if office.sheet.is_filed => <FiledDay/>
     :morning => <Morning/>
     :papers => <Papers/>
     :tallies => <TermTallies/>
+    :timetable => <Staffing/>
   }
 }
 

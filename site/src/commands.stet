@@ -30,7 +30,7 @@ live available = morning_commands() + screen_commands() + general_commands()
 fn command(id: Action, keys: Keys, label: Str) -> Command<Action> { Command { id, keys, label } }
 
 fn morning_commands() -> List<Command<Action>> {
-  if screens.showing != :morning { return [] }
+  if screens.showing != :morning or office.sheet.is_filed { return [] }
   var listed: List<Command<Action>> = [
     command(:find_absentee, "a", "Tick someone absent, or a class away"),
     command(:move_lesson(1), "down", "Next lesson"),

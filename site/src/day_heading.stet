@@ -15,7 +15,7 @@ pub view DayHeading(children: view()) {
           " " <span class="badge warning">{locale.relative_date(office.date, office.today)}</span>
         }
       </h1>
-      <p id="progress" role="status">{progress(office.gaps.size, office.open_gaps.size)}</p>
+      <p id="progress" role="status">{progress()}</p>
     </div>
     <div class="row">
       <DayPicker/>
@@ -24,7 +24,12 @@ pub view DayHeading(children: view()) {
   </header>
 }
 
-fn progress(total: Int, open: Int) -> Text {
+fn progress() -> Text {
+  if office.sheet.is_filed {
+    return "{office.sheet.covers.size.with_noun("lesson was", "lessons were")} covered."
+  }
+
+  (total, open) = (office.gaps.size, office.open_gaps.size)
   if total == 0 { return "No lessons need cover." }
   covered = "{total - open} of {total.with_noun("lesson", "lessons")} covered"
   if open == 0 { "{covered}. Ready to print." } else { "{covered}, {open} to go." }

@@ -7,6 +7,7 @@ import widgets/toasts
 import ./rules/book { Book }
 import ./rules/changes { Change }
 import ./rules/sample { sample_book }
+import ./rules/school { School }
 import ./rules/school_days { first_school_day_from }
 import ./rules/tallies { Tallies, term_of }
 
@@ -42,23 +43,38 @@ task follow_the_calendar {
 
 pub fn open_day(wanted: Date) { @date = first_school_day_from(wanted) }
 
-// Every edit goes through here, so that it can be undone, and never reopens cover without a word.
+// Every edit goes through here, so that it's saved at once and can be undone.
 pub fn edit_book<R: Owned>(make_change: pure fn(edit Book) -> R) -> R {
-  were_covered = @sheet.covers.keys()
   (before, outcome) = @saved.change(it => (copy it, make_change(edit it)))
   if before != @kept { @history.record(before) }
+  outcome
+}
+
+pub fn apply(change: Change) -> ignorable Bool {
+  (open_date, were_covered) = (@date, @sheet.covers.keys())
+  was_allowed = edit_book(it => it.apply(open_date, change))
 
   reopened = @open_gaps.count(session => were_covered.has(session))
   if reopened > 0 {
     toasts.show("{reopened.with_noun("lesson needs", "lessons need")} cover again.")
   }
 
-  outcome
+  was_allowed
 }
 
-pub fn apply(change: Change) -> ignorable Bool {
-  open_date = @date
-  edit_book(it => it.apply(open_date, change))
+pub fn edit_timetable(make_change: pure fn(edit School)) {
+  (from, covered) = (@today, @kept.cover_count())
+  edit_book(it => {
+    var revised = copy it.timetable
+    make_change(edit revised)
+    it.revise(revised, from)
+  })
+
+  lost = covered - @kept.cover_count()
+  if lost > 0 {
+    lessons = lost.with_noun("lesson", "lessons")
+    toasts.show("The cover for {lessons} no longer fits, and has been taken off.", kind: :warning)
+  }
 }
 
 pub fn undo_edit() {

@@ -35,3 +35,5 @@ pub fn table_rows(tab: BrowserTab, within: Str, columns: Int) -> List<Text> {
   cells = tab.texts(css("{within} tbody td:not([colspan])"))
   List.filled_by(cells.size / columns, row => cells[row * columns..(row + 1) * columns].join(" | "))
 }
+
+pub fn select_tab(tab: BrowserTab, label: Str) { tab.click(test_tabs.role(:tab, label)) }

@@ -3,6 +3,7 @@ pub table Screen | title: Str       | keys: Str {
   morning        | "Cover"          | "g c"
   papers         | "Notice & slips" | "g n"
   tallies        | "Term tallies"   | "g t"
+  timetable      | "Timetable"      | "g w"
 }
 
 pub var showing = Screen.morning

@@ -84,3 +84,5 @@ pub fn Book.forget_days_before(edit self, first_kept: Date) {
 pub fn Book.days_unlike(self, other: Book) -> List<Date> {
   Set.of(@days.keys() + other.days.keys()).keys().filter(date => @day(date) != other.day(date))
 }
+
+pub fn Book.cover_count(self) -> Int { @days.map((_, sheet) => sheet.covers.size).sum() }

@@ -115,6 +115,14 @@ pub fn School.classes(self) -> List<Text> {
   Set.of(@lessons().flat_map(lesson => lesson.classes)).keys().sorted_by(name => class_order(name))
 }
 
+pub fn School.subjects(self) -> List<Text> {
+  Set.of(@lessons().map(lesson => lesson.subject)).keys().sorted()
+}
+
+pub fn School.rooms(self) -> List<Text> {
+  Set.of(["{plan.staff_room}"] + @lessons().map(lesson => lesson.room).sorted()).keys()
+}
+
 // A key that sorts classes by their year, so that 7A comes before 10A.
 pub fn class_order(name: Str) -> (Int, Text) {
   (name.bytes.count(byte => byte.is_digit()), name.lower_ascii())
