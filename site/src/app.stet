@@ -1,5 +1,6 @@
 import icons { Icon }
 import site
+import widgets/dialog
 import widgets/tabs
 import widgets/toasts
 import widgets/tooltips
@@ -35,6 +36,7 @@ view Page() {
     </header>
     <main><tabs.Panel id="screens"><CurrentScreen/></tabs.Panel></main>
     <commands.Overlays/>
+    <dialog.ConfirmDialog/>
     <toasts.ToastList/>
     <tooltips.Tooltips/>
   </div>

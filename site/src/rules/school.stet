@@ -96,6 +96,13 @@ pub fn School.hire(edit self, take person: Person) -> StaffId {
   id
 }
 
+// Someone who had left comes back under their old id, and so with their old tally.
+pub fn School.find_or_hire(edit self, name: Str) -> StaffId {
+  id = @find(name) else return @hire(Person { name })
+  @staff[id].has_left = false
+  id
+}
+
 // Everyone who still works here, in order of name.
 pub fn School.current_staff(self) -> List<StaffId> {
   ids = @staff.filter_map((id, person) => if person.has_left { none } else { id })

@@ -1,7 +1,10 @@
 // The screen for looking at the stored timetable, and changing it.
+import icons { Icon }
+import widgets/dialog
 import widgets/tabs
 import ../office
-import ../rules/school { StaffId }
+import ../rules/school { Person, StaffId }
+import ./person_form { PersonForm }
 import ./week { Week }
 
 var chosen: StaffId? = none
@@ -9,14 +12,52 @@ var chosen: StaffId? = none
 live staff = office.timetable.current_staff()
 live selected = if @chosen is some(id) and @staff.has(id) { id } else { @staff.first() }
 
+action remove(id: StaffId) {
+  skip if running
+
+  name = office.timetable.name_of(id)
+  detail = "Their lessons leave the timetable. The cover that they gave before today still counts."
+  if await dialog.confirm(
+    "Has {name} left?",
+    detail: detail,
+    accept: "Remove {name}",
+    is_destructive: true,
+  ) {
+    office.edit_timetable(it => it.staff[id].has_left = true)
+  }
+}
+
 pub view Staffing() {
+  var is_adding = false
+
   <div class="screen">
     <header class="screen-head">
       <div>
         <h1>"Timetable"</h1>
         <p>"Choose a period to change it. Planning time is protected from cover."</p>
       </div>
+      <div class="row no-print">
+        <button class="primary" on.click={@is_adding = true}>
+          <Icon name={icons.user_plus}/>"Add a person"
+        </button>
+      </div>
     </header>
+    if @is_adding {
+      <PersonForm
+        editing={none}
+        person={Person { name: "", role: :substitute }}
+        on.close={@is_adding = false}
+        on.save={
+          @chosen = office.timetable.find(value)
+          @is_adding = false
+        }
+      />
+    }
+    if @staff.is_empty() {
+      <p class="panel empty">
+        "There are no staff yet. Import your timetable, or add people one at a time."
+      </p>
+    }
     if @selected is some(id) {
       <div class="staffing">
         <div class="panel no-print"><StaffList id={id}/></div>
@@ -45,6 +86,8 @@ view StaffList(id: StaffId) {
 }
 
 view PersonCard(id: StaffId) {
+  var is_editing = false
+
   person = office.timetable.staff.get(id) else return
 
   <header class="screen-head">
@@ -52,6 +95,20 @@ view PersonCard(id: StaffId) {
       <h2>{person.name}</h2>
       <p id="about">{(["{person.role.label}"] + person.subjects()).join(" · ")}</p>
     </div>
+    <div class="row no-print">
+      <button class="ghost" on.click={@is_editing = true}>
+        <Icon name={icons.pencil}/>"Edit details"
+      </button>
+      <button class="ghost" on.click={remove(id)}><Icon name={icons.user_minus}/>"Remove"</button>
+    </div>
   </header>
   <Week id={id}/>
+  if @is_editing {
+    <PersonForm
+      editing={id}
+      person={person}
+      on.save={@is_editing = false}
+      on.close={@is_editing = false}
+    />
+  }
 }

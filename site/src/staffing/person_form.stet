@@ -1,0 +1,81 @@
+// The dialog for adding a member of staff, or changing their details.
+import text_search
+import unicode
+import widgets/combobox { Option }
+import widgets/dialog
+import ../office
+import ../rules/school { Person, Role, School, StaffId }
+
+data Details { name: Text, role: Role, subjects: List<Text> }
+
+// Adding the name of someone who has left brings them back, with their tally.
+fn is_name_taken(timetable: School, name: Str, editing: StaffId?) -> Bool {
+  holder = timetable.find(name) else return false
+  if editing is some(id) { holder != id } else { not timetable.staff[holder].has_left }
+}
+
+fn save(details: Details, editing: StaffId?) {
+  office.edit_timetable(it => {
+    id = editing else it.find_or_hire(details.name)
+    it.staff[id] = Person {
+      ..it.staff[id],
+      name: details.name,
+      role: details.role,
+      other_subjects: details.subjects,
+    }
+  })
+}
+
+fn as_options(names: [Text]) -> List<Option> {
+  names.map(name => Option { value: name, label: name })
+}
+
+// `editing` is none for someone new. `on.save` is given the name that was saved.
+pub view PersonForm(editing: StaffId?, person: Person, on.save: Text, on.close) {
+  var details = Details { name: person.name, role: person.role, subjects: person.other_subjects }
+  var typed_subject = ""
+  live name = "{unicode.trim(@details.name)}"
+  live is_taken = is_name_taken(office.timetable, @name, editing)
+  live suggested =
+    office.timetable.subjects().filter(subject => text_search.contains(subject, @typed_subject))
+
+  <dialog.AlertDialog aria-labelledby="person-title" on.close={on.close()}>
+    <form
+      on.submit={
+        save(Details { ..@details, name: @name }, editing)
+        on.save(@name)
+      }
+    >
+      <h2 id="person-title">
+        if editing is none { "A new member of staff" } else { {person.name} }
+      </h2>
+      <label>"Name" <input autofocus autocomplete="off" value={edit @details.name}/></label>
+      if @is_taken {
+        <p class="danger" role="alert">
+          "Someone else has that name. Add an initial to tell them apart."
+        </p>
+      }
+      <label>
+        "Role"
+        <select value={edit @details.role}>
+          for role in Role.all { <option value={role.name}>{role.label}</option> }
+        </select>
+      </label>
+      <div class="stack" style.gap="0.375rem">
+        <label for="other-subjects">"Subjects they can teach, besides their own lessons"</label>
+        <combobox.MultiSelect
+          id="other-subjects"
+          allows_custom={true}
+          chosen={as_options(@details.subjects)}
+          options={as_options(@suggested)}
+          on.search={@typed_subject = value}
+          on.change={@details.subjects = value.map(option => option.value)}
+        />
+      </div>
+      <footer>
+        <button type="button" on.click={on.close()}>"Cancel"</button>
+        <button class="primary" disabled={@name.is_empty() or @is_taken}>"Save"</button>
+      </footer>
+    </form>
+  </dialog.AlertDialog>
+}
