@@ -1,0 +1,147 @@
+// The timetable as a CSV file, with a row for each period in which someone isn't free.
+import csv
+import unicode
+import ./school { Duty, Period, School, Slot, max_periods }
+import ./school_days { weekday_name, weekdays }
+import ./spellings { Spellings, split_names }
+
+const headings: List<Text> = ["Teacher", "Day", "Period", "Class", "Subject", "Room"]
+
+pub data FileProblem { message: Text }
+
+data Row {
+  number: Int,
+  teacher: Text,
+  day: Text,
+  period: Text,
+  class: Text,
+  subject: Text,
+  room: Text,
+}
+
+fn Row.problem(self, reason: Str) -> FileProblem {
+  FileProblem { message: "Row {@number}: {reason}" }
+}
+
+// Returns the school with the file's timetable in place of its own. People are matched by name. A
+// teacher who isn't in the file has left, but a substitute stays as they were.
+pub fn read_timetable(text: Str, current: School) -> School fails FileProblem {
+  rows = read_rows(text) catch csv.ParseError(error) {
+    fail FileProblem { message: "Line {error.line}: {error.kind.message()}." }
+  }
+
+  if rows.is_empty() {
+    fail FileProblem { message: "There are no rows under the headings." }
+  }
+
+  var revised = copy current, known = Spellings(current)
+  if current.staff.is_empty() { revised.period_count = 1 }
+  for _, edit person in revised.staff {
+    if person.role == :teacher { person.has_left = true }
+  }
+
+  ids = Map.of(
+    Set.of(rows.map(row => row.teacher)).keys(),
+    name => (name, revised.find_or_hire(name)),
+  )
+  for _, id in ids { revised.staff[id].week.clear() }
+  for row in rows {
+    if "{row.day}{row.period}{row.class}{row.subject}".is_empty() { continue }
+    slot = read_slot(row)
+    duty = combine(revised.duty(ids[row.teacher], slot), read_duty(row, edit known), edit known)
+      else fail row.problem("{row.teacher} already has something else in that period.")
+    revised.staff[ids[row.teacher]].set_duty(slot, duty)
+    revised.period_count = max(revised.period_count, slot.period)
+  }
+
+  revised
+}
+
+fn read_rows(text: Str) -> List<Row> {
+  separator = csv.guess_separator(text)
+  repaired = csv.repair(text, separator)
+  var reader = csv.named_reader(repaired, separator), rows = List<Row>()
+  reader.rename_columns(name => name.trim().lower_ascii())
+  if headings.first_where(heading => not reader.names.has(heading.lower_ascii())) is some(missing) {
+    fail FileProblem { message: "The first row has no “{missing}” heading." }
+  }
+
+  while reader.next() {
+    if reader.row.all(cell => cell.is_blank()) { continue }
+    [teacher, day, period, class, subject, room] =
+      headings.map(heading => cell_under(reader, heading)) else panic("there are six headings")
+    row = Row { number: reader.row_number, teacher, day, period, class, subject, room }
+    if teacher.is_empty() { fail row.problem("the teacher's name is missing.") }
+    rows.push(row)
+  }
+
+  rows
+}
+
+fn cell_under(reader: csv.Reader, heading: Str) -> Text {
+  csv.unescape_formula(unicode.trim(reader.get(heading.lower_ascii()) else ""))
+}
+
+fn read_slot(row: Row) -> Slot {
+  typed = row.day.lower_ascii()
+  weekday = weekdays.first_where(
+    it => typed.size >= 2 and weekday_name(it).lower_ascii().starts_with(typed)
+  ) else fail row.problem("“{row.day}” isn't a day from Monday to Friday.")
+  period = Period.of(row.period.to_int() else 0)
+    else fail row.problem("“{row.period}” isn't a period from 1 to {max_periods}.")
+  Slot { weekday, period }
+}
+
+fn read_duty(row: Row, edit known: Spellings) -> Duty {
+  classes = split_names(row.class)
+  if classes.is_empty() {
+    return match row.subject.lower_ascii() {
+      "planning" | "ppa" => :planning
+      "not in" | "off" => :off
+      "free" => :free
+      else => fail row.problem("with no class, the subject has to be Planning, Not in or Free.")
+    }
+  }
+
+  if row.subject.is_empty() or row.room.is_empty() {
+    fail row.problem("a lesson needs a subject and a room.")
+  }
+
+  :teaching(known.lesson(classes, row.subject, row.room))
+}
+
+// A lesson for several classes may have a row for each. Any other two duties clash.
+fn combine(earlier: Duty, added: Duty, edit known: Spellings) -> Duty? {
+  if earlier is :free or earlier == added { return added }
+  (first, second) = (try earlier.lesson(), try added.lesson())
+  if first.subject != second.subject or first.room != second.room { return none }
+  :teaching(known.lesson(first.classes + second.classes, first.subject, first.room))
+}
+
+pub fn write_timetable(timetable: School) -> Text {
+  var out = csv.Writer.for_people(',')
+  out.write_row(headings)
+  slots = weekdays.flat_map(weekday => timetable.periods().map(period => Slot { weekday, period }))
+  for id in timetable.current_staff() {
+    name = timetable.name_of(id)
+    busy = slots.filter(slot => timetable.duty(id, slot) != :free)
+    if busy.is_empty() { out.write_row([name, "", "", "", "", ""]) }
+    for slot in busy {
+      out.write_row(
+        [name, "{weekday_name(slot.weekday)}", "{slot.period}"]
+          + duty_cells(timetable.duty(id, slot))
+      )
+    }
+  }
+
+  out.take_text()
+}
+
+fn duty_cells(duty: Duty) -> List<Text> {
+  match duty {
+    :teaching(lesson) => [lesson.class_names(), lesson.subject, lesson.room]
+    :planning => ["", "Planning", ""]
+    :off => ["", "Not in", ""]
+    :free => ["", "Free", ""]
+  }
+}

@@ -1,0 +1,64 @@
+import ./sample { sample_school }
+import ./school { Person }
+import ./small_school { ann, games, small_school, sue }
+
+const top = "Teacher,Day,Period,Class,Subject,Room\n"
+
+fn problem_in(text: Str) -> Text {
+  _ = read_timetable(text, small_school()) catch problem { return problem.message }
+  ""
+}
+
+test "a timetable reads back as it was written" {
+  var timetable = each(small_school(), sample_school())
+  _ = timetable.hire(Person { name: "=O'Néill, \"Jo\"" })
+  expect read_timetable(write_timetable(timetable), timetable) == timetable
+
+  from_nothing = read_timetable(write_timetable(timetable), School { name: "New" })
+  expect write_timetable(from_nothing) == write_timetable(timetable)
+  expect from_nothing.period_count == timetable.period_count
+}
+
+test "a new timetable keeps people's ids and the substitutes, and drops the old lessons" {
+  revised = read_timetable("{top}ANN,tue,5,,ppa,\n,,,,,\n", small_school())
+  expect revised.current_staff() == [ann, sue] and revised.period_count == 5
+  expect revised.staff[ann].week.keys() == [Slot { weekday: 2, period: 5 }]
+  expect revised.duty(ann, Slot { weekday: 2, period: 5 }) == :planning
+  expect revised.staff[sue] == small_school().staff[sue]
+}
+
+test "two rows can make one lesson, whatever the separator, spelling and order of columns" {
+  text = "room; Teacher;DAY;Period;Class;Subject\r\ngym;Ann;Thu;1;8a;games\r\nGYM;ann;Thursday;1; 7a ;Games\r\n"
+  expect read_timetable(text, small_school()).duty(ann, Slot { weekday: 4, period: 1 })
+    == :teaching(games)
+}
+
+test "a mistake is refused with its row" {
+  (rows, message) = each(
+    ("", "There are no rows under the headings."),
+    (",Mon,1,7A,Art,A1", "Row 2: the teacher's name is missing."),
+    ("Ann,T,1,7A,Art,A1", "Row 2: “T” isn't a day from Monday to Friday."),
+    ("Ann,Mon,17,7A,Art,A1", "Row 2: “17” isn't a period from 1 to 16."),
+    ("Ann,Mon,1,7A,Art,", "Row 2: a lesson needs a subject and a room."),
+    (
+      "Ann,Mon,1,,Planing,",
+      "Row 2: with no class, the subject has to be Planning, Not in or Free.",
+    ),
+    (
+      "Ann,Mon,1,,Planning,\nAnn,Mon,1,,Free,",
+      "Row 3: Ann already has something else in that period.",
+    ),
+    (
+      "Ann,Mon,1,7A,Art,A1\nAnn,Mon,1,8A,Art,A2",
+      "Row 3: Ann already has something else in that period.",
+    ),
+  )
+  expect problem_in("{top}{rows}") == message
+}
+
+expect problem_in("Name,Day\n") == "The first row has no “Teacher” heading."
+expect problem_in("{top}\"Ann,Mon").starts_with("Line 2: ")
+
+test "any text is either read or refused" (text: Text) {
+  _ = problem_in(each(text, "{top}{text}", "{top}Ann,Mon,1,{text},Art,A1"))
+}
