@@ -11,10 +11,11 @@
   color: var(--chalk);
 }
 
-.masthead { display: flex; flex: 1 1 0; align-items: center; gap: 0.625rem; min-width: 13rem; white-space: nowrap; }
-.masthead :global(svg) { flex: none; width: 1.375rem; height: 1.375rem; color: var(--pencil); }
+.masthead { display: flex; flex: 1 1 0; flex-wrap: wrap; align-items: center; gap: 0.125rem 0.625rem; min-width: 13rem; padding-block: 0.25rem; }
+.masthead > :global(svg) { flex: none; width: 1.375rem; height: 1.375rem; color: var(--pencil); }
 .masthead b { font: 600 1.125rem var(--font-heading); }
-.masthead span { overflow: hidden; font-size: 0.8125rem; text-overflow: ellipsis; opacity: 0.8; }
+.masthead span { font-size: 0.8125rem; opacity: 0.8; }
+.sample { min-height: 1.5rem; border-radius: 1rem; background: var(--pencil); color: var(--chalkboard); }
 
 .tools { display: flex; }
 .tools button { color: inherit; }

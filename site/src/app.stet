@@ -10,6 +10,7 @@ import ./morning/morning { Morning }
 import ./office
 import ./papers/papers { Papers }
 import ./screens { Screen }
+import ./staffing/importing { ImportDialog }
 import ./staffing/staffing { Staffing }
 import ./term/term_tallies { TermTallies }
 
@@ -22,6 +23,7 @@ view Page() {
         <Icon name={icons.sunrise}/>
         <b>"Morning Cover Sheet"</b>
         <span>{office.timetable.name}</span>
+        <SampleNote/>
       </div>
       <tabs.Tabs
         id="screens"
@@ -50,6 +52,15 @@ view CurrentScreen() {
     :tallies => <TermTallies/>
     :timetable => <Staffing/>
   }
+}
+
+view SampleNote() {
+  var is_importing = false
+
+  if office.kept.is_sample {
+    <button class="small sample" on.click={@is_importing = true}>"Sample: use your own"</button>
+  }
+  if @is_importing { <ImportDialog on.close={@is_importing = false}/> }
 }
 
 view Tools() {

@@ -44,6 +44,8 @@ pub data School {
 
 pub School is Json
 
+pub fn empty() -> School { School { name: "Our school" } }
+
 pub fn is_same_name(a: Str, b: Str) -> Bool { a == b or unicode.name_key(a) == unicode.name_key(b) }
 
 pub fn Lesson.class_names(self) -> Text { @classes.join(" + ") }

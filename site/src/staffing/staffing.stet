@@ -4,6 +4,7 @@ import widgets/dialog
 import widgets/tabs
 import ../office
 import ../rules/school { Person, StaffId }
+import ./importing { ImportDialog, export_timetable }
 import ./person_form { PersonForm }
 import ./week { Week }
 
@@ -29,6 +30,7 @@ action remove(id: StaffId) {
 
 pub view Staffing() {
   var is_adding = false
+  var is_importing = false
 
   <div class="screen">
     <header class="screen-head">
@@ -37,11 +39,14 @@ pub view Staffing() {
         <p>"Choose a period to change it. Planning time is protected from cover."</p>
       </div>
       <div class="row no-print">
+        <button on.click={export_timetable()}><Icon name={icons.download}/>"Export"</button>
+        <button on.click={@is_importing = true}><Icon name={icons.upload}/>"Import"</button>
         <button class="primary" on.click={@is_adding = true}>
           <Icon name={icons.user_plus}/>"Add a person"
         </button>
       </div>
     </header>
+    if @is_importing { <ImportDialog on.close={@is_importing = false}/> }
     if @is_adding {
       <PersonForm
         editing={none}

@@ -1,0 +1,103 @@
+// The dialog for taking in a timetable file. It says what the file would do before it's used.
+import browser
+import uploads
+import widgets/dialog
+import widgets/toasts
+import ../office
+import ../rules/book { Book }
+import ../rules/school { School }
+import ../rules/timetable_file { read_timetable, write_timetable }
+
+const example = """
+  Teacher,Day,Period,Class,Subject,Room
+  Amara Okafor,Mon,1,9A,Maths,M1
+  Amara Okafor,Mon,2,,Planning,
+  Kofi Asante,Mon,1,7A + 7B,PE,Gym
+  Kofi Asante,Fri,6,,Not in,
+  """
+
+type Preview = no_file | refused(reason: Text) | ready(School)
+
+// Nothing of the sample school is carried over into a real one.
+live current = if office.kept.is_sample { school.empty() } else { office.timetable }
+
+fn preview_of(text: Str) -> Preview {
+  :ready(read_timetable(text, @current) catch problem { return :refused(problem.message) })
+}
+
+fn adopt(imported: School) {
+  if office.kept.is_sample {
+    office.edit_book(it => it = Book(imported))
+  } else {
+    office.edit_timetable(it => it = copy imported)
+  }
+
+  toasts.show("The timetable is in. Bell times and the site plan are on the School screen.")
+}
+
+pub fn export_timetable() {
+  // Without the byte-order mark, Excel garbles accents.
+  Files.download(File(["\u{feff}", write_timetable(office.timetable)], "timetable.csv"))
+}
+
+pub view ImportDialog(on.close) {
+  var file_name: Text? = none
+  var contents: Text? = none
+  live preview: Preview = match (@file_name, @contents) {
+    (none, _) => :no_file
+    (_, none) => :refused("It isn't UTF-8 text. Save it from the spreadsheet as “CSV UTF-8”.")
+    (_, some(text)) => preview_of(text)
+  }
+
+  action open_file(files: List<File>) {
+    restart if running
+
+    file = files.first() else return
+    @contents = await Files.read_text(file)
+    @file_name = Files.name(file)
+  }
+
+  <dialog.Dialog aria-labelledby="import-title" on.close={on.close()}>
+    <form
+      on.submit={
+        if @preview is :ready(imported) { adopt(copy imported) }
+        on.close()
+      }
+    >
+      <h2 id="import-title">"Import your timetable"</h2>
+      <p>
+        "Save it as a CSV file like this one. A period with no row is free. The file stays on this computer."
+      </p>
+      <pre>{example}</pre>
+      <uploads.DropZone class="empty" on.files={open_file(value)}>
+        <p>{@file_name else "Drop the file here, or"}</p>
+        <uploads.FileButton accept=".csv,.tsv,.txt" multiple={false} on.files={open_file(value)}>
+          "Choose a file"
+        </uploads.FileButton>
+      </uploads.DropZone>
+      match @preview {
+        :no_file => {}
+        :refused(reason) => <p class="alert danger" role="alert">{reason}</p>
+        :ready(imported) => <p class="alert success" role="alert">
+          "{summary(imported)} {losses(imported)}"
+        </p>
+      }
+      <footer>
+        <button type="button" on.click={on.close()}>"Cancel"</button>
+        <button class="primary" disabled={@preview is not :ready(_)}>"Use this timetable"</button>
+      </footer>
+    </form>
+  </dialog.Dialog>
+}
+
+fn summary(imported: School) -> Text {
+  people = imported.current_staff().size.with_noun("person", "people")
+  "That makes {people} and {imported.classes().size.with_noun("class", "classes")}."
+}
+
+fn losses(imported: School) -> Text {
+  if office.kept.is_sample { return "The sample school and its cover will be erased." }
+  leavers = @current.current_staff().filter(id => imported.staff[id].has_left)
+  if leavers.is_empty() { return "Tallies are kept." }
+  "These teachers aren't in it, and will be removed: {leavers.map(id => imported.name_of(id)).join(", ")}."
+}

@@ -1,0 +1,52 @@
+import test_tabs { BrowserTab, css, open_tab }
+import ../pages { covers, open_without, pick, select_tab }
+
+with test_tabs
+
+const two_teachers = """
+  Teacher,Day,Period,Class,Subject,Room
+  Ann,Mon,1,7A,Maths,M1
+  Ann,Mon,2,8A,Maths,M1
+  Cat,Mon,1,,Planning,
+  """
+
+fn drop_file(tab: BrowserTab, contents: [u8]) -> Text {
+  name = "{contents.size}.csv"
+  tab.add_file(name, "text/csv", contents)
+  tab.drop_files(css(".drop-zone"), [name])
+  tab.texts(css("dialog .alert")).join("")
+}
+
+test "a first import leaves nothing of the sample" {
+  tab = open_tab("/")
+  tab.click("Sample: use your own")
+  expect drop_file(tab, two_teachers)
+    == "That makes 2 people and 2 classes. The sample school and its cover will be erased."
+  tab.click("Use this timetable")
+  expect tab.texts(css(".register li label")) == ["Ann", "Cat", "7A", "8A"]
+  expect tab.count(css(".out")) == 0 and not tab.is_visible("Sample: use your own")
+}
+
+test "a later import names the leavers, and keeps only the cover that still fits" {
+  tab = open_without(["Ann"])
+  for name in ["Cat", "Sue"] { pick(tab, name) }
+  select_tab(tab, "Timetable")
+  tab.click("Import")
+  expect drop_file(tab, two_teachers).ends_with("will be removed: Ben, Dev.")
+  tab.click("Use this timetable")
+  select_tab(tab, "Cover")
+  expect covers(tab) == ["Needs cover", "Sue"]
+}
+
+test "a bad file can't be used, even after a good one" {
+  tab = open_without([])
+  select_tab(tab, "Timetable")
+  tab.click("Export")
+  tab.click("Import")
+  expect drop_file(tab, tab.downloads()[0].body)
+    == "That makes 5 people and 3 classes. Tallies are kept."
+  expect drop_file(tab, "{two_teachers}\nCat,Sat,1,,Off,")
+    == "Row 5: “Sat” isn't a day from Monday to Friday."
+  expect drop_file(tab, [0xe9]).starts_with("It isn't UTF-8 text.")
+  expect tab.is_disabled("Use this timetable")
+}
