@@ -33,3 +33,5 @@ main > :global([role="tabpanel"]) { margin: 0; padding: 0; outline: none; }
   .bar :global([role="tablist"]) { order: 1; width: 100%; gap: 0; }
   .bar :global([role="tab"]) { padding-inline: 0.5rem; font-size: 0.8125rem; }
 }
+
+.storage-warning { margin: 1rem 1.25rem 0; }

@@ -10,6 +10,7 @@ import ./morning/morning { Morning }
 import ./office
 import ./papers/papers { Papers }
 import ./screens { Screen }
+import ./setup/setup { Setup }
 import ./staffing/importing { ImportDialog }
 import ./staffing/staffing { Staffing }
 import ./term/term_tallies { TermTallies }
@@ -36,6 +37,7 @@ view Page() {
       </tabs.Tabs>
       <Tools/>
     </header>
+    <StorageWarning/>
     <main><tabs.Panel id="screens"><CurrentScreen/></tabs.Panel></main>
     <commands.Overlays/>
     <dialog.ConfirmDialog/>
@@ -51,7 +53,19 @@ view CurrentScreen() {
     :papers => <Papers/>
     :tallies => <TermTallies/>
     :timetable => <Staffing/>
+    :school => <Setup/>
   }
+}
+
+view StorageWarning() {
+  if not office.has_save_failed and not office.is_unreadable { return }
+  <p class="alert danger storage-warning no-print" role="alert">
+    if office.has_save_failed {
+      "Changes aren't being saved. Back up on the School screen before you close this page, and erase earlier terms to make room."
+    } else {
+      "Your saved records couldn't be read, so this is the sample. Restore a backup on the School screen."
+    }
+  </p>
 }
 
 view SampleNote() {

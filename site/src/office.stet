@@ -16,8 +16,15 @@ pub var date = first_school_day_from(date_now())
 
 var history = undo.History<Book>.new(max_steps: 50)
 
-live saved = storage.slot("cover-book", sample_book(@today), on.outside_change: @history.clear())
+live saved = storage.slot(
+  "cover-book",
+  sample_book(@today),
+  shows_notice: false,
+  on.outside_change: @history.clear(),
+)
 
+pub live has_save_failed = @saved.has_failed
+pub live is_unreadable = @saved.is_unreadable
 pub live can_undo = @history.can_undo()
 pub live can_redo = @history.can_redo()
 pub live kept = @saved.value

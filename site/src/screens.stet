@@ -4,6 +4,7 @@ pub table Screen | title: Str       | keys: Str {
   papers         | "Notice & slips" | "g n"
   tallies        | "Term tallies"   | "g t"
   timetable      | "Timetable"      | "g w"
+  school         | "School"         | "g s"
 }
 
 pub var showing = Screen.morning

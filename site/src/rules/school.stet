@@ -120,6 +120,17 @@ pub fn School.lessons(self) -> List<Lesson> {
   lessons
 }
 
+pub fn School.last_period_taught(self) -> Period {
+  var last: Period = 1
+  for id, person in @staff {
+    for slot, _ in person.week {
+      if @duty(id, slot) is :teaching(_) { last = max(last, slot.period) }
+    }
+  }
+
+  last
+}
+
 pub fn School.classes(self) -> List<Text> {
   Set.of(@lessons().flat_map(lesson => lesson.classes)).keys().sorted_by(name => class_order(name))
 }

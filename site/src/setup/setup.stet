@@ -1,0 +1,74 @@
+// The screen for the things that are set once.
+import time { TimeOfDay }
+import widgets/toasts
+import ../office
+import ../rules/school { Period, max_periods }
+import ./records { Records }
+
+// Once it has a name of its own, the sample is someone's real school, which an import mustn't
+// erase.
+fn rename(typed: Str) {
+  if typed.is_blank() { return }
+  from = office.today
+  office.edit_book(it => {
+    it.revise(school.School { ..it.timetable, name: typed.trim() }, from)
+    it.is_sample = false
+  })
+}
+
+// A lesson in a period that had gone would never be listed for cover.
+fn set_period_count(count: Period) {
+  last = office.timetable.last_period_taught()
+  if count < last {
+    return toasts.show("There are still lessons in period {last}.", kind: :warning)
+  }
+
+  office.edit_timetable(it => it.period_count = count)
+}
+
+fn set_bell(period: Period, start: TimeOfDay?) {
+  office.edit_timetable(it => if start is some(bell) {
+    it.bells[period] = bell
+  } else {
+    it.bells.swap_remove(period)
+  })
+}
+
+pub view Setup() {
+  <div class="screen">
+    <header class="screen-head">
+      <div>
+        <h1>"School"</h1>
+        <p>"Changes here are saved as you make them."</p>
+      </div>
+    </header>
+    <div class="setup">
+      <div class="side"><SchoolDay/><Records/></div>
+    </div>
+  </div>
+}
+
+view SchoolDay() {
+  <section class="panel">
+    <h2>"The school day"</h2>
+    <label>"School name" <input value={office.timetable.name} on.change={rename(value)}/></label>
+    <label>
+      "Periods in a day"
+      <select value={office.timetable.period_count} on.change={set_period_count(value)}>
+        for count in 1..=max_periods { <option value={count}>"{count}"</option> }
+      </select>
+    </label>
+    <div class="bells">
+      for period in office.timetable.periods() {
+        <label>
+          "Period {period} starts"
+          <input
+            type="time"
+            value={office.timetable.bells.get(period)}
+            on.change={set_bell(period, value)}
+          />
+        </label>
+      }
+    </div>
+  </section>
+}

@@ -1,0 +1,61 @@
+import test_tabs { css }
+import ../pages { covers, open_without, pick, select_tab, tick }
+
+with test_tabs
+
+test "the school's name and bells show on the sheet" {
+  tab = open_without(["Ann"])
+  select_tab(tab, "School")
+  tab.type("School name", "Hill School")
+  tab.type("Period 1 starts", "08:05")
+  tab.type("Period 2 starts", "")
+  tab.type("School name", " ")
+  select_tab(tab, "Cover")
+  expect tab.is_visible("Hill School")
+  expect tab.texts(css(".period h3")) == ["Period 1 · 8:05", "Period 2"]
+}
+
+test "the day can't lose a period that has lessons, and an absence covers a period that's added" {
+  tab = open_without(["Ann"])
+  select_tab(tab, "School")
+  tab.type("Periods in a day", "2")
+  expect tab.is_visible("There are still lessons in period 3.")
+    and tab.value("Periods in a day") == "3"
+  tab.type("Periods in a day", "4")
+  select_tab(tab, "Cover")
+  expect tab.attribute("Ann is out in period 4", "aria-pressed") == "true"
+}
+
+test "a backup brings everything back, and any other file is refused" {
+  tab = open_without(["Ann"])
+  pick(tab, "Cat")
+  select_tab(tab, "School")
+  for label in ["Back up", "Start afresh", "Replace them"] { tab.click(label) }
+  expect tab.is_visible("Our school")
+
+  tab.add_file("other.json", "application/json", "[]")
+  tab.type(css("input[type=file]"), "other.json")
+  expect tab.is_visible("That isn't a backup from this page.")
+  tab.add_file("backup.json", "application/json", tab.downloads()[0].body)
+  tab.type(css("input[type=file]"), "backup.json")
+  tab.click("Replace them")
+  select_tab(tab, "Cover")
+  expect covers(tab) == ["Cat", "Needs cover"]
+}
+
+test "declining to start afresh keeps the school" {
+  tab = open_without([])
+  select_tab(tab, "School")
+  for label in ["Start afresh", "Cancel"] { tab.click(label) }
+  expect tab.value("School name") == "Small School"
+}
+
+test "the page says when what was saved can't be read, and when it can't save" {
+  tab = open_without([])
+  tab.store(:local, "cover-book", "damaged")
+  tab.reload()
+  expect tab.has_text(css(".storage-warning"), "couldn't be read")
+  tab.set_storage_full(true)
+  tick(tab, "7A")
+  expect tab.has_text(css(".storage-warning"), "aren't being saved")
+}
