@@ -13,6 +13,18 @@ pub data Square { column: Int, row: Int } where 0 <= column < columns and 0 <= r
 pub data Place { square: Square, floor: Floor = 0 }
 pub data Plan { rooms: Map<Text, Place> = Map() }
 
+pub fn Plan.room_at(self, square: Square) -> Text? {
+  for room, place in @rooms {
+    if place.square == square { return room }
+  }
+
+  none
+}
+
+pub fn Plan.move_room(edit self, room: Str, square: Square) {
+  @rooms.get_or_insert(room, Place { square }).square = square
+}
+
 // People follow corridors, so a walk goes along the squares and never across them. It's none if
 // either room isn't on the plan.
 pub fn Plan.metres(self, from: Str, to: Str) -> Int? {

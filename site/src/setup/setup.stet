@@ -3,6 +3,7 @@ import time { TimeOfDay }
 import widgets/toasts
 import ../office
 import ../rules/school { Period, max_periods }
+import ./plan_editor { PlanEditor }
 import ./records { Records }
 
 // Once it has a name of its own, the sample is someone's real school, which an import mustn't
@@ -44,6 +45,7 @@ pub view Setup() {
     </header>
     <div class="setup">
       <div class="side"><SchoolDay/><Records/></div>
+      <PlanEditor/>
     </div>
   </div>
 }
