@@ -73,7 +73,7 @@ fn revised(sheet: Day, before: School, after: School, today: Date) -> Day {
   if sheet.date >= today { return settled }
 
   still_matches = sheet.covers.all((session, _) => settled.covers.has(session))
-    and sheet.gaps(before) == sheet.gaps(after)
+    and sheet.missed(before) == sheet.missed(after)
   Day { ..sheet, is_filed: not still_matches }
 }
 

@@ -82,7 +82,7 @@ pub fn Day.open_gaps(self, school: School) -> List<Session> {
 }
 
 // The lessons that at least one teacher is absent from.
-fn Day.missed(self, school: School) -> Set<Session> {
+pub fn Day.missed(self, school: School) -> Set<Session> {
   claim every id: StaffId {
     every session: Session {
       if @absent.has(id, session.period) and @is_teacher_of(school, id, session) {

@@ -17,12 +17,10 @@ fn is_name_taken(timetable: School, name: Str, editing: StaffId?) -> Bool {
 fn save(details: Details, editing: StaffId?) {
   office.edit_timetable(it => {
     id = editing else it.find_or_hire(details.name)
-    it.staff[id] = Person {
-      ..it.staff[id],
-      name: details.name,
-      role: details.role,
-      other_subjects: details.subjects,
-    }
+    edit person = it.staff[id]
+    person.name = details.name
+    person.role = details.role
+    person.other_subjects = details.subjects
   })
 }
 
