@@ -20,8 +20,14 @@ pub fn Away.has<Who: Key>(self, who: Who, period: Period) -> Bool {
 pub fn Away.mark<Who: Key + Copy>(edit self, who: Who, when: When) {
   from who
 
+  claim every period: Period { @has(who, period) or not when.includes(period) }
+
   edit periods = @periods.get_or_insert(who, Set())
   for period in 1..=max_periods {
+    invariant every done: Period {
+      done >= period or periods.has(done) or not when.includes(done)
+    }
+
     if when.includes(period) { periods.add(period) }
   }
 }

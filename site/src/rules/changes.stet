@@ -1,7 +1,7 @@
 // The things that the secretary can do to a day's sheet, and what each of them does to its cover.
 import ./away { When }
 import ./day { Day, Session }
-import ./school { School, StaffId }
+import ./school { Period, School, StaffId }
 
 pub type Change =
   | mark_absent(StaffId, When)
@@ -40,6 +40,10 @@ pub fn apply(edit sheet: Day, timetable: School, change: Change) -> Bool {
   // Someone who is marked absent, even for one period, is left with no cover that day.
   claim if change is :mark_absent(id, _) {
     every _, holder in sheet.covers { holder != id }
+  }
+
+  claim if change is :mark_absent(id, when) {
+    every period: Period { sheet.absent.has(id, period) or not when.includes(period) }
   }
 
   // An assignment is made just when it's allowed, and touches no other lesson.

@@ -73,8 +73,31 @@ pub fn Day.can_cover(self, school: School, id: StaffId, session: Session) -> Boo
 // Every lesson that needs cover, whether or not it has any yet, in order of period and class.
 pub fn Day.gaps(self, school: School) -> List<Session> {
   claim every session: Session { result.has(session) == @needs_cover(school, session) }
+  claim every session: Session { result.has(session) == is_left_alone(school, self, session) }
 
   in_order(@missed(school).keys().filter(session => @needs_cover(school, session)))
+}
+
+// Some children are in school for this lesson, and none of its teachers is. This reads the saved
+// data directly, and shares no helper with the code that it judges.
+spec fn is_left_alone(school: School, sheet: Day, session: Session) -> Bool {
+  period = session.period
+  slot = Slot { weekday: sheet.date.weekday(), period }
+  has_pupils = any class in session.lesson.classes {
+    not (sheet.trips.periods.get(class) is some(away) and away.has(period))
+  }
+
+  is_timetabled = any _, person in school.staff {
+    not person.has_left and person.week.get(slot) == :teaching(session.lesson)
+  }
+
+  has_adult = any id, person in school.staff {
+    not person.has_left
+      and person.week.get(slot) == :teaching(session.lesson)
+      and not (sheet.absent.periods.get(id) is some(out) and out.has(period))
+  }
+
+  period <= school.period_count and is_timetabled and has_pupils and not has_adult
 }
 
 pub fn Day.open_gaps(self, school: School) -> List<Session> {

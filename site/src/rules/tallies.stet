@@ -15,6 +15,7 @@ pub fn Term.has(self, date: Date) -> Bool {
 
 pub fn term_of(date: Date, starts: Set<Date>) -> Term {
   claim result.has(date)
+  claim every start in starts { not result.has(start) or result.start == start }
 
   Term {
     start: starts.keys().filter(start => start <= date).max(),
@@ -27,24 +28,46 @@ pub fn covers_by(sheet: Day, id: StaffId) -> Int {
 }
 
 // The number of lessons in the term whose cover is this person.
-spec fn lessons_covered(kept: Book, term: Term, id: StaffId) -> Int {
-  kept.days.values().sum(sheet => if term.has(sheet.date) { covers_by(sheet, id) } else { 0 })
+spec fn lessons_covered(sheets: [Day], term: Term, id: StaffId) -> Int {
+  sheets.sum(sheet => if term.has(sheet.date) { covers_by(sheet, id) } else { 0 })
 }
 
 pub type Tallies { counts: Map<StaffId, Int> }
 
 pub fn Tallies.of(self, id: StaffId) -> Int { @counts.get(id) else 0 }
 
-pub fn Tallies.new(kept: Book, term: Term) -> Tallies {
-  claim every id: StaffId { result.of(id) == lessons_covered(kept, term, id) }
+spec fn all_covered(sheets: [Day], term: Term) -> Int {
+  sheets.sum(sheet => if term.has(sheet.date) { sheet.covers.size } else { 0 })
+}
 
-  var counts = Map<StaffId, Int>()
-  for _, sheet in kept.days {
-    if not term.has(sheet.date) { continue }
-    for _, holder in sheet.covers { counts.get_or_insert(holder, 0) += 1 }
+pub fn Tallies.new(kept: Book, term: Term) -> Tallies {
+  claim every id: StaffId {
+    result.of(id) == lessons_covered(kept.days.values(), term, id)
   }
 
-  Tallies { counts }
+  // Between them, the tallies have each of the term's covered lessons exactly once.
+  claim result.counts.values().sum() == all_covered(kept.days.values(), term)
+
+  sheets = kept.days.values()
+  var counted = Tallies { counts: Map() }
+  for at, sheet in sheets {
+    invariant every id: StaffId { counted.of(id) == lessons_covered(sheets[..at], term, id) }
+    invariant counted.counts.values().sum() == all_covered(sheets[..at], term)
+
+    if term.has(sheet.date) { counted.add(sheet.covers.values()) }
+  }
+
+  counted
+}
+
+fn Tallies.add(edit self, holders: [StaffId]) {
+  claim every id: StaffId {
+    @of(id) == (old self).of(id) + holders.count(holder => holder == id)
+  }
+
+  claim @counts.values().sum() == (old @counts).values().sum() + holders.size
+
+  for id in holders { @counts.get_or_insert(id, 0) += 1 }
 }
 
 // Giving someone a lesson adds one to their tally, and takes one from whoever had it before. No
@@ -61,7 +84,8 @@ pub proof fn assigning_moves_one_count(
   claim if changed(before, date, :assign(session, chosen)) is some(after) {
     gained = if anyone == chosen { 1 } else { 0 }
     lost = if before.day(date).covers.get(session) == anyone { 1 } else { 0 }
-    lessons_covered(after, term, anyone) == lessons_covered(before, term, anyone) + gained - lost
+    lessons_covered(after.days.values(), term, anyone)
+      == lessons_covered(before.days.values(), term, anyone) + gained - lost
   }
 }
 
