@@ -1,5 +1,7 @@
+import json
 import test_tabs { css, open_tab, wait }
 import ./pages { open_without, progress }
+import ./rules/book { Book }
 
 with test_tabs
 
@@ -32,4 +34,12 @@ test "a page that's left open overnight turns to the new day" {
   wait(22h)
   expect tab.texts(css("h1")) == ["Tuesday, March 2, 2027"]
   expect progress(tab) == "No lessons need cover."
+}
+
+test "random use of any screen leaves a book that can be read" {
+  set_time_limit(120s)
+  tab = open_without(["Ann", "8A"])
+  pages.select_tab(tab, each("Cover", "Notice & slips", "Term tallies", "Timetable", "School"))
+  tab.run_random_steps(60)
+  expect json.try_decode<Book>(tab.stored(:local, "cover-book") else "") is not none
 }
