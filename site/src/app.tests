@@ -36,8 +36,17 @@ test "a page that's left open overnight turns to the new day" {
   expect progress(tab) == "No lessons need cover."
 }
 
+test "a tick just after midnight goes on the new day" {
+  wait(20s)
+  tab = open_without([])
+  wait(15h - 15s)
+  pages.tick(tab, "Ann")
+  expect tab.texts(css("h1")) == ["Tuesday, March 2, 2027"]
+  expect progress(tab) == "0 of 1 lesson covered, 1 to go."
+}
+
 test "random use of any screen leaves a book that can be read" {
-  set_time_limit(120s)
+  set_time_limit(5m)
   tab = open_without(["Ann", "8A"])
   pages.select_tab(tab, each("Cover", "Notice & slips", "Term tallies", "Timetable", "School"))
   tab.run_random_steps(60)

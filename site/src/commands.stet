@@ -25,7 +25,7 @@ type Overlay = help | palette
 var listener = shortcuts.Listener()
 var overlay: Overlay? = none
 
-live available = morning_commands() + screen_commands() + general_commands()
+live available = morning_commands() + day_commands() + screen_commands() + general_commands()
 
 fn command(id: Action, keys: Keys, label: Str) -> Command<Action> { Command { id, keys, label } }
 
@@ -49,14 +49,21 @@ fn morning_commands() -> List<Command<Action>> {
   listed
 }
 
+// The day only changes where it can be seen.
+fn day_commands() -> List<Command<Action>> {
+  if screens.showing is not (:morning | :papers) { return [] }
+  [
+    command(:previous_day, "[", "Go to the day before"),
+    command(:next_day, "]", "Go to the day after"),
+  ]
+}
+
 fn screen_commands() -> List<Command<Action>> {
   Screen.all.map(screen => command(:go_to(screen), "{screen.keys}", "Go to {screen.title}"))
 }
 
 fn general_commands() -> List<Command<Action>> {
   [
-    command(:previous_day, "[", "Go to the day before"),
-    command(:next_day, "]", "Go to the day after"),
     command(:undo, "mod+z", "Undo the last change"),
     command(:redo, "mod+shift+z", "Redo it"),
     command(:show(:palette), "mod+k", "Find a command"),

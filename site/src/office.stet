@@ -38,13 +38,24 @@ pub live term_tallies = Tallies(@kept, @term)
 fn date_now() -> Date { locale.local_date(Clock.now()) else time.date(Clock.now()) }
 
 // An office computer is left on overnight, and the morning's absences mustn't go on yesterday.
-task follow_the_calendar {
+fn follow_the_calendar() {
+  if date_now() == @today { return }
+  @today = date_now()
+  open_day(@today)
+}
+
+task watch_the_clock {
   loop {
     await sleep(30s)
-    if date_now() != @today {
-      @today = date_now()
-      open_day(@today)
-    }
+    follow_the_calendar()
+  }
+}
+
+// Timers stop while a computer sleeps, so someone may get to the page before the next one does.
+task watch_for_waking {
+  loop {
+    await Window.wait_for(["focus", "pointerdown", "keydown"])
+    follow_the_calendar()
   }
 }
 
@@ -96,8 +107,8 @@ pub fn redo_edit() {
   if @history.redo(edit version) { show_version(version) }
 }
 
-// If that changes one day's sheet, the day is opened, so that nothing is undone out of sight.
+// If that changes just one day's sheet, the day is opened, so that nothing is undone out of sight.
 fn show_version(version: Book) {
-  if version.days_unlike(@kept) is [changed] { @date = changed }
+  if version.timetable == @timetable and version.days_unlike(@kept) is [changed] { @date = changed }
   @saved.set(version)
 }

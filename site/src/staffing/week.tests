@@ -71,3 +71,13 @@ test "yesterday's cover is filed, and not lost, when its lesson leaves the timet
   expect progress(tab) == "1 lesson was covered."
   expect pages.table_rows(tab, ".covered-lessons", 5) == ["Mar 1, 2027 | 1 | 7A Maths | M1 | Cat"]
 }
+
+test "neither Undo nor a stray key changes the open day from this screen" {
+  tab = open_without(["Ann"])
+  test_tabs.wait(22h)
+  open_slot(tab, "Ann", "Monday period 1: 7A Maths")
+  for label in ["Free", "Save", "Undo"] { tab.click(label) }
+  tab.press("[")
+  select_tab(tab, "Cover")
+  expect tab.texts(css("h1")) == ["Tuesday, March 2, 2027"]
+}
