@@ -9,6 +9,7 @@ import ./screens { Screen }
 type Action =
   | find_absentee
   | move_lesson(step: Int)
+  | leave_field
   | find_cover
   | assign(index: Int)
   | reopen
@@ -36,7 +37,7 @@ fn morning_commands() -> List<Command<Action>> {
     command(:move_lesson(1), "down", "Next lesson"),
     command(:move_lesson(-1), "up", "Previous lesson"),
     command(:find_cover, "c", "Choose cover by name"),
-    command(:move_lesson(0), "escape", "Back to the lessons"),
+    command(:leave_field, "escape", "Back to the lessons"),
     command(:reopen, "r", "Reopen this lesson"),
     command(:fill, "f", "Fill the open lessons"),
   ]
@@ -75,6 +76,7 @@ fn perform(chosen: Action) {
   match chosen {
     :find_absentee => Window.focus("register-search")
     :move_lesson(step) => picking.move_by(step)
+    :leave_field => picking.focus_selected()
     :find_cover => Window.focus("cover-search")
     :assign(index) => {
       picking.assign_numbered(index)

@@ -9,7 +9,7 @@ live day_lines = lines_for(office.timetable, office.sheet)
 
 pub view Lessons() {
   <section class="panel lessons" aria-labelledby="lessons-title">
-    <h2 id="lessons-title">"Lessons without their teacher"</h2>
+    <h2 id="lessons-title" tabindex="-1">"Lessons without their teacher"</h2>
     <div class="meter" aria-hidden="true">
       for line in @day_lines { <span class.covered={line.cover is not none}></span> }
     </div>
@@ -18,7 +18,11 @@ pub view Lessons() {
         <div class="empty">
           <Icon name={icons.coffee}/>
           <p>
-            "Every lesson has its teacher. Tick someone as absent, and their lessons appear here."
+            if office.timetable.staff.is_empty() {
+              "There are no staff yet. Add them on the Timetable screen."
+            } else {
+              "Every lesson has its teacher. Tick someone as absent, and their lessons appear here."
+            }
           </p>
         </div>
       }

@@ -27,7 +27,9 @@ pub fn select(session: Session) { @chosen = session }
 
 pub fn select_first_open() { @chosen = none }
 
-pub fn focus_selected() { Window.focus("selected-lesson") }
+pub fn focus_selected() {
+  Window.focus(if @selected is none { "lessons-title" } else { "selected-lesson" })
+}
 
 pub fn move_by(step: Int) {
   at = office.gaps.find(@selected else return) else return

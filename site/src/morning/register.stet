@@ -6,10 +6,14 @@ import ../office
 import ../rules/away { When }
 import ../rules/changes { Change }
 import ../rules/school { Period, StaffId }
+import ../rules/school_days { previous_school_day, weekday_name }
 import ./picking
 
 type Entry = person(StaffId) | class(Text)
 
+var last_typed: Entry? = none
+
+live day_before = office.kept.day(previous_school_day(office.date))
 live people = office.timetable.current_staff().map(id => Entry.person(id))
 live classes = office.timetable.classes().map(name => Entry.class(name))
 
@@ -25,6 +29,11 @@ fn periods_out(entry: Entry) -> List<Period> {
     :person(id) => office.sheet.absent.has(id, period)
     :class(name) => office.sheet.trips.has(name, period)
   })
+}
+
+// An illness often lasts, so the secretary is reminded of who ended the last day absent.
+fn was_absent_last(entry: Entry) -> Bool {
+  entry is :person(id) and @day_before.absent.has(id, office.timetable.period_count)
 }
 
 fn mark(entry: Entry, when: When, is_out: Bool) {
@@ -53,6 +62,12 @@ pub view Register() {
 }
 
 // A pick only ever ticks, so that a name that's entered twice isn't marked present again.
+fn tick_by_name(entry: Entry) {
+  if periods_out(entry).is_empty() { mark(entry, :all_day, true) }
+  @last_typed = entry
+  Window.scroll_into_view("last-typed")
+}
+
 view Search() {
   var typed = ""
   live matches = if @typed.is_blank() { [] } else { named(@typed.trim()) }
@@ -67,7 +82,7 @@ view Search() {
     on.input={@typed = value}
     on.keydown={if @typed.is_empty() { commands.press_in_empty_field(event) }}
     on.pick={
-      if periods_out(value).is_empty() { mark(value, :all_day, true) }
+      tick_by_name(value)
       @typed = ""
     }
   >
@@ -96,7 +111,7 @@ view EntryRow(entry: Entry) {
   live name = name_of(entry)
   live out = periods_out(entry)
 
-  <li class.out={not @out.is_empty()}>
+  <li class.out={not @out.is_empty()} id={if @last_typed == entry { "last-typed" }}>
     <label>
       <input
         type="checkbox"
@@ -118,6 +133,8 @@ view EntryRow(entry: Entry) {
           </button>
         }
       </div>
+    } else if was_absent_last(entry) {
+      <small class="badge warning">"Out on {weekday_name(@day_before.date.weekday())}"</small>
     }
   </li>
 }

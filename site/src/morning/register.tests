@@ -37,3 +37,19 @@ test "an absence can be cut down to some periods, and ends with the last of them
   for period in 1..=3 { tab.click("Ann is out in period {period}") }
   expect not tab.is_checked(role(:checkbox, "Ann"))
 }
+
+test "the next day points out who was absent, without ticking them" {
+  tab = open_without(["Ann", "Ben"])
+  tab.click("Ben is out in period 3")
+  tab.click("Next day")
+  expect tab.texts(css(".register li:has(.badge) label")) == ["Ann"]
+  expect tab.is_visible("Out on Monday") and tab.count(css(".out")) == 0
+}
+
+test "Escape leaves the search even when there's no lesson to go to" {
+  tab = open_without([])
+  tab.press("a")
+  expect tab.is_focused("Tick by name")
+  tab.press("escape")
+  expect not tab.is_focused("Tick by name")
+}
