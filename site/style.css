@@ -5,7 +5,7 @@
 :root {
   --font-heading: "Iowan Old Style", Charter, Georgia, "Liberation Serif", serif;
   --background: var(--card);
-  --desk: light-dark(#f4f0e6, #151713);
+  --desk: light-dark(#f4f0e6, #0e0c0a);
   --chalkboard: #17392e;
   --chalk: #f6f1e1;
   --pencil: #f2c14e;
@@ -20,14 +20,33 @@
 
 body { background: var(--desk); }
 h1, h2, h3, p { margin: 0; }
-h2 { font-family: var(--font-heading); }
+h2 { font-family: var(--font-heading); font-size: 1.25rem; }
 
-.screen { max-width: 96rem; margin-inline: auto; padding: 1rem 1.25rem; display: grid; gap: 1rem; grid-template-columns: minmax(0, 1fr); }
-.screen-head { display: flex; flex-wrap: wrap; align-items: center; justify-content: space-between; gap: 0.5rem 1.5rem; }
+.screen {
+  max-width: 96rem;
+  margin-inline: auto;
+  padding: 1rem 1.25rem;
+  display: grid;
+  gap: 1rem;
+  grid-template-columns: minmax(0, 1fr);
+}
+.screen-head {
+  display: flex;
+  flex-wrap: wrap;
+  align-items: center;
+  justify-content: space-between;
+  gap: 0.5rem 1.5rem;
+}
 .screen-head h1 { font-size: 1.75rem; line-height: 1.15; }
+.screen > .screen-head .row > button:not(.primary, .ghost, :hover) { background: var(--card); }
 .screen-head p { color: var(--muted-foreground); }
 
-.panels { display: grid; grid-template-columns: repeat(auto-fit, minmax(min(32rem, 100%), 1fr)); align-items: start; gap: 0.75rem; }
+.panels {
+  display: grid;
+  grid-template-columns: repeat(auto-fit, minmax(min(32rem, 100%), 1fr));
+  align-items: start;
+  gap: 0.75rem;
+}
 .panel {
   display: flex;
   flex-direction: column;
@@ -38,7 +57,6 @@ h2 { font-family: var(--font-heading); }
   border-radius: 0.75rem;
   background: var(--card);
 }
-.panel h2 { font-size: 1.25rem; }
 
 .paper { background: var(--card); box-shadow: 0 1px 2px #0002, 0 6px 16px -8px #0003; }
 

@@ -11,11 +11,24 @@
   color: var(--chalk);
 }
 
-.masthead { display: flex; flex: 1 1 0; flex-wrap: wrap; align-items: center; gap: 0.125rem 0.625rem; min-width: 13rem; padding-block: 0.25rem; }
+.masthead {
+  display: flex;
+  flex: 1 1 0;
+  flex-wrap: wrap;
+  align-items: center;
+  gap: 0.125rem 0.625rem;
+  min-width: 13rem;
+  padding-block: 0.25rem;
+}
 .masthead > :global(svg) { flex: none; width: 1.375rem; height: 1.375rem; color: var(--pencil); }
 .masthead b { font: 600 1.125rem var(--font-heading); }
 .masthead span { font-size: 0.8125rem; opacity: 0.8; }
-.sample { min-height: 1.5rem; border-radius: 1rem; background: var(--pencil); color: var(--chalkboard); }
+.sample {
+  min-height: 1.5rem;
+  border-radius: 1rem;
+  background: var(--pencil);
+  color: var(--chalkboard);
+}
 
 .tools { display: flex; }
 .tools button { color: inherit; }
@@ -23,9 +36,20 @@
 .bar :global(:focus-visible) { outline-color: var(--pencil); }
 
 .bar :global([role="tablist"]) { gap: 0.25rem; margin: 0; padding: 0; border: 0; box-shadow: none; }
-.bar :global([role="tab"]) { min-height: 2rem; margin: 0; padding: 0.25rem 0.75rem; border: 0; border-radius: 1rem; box-shadow: none; color: inherit; }
+.bar :global([role="tab"]) {
+  min-height: 2rem;
+  margin: 0;
+  padding: 0.25rem 0.75rem;
+  border: 0;
+  border-radius: 1rem;
+  box-shadow: none;
+  color: inherit;
+}
 .bar :global([role="tab"]:hover) { background: #fff2; }
-.bar :global([role="tab"][aria-selected="true"]) { background: var(--chalk); color: var(--chalkboard); }
+.bar :global([role="tab"][aria-selected="true"]) {
+  background: var(--chalk);
+  color: var(--chalkboard);
+}
 main > :global([role="tabpanel"]) { margin: 0; padding: 0; outline: none; }
 
 @media (max-width: 56rem) {

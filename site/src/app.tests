@@ -9,7 +9,7 @@ test "a first visit opens on the sample school's morning" {
   tab = open_tab("/")
   expect tab.texts(css("h1")) == ["Monday, March 1, 2027"]
   expect tab.texts(css(".out label"))
-    == ["Amara Okafor", "Callum Fraser", "Fiona Doyle", "8A", "8B"]
+    == ["Amara Okafor", "Callum Fraser", "Helen Marsh", "8A", "8B"]
 }
 
 test "each day has its own sheet, which outlasts a reload" {
@@ -43,6 +43,19 @@ test "a tick just after midnight goes on the new day" {
   pages.tick(tab, "Ann")
   expect tab.texts(css("h1")) == ["Tuesday, March 2, 2027"]
   expect progress(tab) == "0 of 1 lesson covered, 1 to go."
+}
+
+test "every screen fits a phone, and so does the notice's last column" {
+  tab = open_tab("/")
+  tab.resize(390, 800)
+  tab.press("f")
+  for screen in ["Cover", "Term tallies", "Timetable", "School", "Notice & slips"] {
+    pages.select_tab(tab, screen)
+    expect not tab.overflows_horizontally(css("html"))
+  }
+
+  names = tab.bounding_boxes(css(".notice td b"))
+  expect not names.is_empty() and names.all(name => name.x + name.width < 390.0)
 }
 
 test "random use of any screen leaves a book that can be read" {

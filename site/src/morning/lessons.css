@@ -1,10 +1,29 @@
 .meter { display: flex; gap: 3px; }
-.meter span { flex: 1; height: 0.375rem; border-radius: 1rem; background: var(--border); transition: background 200ms; }
+.meter span {
+  flex: 1;
+  height: 0.375rem;
+  border-radius: 1rem;
+  background: var(--border);
+  transition: background 200ms;
+}
 .meter .covered { background: var(--covered); }
 
-.scroller { display: grid; align-content: start; gap: 0.75rem; margin-inline: -0.375rem; padding: 0.25rem 0.375rem; overflow-y: auto; }
+.scroller {
+  display: grid;
+  align-content: start;
+  gap: 0.75rem;
+  margin-inline: -0.375rem;
+  padding: 0.25rem 0.375rem;
+  overflow-y: auto;
+}
 .period { display: grid; gap: 0.25rem; }
-.period header { display: flex; flex-wrap: wrap; align-items: baseline; justify-content: space-between; column-gap: 1rem; }
+.period header {
+  display: flex;
+  flex-wrap: wrap;
+  align-items: baseline;
+  justify-content: space-between;
+  column-gap: 1rem;
+}
 .freed { color: var(--trip); font-size: 0.75rem; }
 
 .lesson {
@@ -20,9 +39,14 @@
   scroll-margin-block: 2.5rem;
 }
 .lesson.covered { --tone: var(--covered); --wash: var(--covered-wash); }
+.lesson:focus-visible { outline-offset: -1px; }
 .lesson:hover { border-color: var(--muted-foreground); }
 .lesson[aria-current="true"] { border-color: var(--foreground); background: var(--highlight); }
-.what small { display: inline-block; margin-inline-start: 0.125rem; color: var(--muted-foreground); }
+.what small {
+  display: inline-block;
+  margin-inline-start: 0.125rem;
+  color: var(--muted-foreground);
+}
 
 .cover {
   display: flex;

@@ -102,10 +102,10 @@ test "a pick is refused if another tab has just marked that person absent" {
 test "the map draws the walk of whoever is highlighted" {
   tab = open_without(["Ben"])
   expect tab.texts(css("figcaption")) == ["Sue: Staff room to A1"]
-  expect tab.attribute(css(".walk-map polyline"), "points") == "10,10 10,90 30,90"
+  expect tab.attribute(css(".walk-map polyline"), "points") == "20,10 20,80 30,80"
   tab.press_in("Choose cover", "down")
   expect tab.texts(css("figcaption")) == ["Cat: M2 to A1"]
-  expect tab.attribute(css(".walk-map polyline"), "points") == "90,10 90,90 30,90"
+  expect tab.attribute(css(".walk-map polyline"), "points") == "80,10 80,80 30,80"
 }
 
 test "a room that isn't on the plan has no distance and no map" {

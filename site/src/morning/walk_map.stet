@@ -14,15 +14,13 @@ pub view WalkMap(offer: Offer, to: Str) {
   from = offer.comes_from
   start = rooms.get(from) else return
   end = rooms.get(to) else return
-  (x1, y1) = centre(start.square)
-  (x2, y2) = centre(end.square)
 
   <figure class="walk-map">
     <svg viewBox="0 0 {plan.columns * side} {plan.rows * side}" aria-hidden="true">
       for room, place in rooms if room != from and room != to {
         <Room name={room} square={place.square}/>
       }
-      <polyline points="{x1},{y1} {x1},{y2} {x2},{y2}"/>
+      if from != to { <Route start={start.square} end={end.square}/> }
       <Room name={from} square={start.square} class="start"/>
       <Room name={to} square={end.square} class="goal"/>
     </svg>
@@ -31,6 +29,16 @@ pub view WalkMap(offer: Offer, to: Str) {
       if start.floor < end.floor { ", upstairs" } else if start.floor > end.floor { ", downstairs" }
     </figcaption>
   </figure>
+}
+
+// The line runs between the squares, as a corridor would, so that it crosses no room's name.
+view Route(start: Square, end: Square) {
+  (x1, y1) = centre(start)
+  (x2, y2) = centre(end)
+  corner_x = if x2 < x1 { x1 - side / 2 } else { x1 + side / 2 }
+  corner_y = if y1 < y2 { y2 - side / 2 } else { y2 + side / 2 }
+
+  <polyline points="{corner_x},{y1} {corner_x},{corner_y} {x2},{corner_y}"/>
 }
 
 view Room(name: Str, square: Square, ...g) {

@@ -9,10 +9,15 @@ import ../rules/printouts { Notice, not_covered }
 data NoticeRow { when: Text, lesson: Text, room: Text, absent: Text, cover: Text? }
 NoticeRow is fields.Fields
 
-const headings = [
-  ("when", "When"), ("lesson", "Lesson"), ("room", "Room"), ("absent", "For"),
-  ("cover", "Covered by"),
+// The widths fit a phone, and grow in proportion on anything wider.
+live columns = [
+  column("when", "When", 66), column("lesson", "Lesson", 66), column("room", "Room", 48),
+  column("absent", "For", 66), column("cover", "Cover", 66),
 ]
+
+fn column(field: Str, label: Str, width: data_table.Width) -> data_table.Column {
+  data_table.column(field, label, sortable: false, width: width, cell_class: "wrap")
+}
 
 fn notice_row(line: Line) -> NoticeRow {
   NoticeRow {
@@ -25,9 +30,6 @@ fn notice_row(line: Line) -> NoticeRow {
 }
 
 pub view NoticePaper(notice: Notice) {
-  live columns = headings.map(
-    ((field, label)) => data_table.column(field, label, sortable: false, cell_class: "wrap")
-  )
   live rows = data_table.table(
     notice.lessons.map(line => notice_row(line)),
     row => "{row.when} {row.absent}",
@@ -44,7 +46,12 @@ pub view NoticePaper(notice: Notice) {
       <dt>"Staff absent"</dt><dd>{notice.absent}</dd>
       <dt>"Classes away"</dt><dd>{notice.away}</dd>
     </dl>
-    <data_table.Table table={@rows} label="Cover" cards={false} empty="No lessons need cover.">
+    <data_table.Table
+      table={@rows}
+      label="The day's cover"
+      cards={false}
+      empty="No lessons need cover."
+    >
       view cell(row, field) {
         if field == "cover" {
           <b class.danger={row.cover is none}>{row.cover else not_covered}</b>

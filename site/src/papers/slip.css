@@ -1,8 +1,26 @@
-.slip { display: grid; align-content: start; gap: 0.5rem; padding: 1rem; border: 1px dashed var(--input); break-inside: avoid; }
+.slip {
+  display: grid;
+  align-content: start;
+  gap: 0.5rem;
+  padding: 1rem;
+  border: 1px dashed var(--input);
+  break-inside: avoid;
+}
 h2 { font-size: 1.25rem; }
 h3 { color: var(--muted-foreground); font-size: 0.8125rem; }
 section { padding-top: 0.5rem; border-top: 1px solid var(--border); }
-textarea { width: 100%; min-height: 0; max-height: none; padding: 0.125rem 0; border: 0; border-radius: 0; background: none; box-shadow: none; font-style: italic; resize: none; }
+textarea {
+  width: 100%;
+  min-height: 0;
+  max-height: none;
+  padding: 0.125rem 0;
+  border: 0;
+  border-radius: 0;
+  background: none;
+  box-shadow: none;
+  font-style: italic;
+  resize: none;
+}
 
 @media print {
   textarea:placeholder-shown { display: none; }

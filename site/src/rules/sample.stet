@@ -49,7 +49,7 @@ pub fn sample_book(today: Date) -> Book {
     if date < morning and is_school_day(date) { add_past_day(edit kept, date, index) }
   }
 
-  for name in ["Amara Okafor", "Callum Fraser", "Fiona Doyle"] {
+  for name in ["Amara Okafor", "Callum Fraser", "Helen Marsh"] {
     id = kept.timetable.find(name) else panic("they are among the teachers")
     kept.apply(morning, :mark_absent(id, :all_day))
   }

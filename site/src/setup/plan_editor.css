@@ -10,8 +10,25 @@
   overflow-x: auto;
 }
 
-.square { display: grid; place-content: center; gap: 0; aspect-ratio: 1; border-radius: 0.25rem; background: var(--desk); line-height: 1.2; text-align: center; }
+.square {
+  display: grid;
+  place-content: center;
+  gap: 0;
+  aspect-ratio: 1;
+  border-radius: 0.25rem;
+  background: var(--desk);
+  line-height: 1.2;
+  text-align: center;
+}
 .square:hover { background: var(--highlight); }
-.square.room { border: 1px solid var(--covered); background: var(--covered-wash); color: var(--covered); font-weight: 600; }
+.square.room {
+  border: 1px solid var(--covered);
+  background: var(--covered-wash);
+  color: var(--covered);
+  font-weight: 600;
+}
 .square small { color: inherit; font-size: 0.6875rem; font-weight: 400; }
-.square[aria-pressed="true"], .unplaced [aria-pressed="true"] { background: var(--pencil); color: var(--chalkboard); }
+.square[aria-pressed="true"], .unplaced [aria-pressed="true"] {
+  background: var(--pencil);
+  color: var(--chalkboard);
+}
