@@ -51,6 +51,7 @@ pub fn Tallies.new(kept: Book, term: Term) -> Tallies {
   sheets = kept.days.values()
   var counted = Tallies { counts: Map() }
   for at, sheet in sheets {
+    // Both claims hold for the sheets that have been counted so far.
     invariant every id: StaffId { counted.of(id) == lessons_covered(sheets[..at], term, id) }
     invariant counted.counts.values().sum() == all_covered(sheets[..at], term)
 
