@@ -73,6 +73,7 @@ h2 { font-family: var(--font-heading); font-size: 1.25rem; }
 }
 
 @media print {
+  :root { color-scheme: light; }
   html, body, .paper { background: none; box-shadow: none; }
   .screen { display: block; padding: 0; }
   .no-print { display: none !important; }
