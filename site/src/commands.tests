@@ -72,3 +72,9 @@ test "the help sheet lists the keys, which rest while it's open" {
   tab.click("Close")
   expect covers(tab) == ["Needs cover", "Needs cover"]
 }
+
+test "the palette runs a command by name" {
+  tab = open_without(["Ann"])
+  for key in ["ctrl+k", "c", "a", "t", "enter"] { tab.press(key) }
+  expect covers(tab) == ["Cat", "Needs cover"]
+}

@@ -59,3 +59,36 @@ test "the page says when what was saved can't be read, and when it can't save" {
   tick(tab, "7A")
   expect tab.has_text(css(".storage-warning"), "aren't being saved")
 }
+
+test "erasing earlier terms keeps this term's cover" {
+  tab = open_without(["Ann"])
+  pick(tab, "Cat")
+  test_tabs.wait(22h)
+  tick(tab, "Ann")
+  pick(tab, "Sue")
+  select_tab(tab, "Term tallies")
+  for label in [
+    "Set term dates",
+    "Add this term",
+    "Close",
+    "School",
+    "Erase earlier terms",
+    "Erase them",
+  ] {
+    tab.click(label)
+  }
+
+  select_tab(tab, "Cover")
+  expect covers(tab) == ["Sue"]
+  tab.click("Previous day")
+  expect covers(tab) == []
+}
+
+test "the sample stops being one when it's given a name" {
+  tab = test_tabs.open_tab("/")
+  select_tab(tab, "School")
+  expect tab.is_visible("Sample: use your own")
+  tab.type("School name", "Hill School")
+  tab.press("enter")
+  expect not tab.is_visible("Sample: use your own")
+}

@@ -59,3 +59,12 @@ test "a term with no cover says so" {
   tab.click("Term tallies")
   expect tab.is_visible("No lessons have been covered.")
 }
+
+test "an offer counts the term of the day that's open" {
+  tab = open_tallies()
+  tab.click("Set term dates")
+  tab.type("First day of a term", "2027-03-02")
+  for label in ["Add this term", "Close", "Cover"] { tab.click(label) }
+  expect tab.texts(css(".offer .name, .offer .term-count"))[..4]
+    == ["Sue", "0 covers", "Cat", "1 cover"]
+}
