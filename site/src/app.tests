@@ -37,9 +37,12 @@ test "a page that's left open overnight turns to the new day" {
 }
 
 test "a tick just after midnight goes on the new day" {
-  wait(20s)
+  // The reload puts the page's timer out of step, so that it hasn't yet noticed midnight.
   tab = open_without([])
+  wait(20s)
+  tab.reload()
   wait(15h - 15s)
+  expect tab.texts(css("h1")) == ["Monday, March 1, 2027"]
   pages.tick(tab, "Ann")
   expect tab.texts(css("h1")) == ["Tuesday, March 2, 2027"]
   expect progress(tab) == "0 of 1 lesson covered, 1 to go."
