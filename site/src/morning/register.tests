@@ -1,7 +1,34 @@
-import test_tabs { css, role }
-import ../pages { open_without, progress, tick }
+import test_tabs { BrowserTab, css, open_tab, role }
+import ../pages { open_without, progress, select_tab, tick }
 
 with test_tabs
+
+fn open_filled_sample() -> BrowserTab {
+  tab = open_tab("/")
+  tab.press("f")
+  tab
+}
+
+fn enter(tab: BrowserTab, text: Str) {
+  tab.type("Tick by name", text)
+  tab.press("enter")
+}
+
+fn classes_away(tab: BrowserTab) -> Text {
+  select_tab(tab, "Notice & slips")
+  away = tab.texts(css(".notice dd"))[1]
+  select_tab(tab, "Cover")
+  away
+}
+
+// The term's total, and then these people's tallies.
+fn tallies_of(tab: BrowserTab, names: [Str]) -> List<Int> {
+  select_tab(tab, "Term tallies")
+  listed = tab.texts(css("tr:has(.tally) td:first-child"))
+  counts = tab.texts(css(".tally")).map(text => text.to_int() else panic("a tally is a number"))
+  select_tab(tab, "Cover")
+  [counts.sum()] + names.map(name => counts[listed.find(name) else panic("they are listed")])
+}
 
 test "ticking teachers lists their lessons, and unticking takes them away" {
   tab = open_without([])
@@ -52,4 +79,20 @@ test "Escape leaves the search even when there's no lesson to go to" {
   expect tab.is_focused("Tick by name")
   tab.press("escape")
   expect not tab.is_focused("Tick by name")
+}
+
+test "a class that leaves after lunch keeps its morning's cover" {
+  tab = open_filled_sample()
+  is_typed = each(true, false)
+  if is_typed {
+    tab.press("a")
+    enter(tab, "11A 5-6")
+  } else {
+    for period in 5..=6 { tab.click("11A is out in period {period}") }
+  }
+
+  expect tab.texts(css(".lesson", showing: "11A")) == ["11A Maths M1 · Amara Okafor Grace Mensah"]
+  expect progress(tab) == "7 of 7 lessons covered. Ready to print."
+  expect tallies_of(tab, ["Grace Mensah", "Eileen Burke"]) == [88, 1, 7]
+  expect classes_away(tab) == "8A, 8B, 11A (periods 5, 6)"
 }
