@@ -1,5 +1,9 @@
+import json
 import test_tabs { BrowserTab, css, open_tab, role }
 import ../pages { open_without, progress, select_tab, tick }
+import ../rules/book { Book }
+import ../rules/day { Day }
+import ../rules/small_school { monday, small_school }
 
 with test_tabs
 
@@ -95,4 +99,59 @@ test "a class that leaves after lunch keeps its morning's cover" {
   expect progress(tab) == "7 of 7 lessons covered. Ready to print."
   expect tallies_of(tab, ["Grace Mensah", "Eileen Burke"]) == [88, 1, 7]
   expect classes_away(tab) == "8A, 8B, 11A (periods 5, 6)"
+}
+
+type SmallPeriod = Int where 1 <= it <= 3
+
+table Named | text: Str {
+  seventh   | "7A"
+  eighth    | "8A"
+  tenth     | "10A"
+  cat       | "Cat"
+  sue       | "Sue"
+}
+
+data Marking { who: Named, first: SmallPeriod, last: SmallPeriod, is_typed: Bool }
+  where first <= last
+
+fn saved_sheet(tab: BrowserTab) -> Day {
+  json.decode<Book>(tab.stored(:local, "cover-book") else "").day(monday)
+}
+
+fn saved_periods(sheet: Day, name: Str) -> List<Int> {
+  person = small_school().find(name)
+  [1, 2, 3].filter(period => match person {
+    some(id) => sheet.absent.has(id, period)
+    none => sheet.trips.has("{name}", period)
+  })
+}
+
+test "either way of marking adds just those periods, and keeps the other cover" (
+  markings: (Marking, Marking),
+) {
+  set_time_limit(5m)
+  tab = open_without(["Ann", "Ben"])
+  tab.press("f")
+  for marking in [markings.0, markings.1] {
+    (name, first, last) = (marking.who.text, marking.first, marking.last)
+    before = saved_sheet(tab)
+    was_out = saved_periods(before, name)
+    if marking.is_typed {
+      enter(tab, if first == last { "{name} {first}" } else { "{name} {first}-{last}" })
+    } else {
+      for period in first..=last {
+        if not was_out.has(period) { tab.click("{name} is out in period {period}") }
+      }
+    }
+
+    after = saved_sheet(tab)
+    expect saved_periods(after, name)
+      == [1, 2, 3].filter(period => was_out.has(period) or first <= period <= last)
+    if small_school().find(name) is some(id) {
+      expect after.covers == before.covers.filter((_, holder) => holder != id)
+    } else {
+      expect after.covers.filter((session, _) => not (first <= session.period <= last))
+        == before.covers.filter((session, _) => not (first <= session.period <= last))
+    }
+  }
 }

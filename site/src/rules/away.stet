@@ -21,11 +21,20 @@ pub fn Away.mark<Who: Key + Copy>(edit self, who: Who, when: When) {
   from who
 
   claim every period: Period { @has(who, period) or not when.includes(period) }
+  claim every anyone: Who {
+    every period: Period {
+      when.includes(period) or @has(anyone, period) == (old self).has(anyone, period)
+    }
+  }
 
   edit periods = @periods.get_or_insert(who, Set())
   for period in 1..=max_periods {
     invariant every done: Period {
       done >= period or periods.has(done) or not when.includes(done)
+    }
+
+    invariant every other: Period {
+      when.includes(other) or periods.has(other) == (old self).has(who, other)
     }
 
     if when.includes(period) { periods.add(period) }

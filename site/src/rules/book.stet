@@ -2,7 +2,7 @@
 import json { Json }
 import time { Date }
 import ./changes { Change, is_sound, settle }
-import ./day { Day }
+import ./day { Day, Session }
 import ./school { School }
 
 pub type Book {
@@ -29,6 +29,14 @@ pub fn Book.apply(edit self, date: Date, change: Change) -> ignorable Bool {
 
   claim if change is :mark_absent(id, _) and not old @day(date).is_filed {
     result and every _, holder in @day(date).covers { holder != id }
+  }
+
+  // A class that's away for some periods leaves the cover in every other period as it was.
+  claim if change is :send_away(_, when) {
+    every session: Session {
+      when.includes(session.period)
+        or @day(date).covers.get(session) == (old self).day(date).covers.get(session)
+    }
   }
 
   var sheet = @day(date)

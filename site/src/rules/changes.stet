@@ -46,6 +46,13 @@ pub fn apply(edit sheet: Day, timetable: School, change: Change) -> Bool {
     every period: Period { sheet.absent.has(id, period) or not when.includes(period) }
   }
 
+  // A class that's away for some periods leaves the cover in every other period as it was.
+  claim if change is :send_away(_, when) and is_sound(old sheet, timetable) {
+    every session: Session {
+      when.includes(session.period) or sheet.covers.get(session) == (old sheet).covers.get(session)
+    }
+  }
+
   // An assignment is made just when it's allowed, and touches no other lesson.
   claim if change is :assign(session, id) {
     result
