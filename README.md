@@ -13,8 +13,9 @@ It's written in Stet, whose pages are experimental, and has only been tried in C
 
 It opens on a sample school. A morning goes like this, and the mouse works too.
 
-1. Press **A**, type a name or a class, and press **Enter** to tick it. The numbers beside a tick cut
-   it down to some periods. **Esc** goes back to the lessons.
+1. Press **A**, type a name or a class, and press **Enter** to tick it. For part of the day, add a
+   period or a range, as in `11A 5` or `11A 5-6`, or click the numbers beside any name. **Esc** goes
+   back to the lessons.
 2. Choose a lesson with **↑** and **↓**. Each offer shows its subject match, walk and term tally.
 3. Press **1** to **9** to assign someone and move on, or **F** to fill every open lesson that can be.
    **R** reopens a lesson, **Ctrl+Z** undoes, and **?** lists the keys.
@@ -60,11 +61,16 @@ These hold for every timetable. The claims are in `site/src/rules/`.
 
 ## Decisions
 
-The brief leaves these open. The first is the one to ask a school about.
+The owner has settled the first two. The brief leaves the rest open.
 
-- **Being marked absent for even one period reopens all of that person's cover that day,** because
-  the brief says "all". So if someone goes home at lunch, cover that they gave in the morning leaves
-  their tally until it's assigned to them again. Cover on other days stays.
+- **Being marked absent for even one period reopens all of that person's cover that day,** however
+  it's entered. The secretary can give back a lesson that they're still in for, which puts it back
+  in their tally. Cover on other days stays.
+- **If all that's typed is found in a name, it's read as a name.** So `Year 3` is the class Year 3
+  for the whole day, and `Year 3 3` is that class for period 3.
+- Typed periods are added to those that are marked. A suggestion that says "already out" changes
+  nothing, and so reopens nothing. That's when all of its periods are marked, or when it's just the
+  name of someone who is out for any period.
 - Free periods are offered last. Otherwise a subject match comes first, then a freed teacher before
   a substitute, then the lower tally, and then the shorter walk.
 - A teacher who goes on a trip is ticked as absent. A lesson for several classes frees its teacher

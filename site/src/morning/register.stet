@@ -7,9 +7,11 @@ import ../rules/away { When }
 import ../rules/changes { Change }
 import ../rules/school { Period, StaffId }
 import ../rules/school_days { previous_school_day, weekday_name }
+import ../rules/ticking { read_tick }
 import ./picking
 
 type Entry = person(StaffId) | class(Text)
+data Suggestion { entry: Entry, when: When }
 
 var last_typed: Entry? = none
 
@@ -61,36 +63,64 @@ pub view Register() {
   </section>
 }
 
+// A name alone says nothing new about someone who is out for any part of the day.
+fn is_already_out(suggestion: Suggestion) -> Bool {
+  out = periods_out(suggestion.entry)
+  if suggestion.when is :all_day { return not out.is_empty() }
+  office.timetable.periods().all(period => out.has(period) or not suggestion.when.includes(period))
+}
+
 // A pick only ever ticks, so that a name that's entered twice isn't marked present again.
-fn tick_by_name(entry: Entry) {
-  if periods_out(entry).is_empty() { mark(entry, :all_day, true) }
-  @last_typed = entry
+fn tick_by_name(suggestion: Suggestion) {
+  if not is_already_out(suggestion) { mark(suggestion.entry, suggestion.when, true) }
+  @last_typed = suggestion.entry
   Window.scroll_into_view("last-typed")
 }
 
 view Search() {
   var typed = ""
-  live matches = if @typed.is_blank() { [] } else { named(@typed.trim()) }
+  var was_entered = false
+  live names = (@people + @classes).map(entry => name_of(entry))
+  live reading = read_tick(@typed, @names, office.timetable.period_count)
+  live matches = if @reading is :tick(name, when) and not name.is_blank() {
+    named(name).map(entry => Suggestion { entry, when })
+  } else {
+    []
+  }
+
+  live refusal: Text? = if @reading is :refused(reason) { reason } else { none }
 
   <combobox.Combobox
     id="register-search"
     aria-label="Tick by name"
-    placeholder="Type a name or class, then Enter"
+    placeholder="Name or class, and any periods: 11A 5-6"
     mode={:auto_highlight}
     text={@typed}
     options={@matches}
-    on.input={@typed = value}
-    on.keydown={if @typed.is_empty() { commands.press_in_empty_field(event) }}
+    no_options={@refusal}
+    on.input={(@typed, @was_entered) = (value, false)}
+    on.keydown={
+      if event.key == "Enter" { @was_entered = true }
+      if @typed.is_empty() { commands.press_in_empty_field(event) }
+    }
     on.pick={
       tick_by_name(value)
       @typed = ""
     }
   >
-    view row(entry) {
-      {name_of(entry)}
-      if not periods_out(entry).is_empty() { <small class="muted">" (already out)"</small> }
+    view row(suggestion) {
+      {name_of(suggestion.entry)}
+      match suggestion.when {
+        :all_day => {}
+        :during(period) => ", period {period}"
+        :between(first, last) => ", periods {first}-{last}"
+      }
+      if is_already_out(suggestion) { <small class="muted">" (already out)"</small> }
     }
   </combobox.Combobox>
+
+  // Enter closes the list, and the reason has to outlast that.
+  if @was_entered and @refusal is some(reason) { <p class="danger" role="alert">{reason}</p> }
 }
 
 // Names with a word that begins this way come first, so "an" finds Ann before Daniel.
@@ -120,21 +150,24 @@ view EntryRow(entry: Entry) {
       />
       <span>{@name}</span>
     </label>
-    if not @out.is_empty() {
-      <div class="periods">
-        for period in office.timetable.periods() {
-          <button
-            class="plain"
-            aria-label="{@name} is out in period {period}"
-            aria-pressed={@out.has(period)}
-            on.click={toggle_period(entry, period)}
-          >
-            "{period}"
-          </button>
-        }
-      </div>
-    } else if was_absent_last(entry) {
-      <small class="badge warning">"Out on {weekday_name(@day_before.date.weekday())}"</small>
+    // Tab skips the periods of those who are in, which the keyboard reaches by typing.
+    <div class="periods">
+      for period in office.timetable.periods() {
+        <button
+          class="plain"
+          aria-label="{@name} is out in period {period}"
+          aria-pressed={@out.has(period)}
+          tabindex={if @out.is_empty() { -1 } else { 0 }}
+          on.click={toggle_period(entry, period)}
+        >
+          "{period}"
+        </button>
+      }
+    </div>
+    if @out.is_empty() and was_absent_last(entry) {
+      <p class="reminder">
+        <small class="badge warning">"Out on {weekday_name(@day_before.date.weekday())}"</small>
+      </p>
     }
   </li>
 }

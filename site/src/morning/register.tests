@@ -3,6 +3,7 @@ import test_tabs { BrowserTab, css, open_tab, role }
 import ../pages { open_without, progress, select_tab, tick }
 import ../rules/book { Book }
 import ../rules/day { Day }
+import ../rules/school { Lesson, Person, School, Slot }
 import ../rules/small_school { monday, small_school }
 
 with test_tabs
@@ -101,18 +102,76 @@ test "a class that leaves after lunch keeps its morning's cover" {
   expect classes_away(tab) == "8A, 8B, 11A (periods 5, 6)"
 }
 
-type SmallPeriod = Int where 1 <= it <= 3
+test "the suggestion shows the periods, and one Undo takes them all back" {
+  tab = open_filled_sample()
+  tab.type("Tick by name", "11 5")
+  expect tab.texts(css(".register [role=option]")) == ["11A, period 5", "11B, period 5"]
+  tab.type("Tick by name", "11A 5-6")
+  expect tab.texts(css(".register [role=option]")) == ["11A, periods 5-6"]
+  tab.press("enter")
+  expect tab.is_checked(role(:checkbox, "11A"))
 
-table Named | text: Str {
-  seventh   | "7A"
-  eighth    | "8A"
-  tenth     | "10A"
-  cat       | "Cat"
-  sue       | "Sue"
+  tab.press("ctrl+z")
+  expect not tab.is_checked(role(:checkbox, "11A"))
+  expect progress(tab) == "8 of 8 lessons covered. Ready to print."
+  expect tallies_of(tab, []) == [89]
 }
 
-data Marking { who: Named, first: SmallPeriod, last: SmallPeriod, is_typed: Bool }
-  where first <= last
+test "typed periods add to those that are marked, and the name alone then adds none" {
+  tab = open_filled_sample()
+  for text in ["11A 5-6", "11A 1", "11A"] { enter(tab, text) }
+  expect classes_away(tab) == "8A, 8B, 11A (periods 1, 5, 6)"
+  expect tab.texts(css(".lesson", showing: "11A")) == ["11A Maths M1 · Amara Okafor Grace Mensah"]
+  expect progress(tab) == "7 of 7 lessons covered. Ready to print."
+}
+
+test "an afternoon's absence reopens the morning's cover too, which can be given back" {
+  set_time_limit(2m)
+  tab = open_filled_sample()
+  expect tallies_of(tab, ["Victor Lund"]) == [89, 17]
+  enter(tab, "Victor 5-6")
+  expect progress(tab) == "5 of 8 lessons covered, 3 to go."
+  expect tallies_of(tab, ["Victor Lund"]) == [86, 14]
+  for (lesson, is_in) in [("7B Science", false), ("10B Science", false), ("11B Science", true)] {
+    tab.click(css(".lesson b", text: lesson))
+    expect tab.texts(css(".offer .name")).has("Victor Lund") == is_in
+  }
+
+  pages.pick(tab, "Victor Lund")
+  expect tallies_of(tab, ["Victor Lund"]) == [87, 15]
+
+  // Only a period that isn't marked yet is a new absence.
+  enter(tab, "Victor 5-6")
+  expect tallies_of(tab, ["Victor Lund"]) == [87, 15]
+  enter(tab, "Victor 4-5")
+  expect tallies_of(tab, ["Victor Lund"]) == [86, 14]
+}
+
+test "a period that the school hasn't got, or a backwards range, marks nothing and says why" {
+  tab = open_filled_sample()
+  for (text, reason) in [
+    ("11A 7", "There's no period 7. The day runs from period 1 to 6."),
+    ("11A 0", "There's no period 0. The day runs from period 1 to 6."),
+    ("11A 6-5", "6-5 runs backwards. Put the earlier period first."),
+  ] {
+    enter(tab, text)
+    expect tab.is_visible(reason) and not tab.is_checked(role(:checkbox, "11A"))
+    expect progress(tab) == "8 of 8 lessons covered. Ready to print."
+  }
+}
+
+test "a class whose name ends in a number is read as a name" {
+  var timetable = School { name: "Primary" }, person = Person { name: "Ann" }
+  for index, class in ["Year 3", "Year 4"] {
+    lesson = Lesson { classes: [class], subject: "Maths", room: "M1" }
+    person.set_duty(Slot { weekday: 1, period: index + 1 }, :teaching(lesson))
+  }
+
+  _ = timetable.hire(person)
+  tab = pages.open_book(Book(timetable))
+  for text in ["Year 3", "Year 4 3"] { enter(tab, text) }
+  expect classes_away(tab) == "Year 3, Year 4 (period 3)"
+}
 
 fn saved_sheet(tab: BrowserTab) -> Day {
   json.decode<Book>(tab.stored(:local, "cover-book") else "").day(monday)
@@ -126,32 +185,31 @@ fn saved_periods(sheet: Day, name: Str) -> List<Int> {
   })
 }
 
-test "either way of marking adds just those periods, and keeps the other cover" (
-  markings: (Marking, Marking),
-) {
-  set_time_limit(5m)
+test "either way of marking any range adds just those periods, and keeps the other cover" {
+  set_time_limit(2m)
+  (name, is_typed) = (each("7A", "8A", "10A", "Cat", "Sue"), each(true, false))
   tab = open_without(["Ann", "Ben"])
+  if each(false, true) { enter(tab, "{name} 3") }
   tab.press("f")
-  for marking in [markings.0, markings.1] {
-    (name, first, last) = (marking.who.text, marking.first, marking.last)
-    before = saved_sheet(tab)
-    was_out = saved_periods(before, name)
-    if marking.is_typed {
+  (saved, before) = (tab.stored(:local, "cover-book"), saved_sheet(tab))
+  was_out = saved_periods(before, name)
+
+  for (first, last) in [(1, 1), (1, 2), (1, 3), (2, 2), (2, 3), (3, 3)] {
+    tab.store(:local, "cover-book", saved)
+    added = [1, 2, 3].filter(period => first <= period <= last and not was_out.has(period))
+    if is_typed {
       enter(tab, if first == last { "{name} {first}" } else { "{name} {first}-{last}" })
     } else {
-      for period in first..=last {
-        if not was_out.has(period) { tab.click("{name} is out in period {period}") }
-      }
+      for period in added { tab.click("{name} is out in period {period}") }
     }
 
     after = saved_sheet(tab)
-    expect saved_periods(after, name)
-      == [1, 2, 3].filter(period => was_out.has(period) or first <= period <= last)
+    expect saved_periods(after, name) == (was_out + added).sorted()
     if small_school().find(name) is some(id) {
-      expect after.covers == before.covers.filter((_, holder) => holder != id)
+      expect after.covers == before.covers.filter((_, holder) => holder != id or added.is_empty())
     } else {
-      expect after.covers.filter((session, _) => not (first <= session.period <= last))
-        == before.covers.filter((session, _) => not (first <= session.period <= last))
+      expect after.covers.filter((session, _) => not added.has(session.period))
+        == before.covers.filter((session, _) => not added.has(session.period))
     }
   }
 }

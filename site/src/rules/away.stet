@@ -1,12 +1,13 @@
 // Who is out of school on one day, and for which periods. It serves for both staff and classes.
 import ./school { Period, max_periods }
 
-pub type When = all_day | during(Period)
+pub type When = all_day | during(Period) | between(first: Period, last: Period)
 
 pub fn When.includes(self, period: Period) -> Bool {
   match self {
     :all_day => true
     :during(only) => only == period
+    :between(first, last) => first <= period <= last
   }
 }
 
@@ -44,6 +45,8 @@ pub fn Away.mark<Who: Key + Copy>(edit self, who: Who, when: When) {
 pub fn Away.unmark<Who: Key>(edit self, who: Who, when: When) {
   match when {
     :all_day => @periods.swap_remove(who)
-    :during(period) => if edit @periods.get(who) is some(periods) { periods.swap_remove(period) }
+    else => if edit @periods.get(who) is some(periods) {
+      periods.retain(period => not when.includes(period))
+    }
   }
 }
