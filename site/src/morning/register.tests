@@ -1,5 +1,5 @@
 import json
-import test_tabs { BrowserTab, css, open_tab, role }
+import test_tabs { BrowserTab, css, open_tab, role, wait }
 import ../pages { open_without, progress, select_tab, tick }
 import ../rules/book { Book }
 import ../rules/day { Day }
@@ -212,4 +212,13 @@ test "either way of marking any range adds just those periods, and keeps the oth
         == before.covers.filter((session, _) => not added.has(session.period))
     }
   }
+}
+
+test "the page says whose cover a trip has taken off, until that's undone" {
+  tab = open_filled_sample()
+  enter(tab, "11A 5-6")
+  expect tab.is_visible("Eileen Burke is no longer needed in period 5.")
+  tab.click("Undo")
+  wait(1s)
+  expect not tab.is_visible("Eileen Burke is no longer needed in period 5.")
 }
