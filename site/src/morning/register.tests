@@ -222,3 +222,27 @@ test "the page says whose cover a trip has taken off, until that's undone" {
   wait(1s)
   expect not tab.is_visible("Eileen Burke is no longer needed in period 5.")
 }
+
+test "no tick or untick takes off cover in silence, or stands down someone who is still needed" {
+  set_time_limit(2m)
+  name = each("Ann", "Ben", "Cat", "Sue", "7A", "8A", "10A")
+  tab = open_without(["Ann", "Ben", "Cat", "10A"])
+  tab.press("f")
+  (saved, before) = (tab.stored(:local, "cover-book"), saved_sheet(tab))
+
+  period_buttons = [1, 2, 3].map(period => "{name} is out in period {period}")
+  for control in period_buttons + [role(:checkbox, name)] {
+    tab.store(:local, "cover-book", saved)
+    wait(1m)
+    tab.click(control)
+
+    (said, after) = (tab.texts(css(".toast")).join(" "), saved_sheet(tab))
+    for session, holder in before.covers {
+      opening = "{small_school().name_of(holder)} is no longer needed in period"
+      is_told = said.split('.')
+        .any(sentence => sentence.contains(opening) and sentence.contains("{session.period}"))
+      expect is_told == not after.needs_cover(small_school(), session)
+      expect is_told or after.covers.has(session) or said.contains("cover again")
+    }
+  }
+}
