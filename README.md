@@ -71,6 +71,8 @@ The owner has settled the first two. The brief leaves the rest open.
 - Typed periods are added to those that are marked. A suggestion that says "already out" changes
   nothing, and so reopens nothing. That's when all of its periods are marked, or when it's just the
   name of someone who is out for any period.
+- When a tick or an untick takes off cover that's no longer needed, a message names each person and
+  period. It stays for 20 seconds, or until Undo.
 - Free periods are offered last. Otherwise a subject match comes first, then a freed teacher before
   a substitute, then the lower tally, and then the shorter walk.
 - A teacher who goes on a trip is ticked as absent. A lesson for several classes frees its teacher

@@ -6,6 +6,7 @@ import extra/undo
 import widgets/toasts
 import ./rules/book { Book }
 import ./rules/changes { Change }
+import ./rules/printouts { stood_down }
 import ./rules/sample { sample_book }
 import ./rules/school { School }
 import ./rules/school_days { first_school_day_from }
@@ -69,15 +70,26 @@ pub fn edit_book<R: Owned>(make_change: pure fn(edit Book) -> R) -> R {
 }
 
 pub fn apply(change: Change) -> ignorable Bool {
-  (open_date, were_covered) = (@date, @sheet.covers.keys())
-  was_allowed = edit_book(it => it.apply(open_date, change))
+  open_date = @date
+  (before, was_allowed) = edit_book(it => (it.day(open_date), it.apply(open_date, change)))
 
-  reopened = @open_gaps.count(session => were_covered.has(session))
+  sentences = stood_down(@timetable, before, @sheet)
+  if not sentences.is_empty() { warn_stood_down(sentences.join(" ")) }
+
+  reopened = @open_gaps.count(session => before.covers.has(session))
   if reopened > 0 {
     toasts.show("{reopened.with_noun("lesson needs", "lessons need")} cover again.")
   }
 
   was_allowed
+}
+
+// These people may already hold a slip, so there's time to note them. A toast with a button goes
+// when its action is stopped, which lets Undo withdraw it.
+action warn_stood_down(text: Text) {
+  overlap if running
+
+  _ = await toasts.show_with_button(text, "Noted", kind: :warning, duration: 20s)
 }
 
 pub fn edit_timetable(make_change: pure fn(edit School)) {
@@ -111,4 +123,5 @@ pub fn redo_edit() {
 fn show_version(version: Book) {
   if version.timetable == @timetable and version.days_unlike(@kept) is [changed] { @date = changed }
   @saved.set(version)
+  warn_stood_down.stop()
 }

@@ -28,10 +28,15 @@ fn list_or_none(names: [Text]) -> Text {
 
 // The name, followed by the periods if they aren't the whole day. It's none if they aren't out.
 fn when_out(timetable: School, name: Str, is_out: fn(Period) -> Bool) -> Text? {
-  out = timetable.periods().filter(is_out).map(period => "{period}")
+  out = timetable.periods().filter(is_out)
   if out.is_empty() { return none }
   if out.size == timetable.period_count { return "{name}" }
-  "{name} ({if out.size == 1 { "period" } else { "periods" }} {out.join(", ")})"
+  "{name} ({period_list(out)})"
+}
+
+fn period_list(periods: [Period]) -> Text {
+  numbers = periods.map(period => "{period}").join(", ")
+  if periods.size == 1 { "period {numbers}" } else { "periods {numbers}" }
 }
 
 // For pasting into an email.
@@ -67,4 +72,14 @@ fn slip_for(sheet: Day, id: StaffId) -> Slip {
     id,
     sessions: in_order(sheet.covers.keys().filter(session => sheet.covers.get(session) == id)),
   }
+}
+
+// A sentence for each person whose slip has lessons that no longer need any cover.
+pub fn stood_down(timetable: School, before: Day, after: Day) -> List<Text> {
+  slips_for(timetable, before).filter_map(slip => {
+    needless = slip.sessions.filter(session => not after.needs_cover(timetable, session))
+    if needless.is_empty() { return none }
+    periods = period_list(needless.map(session => session.period))
+    "{timetable.name_of(slip.id)} is no longer needed in {periods}."
+  })
 }
