@@ -3,6 +3,7 @@ import test_tabs { BrowserTab, css, open_tab }
 import ../pages { open_book, select_tab }
 import ../rules/book { Book }
 import ../rules/day { Session }
+import ../rules/sample { sample_school }
 import ../rules/school { Lesson, Person, School, Slot }
 import ../rules/small_school { monday, small_school }
 
@@ -63,4 +64,24 @@ test "where there's room, each of the sample's lessons takes one line" {
     expect tab.bounding_boxes(css(".notice td")).all(cell => cell.height < 2.0 * line_height + 2.0)
     expect not is_anything_cut_off(tab)
   }
+}
+
+test "a word of any length shows in full, wherever it comes" {
+  set_time_limit(2m)
+  (place, length) = (each(0..=5), each(18, 120))
+
+  // The last choice of place puts a long word in all five.
+  words =
+    List.filled_by(5, at => "{at}{"w".repeat(if place is 5 or place == at { length } else { 1 })}")
+  lesson = Lesson { classes: [words[0]], subject: words[1], room: words[2] }
+  expect_whole_at_every_size(open_cover(words[3], lesson, words[4]))
+}
+
+test "a long notice has every lesson, on screen and on paper" {
+  var kept = Book(sample_school())
+  for id in kept.timetable.current_staff() { kept.apply(monday, :mark_absent(id, :all_day)) }
+  tab = open_book(kept)
+  select_tab(tab, "Notice & slips")
+  tab.set_printing(each(true, false))
+  expect tab.count(css(".notice td b")) == 60
 }
