@@ -98,6 +98,8 @@ shortcuts and combobox widgets. These were left out:
 
 - **data_table, for a person's week and the site plan.** They're grids of buttons, with no records to
   sort or search. The plan does use its rules for the arrow keys.
+- **data_table's cards, for the notice on a phone.** They take five lines a lesson, and begin in
+  windows where the table still fits. The notice restyles its rows instead.
 - **sortable and zoomable, for the site plan.** Rooms go on squares and not in an order, and the plan
   fits an office monitor whole.
 - **panes, for the three columns,** which have to rearrange themselves on a tablet and a phone.

@@ -58,7 +58,11 @@ h2 { font-family: var(--font-heading); font-size: 1.25rem; }
   background: var(--card);
 }
 
-.paper { background: var(--card); box-shadow: 0 1px 2px #0002, 0 6px 16px -8px #0003; }
+.paper {
+  background: var(--card);
+  box-shadow: 0 1px 2px #0002, 0 6px 16px -8px #0003;
+  overflow-wrap: anywhere;
+}
 
 .eyebrow {
   color: var(--muted-foreground);

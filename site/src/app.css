@@ -22,7 +22,7 @@
 }
 .masthead > :global(svg) { flex: none; width: 1.375rem; height: 1.375rem; color: var(--pencil); }
 .masthead b { font: 600 1.125rem var(--font-heading); }
-.masthead span { font-size: 0.8125rem; opacity: 0.8; }
+.masthead span { font-size: 0.8125rem; opacity: 0.8; overflow-wrap: anywhere; }
 .sample {
   min-height: 1.5rem;
   border-radius: 1rem;

@@ -9,14 +9,13 @@ import ../rules/printouts { Notice, not_covered }
 data NoticeRow { when: Text, lesson: Text, room: Text, absent: Text, cover: Text? }
 NoticeRow is fields.Fields
 
-// The widths fit a phone, and grow in proportion on anything wider.
 live columns = [
-  column("when", "When", 66), column("lesson", "Lesson", 66), column("room", "Room", 48),
-  column("absent", "For", 66), column("cover", "Cover", 66),
+  column("when", "When"), column("lesson", "Lesson"), column("room", "Room"),
+  column("absent", "For"), column("cover", "Cover"),
 ]
 
-fn column(field: Str, label: Str, width: data_table.Width) -> data_table.Column {
-  data_table.column(field, label, sortable: false, width: width, cell_class: "wrap")
+fn column(field: Str, label: Str) -> data_table.Column {
+  data_table.column(field, label, sortable: false, cell_class: "wrap")
 }
 
 fn notice_row(line: Line) -> NoticeRow {

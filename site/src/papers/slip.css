@@ -1,5 +1,6 @@
 .slip {
   display: grid;
+  grid-template-columns: minmax(0, 1fr);
   align-content: start;
   gap: 0.5rem;
   padding: 1rem;
