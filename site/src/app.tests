@@ -61,6 +61,18 @@ test "every screen fits a phone, and so does the notice's last column" {
   expect not names.is_empty() and names.all(name => name.x + name.width < 390.0)
 }
 
+test "the background reaches the foot of the window on every screen" {
+  set_time_limit(2m)
+  tab = open_tab("/")
+  (width, height) = (1440, 900)
+  tab.resize(width, height)
+  for screen in Screen.all {
+    pages.select_tab(tab, screen.title)
+    body = tab.bounding_box(css("body"))
+    expect body.y + body.height >= F64(height)
+  }
+}
+
 test "random use of any screen leaves a book that can be read" {
   set_time_limit(5m)
   tab = open_without(["Ann", "8A"])

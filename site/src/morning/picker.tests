@@ -113,3 +113,18 @@ test "a room that isn't on the plan has no distance and no map" {
   tab.click(css(".lesson b", text: "7A + 8A Games"))
   expect offer_column(tab, "walk") == ["? m"] and tab.count(css(".walk-map")) == 0
 }
+
+// The names of the offers that can be seen whole, without any scrolling.
+fn offers_in_view(tab: BrowserTab, window_height: Int) -> List<Text> {
+  frames = tab.bounding_boxes(css(".picker, .offers"))
+  foot = frames.map(frame => frame.y + frame.height).min() else panic("there are two frames")
+  whole = tab.bounding_boxes(css(".offers [role=option]"))
+    .count(row => row.y + row.height <= min(foot, F64(window_height)))
+  offer_column(tab, "name")[..whole]
+}
+
+test "a laptop's window shows the first six offers whole" {
+  tab = open_tab("/")
+  tab.resize(1366, 650)
+  expect offers_in_view(tab, 650) is ["Eileen Burke", _, _, _, _, "Tom Whitlock", ..]
+}
