@@ -64,7 +64,7 @@ test "every screen fits a phone, and so does the notice's last column" {
 test "the background reaches the foot of the window on every screen" {
   set_time_limit(2m)
   tab = open_tab("/")
-  (width, height) = (1440, 900)
+  (width, height) = each((1440, 900), (2560, 1440), (820, 1180))
   tab.resize(width, height)
   for screen in Screen.all {
     pages.select_tab(tab, screen.title)

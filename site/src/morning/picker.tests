@@ -128,3 +128,15 @@ test "a laptop's window shows the first six offers whole" {
   tab.resize(1366, 650)
   expect offers_in_view(tab, 650) is ["Eileen Burke", _, _, _, _, "Tom Whitlock", ..]
 }
+
+test "the site plan never leaves room for fewer than six offers, and a tall window has both" {
+  set_time_limit(2m)
+  tab = open_tab("/")
+  width = each(1100, 1366, 1920)
+  for height in 600..=900 by 25 {
+    tab.resize(width, height)
+    expect offers_in_view(tab, height).size >= 6
+  }
+
+  expect tab.is_visible(css(".walk-map svg"))
+}
