@@ -80,7 +80,8 @@ The owner has settled the first two. The brief leaves the rest open.
 - Teachers with the same classes, subject and room in a period are teaching together. That lesson
   needs cover once, and only if they're all absent.
 - A walk starts from the person's lesson or cover in the period before, or else from the staff room.
-  In period 1 a teacher starts from the room that they use most.
+  In period 1 a teacher starts from the room that they use most. The plan of the walk shrinks, or
+  folds away, in a window that's too short for it and six offers.
 - A tally includes cover that's been arranged for later in the term.
 - Changing a lesson's classes, subject or room reopens its cover from today on. A past day that no
   longer fits the timetable is *filed*: its cover still counts, but can't be edited.

@@ -18,7 +18,8 @@
   --highlight: light-dark(#fdf3cf, #37321b);
 }
 
-body { background: var(--desk); }
+html, body { background: var(--desk); }
+@media screen { body { min-height: 100dvh; } }
 h1, h2, h3, p { margin: 0; }
 h2 { font-family: var(--font-heading); font-size: 1.25rem; }
 

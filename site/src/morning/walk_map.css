@@ -25,3 +25,11 @@ polyline {
 .start rect { fill: var(--covered); stroke: none; }
 .goal rect { fill: var(--open); stroke: none; }
 .start text, .goal text { fill: var(--card); }
+
+/* Where the morning fits the window, the plan gets only the height that six offers leave. */
+@media (width > 68rem) {
+  svg { max-height: min(21dvh, 100dvh - 38.5rem); }
+}
+@media (width > 68rem) and (height < 45rem) {
+  figure { display: none; }
+}
