@@ -1,5 +1,6 @@
 // Plays random mornings at the small school against a plain model, which keeps running tallies and
 // shares no code with the rules.
+import ./away { When }
 import ./book { Book }
 import ./changes { Change }
 import ./day { Session }
@@ -11,13 +12,14 @@ import ./tallies { Tallies, term_of }
 type Who = Int where 0 <= it <= 4
 type Hour = Int where 0 <= it <= 2
 type Year = Int where 7 <= it <= 8
+data Hours { first: Hour, last: Hour } where first <= last
 
 // An assignment names a lesson by its own teacher and its hour.
 type Step =
-  | absent(Who, Hour)
-  | present(Who, Hour)
-  | away(Year, Hour)
-  | back(Year, Hour)
+  | absent(Who, Hours)
+  | present(Who, Hours)
+  | away(Year, Hours)
+  | back(Year, Hours)
   | assign(owner: Who, Hour, chosen: Who)
 
 // Monday, with the years that each person teaches. X is year 10, and "-" is planning or not in.
@@ -29,6 +31,8 @@ data Model {
   covers: Map<(Text, Int), Int> = Map(),
   counts: List<Int> = [0, 0, 0, 0, 0],
 }
+
+fn Hours.list(self) -> List<Int> { [0, 1, 2].filter(hour => @first <= hour <= @last) }
 
 fn Model.has_pupils(self, years: Str, hour: Int) -> Bool {
   years.bytes.any(year => not @away.has(("{Char(year)}", hour)))
@@ -47,10 +51,10 @@ fn Model.may_take(self, who: Int, years: Str, hour: Int) -> Bool {
 
 fn Model.play(edit self, step: Step) {
   match step {
-    :absent(who, hour) => @absent.add((who, hour))
-    :present(who, hour) => @absent.swap_remove((who, hour))
-    :away(year, hour) => @away.add(("{year}", hour))
-    :back(year, hour) => @away.swap_remove(("{year}", hour))
+    :absent(who, hours) => for hour in hours.list() { @absent.add((who, hour)) }
+    :present(who, hours) => for hour in hours.list() { @absent.swap_remove((who, hour)) }
+    :away(year, hours) => for hour in hours.list() { @away.add(("{year}", hour)) }
+    :back(year, hours) => for hour in hours.list() { @away.swap_remove(("{year}", hour)) }
     :assign(owner, hour, who) => {
       years = grid[owner][hour]
       if not (@is_gap(years, hour) and @may_take(who, years, hour)) { return }
@@ -68,12 +72,16 @@ fn Model.play(edit self, step: Step) {
   }
 }
 
+fn Hours.when(self) -> When {
+  if @first == @last { :during(@first + 1) } else { :between(@first + 1, @last + 1) }
+}
+
 fn change_for(step: Step) -> Change? {
   match step {
-    :absent(who, hour) => :mark_absent(StaffId(who + 1), :during(hour + 1))
-    :present(who, hour) => :mark_present(StaffId(who + 1), :during(hour + 1))
-    :away(year, hour) => :send_away("{year}A", :during(hour + 1))
-    :back(year, hour) => :bring_back("{year}A", :during(hour + 1))
+    :absent(who, hours) => :mark_absent(StaffId(who + 1), hours.when())
+    :present(who, hours) => :mark_present(StaffId(who + 1), hours.when())
+    :away(year, hours) => :send_away("{year}A", hours.when())
+    :back(year, hours) => :bring_back("{year}A", hours.when())
     :assign(owner, hour, who) => :assign(try session_of(owner, hour), StaffId(who + 1))
   }
 }
@@ -99,7 +107,11 @@ fn expect_agreement(kept: Book, model: Model) {
 
 test "gaps, offers, cover and tallies agree with the model" (steps: List<Step>) {
   // Starting with some cover makes it likely that the random steps disturb it.
-  opening: List<Step> = [:absent(0, 0), :absent(0, 1), :assign(0, 0, 4), :assign(0, 1, 4)]
+  opening: List<Step> = [
+    :absent(0, Hours { first: 0, last: 1 }),
+    :assign(0, 0, 4),
+    :assign(0, 1, 4),
+  ]
   var kept = Book(small_school()), model = Model {}
   for step in opening + steps {
     if change_for(step) is some(change) { kept.apply(monday, change) }
