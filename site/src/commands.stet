@@ -33,7 +33,7 @@ fn command(id: Action, keys: Keys, label: Str) -> Command<Action> { Command { id
 fn morning_commands() -> List<Command<Action>> {
   if screens.showing != :morning or office.sheet.is_filed { return [] }
   var listed: List<Command<Action>> = [
-    command(:find_absentee, "a", "Tick someone absent, or a class away, as in 11A or 11A 5-6"),
+    command(:find_absentee, "a", "Tick someone absent, or a class away (11A 5-6)"),
     command(:move_lesson(1), "down", "Next lesson"),
     command(:move_lesson(-1), "up", "Previous lesson"),
     command(:find_cover, "c", "Choose cover by name"),
