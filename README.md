@@ -39,7 +39,10 @@ These hold for every timetable. The claims are in `site/src/rules/`.
 - **Nobody is offered during a lesson they still teach, or a planning period.** Nor is anyone who is
   absent, not in, gone from the school or covering another lesson then. Everyone else is offered
   (`offers.stet`).
-- **Someone who is marked absent is left with no cover that day** (`changes.stet`, `book.stet`).
+- **Someone who is marked absent, for any part of a day, is left with no cover that day**
+  (`changes.stet`, `book.stet`).
+- **Marking a class away for some periods never changes the cover in any other period**
+  (`book.stet`). Turning what's typed or clicked into those periods is only tested.
 - **Term tallies count each covered lesson exactly once.** They add up to the number of lessons
   covered in the term. Reassigning a lesson moves one count from the old person to the new, and
   changes nobody else's (`tallies.stet`).
@@ -54,7 +57,10 @@ These hold for every timetable. The claims are in `site/src/rules/`.
 ## What's only tested
 
 - All that the page draws and prints, its keys, Undo, and which day and term it passes to the rules.
-- That a change keeps the cover it has no reason to reopen. Random mornings are compared with a
+- That no word on the notice or a slip is cut off. It's measured in windows from 320 to 1920 wide,
+  and with the print styles at three widths of paper. Page breaks aren't tested.
+- Reading a name and its periods, and the message about who is no longer needed.
+- That other changes keep the cover they've no reason to reopen. Random mornings are compared with a
   separate plain model for this, and for the lists and tallies.
 - Who is shown as freed, the order of offers, the figures beside them, and Fill the rest.
 - Reading and writing CSV, matching the spellings of names, backups, and two tabs at once.
