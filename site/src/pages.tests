@@ -11,6 +11,12 @@ pub fn open_book(kept: Book) -> BrowserTab {
   tab
 }
 
+pub fn open_filled_sample() -> BrowserTab {
+  tab = open_tab("/")
+  tab.press("f")
+  tab
+}
+
 // Opens the small school, and ticks these people and classes as out.
 pub fn open_without(names: [Str]) -> BrowserTab {
   tab = open_book(Book(small_school()))
@@ -37,3 +43,15 @@ pub fn table_rows(tab: BrowserTab, within: Str, columns: Int) -> List<Text> {
 }
 
 pub fn select_tab(tab: BrowserTab, label: Str) { tab.click(test_tabs.role(:tab, label)) }
+
+// These two read the top of the notice, and go back to the Cover screen.
+pub fn staff_absent(tab: BrowserTab) -> Text { notice_lists(tab)[0] }
+
+pub fn classes_away(tab: BrowserTab) -> Text { notice_lists(tab)[1] }
+
+fn notice_lists(tab: BrowserTab) -> List<Text> {
+  select_tab(tab, "Notice & slips")
+  lists = tab.texts(css(".notice dd"))
+  select_tab(tab, "Cover")
+  lists
+}

@@ -1,6 +1,6 @@
 import json
-import test_tabs { BrowserTab, css, open_tab, role, wait }
-import ../pages { open_without, progress, select_tab, tick }
+import test_tabs { BrowserTab, css, role, wait }
+import ../pages { classes_away, open_filled_sample, open_without, progress, select_tab, tick }
 import ../rules/book { Book }
 import ../rules/day { Day }
 import ../rules/school { Lesson, Person, School, Slot }
@@ -8,22 +8,9 @@ import ../rules/small_school { monday, small_school }
 
 with test_tabs
 
-fn open_filled_sample() -> BrowserTab {
-  tab = open_tab("/")
-  tab.press("f")
-  tab
-}
-
 fn enter(tab: BrowserTab, text: Str) {
   tab.type("Tick by name", text)
   tab.press("enter")
-}
-
-fn classes_away(tab: BrowserTab) -> Text {
-  select_tab(tab, "Notice & slips")
-  away = tab.texts(css(".notice dd"))[1]
-  select_tab(tab, "Cover")
-  away
 }
 
 // The term's total, and then these people's tallies.
