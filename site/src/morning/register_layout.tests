@@ -1,6 +1,11 @@
 // Where the names and periods are drawn in "Who is out?", and what a click there does.
-import test_tabs { BrowserTab, css }
-import ../pages { open_filled_sample, progress, select_tab, staff_absent }
+import json
+import test_tabs { BoundingBox, BrowserTab, css }
+import ../pages { open_book, open_filled_sample, progress, select_tab, staff_absent, tick }
+import ../rules/book { Book }
+import ../rules/school { Lesson, Period, Person, School, Slot }
+import ../rules/school_days { previous_school_day }
+import ../rules/small_school { monday }
 
 with test_tabs
 
@@ -69,5 +74,116 @@ test "with six periods, each of the sample's names shares one line with its peri
     }
 
     expect tab.bounding_box(row_of("Helen Marsh")).height < 29.0
+  }
+}
+
+fn encloses(outer: BoundingBox, inner: BoundingBox) -> Bool {
+  outer.x <= inner.x
+    and outer.y <= inner.y
+    and inner.x + inner.width <= outer.x + outer.width
+    and inner.y + inner.height <= outer.y + outer.height
+}
+
+fn are_apart(boxes: [BoundingBox]) -> Bool {
+  boxes.all(box => boxes.count(other => other.overlaps(box)) == 1)
+}
+
+// Each row has a space of its own in its list, and within that so do its box, name and periods.
+fn expect_whole_rows(tab: BrowserTab, period_count: Int, width: Int) {
+  tab.resize(width, 900)
+  (setting, per_row) = ("{period_count} periods, {width} wide", 2 + period_count)
+  for list in ["ul.people", "ul.classes"] {
+    rows = tab.bounding_boxes(css("{list} li"))
+    parts = tab.bounding_boxes(css("{list} :is(input, label span, button)"))
+    expect parts.size == rows.size * per_row and are_apart(rows)
+    for index, row in rows {
+      own = parts[index * per_row..(index + 1) * per_row]
+      is_whole = are_apart(own) and own.all(part => encloses(row, part)) and own[0].width >= 16.0
+      if not is_whole {
+        panic("row {index} of {list} is covered or cut off at {setting}")
+      }
+    }
+  }
+
+  expect not tab.overflows_horizontally(css("html, .register ul, .register ul *"))
+}
+
+test "nothing lies over the sample's names, or two longer ones, ticked or not" {
+  set_time_limit(5m)
+  tab = open_filled_sample()
+  is_ticked = each(false, true)
+  for name in ["Christopher Wood", "Alexandra Featherstonehaugh"] {
+    select_tab(tab, "Timetable")
+    tab.click("Add a person")
+    tab.type("Name", name)
+    tab.type("Role", "Teacher")
+    tab.click("Save")
+    select_tab(tab, "Cover")
+    if is_ticked { tick(tab, name) }
+  }
+
+  for period_count in 6..=16 {
+    set_period_count(tab, period_count)
+    for width in [390, 1024, 1366, 1920] { expect_whole_rows(tab, period_count, width) }
+  }
+}
+
+// The last has many words, and the others have one that grows until it's far wider than a row.
+fn awkward_names() -> List<Text> {
+  [1, 6, 9, 12, 13, 14, 15, 16, 20, 30, 120].map(length => "N{"n".repeat(length)}")
+    + ["Maria del Carmen de los Santos y Fernandez-Villaverde"]
+}
+
+// Each name goes to a teacher and, with a number, to a class. The teachers were out the day before,
+// so those who are in have a reminder too.
+fn awkward_book(period_count: Period, is_ticked: Bool) -> Book {
+  var timetable = School { name: "Awkward", period_count }
+  for name in awkward_names() {
+    lesson = Lesson { classes: ["7{name}"], subject: "Art", room: "A1" }
+    id = timetable.hire(Person { name })
+    timetable.staff[id].set_duty(Slot { weekday: 2, period: 1 }, :teaching(lesson))
+  }
+
+  var kept = Book(timetable)
+  for id, person in timetable.staff {
+    kept.apply(previous_school_day(monday), :mark_absent(id, :all_day))
+    if is_ticked {
+      kept.apply(monday, :mark_absent(id, :all_day))
+      kept.apply(monday, :send_away("7{person.name}", :all_day))
+    }
+  }
+
+  kept
+}
+
+test "a name of any length shows whole, with any number of periods, in any window" {
+  set_time_limit(5m)
+  is_ticked = each(false, true)
+  tab = open_book(awkward_book(1, is_ticked))
+  for period_count in 1..=16 {
+    kept = awkward_book(period_count, is_ticked)
+    tab.store(:local, "cover-book", json.encode(kept))
+
+    // Rows are at their narrowest at 600, and the screen changes its layout after 1088.
+    for width in [390, 600, 768, 1088, 1089, 1920] { expect_whole_rows(tab, period_count, width) }
+  }
+}
+
+test "a click at any corner of a name ticks the whole day, and another unticks it" {
+  set_time_limit(5m)
+  period_count: Period = each(1, 6, 8, 12, 16)
+  name = "Alexandra Featherstonehaugh"
+  var timetable = School { name: "Awkward", period_count }
+  _ = timetable.hire(Person { name })
+  tab = open_book(Book(timetable))
+  for width in [390, 1440] {
+    tab.resize(width, 900)
+    for (across, down) in [(0.02, 0.1), (0.98, 0.1), (0.02, 0.9), (0.98, 0.9)] {
+      for expected in [Int(period_count), 0] {
+        drawn = tab.bounding_box(drawn_name(name))
+        click_on_name(tab, name, drawn.width * across, drawn.height * down)
+        expect count_periods_out(tab, name) == expected
+      }
+    }
   }
 }
