@@ -14,7 +14,7 @@ It's written in Stet, whose pages are experimental, and has only been tried in C
 It opens on a sample school. A morning goes like this, and the mouse works too.
 
 1. Press **A**, type a name or a class, and press **Enter** to tick it. For part of the day, add a
-   period or a range, as in `11A 5` or `11A 5-6`, or click the numbers beside any name. **Esc** goes
+   period or a range, as in `11A 5` or `11A 5-6`, or click the numbers by any name. **Esc** goes
    back to the lessons.
 2. Choose a lesson with **↑** and **↓**. Each offer shows its subject match, walk and term tally.
 3. Press **1** to **9** to assign someone and move on, or **F** to fill every open lesson that can be.
@@ -59,6 +59,9 @@ These hold for every timetable. The claims are in `site/src/rules/`.
 - All that the page draws and prints, its keys, Undo, and which day and term it passes to the rules.
 - That no word on the notice or a slip is cut off. It's measured in windows from 320 to 1920 wide,
   and with the print styles at three widths of paper. Page breaks aren't tested.
+- That nothing in "Who is out?" lies over a name or its box, or cuts it off, and that a click on a
+  name does what its box does. The lists are measured with 1 to 16 periods, in windows from 390 to
+  1920 wide.
 - Reading a name and its periods, and the message about who is no longer needed.
 - That other changes keep the cover they've no reason to reopen. Random mornings are compared with a
   separate plain model for this, and for the lists and tallies.
@@ -77,6 +80,8 @@ The owner has settled the first two. The brief leaves the rest open.
 - Typed periods are added to those that are marked. A suggestion that says "already out" changes
   nothing, and so reopens nothing. That's when all of its periods are marked, or when it's just the
   name of someone who is out for any period.
+- In "Who is out?", the periods are beside a name where there's room, and otherwise below it. The
+  search's suggestions, and messages in a narrow window, float over the lists while they're open.
 - When a tick or an untick takes off cover that's no longer needed, a message names each person and
   period. It stays for 20 seconds, or until Undo.
 - Free periods are offered last. Otherwise a subject match comes first, then a freed teacher before

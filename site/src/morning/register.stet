@@ -148,7 +148,7 @@ view EntryRow(entry: Entry) {
         checked={not @out.is_empty()}
         on.change={mark(entry, :all_day, checked)}
       />
-      <span>{@name}</span>
+      <span data-name={@name}>{@name}</span>
     </label>
     // Tab skips the periods of those who are in, which the keyboard reaches by typing.
     <div class="periods">

@@ -187,3 +187,16 @@ test "a click at any corner of a name ticks the whole day, and another unticks i
     }
   }
 }
+
+// A ticked name is bold. If that moved the periods, a second click could land on something else.
+test "a tick leaves the periods beside a name, or below it, as they were" {
+  set_time_limit(2m)
+  period_count: Period = each(6, 7)
+  edges = [false, true].map(is_ticked => {
+    tab = open_book(awkward_book(period_count, is_ticked))
+    tab.resize(1440, 900)
+    tab.bounding_boxes(css(".register .periods")).map(periods => periods.x)
+  })
+
+  expect edges[0] == edges[1]
+}
