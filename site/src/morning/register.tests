@@ -1,6 +1,8 @@
 import json
 import test_tabs { BrowserTab, css, role, wait }
-import ../pages { classes_away, open_filled_sample, open_without, progress, select_tab, tick }
+import ../pages {
+  classes_away, open_filled_sample, open_without, progress, select_tab, staff_absent, tick,
+}
 import ../rules/book { Book }
 import ../rules/day { Day }
 import ../rules/school { Lesson, Person, School, Slot }
@@ -11,6 +13,11 @@ with test_tabs
 fn enter(tab: BrowserTab, text: Str) {
   tab.type("Tick by name", text)
   tab.press("enter")
+}
+
+fn suggestions_for(tab: BrowserTab, text: Str) -> List<Text> {
+  tab.type("Tick by name", text)
+  tab.texts(css(".register [role=option]"))
 }
 
 // The term's total, and then these people's tallies.
@@ -91,10 +98,8 @@ test "a class that leaves after lunch keeps its morning's cover" {
 
 test "the suggestion shows the periods, and one Undo takes them all back" {
   tab = open_filled_sample()
-  tab.type("Tick by name", "11 5")
-  expect tab.texts(css(".register [role=option]")) == ["11A, period 5", "11B, period 5"]
-  tab.type("Tick by name", "11A 5-6")
-  expect tab.texts(css(".register [role=option]")) == ["11A, periods 5-6"]
+  expect suggestions_for(tab, "11 5") == ["11A, period 5", "11B, period 5"]
+  expect suggestions_for(tab, "11A 5-6") == ["11A, periods 5-6"]
   tab.press("enter")
   expect tab.is_checked(role(:checkbox, "11A"))
 
@@ -104,9 +109,9 @@ test "the suggestion shows the periods, and one Undo takes them all back" {
   expect tallies_of(tab, []) == [89]
 }
 
-test "typed periods add to those that are marked, and the name alone then adds none" {
+test "typed periods add to those that are marked" {
   tab = open_filled_sample()
-  for text in ["11A 5-6", "11A 1", "11A"] { enter(tab, text) }
+  for text in ["11A 5-6", "11A 1"] { enter(tab, text) }
   expect classes_away(tab) == "8A, 8B, 11A (periods 1, 5, 6)"
   expect tab.texts(css(".lesson", showing: "11A")) == ["11A Maths M1 · Amara Okafor Grace Mensah"]
   expect progress(tab) == "7 of 7 lessons covered. Ready to print."
@@ -132,6 +137,68 @@ test "an afternoon's absence reopens the morning's cover too, which can be given
   expect tallies_of(tab, ["Victor Lund"]) == [87, 15]
   enter(tab, "Victor 4-5")
   expect tallies_of(tab, ["Victor Lund"]) == [86, 14]
+}
+
+test "a name alone adds the rest of the day, and one Undo takes that back" {
+  set_time_limit(2m)
+  tab = open_filled_sample()
+  enter(tab, "Daniel 5-6")
+  for key in ["escape", "f"] { tab.press(key) }
+  enter(tab, "Daniel")
+  expect progress(tab) == "9 of 11 lessons covered, 2 to go."
+  expect tab.texts(css(".lesson", showing: "· Daniel Reyes")) == [
+    "7B English E2 · Daniel Reyes Needs cover",
+    "10B English E2 · Daniel Reyes Needs cover",
+    "9B English E2 · Daniel Reyes Eileen Burke",
+  ]
+  expect staff_absent(tab) == "Amara Okafor, Callum Fraser, Daniel Reyes, Helen Marsh"
+
+  tab.click("Undo")
+  expect progress(tab) == "9 of 9 lessons covered. Ready to print."
+  expect staff_absent(tab)
+    == "Amara Okafor, Callum Fraser, Daniel Reyes (periods 5, 6), Helen Marsh"
+}
+
+test "a name alone reopens a lesson that was given back, and a repeated period doesn't" {
+  set_time_limit(2m)
+  tab = open_filled_sample()
+  enter(tab, "Victor 5-6")
+  tab.click(css(".lesson b", text: "11B Science"))
+  pages.pick(tab, "Victor Lund")
+  expect suggestions_for(tab, "Victor 5") == ["Victor Lund, period 5 (already out)"]
+  tab.press("enter")
+  expect tallies_of(tab, ["Victor Lund"]) == [87, 15]
+
+  expect suggestions_for(tab, "Victor") == ["Victor Lund, all day"]
+  tab.press("enter")
+  expect tab.is_visible("1 lesson needs cover again.")
+  expect progress(tab) == "5 of 8 lessons covered, 3 to go."
+  expect tallies_of(tab, ["Victor Lund"]) == [86, 14]
+  for lesson in tab.texts(css(".lesson b")) {
+    tab.click(css(".lesson b", text: lesson))
+    offered = tab.texts(css(".offer .name"))
+    expect not offered.is_empty() and not offered.has("Victor Lund")
+  }
+}
+
+test "a class's name alone adds the rest of the day, and says who is no longer needed" {
+  set_time_limit(2m)
+  tab = open_filled_sample()
+  for text in ["11A 5-6", "11A"] { enter(tab, text) }
+  expect tab.is_visible("Grace Mensah is no longer needed in period 2.")
+  expect progress(tab) == "6 of 6 lessons covered. Ready to print."
+  expect tallies_of(tab, []) == [87]
+  expect classes_away(tab) == "8A, 8B, 11A"
+}
+
+test "the name of someone who is out all day changes nothing" {
+  tab = open_filled_sample()
+  saved = tab.stored(:local, "cover-book")
+  expect suggestions_for(tab, "Amara") == ["Amara Okafor (already out)"]
+  tab.press("enter")
+  expect tab.is_checked(role(:checkbox, "Amara Okafor"))
+  expect progress(tab) == "8 of 8 lessons covered. Ready to print."
+  expect tab.stored(:local, "cover-book") == saved
 }
 
 test "a period that the school hasn't got, or a backwards range, marks nothing and says why" {
