@@ -5,12 +5,12 @@ import ../commands
 import ../office
 import ../rules/away { When }
 import ../rules/changes { Change }
-import ../rules/school { Period, StaffId }
+import ../rules/entries { Entry, change_on_entering }
+import ../rules/school { Period }
 import ../rules/school_days { previous_school_day, weekday_name }
 import ../rules/ticking { read_tick }
 import ./picking
 
-type Entry = person(StaffId) | class(Text)
 data Suggestion { entry: Entry, when: When }
 
 var last_typed: Entry? = none
@@ -27,10 +27,7 @@ fn name_of(entry: Entry) -> Text {
 }
 
 fn periods_out(entry: Entry) -> List<Period> {
-  office.timetable.periods().filter(period => match entry {
-    :person(id) => office.sheet.absent.has(id, period)
-    :class(name) => office.sheet.trips.has(name, period)
-  })
+  office.timetable.periods().filter(period => entry.is_out(office.sheet, period))
 }
 
 // An illness often lasts, so the secretary is reminded of who ended the last day absent.
@@ -38,12 +35,9 @@ fn was_absent_last(entry: Entry) -> Bool {
   entry is :person(id) and @day_before.absent.has(id, office.timetable.period_count)
 }
 
-fn mark(entry: Entry, when: When, is_out: Bool) {
-  change: Change = match entry {
-    :person(id) => if is_out { :mark_absent(id, when) } else { :mark_present(id, when) }
-    :class(name) => if is_out { :send_away(name, when) } else { :bring_back(name, when) }
-  }
+fn mark(entry: Entry, when: When, is_out: Bool) { make_change(entry.marking(when, is_out)) }
 
+fn make_change(change: Change) {
   office.apply(change)
   picking.select_first_open()
 }
@@ -63,16 +57,13 @@ pub view Register() {
   </section>
 }
 
-// A name alone says nothing new about someone who is out for any part of the day.
-fn is_already_out(suggestion: Suggestion) -> Bool {
-  out = periods_out(suggestion.entry)
-  if suggestion.when is :all_day { return not out.is_empty() }
-  office.timetable.periods().all(period => out.has(period) or not suggestion.when.includes(period))
+fn change_for(suggestion: Suggestion) -> Change? {
+  change_on_entering(office.timetable, office.sheet, suggestion.entry, suggestion.when)
 }
 
 // A pick only ever ticks, so that a name that's entered twice isn't marked present again.
 fn tick_by_name(suggestion: Suggestion) {
-  if not is_already_out(suggestion) { mark(suggestion.entry, suggestion.when, true) }
+  if change_for(suggestion) is some(change) { make_change(change) }
   @last_typed = suggestion.entry
   Window.scroll_into_view("last-typed")
 }
@@ -115,7 +106,7 @@ view Search() {
         :during(period) => ", period {period}"
         :between(first, last) => ", periods {first}-{last}"
       }
-      if is_already_out(suggestion) { <small class="muted">" (already out)"</small> }
+      if change_for(suggestion) is none { <small class="muted">" (already out)"</small> }
     }
   </combobox.Combobox>
 

@@ -268,6 +268,23 @@ test "either way of marking any range adds just those periods, and keeps the oth
   }
 }
 
+test "whatever is marked, a name alone leaves the whole day marked, as its suggestion says" {
+  set_time_limit(2m)
+  name = each("Ann", "Sue", "8A")
+  tab = open_without([])
+  saved = tab.stored(:local, "cover-book")
+  for bits in 0..8 {
+    tab.store(:local, "cover-book", saved)
+    marked = [1, 2, 3].filter(period => (bits >> (period - 1)) & 1 == 1)
+    for period in marked { tab.click("{name} is out in period {period}") }
+
+    suggestion = if marked.size == 3 { "{name} (already out)" } else { "{name}, all day" }
+    expect suggestions_for(tab, name) == [suggestion]
+    tab.press("enter")
+    expect saved_periods(saved_sheet(tab), name) == [1, 2, 3]
+  }
+}
+
 test "the page says whose cover a trip has taken off, until that's undone" {
   tab = open_filled_sample()
   enter(tab, "11A 5-6")

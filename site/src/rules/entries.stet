@@ -1,0 +1,73 @@
+// The people and classes that can be ticked as out, and what entering one of them by name does.
+import time { Date }
+import ./away { When }
+import ./book { Book }
+import ./changes { Change }
+import ./day { Day }
+import ./school { Period, School, StaffId }
+
+pub type Entry = person(StaffId) | class(Text)
+
+pub fn Entry.is_out(self, sheet: Day, period: Period) -> Bool {
+  match self {
+    :person(id) => sheet.absent.has(id, period)
+    :class(name) => sheet.trips.has(name, period)
+  }
+}
+
+pub fn Entry.marking(self, when: When, is_out: Bool) -> Change {
+  match self {
+    :person(id) => if is_out { :mark_absent(id, when) } else { :mark_present(id, when) }
+    :class(name) => if is_out { :send_away(name, when) } else { :bring_back(name, when) }
+  }
+}
+
+// It's none if they're already out then, since marking them again would reopen their cover.
+pub fn change_on_entering(timetable: School, sheet: Day, entry: Entry, when: When) -> Change? {
+  periods = timetable.periods()
+  if when is :all_day and periods.any(period => entry.is_out(sheet, period)) { return none }
+  if periods.all(period => entry.is_out(sheet, period) or not when.includes(period)) { return none }
+  entry.marking(when, true)
+}
+
+pub proof fn entering_ticks_all_that_it_names(
+  kept: Book,
+  date: Date,
+  entry: Entry,
+  when: When,
+  after: Day,
+) {
+  require not kept.day(date).is_filed
+  require identical(day_after_entering(kept, date, entry, when), some(after))
+
+  spec before = kept.day(date)
+  spec last = kept.timetable.period_count
+
+  // A name alone leaves them out for the whole day, whatever was marked before.
+  claim if when is :all_day {
+    every period: Period { period > last or entry.is_out(after, period) }
+  }
+
+  // Just the periods that were entered are added. Nobody is unticked, and nobody else is ticked.
+  claim every anyone: Entry {
+    every period: Period {
+      period > last
+        or anyone.is_out(after, period)
+          == (anyone.is_out(before, period) or (anyone == entry and when.includes(period)))
+    }
+  }
+
+  // If they were all marked already, nothing changes, so a lesson that was given back stays given.
+  claim identical(after, before) or any period: Period {
+    period <= last and when.includes(period) and not entry.is_out(before, period)
+  }
+}
+
+fn day_after_entering(kept: Book, date: Date, entry: Entry, when: When) -> Day? {
+  var after = copy kept
+  if change_on_entering(kept.timetable, kept.day(date), entry, when) is some(change) {
+    after.apply(date, change)
+  }
+
+  after.day(date)
+}
