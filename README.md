@@ -13,9 +13,9 @@ It's written in Stet, whose pages are experimental, and has only been tried in C
 
 It opens on a sample school. A morning goes like this, and the mouse works too.
 
-1. Press **A**, type a name or a class, and press **Enter** to tick it. For part of the day, add a
-   period or a range, as in `11A 5` or `11A 5-6`, or click the numbers by any name. **Esc** goes
-   back to the lessons.
+1. Press **A**, type a name or a class, and press **Enter** to tick it for the whole day. For part of
+   the day, add a period or a range, as in `11A 5` or `11A 5-6`, or click the numbers by any name.
+   **Esc** goes back to the lessons.
 2. Choose a lesson with **↑** and **↓**. Each offer shows its subject match, walk and term tally.
 3. Press **1** to **9** to assign someone and move on, or **F** to fill every open lesson that can be.
    **R** reopens a lesson, **Ctrl+Z** undoes, and **?** lists the keys.
@@ -41,6 +41,9 @@ These hold for every timetable. The claims are in `site/src/rules/`.
   (`offers.stet`).
 - **Someone who is marked absent, for any part of a day, is left with no cover that day**
   (`changes.stet`, `book.stet`).
+- **Entering a name alone leaves that person or class out for the whole day,** whatever was marked.
+  An entry adds just its own periods, and never unticks anyone. If they're all marked already, the
+  day doesn't change (`entries.stet`). Finding the name and periods in what's typed is only tested.
 - **Marking a class away for some periods never changes the cover in any other period**
   (`book.stet`). Turning what's typed or clicked into those periods is only tested.
 - **Term tallies count each covered lesson exactly once.** They add up to the number of lessons
@@ -62,7 +65,7 @@ These hold for every timetable. The claims are in `site/src/rules/`.
 - That nothing in "Who is out?" lies over a name or its box, or cuts it off, and that a click on a
   name does what its box does. The lists are measured with 1 to 16 periods, in windows from 390 to
   1920 wide.
-- Reading a name and its periods, and the message about who is no longer needed.
+- Reading a name and its periods, the suggestions, and the message about who is no longer needed.
 - That other changes keep the cover they've no reason to reopen. Random mornings are compared with a
   separate plain model for this, and for the lists and tallies.
 - Who is shown as freed, the order of offers, the figures beside them, and Fill the rest.
@@ -70,16 +73,17 @@ These hold for every timetable. The claims are in `site/src/rules/`.
 
 ## Decisions
 
-The owner has settled the first two. The brief leaves the rest open.
+The owner has settled the first four. The brief leaves the rest open.
 
 - **Being marked absent for even one period reopens all of that person's cover that day,** however
   it's entered. The secretary can give back a lesson that they're still in for, which puts it back
   in their tally. Cover on other days stays.
 - **If all that's typed is found in a name, it's read as a name.** So `Year 3` is the class Year 3
   for the whole day, and `Year 3 3` is that class for period 3.
-- Typed periods are added to those that are marked. A suggestion that says "already out" changes
-  nothing, and so reopens nothing. That's when all of its periods are marked, or when it's just the
-  name of someone who is out for any period.
+- **A name alone means the whole day,** for a person or a class. It adds the rest of the day to
+  whatever is marked, its suggestion says "all day", and one Undo takes it back.
+- **An entry whose periods are all marked already says "already out",** and changes nothing, so it
+  reopens nothing. Otherwise its periods are added to those that are marked.
 - In "Who is out?", the periods are beside a name where there's room, and otherwise below it. The
   search's suggestions, and messages in a narrow window, float over the lists while they're open.
 - When a tick or an untick takes off cover that's no longer needed, a message names each person and

@@ -100,13 +100,14 @@ view Search() {
     }
   >
     view row(suggestion) {
+      is_already_out = change_for(suggestion) is none
       {name_of(suggestion.entry)}
       match suggestion.when {
-        :all_day => {}
+        :all_day => if not is_already_out { ", all day" }
         :during(period) => ", period {period}"
         :between(first, last) => ", periods {first}-{last}"
       }
-      if change_for(suggestion) is none { <small class="muted">" (already out)"</small> }
+      if is_already_out { <small class="muted">" (already out)"</small> }
     }
   </combobox.Combobox>
 

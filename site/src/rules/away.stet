@@ -21,10 +21,10 @@ pub fn Away.has<Who: Key>(self, who: Who, period: Period) -> Bool {
 pub fn Away.mark<Who: Key + Copy>(edit self, who: Who, when: When) {
   from who
 
-  claim every period: Period { @has(who, period) or not when.includes(period) }
   claim every anyone: Who {
     every period: Period {
-      when.includes(period) or @has(anyone, period) == (old self).has(anyone, period)
+      @has(anyone, period)
+        == ((old self).has(anyone, period) or (anyone == who and when.includes(period)))
     }
   }
 

@@ -24,10 +24,9 @@ pub fn Entry.marking(self, when: When, is_out: Bool) -> Change {
 
 // It's none if they're already out then, since marking them again would reopen their cover.
 pub fn change_on_entering(timetable: School, sheet: Day, entry: Entry, when: When) -> Change? {
-  periods = timetable.periods()
-  if when is :all_day and periods.any(period => entry.is_out(sheet, period)) { return none }
-  if periods.all(period => entry.is_out(sheet, period) or not when.includes(period)) { return none }
-  entry.marking(when, true)
+  adds_a_period =
+    timetable.periods().any(period => when.includes(period) and not entry.is_out(sheet, period))
+  if adds_a_period { entry.marking(when, true) } else { none }
 }
 
 pub proof fn entering_ticks_all_that_it_names(

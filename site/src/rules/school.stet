@@ -73,7 +73,11 @@ pub fn Person.set_duty(edit self, slot: Slot, duty: Duty) {
   if duty is :free { @week.swap_remove(slot) } else { @week[slot] = duty }
 }
 
-pub fn School.periods(self) -> List<Period> { List.filled_by(@period_count, index => index + 1) }
+pub fn School.periods(self) -> List<Period> {
+  claim every period: Period { result.has(period) == (period <= @period_count) }
+
+  List.filled_by(@period_count, index => index + 1)
+}
 
 pub fn School.duty(self, id: StaffId, slot: Slot) -> Duty {
   person = @staff.get(id) else return :off
