@@ -227,6 +227,23 @@ test "a class whose name ends in a number is read as a name" {
   expect classes_away(tab) == "Year 3, Year 4 (period 3)"
 }
 
+fn open_school(people: [Text], class_names: [Text]) -> BrowserTab {
+  var timetable = School { name: "Primary" }
+  lesson = Lesson { classes: class_names, subject: "Maths", room: "M1" }
+  for name in people {
+    id = timetable.hire(Person { name })
+    timetable.staff[id].set_duty(Slot { weekday: 1, period: 1 }, :teaching(lesson))
+  }
+
+  pages.open_book(Book(timetable))
+}
+
+test "a class's name ticks that class, and not a teacher whose name begins the same way" {
+  tab = open_school(["Sam Oakley"], ["Oak"])
+  enter(tab, "Oak")
+  expect tab.texts(css(".out label")) == ["Oak"]
+}
+
 fn saved_sheet(tab: BrowserTab) -> Day {
   json.decode<Book>(tab.stored(:local, "cover-book") else "").day(monday)
 }
