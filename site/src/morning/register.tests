@@ -244,6 +244,21 @@ test "a class's name ticks that class, and not a teacher whose name begins the s
   expect tab.texts(css(".out label")) == ["Oak"]
 }
 
+test "a whole name ticks its owner, whichever other names have it in them" {
+  set_time_limit(2m)
+  staff: List<Text> = ["Lee", "Ann Lee", "Ann Leeson", "Alice Ann Lee", "Renee", "Renée", "Al Ash"]
+  class_names: List<Text> = ["A", "Ash", "1", "1A", "11A", "Year 1", "Year 1 2", "Year 10"]
+  tab = open_school(staff, class_names)
+  for name in staff + class_names {
+    for typed in [name, name.lower_ascii()] {
+      enter(tab, typed)
+      expect tab.texts(css(".out label")) == [name]
+      expect tab.count(css(".out [aria-pressed=true]")) == 6
+      tab.press("ctrl+z")
+    }
+  }
+}
+
 fn saved_sheet(tab: BrowserTab) -> Day {
   json.decode<Book>(tab.stored(:local, "cover-book") else "").day(monday)
 }
