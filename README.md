@@ -84,6 +84,8 @@ The owner has settled the first four. The brief leaves the rest open.
   whatever is marked, its suggestion says "all day", and one Undo takes it back.
 - **An entry whose periods are all marked already says "already out",** and changes nothing, so it
   reopens nothing. Otherwise its periods are added to those that are marked.
+- A name that's typed in full is the first suggestion, so `Oak` ticks the class Oak, and not Sam
+  Oakley. If a person and a class have the very same name, the person is first.
 - In "Who is out?", the periods are beside a name where there's room, and otherwise below it. The
   search's suggestions, and messages in a narrow window, float over the lists while they're open.
 - When a tick or an untick takes off cover that's no longer needed, a message names each person and

@@ -6,7 +6,7 @@ import ../office
 import ../rules/away { When }
 import ../rules/changes { Change }
 import ../rules/entries { Entry, change_on_entering }
-import ../rules/school { Period }
+import ../rules/school { Period, is_same_name }
 import ../rules/school_days { previous_school_day, weekday_name }
 import ../rules/ticking { read_tick }
 import ./picking
@@ -115,11 +115,15 @@ view Search() {
   if @was_entered and @refusal is some(reason) { <p class="danger" role="alert">{reason}</p> }
 }
 
-// Names with a word that begins this way come first, so "an" finds Ann before Daniel.
+// A name that's typed in full comes first, since that's the one that Enter ticks. Then come those
+// with a word that begins this way, so "an" finds Ann before Daniel.
 fn named(typed: Str) -> List<Entry> {
   found = (@people + @classes).filter(entry => text_search.contains(name_of(entry), typed))
   start = text_search.fold(typed)
-  found.sorted_by(entry => not " {text_search.fold(name_of(entry))}".contains(" {start}"))
+  found.sorted_by(entry => {
+    name = name_of(entry)
+    (not is_same_name(name, typed), not " {text_search.fold(name)}".contains(" {start}"))
+  })
 }
 
 view Checklist(title: Str, entries: [Entry], ...ul) {
