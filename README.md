@@ -13,9 +13,9 @@ It's written in Stet, whose pages are experimental, and has only been tried in C
 
 It opens on a sample school. A morning goes like this, and the mouse works too.
 
-1. Press **A**, type a name or a class, and press **Enter** to tick it for the whole day. For part of
-   the day, add a period or a range, as in `11A 5` or `11A 5-6`, or click the numbers by any name.
-   **Esc** goes back to the lessons.
+1. Press **A**, type a name or a class, and press **Enter** to tick it for the whole day. For part
+   of the day, add a period or a range, as in `11A 5` or `11A 5-6`, or click the numbers by any
+   name. **Esc** goes back to the lessons.
 2. Choose a lesson with **↑** and **↓**. Each offer shows its subject match, walk and term tally.
 3. Press **1** to **9** to assign someone and move on, or **F** to fill every open lesson that can be.
    **R** reopens a lesson, **Ctrl+Z** undoes, and **?** lists the keys.
@@ -84,6 +84,8 @@ The owner has settled the first four. The brief leaves the rest open.
   whatever is marked, its suggestion says "all day", and one Undo takes it back.
 - **An entry whose periods are all marked already says "already out",** and changes nothing, so it
   reopens nothing. Otherwise its periods are added to those that are marked.
+- A tick for the whole day takes in any periods that the day gains later. Periods that were marked
+  by number don't, even if they filled the day and the name alone then said "already out".
 - A name that's typed in full is the first suggestion, so `Oak` ticks the class Oak, and not Sam
   Oakley. If a person and a class have the very same name, the person is first.
 - In "Who is out?", the periods are beside a name where there's room, and otherwise below it. The

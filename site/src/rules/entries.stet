@@ -62,6 +62,8 @@ pub proof fn entering_ticks_all_that_it_names(
   }
 }
 
+// Only the claims above use this. The prover needs it to be a plain function with an optional
+// result, since a spec function can't assume that `apply` returns.
 fn day_after_entering(kept: Book, date: Date, entry: Entry, when: When) -> Day? {
   var after = copy kept
   if change_on_entering(kept.timetable, kept.day(date), entry, when) is some(change) {
