@@ -1,8 +1,9 @@
 // The cover book is everything that's saved: the timetable, the terms and each day's sheet.
 import json { Json }
 import time { Date }
-import ./changes { Change, is_sound, settle }
+import ./changes { Change, settle }
 import ./day { Day, Session }
+import ./facts { is_sound }
 import ./school { School }
 
 pub type Book {
@@ -12,6 +13,7 @@ pub type Book {
   pub is_sample: Bool = false,
 }
   claim every date, sheet in @days { sheet.date == date }
+  // allow(slow-guard): the inner loops are over one school's staff, and one day's cover.
   claim every _, sheet in @days { sheet.is_filed or is_sound(sheet, @timetable) }
 
 pub Book is Json

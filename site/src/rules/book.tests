@@ -1,6 +1,6 @@
 import ./day { Session }
-import ./school { Slot }
-import ./small_school { ann, cat, maths_7a, monday, small_school, sue, tuesday }
+import ./school { Slot, StaffId }
+import ./small_school { ann, art_8a, ben, cat, dev, maths_7a, monday, small_school, sue, tuesday }
 
 const first_maths = Session { period: 1, lesson: maths_7a }
 
@@ -46,4 +46,49 @@ test "a book reads back as it was saved, unless it has been edited to break a ru
   // Dev, who is number 4, has planning time then.
   tampered = saved.replace(`"M1"}},3]`, `"M1"}},4]`)
   expect tampered != saved and json.try_decode<Book>(tampered) is none
+}
+
+// This is saved just as a book is, but can hold anything.
+data Unchecked { timetable: School, days: Map<Date, Day> }
+Unchecked is Json
+
+type Damage =
+  | cover_is_absent
+  | cover_is_teaching
+  | cover_is_planning
+  | cover_is_off
+  | cover_has_left
+  | cover_is_unknown
+  | cover_has_two_lessons
+  | teacher_is_in
+  | class_is_away
+  | lesson_has_gone
+  | wrong_date
+
+test "a saved book is refused for each way in which its cover can be wrong" {
+  kept = covered_on_both_days()
+  var saved = Unchecked { timetable: kept.timetable, days: kept.days }
+  expect json.try_decode<Book>(json.encode(saved)) == kept
+
+  first = Slot { weekday: 1, period: 1 }
+  edit sheet = saved.days[monday]
+  edit staff = saved.timetable.staff
+  match Damage.all[each(0..Damage.all.size)] {
+    :cover_is_absent => sheet.absent.mark(cat, :during(1))
+    :cover_is_teaching => sheet.covers[first_maths] = ben
+    :cover_is_planning => sheet.covers[first_maths] = dev
+    :cover_is_off => staff[cat].set_duty(first, :off)
+    :cover_has_left => staff[cat].has_left = true
+    :cover_is_unknown => sheet.covers[first_maths] = StaffId(99)
+    :cover_has_two_lessons => {
+      sheet.absent.mark(ben, :during(1))
+      sheet.covers[Session { period: 1, lesson: art_8a }] = cat
+    }
+    :teacher_is_in => sheet.absent.unmark(ann, :during(1))
+    :class_is_away => sheet.trips.mark("7A", :during(1))
+    :lesson_has_gone => staff[ann].set_duty(first, :free)
+    :wrong_date => sheet.date = tuesday
+  }
+
+  expect json.try_decode<Book>(json.encode(saved)) is none
 }

@@ -1,6 +1,7 @@
 // The things that the secretary can do to a day's sheet, and what each of them does to its cover.
 import ./away { When }
 import ./day { Day, Session }
+import ./facts { has_no_clash, is_free, is_left_alone, is_sound, only_its_period_matters }
 import ./school { Period, School, StaffId }
 
 pub type Change =
@@ -12,19 +13,27 @@ pub type Change =
   | reopen(Session)
   | set_work(Session, Text)
 
-// All cover is for a lesson that needs it, by someone who is spare and has no other cover then.
-pub spec fn is_sound(sheet: Day, timetable: School) -> Bool {
-  every session, id in sheet.covers {
-    sheet.needs_cover(timetable, session)
-      and sheet.is_spare(timetable, id, session.period)
-      and every other, holder in sheet.covers {
-        other == session or holder != id or other.period != session.period
-      }
-  }
+// The cover that a lesson had, as long as it's still needed and that person is still free.
+pub spec fn if_it_fits(
+  timetable: School,
+  sheet: Day,
+  session: Session,
+  held_by: StaffId?,
+) -> StaffId? {
+  id = held_by else return none
+  fits = is_left_alone(timetable, sheet, session) and is_free(timetable, sheet, id, session.period)
+  if fits { id } else { none }
 }
 
 // Drops the cover that's no longer needed, or can no longer be given, and keeps the rest.
 pub fn settle(edit sheet: Day, timetable: School) {
+  claim identical(sheet, Day { ..old sheet, covers: sheet.covers })
+  claim if has_no_clash(old sheet.covers) { is_sound(sheet, timetable) }
+  claim every session: Session {
+    sheet.covers.get(session)
+      == if_it_fits(timetable, sheet, session, (old sheet).covers.get(session))
+  }
+
   sheet.covers = sheet.covers.filter(
     (session, id) => sheet.needs_cover(timetable, session)
       and sheet.is_spare(timetable, id, session.period)
@@ -78,6 +87,14 @@ pub fn apply(edit sheet: Day, timetable: School, change: Change) -> Bool {
   }
 
   settle(edit sheet, timetable)
+  prove every session, id in old sheet.covers {
+    if change is :send_away(_, when) and not when.includes(session.period) {
+      if_it_fits(timetable, sheet, session, id) == if_it_fits(timetable, old sheet, session, id)
+    }
+  } by {
+    only_its_period_matters(timetable, old sheet, sheet, session, id)
+  }
+
   true
 }
 

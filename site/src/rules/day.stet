@@ -1,6 +1,7 @@
 // One day's cover sheet, and what follows from it: which lessons have no adult, and who is free.
 import time { Date }
 import ./away { Away }
+import ./facts { is_free, is_left_alone, is_unharmed }
 import ./school { Duty, Lesson, Period, School, Slot, StaffId, class_order }
 
 // A lesson in one period of the day.
@@ -37,6 +38,8 @@ pub fn Day.teachers_of(self, school: School, session: Session) -> List<StaffId> 
 
 // Whether the lesson goes ahead without any of its own teachers. It may have been covered since.
 pub fn Day.needs_cover(self, school: School, session: Session) -> Bool {
+  claim result == is_left_alone(school, self, session)
+
   @goes_ahead(session.lesson, session.period)
     and school.staff.any((id, _) => @is_teacher_of(school, id, session))
     and school.staff.all(
@@ -46,6 +49,8 @@ pub fn Day.needs_cover(self, school: School, session: Session) -> Bool {
 
 // Whether someone is in school with nothing of their own to do. They may be covering already.
 pub fn Day.is_spare(self, school: School, id: StaffId, period: Period) -> Bool {
+  claim result == is_free(school, self, id, period)
+
   if @absent.has(id, period) { return false }
   match @duty(school, id, period) {
     :free => true
@@ -64,6 +69,8 @@ pub fn Day.freed(self, school: School, period: Period) -> List<StaffId> {
 }
 
 pub fn Day.can_cover(self, school: School, id: StaffId, session: Session) -> Bool {
+  claim result == is_unharmed(school, self, id, session)
+
   @is_spare(school, id, session.period)
     and @covers.all(
       (other, holder) => holder != id or other.period != session.period or other == session
@@ -76,28 +83,6 @@ pub fn Day.gaps(self, school: School) -> List<Session> {
   claim every session: Session { result.has(session) == is_left_alone(school, self, session) }
 
   in_order(@missed(school).keys().filter(session => @needs_cover(school, session)))
-}
-
-// Some children are in school for this lesson, and none of its teachers is. This reads the saved
-// data directly, and shares no helper with the code that it judges.
-spec fn is_left_alone(school: School, sheet: Day, session: Session) -> Bool {
-  period = session.period
-  slot = Slot { weekday: sheet.date.weekday(), period }
-  has_pupils = any class in session.lesson.classes {
-    not (sheet.trips.periods.get(class) is some(away) and away.has(period))
-  }
-
-  is_timetabled = any _, person in school.staff {
-    not person.has_left and person.week.get(slot) == :teaching(session.lesson)
-  }
-
-  has_adult = any id, person in school.staff {
-    not person.has_left
-      and person.week.get(slot) == :teaching(session.lesson)
-      and not (sheet.absent.periods.get(id) is some(out) and out.has(period))
-  }
-
-  period <= school.period_count and is_timetabled and has_pupils and not has_adult
 }
 
 pub fn Day.open_gaps(self, school: School) -> List<Session> {

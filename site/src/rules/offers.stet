@@ -1,5 +1,6 @@
 // Who is offered for a lesson, what the secretary is told about each of them, and in what order.
 import ./day { Day, Session }
+import ./facts { is_unharmed }
 import ./plan { staff_room }
 import ./school { Period, School, Slot, StaffId, is_same_name }
 import ./tallies { Tallies }
@@ -26,36 +27,13 @@ pub fn offers_for(timetable: School, sheet: Day, term: Tallies, session: Session
   claim every offer in result { is_unharmed(timetable, sheet, offer.id, session) }
   claim every offer in result { sheet.can_cover(timetable, offer.id, session) }
   claim every id, _ in timetable.staff {
-    if session.period <= timetable.period_count and is_unharmed(timetable, sheet, id, session) {
+    if is_unharmed(timetable, sheet, id, session) {
       any offer in result { offer.id == id }
     }
   }
 
   available = timetable.staff.keys().filter(id => sheet.can_cover(timetable, id, session))
   available.map(id => describe(timetable, sheet, term, session, id)).sorted_by(rank)
-}
-
-// What the staff are promised. It reads the saved data directly, and shares no helper with the code
-// that it judges.
-spec fn is_unharmed(timetable: School, sheet: Day, id: StaffId, session: Session) -> Bool {
-  person = timetable.staff.get(id) else return false
-  period = session.period
-  duty = person.week.get(Slot { weekday: sheet.date.weekday(), period })
-
-  is_absent = sheet.absent.periods.get(id) is some(out) and out.has(period)
-  still_teaches = duty is some(:teaching(lesson)) and any class in lesson.classes {
-    not (sheet.trips.periods.get(class) is some(away) and away.has(period))
-  }
-
-  covers_elsewhere = any other, holder in sheet.covers {
-    holder == id and other.period == period and other != session
-  }
-
-  not (person.has_left
-    or is_absent
-    or still_teaches
-    or covers_elsewhere
-    or duty is some(:planning | :off))
 }
 
 fn describe(timetable: School, sheet: Day, term: Tallies, session: Session, id: StaffId) -> Offer {
