@@ -4,6 +4,11 @@ import ./school { Period, max_periods }
 pub type When = all_day | during(Period) | between(first: Period, last: Period)
 
 pub fn When.includes(self, period: Period) -> Bool {
+  // Other claims rely on this, so it's pinned down here. A range takes in both of its ends.
+  claim if self is :all_day { result }
+  claim if self is :during(only) { result == (period == only) }
+  claim if self is :between(first, last) { result == not (period < first or period > last) }
+
   match self {
     :all_day => true
     :during(only) => only == period
@@ -43,6 +48,13 @@ pub fn Away.mark<Who: Key + Copy>(edit self, who: Who, when: When) {
 }
 
 pub fn Away.unmark<Who: Key>(edit self, who: Who, when: When) {
+  claim every anyone: Who {
+    every period: Period {
+      @has(anyone, period)
+        == ((old self).has(anyone, period) and not (anyone == who and when.includes(period)))
+    }
+  }
+
   match when {
     :all_day => @periods.swap_remove(who)
     else => if edit @periods.get(who) is some(periods) {

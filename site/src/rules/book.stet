@@ -1,7 +1,7 @@
 // The cover book is everything that's saved: the timetable, the terms and each day's sheet.
 import json { Json }
 import time { Date }
-import ./changes { Change, settle }
+import ./changes { Change, has_the_right_ticks, settle }
 import ./day { Day, Session }
 import ./facts { is_sound }
 import ./school { School }
@@ -27,6 +27,10 @@ pub fn Book.apply(edit self, date: Date, change: Change) -> ignorable Bool {
   claim result or identical(self, old self)
   claim every other: Date {
     other == date or identical(@days.get(other), old @days.get(other))
+  }
+
+  claim if result {
+    has_the_right_ticks((old self).day(date), change, @day(date))
   }
 
   claim if change is :mark_absent(id, _) and not old @day(date).is_filed {

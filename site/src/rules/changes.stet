@@ -1,7 +1,9 @@
 // The things that the secretary can do to a day's sheet, and what each of them does to its cover.
 import ./away { When }
 import ./day { Day, Session }
-import ./facts { has_no_clash, is_free, is_left_alone, is_sound, only_its_period_matters }
+import ./facts {
+  has_no_clash, is_absent, is_away, is_free, is_left_alone, is_sound, only_its_period_matters,
+}
 import ./school { Period, School, StaffId }
 
 pub type Change =
@@ -12,6 +14,31 @@ pub type Change =
   | assign(Session, StaffId)
   | reopen(Session)
   | set_work(Session, Text)
+
+// A tick or an untick reaches just its own name and periods, and no other change moves any tick.
+pub spec fn has_the_right_ticks(before: Day, change: Change, after: Day) -> Bool {
+  are_staff_right = every id: StaffId {
+    every period: Period {
+      is_absent(after.absent, id, period) == match change {
+        :mark_absent(who, when) if who == id and when.includes(period) => true
+        :mark_present(who, when) if who == id and when.includes(period) => false
+        else => is_absent(before.absent, id, period)
+      }
+    }
+  }
+
+  are_classes_right = every class: Text {
+    every period: Period {
+      is_away(after.trips, class, period) == match change {
+        :send_away(which, when) if which == class and when.includes(period) => true
+        :bring_back(which, when) if which == class and when.includes(period) => false
+        else => is_away(before.trips, class, period)
+      }
+    }
+  }
+
+  are_staff_right and are_classes_right
+}
 
 // The cover that a lesson had, as long as it's still needed and that person is still free.
 pub spec fn if_it_fits(
@@ -44,7 +71,10 @@ pub fn settle(edit sheet: Day, timetable: School) {
 pub fn apply(edit sheet: Day, timetable: School, change: Change) -> Bool {
   claim if is_sound(old sheet, timetable) { is_sound(sheet, timetable) }
   claim sheet.date == old sheet.date
+  claim sheet.is_filed == old sheet.is_filed
   claim result or identical(sheet, old sheet)
+  claim result or change is :assign(_, _)
+  claim has_the_right_ticks(old sheet, change, sheet)
 
   // Someone who is marked absent, even for one period, is left with no cover that day.
   claim if change is :mark_absent(id, _) {

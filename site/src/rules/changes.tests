@@ -52,3 +52,23 @@ test "nobody can be assigned who is absent, teaching, planning, covering or unkn
   expect apply(edit sheet, small, :assign(first_art, sue))
   expect not apply(edit sheet, small, :assign(first_maths, sue))
 }
+
+test "an untick clears just its own periods, for just that person or class" {
+  (when, left) = each(
+    (When.during(2), [true, false, true]),
+    (When.between(2, 3), [true, false, false]),
+    (When.all_day, [false, false, false]),
+  )
+  sheet = after([
+    :mark_absent(ann, :all_day),
+    :mark_absent(ben, :all_day),
+    :send_away("7A", :all_day),
+    :send_away("8A", :all_day),
+    :mark_present(ann, when),
+    :bring_back("7A", when),
+  ])
+  expect small.periods().map(period => sheet.absent.has(ann, period)) == left
+  expect small.periods().map(period => sheet.trips.has("7A", period)) == left
+  expect small.periods()
+    .all(period => sheet.absent.has(ben, period) and sheet.trips.has("8A", period))
+}

@@ -4,11 +4,15 @@ import ./away { When }
 import ./book { Book }
 import ./changes { Change }
 import ./day { Day }
+import ./facts { is_absent, is_away }
 import ./school { Period, School, StaffId }
 
 pub type Entry = person(StaffId) | class(Text)
 
 pub fn Entry.is_out(self, sheet: Day, period: Period) -> Bool {
+  claim if self is :person(id) { result == is_absent(sheet.absent, id, period) }
+  claim if self is :class(name) { result == is_away(sheet.trips, name, period) }
+
   match self {
     :person(id) => sheet.absent.has(id, period)
     :class(name) => sheet.trips.has(name, period)
@@ -70,5 +74,33 @@ fn day_after_entering(kept: Book, date: Date, entry: Entry, when: When) -> Day? 
     after.apply(date, change)
   }
 
+  after.day(date)
+}
+
+// Ticking or unticking sets just those periods, for just that person or class.
+pub proof fn marking_reaches_just_its_own_periods(
+  kept: Book,
+  date: Date,
+  entry: Entry,
+  when: When,
+  is_out: Bool,
+  after: Day,
+) {
+  require not kept.day(date).is_filed
+  require identical(day_after(kept, date, entry.marking(when, is_out)), some(after))
+
+  claim every anyone: Entry {
+    every period: Period {
+      is_reached = anyone == entry and when.includes(period)
+      anyone.is_out(after, period)
+        == if is_reached { is_out } else { anyone.is_out(kept.day(date), period) }
+    }
+  }
+}
+
+// This is only for the claim above, in the same way.
+fn day_after(kept: Book, date: Date, change: Change) -> Day? {
+  var after = copy kept
+  after.apply(date, change)
   after.day(date)
 }
