@@ -1,9 +1,9 @@
 // The cover book is everything that's saved: the timetable, the terms and each day's sheet.
 import json { Json }
 import time { Date }
-import ./changes { Change, has_the_right_ticks, settle }
+import ./changes { Change, cover_after, has_the_right_ticks, settle, work_after }
 import ./day { Day, Session }
-import ./facts { is_sound }
+import ./facts { is_left_alone, is_sound, is_unharmed }
 import ./school { School }
 
 pub type Book {
@@ -20,17 +20,43 @@ pub Book is Json
 
 pub fn Book.new(take timetable: School) -> Book { Book { timetable } }
 
-pub fn Book.day(self, date: Date) -> Day { @days.get(date) else Day { date } }
+// A day on which nothing has been entered is blank.
+pub fn Book.day(self, date: Date) -> Day {
+  claim if @days.get(date) is some(saved) {
+    identical(result, saved)
+  } else {
+    identical(result, Day { date })
+  }
+
+  @days.get(date) else Day { date }
+}
+
+pub spec fn has_the_same_settings(one: Book, other: Book) -> Bool {
+  identical(one.term_starts, other.term_starts) and one.is_sample == other.is_sample
+}
 
 // Returns false, and changes nothing, if the day is filed or the rules don't allow the change.
 pub fn Book.apply(edit self, date: Date, change: Change) -> ignorable Bool {
+  spec before = (old self).day(date)
+  spec is_ruled_out = change is :assign(session, id)
+    and not (is_left_alone(old @timetable, before, session)
+      and is_unharmed(old @timetable, before, id, session))
+  claim result == not (before.is_filed or is_ruled_out)
   claim result or identical(self, old self)
+  claim identical(@timetable, old @timetable) and has_the_same_settings(self, old self)
+  claim @day(date).is_filed == before.is_filed
   claim every other: Date {
     other == date or identical(@days.get(other), old @days.get(other))
   }
 
+  claim if result { has_the_right_ticks(before, change, @day(date)) }
+
+  // Every change keeps all the cover that it has no reason to reopen, and the work that's set.
   claim if result {
-    has_the_right_ticks((old self).day(date), change, @day(date))
+    every session: Session {
+      @day(date).covers.get(session) == cover_after(@timetable, before, change, @day(date), session)
+        and @day(date).work_set.get(session) == work_after(before, change, session)
+    }
   }
 
   claim if change is :mark_absent(id, _) and not old @day(date).is_filed {

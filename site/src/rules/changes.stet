@@ -52,6 +52,34 @@ pub spec fn if_it_fits(
   if fits { id } else { none }
 }
 
+// Who has a lesson once a change has been made. It reads just the ticks of `after`.
+pub spec fn cover_after(
+  timetable: School,
+  before: Day,
+  change: Change,
+  after: Day,
+  session: Session,
+) -> StaffId? {
+  held_by = before.covers.get(session)
+  match change {
+    :assign(chosen, id) if chosen == session => id
+    :reopen(chosen) if chosen == session => none
+    :mark_absent(id, _) if held_by == id => none
+    :mark_present(_, when) | :send_away(_, when) | :bring_back(_, when)
+      if when.includes(session.period) => if_it_fits(timetable, after, session, held_by)
+    else => held_by
+  }
+}
+
+// The work that's set stays with its lesson, whatever happens to the cover.
+pub spec fn work_after(before: Day, change: Change, session: Session) -> Text? {
+  if change is :set_work(chosen, work) and chosen == session {
+    work
+  } else {
+    before.work_set.get(session)
+  }
+}
+
 // Drops the cover that's no longer needed, or can no longer be given, and keeps the rest.
 pub fn settle(edit sheet: Day, timetable: School) {
   claim identical(sheet, Day { ..old sheet, covers: sheet.covers })
@@ -75,6 +103,17 @@ pub fn apply(edit sheet: Day, timetable: School, change: Change) -> Bool {
   claim result or identical(sheet, old sheet)
   claim result or change is :assign(_, _)
   claim has_the_right_ticks(old sheet, change, sheet)
+
+  // Every change keeps all the cover that it has no reason to reopen.
+  claim if result and is_sound(old sheet, timetable) {
+    every session: Session {
+      sheet.covers.get(session) == cover_after(timetable, old sheet, change, sheet, session)
+    }
+  }
+
+  claim every session: Session {
+    sheet.work_set.get(session) == work_after(old sheet, change, session)
+  }
 
   // Someone who is marked absent, even for one period, is left with no cover that day.
   claim if change is :mark_absent(id, _) {
@@ -118,7 +157,8 @@ pub fn apply(edit sheet: Day, timetable: School, change: Change) -> Bool {
 
   settle(edit sheet, timetable)
   prove every session, id in old sheet.covers {
-    if change is :send_away(_, when) and not when.includes(session.period) {
+    if change is (:mark_present(_, when) | :send_away(_, when) | :bring_back(_, when))
+        and not when.includes(session.period) {
       if_it_fits(timetable, sheet, session, id) == if_it_fits(timetable, old sheet, session, id)
     }
   } by {

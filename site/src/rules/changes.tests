@@ -72,3 +72,18 @@ test "an untick clears just its own periods, for just that person or class" {
   expect small.periods()
     .all(period => sheet.absent.has(ben, period) and sheet.trips.has("8A", period))
 }
+
+test "reopening a lesson keeps the other cover, and the work that's set" {
+  sheet = after([
+    :mark_absent(ann, :all_day),
+    :mark_absent(ben, :all_day),
+    :assign(first_maths, sue),
+    :assign(second_maths, sue),
+    :assign(first_art, cat),
+    :set_work(first_maths, "Page 42"),
+    :reopen(first_maths),
+  ])
+  expect [first_maths, second_maths, first_art].map(session => sheet.covers.get(session))
+    == [none, some(sue), some(cat)]
+  expect sheet.work_set.get(first_maths) == "Page 42"
+}
