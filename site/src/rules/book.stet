@@ -1,9 +1,11 @@
 // The cover book is everything that's saved: the timetable, the terms and each day's sheet.
 import json { Json }
 import time { Date }
-import ./changes { Change, cover_after, has_the_right_ticks, settle, work_after }
+import ./changes { Change, cover_after, has_the_right_ticks, if_it_fits, settle, work_after }
 import ./day { Day, Session }
-import ./facts { is_left_alone, is_sound, is_unharmed }
+import ./facts {
+  has_the_same_duties, is_left_alone, is_sound, is_unharmed, only_its_weekday_matters,
+}
 import ./school { School }
 
 pub type Book {
@@ -79,6 +81,12 @@ pub fn Book.apply(edit self, date: Date, change: Change) -> ignorable Bool {
 
 // Replaces the timetable. From today on, cover that it rules out is reopened.
 pub fn Book.revise(edit self, timetable: School, today: Date) {
+  claim identical(@timetable, timetable) and has_the_same_settings(self, old self)
+  claim every date, _ in @days { (old @days).has(date) }
+  claim every date, sheet in old @days {
+    is_revised_rightly(sheet, old @timetable, timetable, today, @day(date))
+  }
+
   // What was covered before today stays covered, and so stays in the tallies.
   claim every date, sheet in old @days {
     date >= today or identical(@day(date).covers, sheet.covers)
@@ -96,28 +104,83 @@ pub fn Book.revise(edit self, timetable: School, today: Date) {
         or (days.get(done) is some(kept) and identical(kept.covers, was.covers))
     }
 
+    invariant every done, _ in days { @days.has(done) }
+    invariant every done, was in @days {
+      _rest.has(done)
+        or (days.get(done) is some(kept)
+          and is_revised_rightly(was, @timetable, timetable, today, kept))
+    }
+
     days[date] = revised(sheet, @timetable, timetable, today)
   }
 
   self = Book { ..self, timetable, days }
 }
 
+// All that a new timetable may do to one day's sheet.
+spec fn is_revised_rightly(was: Day, before: School, after: School, today: Date, now: Day) -> Bool {
+  opaque
+
+  if was.is_filed { return identical(now, was) }
+
+  // A past day can only be filed, and not by an edit that leaves its weekday alone.
+  if was.date < today {
+    return identical(now, Day { ..was, is_filed: now.is_filed })
+      and not (now.is_filed and has_the_same_duties(before, after, was.date.weekday()))
+  }
+
+  // From today on, all cover stays that is still needed, and whose person is still free.
+  identical(now, Day { ..was, covers: now.covers }) and every session: Session {
+    now.covers.get(session) == if_it_fits(after, was, session, was.covers.get(session))
+  }
+}
+
 fn revised(sheet: Day, before: School, after: School, today: Date) -> Day {
   claim result.date == sheet.date
   claim if sheet.is_filed or is_sound(sheet, before) { result.is_filed or is_sound(result, after) }
   claim sheet.date >= today or identical(result.covers, sheet.covers)
+  claim if sheet.is_filed or is_sound(sheet, before) {
+    is_revised_rightly(sheet, before, after, today, result)
+  }
 
   if sheet.is_filed { return sheet }
   var settled = copy sheet
   settle(edit settled, after)
   if sheet.date >= today { return settled }
 
-  still_matches = sheet.covers.all((session, _) => settled.covers.has(session))
-    and sheet.missed(before) == sheet.missed(after)
-  Day { ..sheet, is_filed: not still_matches }
+  still_fits = sheet.covers.all((session, _) => settled.covers.has(session))
+  prove if is_sound(sheet, before) and has_the_same_duties(before, after, sheet.date.weekday()) {
+    still_fits
+  } by {
+    only_its_weekday_matters(before, after, sheet)
+  }
+
+  Day { ..sheet, is_filed: not (still_fits and misses_the_same_lessons(sheet, before, after)) }
+}
+
+fn misses_the_same_lessons(sheet: Day, before: School, after: School) -> Bool {
+  claim if has_the_same_duties(before, after, sheet.date.weekday()) { result }
+
+  (was, now) = (sheet.missed(before), sheet.missed(after))
+  prove if has_the_same_duties(before, after, sheet.date.weekday()) {
+    every session: Session { was.has(session) == now.has(session) }
+  } by {
+    only_its_weekday_matters(before, after, sheet)
+  }
+
+  was == now
 }
 
 pub fn Book.forget_days_before(edit self, first_kept: Date) {
+  claim identical(@timetable, old @timetable) and has_the_same_settings(self, old self)
+  claim every date: Date {
+    if date < first_kept {
+      not @days.has(date)
+    } else {
+      identical(@days.get(date), old @days.get(date))
+    }
+  }
+
   @days.retain((date, _) => date >= first_kept)
 }
 

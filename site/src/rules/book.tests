@@ -27,6 +27,19 @@ test "a new planning period reopens today's cover, and files yesterday as it was
   expect not kept.apply(monday, :reopen(first_maths))
 }
 
+test "a new planning period leaves the cover that still fits, today and later" {
+  first_art = Session { period: 1, lesson: art_8a }
+  var kept = covered_on_both_days(), timetable = small_school()
+  kept.apply(monday, :mark_absent(ben, :all_day))
+  kept.apply(monday, :assign(first_art, sue))
+  timetable.staff[cat].set_duty(Slot { weekday: 1, period: 1 }, :planning)
+
+  kept.revise(timetable, monday)
+
+  expect kept.day(monday).covers.into_list() == [(first_art, sue)]
+  expect kept.day(tuesday) == covered_on_both_days().day(tuesday)
+}
+
 test "a change that has nothing to do with yesterday leaves it open to correction" {
   var kept = covered_on_both_days()
   kept.revise(School { ..small_school(), name: "New name" }, tuesday)

@@ -1,7 +1,7 @@
 // One day's cover sheet, and what follows from it: which lessons have no adult, and who is free.
 import time { Date }
 import ./away { Away }
-import ./facts { is_free, is_left_alone, is_unharmed }
+import ./facts { duty_in, is_free, is_left_alone, is_missed, is_unharmed }
 import ./school { Duty, Lesson, Period, School, Slot, StaffId, class_order }
 
 // A lesson in one period of the day.
@@ -19,6 +19,8 @@ pub data Day {
 }
 
 pub fn Day.duty(self, school: School, id: StaffId, period: Period) -> Duty {
+  claim result == duty_in(school, id, Slot { weekday: @date.weekday(), period })
+
   if period > school.period_count { return :off }
   school.duty(id, Slot { weekday: @date.weekday(), period })
 }
@@ -89,7 +91,7 @@ pub fn Day.open_gaps(self, school: School) -> List<Session> {
   @gaps(school).filter(session => not @covers.has(session))
 }
 
-// The lessons that at least one teacher is absent from.
+// The lessons of everyone who is marked absent for any of the day.
 pub fn Day.missed(self, school: School) -> Set<Session> {
   claim every id: StaffId {
     every session: Session {
@@ -98,6 +100,8 @@ pub fn Day.missed(self, school: School) -> Set<Session> {
       }
     }
   }
+
+  claim every session: Session { result.has(session) == is_missed(school, self, session) }
 
   Set.of(@absent.periods.keys().flat_map(id => @sessions_of(school, id)))
 }

@@ -2,7 +2,7 @@
 // with the code that they judge, so one slip can't change both a rule and its claim.
 import ./away { Away }
 import ./day { Day, Session }
-import ./school { Lesson, Period, School, Slot, StaffId }
+import ./school { Duty, Lesson, Period, School, Slot, StaffId }
 
 pub spec fn is_absent(absent: Away<StaffId>, id: StaffId, period: Period) -> Bool {
   absent.periods.get(id) is some(out) and out.has(period)
@@ -10,6 +10,23 @@ pub spec fn is_absent(absent: Away<StaffId>, id: StaffId, period: Period) -> Boo
 
 pub spec fn is_away(trips: Away<Text>, class: Text, period: Period) -> Bool {
   trips.periods.get(class) is some(out) and out.has(period)
+}
+
+// What the timetable has someone doing. There are no duties after the last period.
+pub spec fn duty_in(timetable: School, id: StaffId, slot: Slot) -> Duty {
+  person = timetable.staff.get(id) else return :off
+  if person.has_left or slot.period > timetable.period_count { return :off }
+  person.week.get(slot) else :free
+}
+
+pub spec fn has_the_same_duties(before: School, after: School, weekday: Int) -> Bool {
+  opaque
+
+  every id: StaffId {
+    every slot: Slot {
+      slot.weekday != weekday or duty_in(before, id, slot) == duty_in(after, id, slot)
+    }
+  }
 }
 
 spec fn has_pupils(trips: Away<Text>, lesson: Lesson, period: Period) -> Bool {
@@ -46,6 +63,14 @@ pub spec fn is_left_alone(timetable: School, sheet: Day, session: Session) -> Bo
   session.period <= timetable.period_count
     and has_pupils(sheet.trips, session.lesson, session.period)
     and has_lost_its_teachers(timetable, sheet.absent, slot, session.lesson)
+}
+
+// One of its teachers is on the day's list of absences.
+pub spec fn is_missed(timetable: School, sheet: Day, session: Session) -> Bool {
+  opaque
+
+  slot = Slot { weekday: sheet.date.weekday(), period: session.period }
+  any id, _ in sheet.absent.periods { duty_in(timetable, id, slot) == :teaching(session.lesson) }
 }
 
 // They're in school in this period, and have neither a class to teach nor planning time.
@@ -111,4 +136,24 @@ pub proof fn only_its_period_matters(
 
   claim is_left_alone(timetable, before, session) == is_left_alone(timetable, after, session)
   claim is_free(timetable, before, id, period) == is_free(timetable, after, id, period)
+}
+
+// Nor do they depend on any of the timetable but the duties on that day of the week. So an edit to
+// a name, a bell or the site plan can't take off any cover.
+pub proof fn only_its_weekday_matters(before: School, after: School, sheet: Day) {
+  require has_the_same_duties(before, after, sheet.date.weekday())
+
+  claim every session: Session {
+    is_missed(before, sheet, session) == is_missed(after, sheet, session)
+  }
+
+  claim every session: Session {
+    is_left_alone(before, sheet, session) == is_left_alone(after, sheet, session)
+  }
+
+  claim every id: StaffId {
+    every period: Period {
+      is_free(before, sheet, id, period) == is_free(after, sheet, id, period)
+    }
+  }
 }
