@@ -1,7 +1,7 @@
 // One day's cover sheet, and what follows from it: which lessons have no adult, and who is free.
 import time { Date }
 import ./away { Away }
-import ./facts { duty_in, is_free, is_left_alone, is_missed, is_unharmed }
+import ./facts { duty_in, is_free, is_freed_by_a_trip, is_left_alone, is_missed, is_unharmed }
 import ./school { Duty, Lesson, Period, School, Slot, StaffId, class_order }
 
 // A lesson in one period of the day.
@@ -67,6 +67,10 @@ pub fn Day.is_freed(self, school: School, id: StaffId, period: Period) -> Bool {
 
 // The teachers whose classes are away in this period.
 pub fn Day.freed(self, school: School, period: Period) -> List<StaffId> {
+  claim every id: StaffId {
+    result.has(id) == is_freed_by_a_trip(school, self, id, period)
+  }
+
   school.staff.keys().filter(id => @is_freed(school, id, period))
 }
 

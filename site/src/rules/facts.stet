@@ -86,6 +86,13 @@ pub spec fn is_free(timetable: School, sheet: Day, id: StaffId, period: Period) 
       or duty is some(:planning | :off))
 }
 
+// They're free only because all of their lesson's classes are away.
+pub spec fn is_freed_by_a_trip(timetable: School, sheet: Day, id: StaffId, period: Period) -> Bool {
+  duty_in(timetable, id, Slot { weekday: sheet.date.weekday(), period }) is :teaching(lesson)
+    and not has_pupils(sheet.trips, lesson, period)
+    and not is_absent(sheet.absent, id, period)
+}
+
 spec fn covers_elsewhere(sheet: Day, id: StaffId, session: Session) -> Bool {
   any other, holder in sheet.covers {
     holder == id and other.period == session.period and other != session
@@ -95,6 +102,10 @@ spec fn covers_elsewhere(sheet: Day, id: StaffId, session: Session) -> Bool {
 // What the staff are promised about a lesson that they're offered or given.
 pub spec fn is_unharmed(timetable: School, sheet: Day, id: StaffId, session: Session) -> Bool {
   is_free(timetable, sheet, id, session.period) and not covers_elsewhere(sheet, id, session)
+}
+
+pub spec fn lessons_held(sheet: Day, id: StaffId) -> Int {
+  sheet.covers.values().count(holder => holder == id)
 }
 
 // Nobody has two lessons to cover in one period.

@@ -1,9 +1,11 @@
 // Who is offered for a lesson, what the secretary is told about each of them, and in what order.
+import time { Date }
+import ./book { Book }
 import ./day { Day, Session }
-import ./facts { is_unharmed }
+import ./facts { is_freed_by_a_trip, is_unharmed, lessons_held }
 import ./plan { staff_room }
-import ./school { Period, School, Slot, StaffId, is_same_name }
-import ./tallies { Tallies }
+import ./school { Period, Person, School, Slot, StaffId, is_same_name }
+import ./tallies { Tallies, Term, lessons_covered }
 
 pub table Source | label: Str {
   freed          | "Class away"
@@ -32,12 +34,71 @@ pub fn offers_for(timetable: School, sheet: Day, term: Tallies, session: Session
     }
   }
 
+  claim result.all_distinct(offer => offer.id)
+  claim every offer in result { tells_the_truth(offer, timetable, sheet, term, session) }
+  claim every later in 0..result.size {
+    every earlier in 0..later { not is_better(result[later], result[earlier]) }
+  }
+
   available = timetable.staff.keys().filter(id => sheet.can_cover(timetable, id, session))
   available.map(id => describe(timetable, sheet, term, session, id)).sorted_by(rank)
 }
 
+// What is shown beside a name. Where a walk starts, and how long it is, are only tested.
+spec fn tells_the_truth(
+  offer: Offer,
+  timetable: School,
+  sheet: Day,
+  term: Tallies,
+  session: Session,
+) -> Bool {
+  person = timetable.staff.get(offer.id) else return false
+  is_freed = is_freed_by_a_trip(timetable, sheet, offer.id, session.period)
+
+  offer.name == person.name
+    and offer.term_count == term.of(offer.id)
+    and offer.day_count == lessons_held(sheet, offer.id)
+    and (offer.source == :freed) == is_freed
+    and (offer.source == :substitute) == (person.role == :substitute and not is_freed)
+    and offer.teaches_subject == knows_subject(person, session.lesson.subject)
+    and offer.metres == timetable.plan.metres(offer.comes_from, session.lesson.room)
+}
+
+spec fn knows_subject(person: Person, subject: Text) -> Bool {
+  opaque
+
+  is_timetabled = any _, duty in person.week {
+    duty is :teaching(lesson) and is_same_name(lesson.subject, subject)
+  }
+
+  is_timetabled or any other in person.other_subjects { is_same_name(other, subject) }
+}
+
+// The order of the offers, as README.md gives it. A walk that isn't known counts as the longest.
+spec fn is_better(one: Offer, other: Offer) -> Bool {
+  if (one.source == :free_period) != (other.source == :free_period) {
+    return other.source == :free_period
+  }
+
+  if one.teaches_subject != other.teaches_subject { return one.teaches_subject }
+  if one.source != other.source { return one.source == :freed }
+  if one.term_count != other.term_count { return one.term_count < other.term_count }
+  one.metres is some(walk) and walk < (other.metres else Int.max_value())
+}
+
+// The tally beside an offer is the number of lessons that the book has that person covering.
+pub proof fn each_offer_shows_its_tally(kept: Book, term: Term, date: Date, session: Session) {
+  claim if Tallies(kept, term) returns counts
+      and offers_for(kept.timetable, kept.day(date), counts, session) returns offered {
+    every offer in offered {
+      offer.term_count == lessons_covered(kept.days.values(), term, offer.id)
+    }
+  }
+}
+
 fn describe(timetable: School, sheet: Day, term: Tallies, session: Session, id: StaffId) -> Offer {
   claim result.id == id
+  claim tells_the_truth(result, timetable, sheet, term, session)
 
   person = timetable.staff[id]
   comes_from = room_before(timetable, sheet, id, session.period) else staff_room
@@ -45,13 +106,18 @@ fn describe(timetable: School, sheet: Day, term: Tallies, session: Session, id: 
     id,
     name: person.name,
     source: source_of(timetable, sheet, id, session.period),
-    teaches_subject: person.subjects()
-      .any(subject => is_same_name(subject, session.lesson.subject)),
+    teaches_subject: teaches(person, session.lesson.subject),
     comes_from,
     metres: timetable.plan.metres(comes_from, session.lesson.room),
     term_count: term.of(id),
     day_count: tallies.covers_by(sheet, id),
   }
+}
+
+fn teaches(person: Person, subject: Text) -> Bool {
+  claim result == knows_subject(person, subject)
+
+  person.subjects().any(own => is_same_name(own, subject))
 }
 
 pub fn source_of(timetable: School, sheet: Day, id: StaffId, period: Period) -> Source {

@@ -66,3 +66,18 @@ test "a walk starts from the last lesson or cover, or else from the staff room" 
   expect room_before(timetable, sheet, cat, 3) is none
   expect offered(kept, first_art).map(offer => offer.metres else -1) == [50, 70]
 }
+
+test "an offer's tally has all of the term's cover, earlier and later, and no other term's" {
+  var kept = Book(small_school())
+  mondays = [-14, -7, 0, 7, 14].map(days => monday.plus_days(days) else panic("it's a date"))
+  for date in mondays {
+    kept.apply(date, :mark_absent(ann, :all_day))
+    for session in [first_maths, second_maths] { kept.apply(date, :assign(session, sue)) }
+  }
+
+  kept.apply(monday, :assign(first_maths, cat))
+  term = Tallies(kept, tallies.term_of(monday, Set.of([mondays[1], mondays[4]])))
+  figures = offers_for(kept.timetable, kept.day(monday), term, first_maths)
+    .map(offer => (offer.id, offer.term_count, offer.day_count))
+  expect figures == [(sue, 5, 1), (cat, 1, 1)]
+}

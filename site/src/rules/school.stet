@@ -60,6 +60,16 @@ pub fn Person.lessons(self) -> List<Lesson> { @week.filter_map((_, duty) => duty
 
 // The subjects that they're timetabled for, and any others that they can teach.
 pub fn Person.subjects(self) -> List<Text> {
+  claim every _, duty in @week {
+    if duty is :teaching(lesson) { result.has(lesson.subject) }
+  }
+
+  claim every subject in @other_subjects { result.has(subject) }
+  claim every subject in result {
+    @other_subjects.has(subject)
+      or any _, duty in @week { duty is :teaching(lesson) and lesson.subject == subject }
+  }
+
   Set.of(@lessons().map(lesson => lesson.subject) + @other_subjects).keys()
 }
 

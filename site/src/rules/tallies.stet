@@ -4,6 +4,7 @@ import time { Date }
 import ./book { Book }
 import ./changes { Change }
 import ./day { Day, Session }
+import ./facts { lessons_held }
 import ./school { StaffId }
 
 // A term runs from its first day until the next one begins. An end that's none is open.
@@ -16,6 +17,13 @@ pub fn Term.has(self, date: Date) -> Bool {
 pub fn term_of(date: Date, starts: Set<Date>) -> Term {
   claim result.has(date)
   claim every start in starts { not result.has(start) or result.start == start }
+  claim if result.start is some(first) { starts.has(first) }
+  claim if result.next_start is some(next) { starts.has(next) }
+
+  // Two days are in the same term unless a term starts after one of them, and by the other.
+  claim every other: Date {
+    result.has(other) == not any start in starts { date < start <= other or other < start <= date }
+  }
 
   Term {
     start: starts.keys().filter(start => start <= date).max(),
@@ -24,12 +32,14 @@ pub fn term_of(date: Date, starts: Set<Date>) -> Term {
 }
 
 pub fn covers_by(sheet: Day, id: StaffId) -> Int {
+  claim result == lessons_held(sheet, id)
+
   sheet.covers.values().count(holder => holder == id)
 }
 
 // The number of lessons in the term whose cover is this person.
-spec fn lessons_covered(sheets: [Day], term: Term, id: StaffId) -> Int {
-  sheets.sum(sheet => if term.has(sheet.date) { covers_by(sheet, id) } else { 0 })
+pub spec fn lessons_covered(sheets: [Day], term: Term, id: StaffId) -> Int {
+  sheets.sum(sheet => if term.has(sheet.date) { lessons_held(sheet, id) } else { 0 })
 }
 
 pub type Tallies { counts: Map<StaffId, Int> }
