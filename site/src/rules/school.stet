@@ -95,7 +95,11 @@ pub fn School.duty(self, id: StaffId, slot: Slot) -> Duty {
   person.week.get(slot) else :free
 }
 
-pub fn School.name_of(self, id: StaffId) -> Text { @staff.get(id)?.name else "Someone unknown" }
+pub fn School.name_of(self, id: StaffId) -> Text {
+  claim if @staff.get(id) is some(person) { result == person.name }
+
+  @staff.get(id)?.name else "Someone unknown"
+}
 
 // Finds someone by name, even if they have left.
 pub fn School.find(self, name: Str) -> StaffId? {
@@ -107,6 +111,9 @@ pub fn School.find(self, name: Str) -> StaffId? {
 }
 
 pub fn School.hire(edit self, take person: Person) -> StaffId {
+  // Someone new never takes over another person's place, or with it their tally.
+  claim not (old @staff).has(result)
+
   id = StaffId((@staff.map((other, _) => Int(other)).max() else 0) + 1)
   @staff[id] = person
   id

@@ -46,7 +46,7 @@ pub type Tallies { counts: Map<StaffId, Int> }
 
 pub fn Tallies.of(self, id: StaffId) -> Int { @counts.get(id) else 0 }
 
-spec fn all_covered(sheets: [Day], term: Term) -> Int {
+pub spec fn all_covered(sheets: [Day], term: Term) -> Int {
   sheets.sum(sheet => if term.has(sheet.date) { sheet.covers.size } else { 0 })
 }
 

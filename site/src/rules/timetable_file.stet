@@ -26,6 +26,11 @@ fn Row.problem(self, reason: Str) -> FileProblem {
 // Returns the school with the file's timetable in place of its own. People are matched by name. A
 // teacher who isn't in the file has left, but a substitute stays as they were.
 pub fn read_timetable(text: Str, current: School) -> School fails FileProblem {
+  // Nobody is forgotten, or the cover that they gave would be missing from the list of tallies.
+  claim if succeeds {
+    every id, _ in current.staff { result.staff.has(id) }
+  }
+
   rows = read_rows(text) catch csv.ParseError(error) {
     fail FileProblem { message: "Line {error.line}: {error.kind.message()}." }
   }
