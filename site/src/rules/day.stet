@@ -87,11 +87,18 @@ pub fn Day.can_cover(self, school: School, id: StaffId, session: Session) -> Boo
 pub fn Day.gaps(self, school: School) -> List<Session> {
   claim every session: Session { result.has(session) == @needs_cover(school, session) }
   claim every session: Session { result.has(session) == is_left_alone(school, self, session) }
+  claim result.all_distinct(session => session)
 
   in_order(@missed(school).keys().filter(session => @needs_cover(school, session)))
 }
 
 pub fn Day.open_gaps(self, school: School) -> List<Session> {
+  claim every session: Session {
+    result.has(session) == (is_left_alone(school, self, session) and not @covers.has(session))
+  }
+
+  claim result.all_distinct(session => session)
+
   @gaps(school).filter(session => not @covers.has(session))
 }
 

@@ -1,5 +1,7 @@
 import ./day { Session }
-import ./small_school { ann, art_8a, ben, cat, dev, maths_7a, maths_8a, monday, small_school, sue }
+import ./small_school {
+  ann, art_8a, ben, cat, dev, maths_7a, maths_8a, monday, small_school, sue, tuesday,
+}
 
 test "the substitute who can teach Art is kept for Art, though Maths is listed first" {
   var kept = Book(small_school())
@@ -19,4 +21,15 @@ test "a choice that was made by hand stays, and a lesson that nobody can take st
   expect fill_open_lessons(edit kept, monday) == 1
   expect kept.day(monday).covers.get(second_maths) == dev
   expect kept.day(monday).open_gaps(kept.timetable) == [Session { period: 1, lesson: maths_7a }]
+}
+
+test "a filed day isn't filled, though it has lessons that someone could take" {
+  var kept = Book(small_school()), timetable = small_school()
+  kept.apply(monday, :mark_absent(ann, :all_day))
+  timetable.staff[ann].set_duty(school.Slot { weekday: 1, period: 2 }, :free)
+  kept.revise(timetable, tuesday)
+
+  expect kept.day(monday).is_filed and kept.day(monday).open_gaps(timetable).size == 1
+  expect fill_open_lessons(edit kept, monday) == 0
+  expect kept.day(monday).covers.is_empty()
 }
