@@ -1,6 +1,7 @@
 // What goes on the staff room notice, and on each covering teacher's slip.
 import ./day { Day, Session, in_order }
-import ./lines { Line, lines_for, period_title }
+import ./facts { is_sound }
+import ./lines { Line, lines_for, lists_the_day, period_title }
 import ./school { Period, School, StaffId }
 
 pub const not_covered = "NOT COVERED"
@@ -10,6 +11,8 @@ pub data Notice { absent: Text, away: Text, lessons: List<Line> }
 pub data Slip { key id: StaffId, sessions: List<Session> }
 
 pub fn notice_for(timetable: School, sheet: Day) -> Notice {
+  claim lists_the_day(result.lessons, timetable, sheet)
+
   absent = timetable.current_staff().filter_map(
     id => when_out(timetable, timetable.name_of(id), period => sheet.absent.has(id, period))
   )
@@ -63,14 +66,49 @@ pub fn slips_for(timetable: School, sheet: Day) -> List<Slip> {
     any slip in result { slip.id == holder }
   }
 
+  // Nobody gets two slips, and no slip has a lesson twice.
+  claim result.all_distinct(slip => slip.id)
+  claim every slip in result { slip.sessions.all_distinct(session => session) }
+
   holders = Set.of(sheet.covers.values()).keys().sorted_by(id => timetable.name_of(id))
   holders.map(id => slip_for(sheet, id))
 }
 
 fn slip_for(sheet: Day, id: StaffId) -> Slip {
+  claim result.sessions.all_distinct(session => session)
+
   Slip {
     id,
     sessions: in_order(sheet.covers.keys().filter(session => sheet.covers.get(session) == id)),
+  }
+}
+
+// The staff room and the pigeonholes never disagree. Every day in the book is sound but a filed
+// one, which has neither a notice nor slips.
+pub proof fn the_notice_agrees_with_the_slips(timetable: School, sheet: Day) {
+  require is_sound(sheet, timetable)
+
+  claim if notice_for(timetable, sheet) returns notice
+      and slips_for(timetable, sheet) returns slips {
+    has_every_slips_lessons = every slip in slips {
+      every session in slip.sessions {
+        any line in notice.lessons {
+          line.session == session and line.cover == timetable.name_of(slip.id)
+        }
+      }
+    }
+
+    has_every_slips_lessons and every line in notice.lessons {
+      (line.cover is none) == every slip in slips { not slip.sessions.has(line.session) }
+    }
+  }
+
+  prove if notice_for(timetable, sheet) returns notice {
+    every session, id in sheet.covers {
+      any line in notice.lessons {
+        line.session == session and line.cover == timetable.name_of(id)
+      }
+    }
   }
 }
 
