@@ -3,9 +3,7 @@ import json { Json }
 import time { Date }
 import ./changes { Change, cover_after, has_the_right_ticks, if_it_fits, settle, work_after }
 import ./day { Day, Session }
-import ./facts {
-  has_the_same_duties, is_left_alone, is_sound, is_unharmed, only_its_weekday_matters,
-}
+import ./facts { is_free, is_left_alone, is_sound, is_unharmed }
 import ./school { School }
 
 pub type Book {
@@ -123,16 +121,27 @@ spec fn is_revised_rightly(was: Day, before: School, after: School, today: Date,
 
   if was.is_filed { return identical(now, was) }
 
-  // A past day can only be filed, and not by an edit that leaves its weekday alone.
+  // A past day is filed just when it no longer fits, and nothing else about it changes.
   if was.date < today {
-    return identical(now, Day { ..was, is_filed: now.is_filed })
-      and not (now.is_filed and has_the_same_duties(before, after, was.date.weekday()))
+    return identical(now, Day { ..was, is_filed: not still_fits(was, before, after) })
   }
 
   // From today on, all cover stays that is still needed, and whose person is still free.
   identical(now, Day { ..was, covers: now.covers }) and every session: Session {
     now.covers.get(session) == if_it_fits(after, was, session, was.covers.get(session))
   }
+}
+
+// The same lessons need cover, and everyone who gave it is still free.
+spec fn still_fits(sheet: Day, before: School, after: School) -> Bool {
+  opaque
+
+  has_the_same_lessons = every session: Session {
+    is_left_alone(before, sheet, session) == is_left_alone(after, sheet, session)
+  }
+
+  has_the_same_lessons
+    and every session, id in sheet.covers { is_free(after, sheet, id, session.period) }
 }
 
 fn revised(sheet: Day, before: School, after: School, today: Date) -> Day {
@@ -144,31 +153,42 @@ fn revised(sheet: Day, before: School, after: School, today: Date) -> Day {
   }
 
   if sheet.is_filed { return sheet }
+  if sheet.date < today {
+    return Day { ..sheet, is_filed: not matches_both(sheet, before, after) }
+  }
+
   var settled = copy sheet
   settle(edit settled, after)
-  if sheet.date >= today { return settled }
-
-  still_fits = sheet.covers.all((session, _) => settled.covers.has(session))
-  prove if is_sound(sheet, before) and has_the_same_duties(before, after, sheet.date.weekday()) {
-    still_fits
-  } by {
-    only_its_weekday_matters(before, after, sheet)
-  }
-
-  Day { ..sheet, is_filed: not (still_fits and misses_the_same_lessons(sheet, before, after)) }
+  settled
 }
 
-fn misses_the_same_lessons(sheet: Day, before: School, after: School) -> Bool {
-  claim if has_the_same_duties(before, after, sheet.date.weekday()) { result }
+// Every edit runs this on every past day, and `needs_cover` is slow. So it isn't asked whether a
+// lesson that has cover needed it before.
+fn matches_both(sheet: Day, before: School, after: School) -> Bool {
+  claim if is_sound(sheet, before) { result == still_fits(sheet, before, after) }
 
-  (was, now) = (sheet.missed(before), sheet.missed(after))
-  prove if has_the_same_duties(before, after, sheet.date.weekday()) {
-    every session: Session { was.has(session) == now.has(session) }
-  } by {
-    only_its_weekday_matters(before, after, sheet)
+  is_cover_right = sheet.covers.all(
+    (session, id) => sheet.needs_cover(after, session) and sheet.is_spare(after, id, session.period)
+  )
+  is_cover_right
+    and open_lessons_remain(sheet, before, after)
+    and open_lessons_remain(sheet, after, before)
+}
+
+fn open_lessons_remain(sheet: Day, from: School, to: School) -> Bool {
+  claim result == every session: Session {
+    if is_left_alone(from, sheet, session) and not sheet.covers.has(session) {
+      is_left_alone(to, sheet, session)
+    }
   }
 
-  was == now
+  sheet.missed(from)
+    .keys()
+    .all(
+      session => sheet.covers.has(session)
+        or not sheet.needs_cover(from, session)
+        or sheet.needs_cover(to, session)
+    )
 }
 
 pub fn Book.forget_days_before(edit self, first_kept: Date) {

@@ -46,6 +46,23 @@ test "a change that has nothing to do with yesterday leaves it open to correctio
   expect kept.apply(monday, :assign(first_maths, sue))
 }
 
+test "yesterday is filed if an edit would give it a lesson to cover that it never had" {
+  // Cat took Games without Ben, and has left since.
+  var kept = Book(small_school()), timetable = small_school()
+  kept.apply(monday, :mark_absent(ben, :during(3)))
+  timetable.staff[cat].has_left = true
+  kept.revise(timetable, tuesday)
+  expect kept.day(monday).is_filed
+}
+
+test "yesterday isn't filed for an edit to a lesson that its teacher was in for" {
+  var kept = Book(small_school()), timetable = small_school()
+  kept.apply(monday, :mark_absent(ann, :during(1)))
+  timetable.staff[ann].set_duty(Slot { weekday: 1, period: 2 }, :free)
+  kept.revise(timetable, tuesday)
+  expect kept.apply(monday, :assign(first_maths, sue))
+}
+
 test "forgetting earlier days keeps the first day that's asked for" {
   var kept = covered_on_both_days()
   kept.forget_days_before(tuesday)

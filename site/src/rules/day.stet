@@ -1,7 +1,7 @@
 // One day's cover sheet, and what follows from it: which lessons have no adult, and who is free.
 import time { Date }
 import ./away { Away }
-import ./facts { duty_in, is_free, is_freed_by_a_trip, is_left_alone, is_missed, is_unharmed }
+import ./facts { duty_in, is_free, is_freed_by_a_trip, is_left_alone, is_unharmed }
 import ./school { Duty, Lesson, Period, School, Slot, StaffId, class_order }
 
 // A lesson in one period of the day.
@@ -111,8 +111,6 @@ pub fn Day.missed(self, school: School) -> Set<Session> {
       }
     }
   }
-
-  claim every session: Session { result.has(session) == is_missed(school, self, session) }
 
   Set.of(@absent.periods.keys().flat_map(id => @sessions_of(school, id)))
 }

@@ -65,14 +65,6 @@ pub spec fn is_left_alone(timetable: School, sheet: Day, session: Session) -> Bo
     and has_lost_its_teachers(timetable, sheet.absent, slot, session.lesson)
 }
 
-// One of its teachers is on the day's list of absences.
-pub spec fn is_missed(timetable: School, sheet: Day, session: Session) -> Bool {
-  opaque
-
-  slot = Slot { weekday: sheet.date.weekday(), period: session.period }
-  any id, _ in sheet.absent.periods { duty_in(timetable, id, slot) == :teaching(session.lesson) }
-}
-
 // They're in school in this period, and have neither a class to teach nor planning time.
 pub spec fn is_free(timetable: School, sheet: Day, id: StaffId, period: Period) -> Bool {
   person = timetable.staff.get(id) else return false
@@ -153,10 +145,6 @@ pub proof fn only_its_period_matters(
 // a name, a bell or the site plan can't take off any cover.
 pub proof fn only_its_weekday_matters(before: School, after: School, sheet: Day) {
   require has_the_same_duties(before, after, sheet.date.weekday())
-
-  claim every session: Session {
-    is_missed(before, sheet, session) == is_missed(after, sheet, session)
-  }
 
   claim every session: Session {
     is_left_alone(before, sheet, session) == is_left_alone(after, sheet, session)
