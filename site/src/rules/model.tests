@@ -1,108 +1,139 @@
-// Plays random mornings at the small school against a plain model, which keeps running tallies and
-// shares no code with the rules.
+// Plays random mornings on the book and on a plain model, and compares all that the secretary
+// reads.
+import time { Date }
 import ./away { When }
 import ./book { Book }
 import ./changes { Change }
 import ./day { Session }
+import ./fill { fill_open_lessons }
+import ./ledger { covered_in, shares_in }
 import ./offers { offers_for }
-import ./school { Slot, StaffId }
+import ./plain_model { Model }
+import ./printouts { notice_for, slips_for }
+import ./school { School, Slot, StaffId }
 import ./small_school { monday, small_school }
 import ./tallies { Tallies, term_of }
+
+pub data Both { kept: Book, model: Model }
+
+pub fn Both.new(timetable: School) -> Both {
+  Both { kept: Book(timetable), model: Model { timetable } }
+}
+
+pub fn Both.apply(edit self, date: Date, change: Change) {
+  expect @kept.apply(date, change) == @model.apply(date, change)
+}
+
+pub fn Both.fill(edit self, date: Date) {
+  listed = @kept.day(date).gaps(@kept.timetable)
+  expect fill_open_lessons(edit @kept, date) == @model.fill(date, listed)
+}
+
+pub fn Both.expect_agreement(self, date: Date) {
+  expect_same_sheet(@kept, @model, date)
+  expect_same_papers(@kept, @model, date)
+  expect_same_term(@kept, @model, date)
+}
+
+fn expect_same_sheet(kept: Book, model: Model, date: Date) {
+  (timetable, sheet) = (kept.timetable, kept.day(date))
+  (staff, classes) = (timetable.staff.keys(), timetable.classes())
+  for period in timetable.periods() {
+    expect sheet.freed(timetable, period) == staff.filter(id => model.is_freed(date, id, period))
+    for id in staff {
+      expect sheet.absent.has(id, period) == model.absent.has((date, id, period))
+    }
+
+    for class in classes {
+      expect sheet.trips.has(class, period) == model.away.has((date, class, period))
+    }
+  }
+
+  (gaps, counts) = (sheet.gaps(timetable), Tallies(kept, term_of(date, kept.term_starts)))
+  for session in model.sessions(date) {
+    expect gaps.has(session) == model.is_gap(date, session)
+    expect offers_for(timetable, sheet, counts, session) == model.offers(date, session)
+    expect sheet.covers.get(session) == model.covers.get((date, session))
+    expect sheet.work_set.get(session) == model.work_set.get((date, session))
+  }
+}
+
+fn expect_same_papers(kept: Book, model: Model, date: Date) {
+  staff = model.timetable.staff
+  lines = notice_for(kept.timetable, kept.day(date)).lessons
+  expect Set.of(lines.map(line => line.session)) == model.gaps(date)
+  expect lines.size == model.gaps(date).size
+  expect lines == lines.sorted_by(line => line.session.period)
+  for line in lines {
+    expect line.absent == model.teachers(date, line.session).map(id => staff[id].name).join(" and ")
+    expect line.cover == model.covers.get((date, line.session)).map(id => staff[id].name)
+  }
+
+  on_slips = slips_for(kept.timetable, kept.day(date))
+    .flat_map(slip => slip.sessions.map(session => (session, slip.id)))
+  expect Set.of(on_slips) == Set.of(model.covers_on(date))
+  expect on_slips.size == model.covers_on(date).size
+}
+
+fn expect_same_term(kept: Book, model: Model, date: Date) {
+  (term, staff) = (term_of(date, kept.term_starts), model.timetable.staff)
+  counts = Tallies(kept, term)
+  var shares = List<(Text, Int)>(), rows = List<Text>()
+  for id, person in staff {
+    tally = model.tally(date, id)
+    expect counts.of(id) == tally
+    if tally > 0 or not person.has_left { shares.push((person.name, tally)) }
+  }
+
+  for key, id in model.covers {
+    (day, period, lesson) = (key.0, key.1.period, key.1.lesson)
+    title = "{lesson.classes.join(" + ")} {lesson.subject}"
+    if model.is_same_term(day, date) {
+      rows.push("{day} {period} {title} {lesson.room} {staff[id].name}")
+    }
+  }
+
+  listed =
+    covered_in(kept, term).map(row => "{row.date} {row.period} {row.lesson} {row.room} {row.cover}")
+  expect listed.sorted() == rows.sorted()
+  expect shares_in(kept, term).map(share => (share.name, share.count)) == shares.sorted()
+}
 
 type Who = Int where 0 <= it <= 4
 type Hour = Int where 0 <= it <= 2
 type Year = Int where 7 <= it <= 8
 data Hours { first: Hour, last: Hour } where first <= last
 
-// An assignment names a lesson by its own teacher and its hour.
+// A lesson is named by its own teacher and its hour. With no hours, a step is for the whole day.
 type Step =
-  | absent(Who, Hours)
-  | present(Who, Hours)
-  | away(Year, Hours)
-  | back(Year, Hours)
+  | absent(Who, Hours?)
+  | present(Who, Hours?)
+  | away(Year, Hours?)
+  | back(Year, Hours?)
   | assign(owner: Who, Hour, chosen: Who)
+  | reopen(owner: Who, Hour)
+  | fill
 
-// Monday, with the years that each person teaches. X is year 10, and "-" is planning or not in.
-const grid = [["7", "8", ""], ["8", "-", "78"], ["", "7", "78"], ["-", "", "X"], ["", "", "-"]]
-
-data Model {
-  absent: Set<(Int, Int)> = Set(),
-  away: Set<(Text, Int)> = Set(),
-  covers: Map<(Text, Int), Int> = Map(),
-  counts: List<Int> = [0, 0, 0, 0, 0],
-}
-
-fn Hours.list(self) -> List<Int> { [0, 1, 2].filter(hour => @first <= hour <= @last) }
-
-fn Model.has_pupils(self, years: Str, hour: Int) -> Bool {
-  years.bytes.any(year => not @away.has(("{Char(year)}", hour)))
-}
-
-fn Model.is_gap(self, years: Str, hour: Int) -> Bool {
-  teachers = [0, 1, 2, 3, 4].filter(who => grid[who][hour] == years)
-  years != "-" and @has_pupils(years, hour) and teachers.all(who => @absent.has((who, hour)))
-}
-
-fn Model.may_take(self, who: Int, years: Str, hour: Int) -> Bool {
-  is_taken =
-    @covers.any((lesson, holder) => holder == who and lesson.1 == hour and lesson.0 != years)
-  not (is_taken or @absent.has((who, hour)) or @has_pupils(grid[who][hour], hour))
-}
-
-fn Model.play(edit self, step: Step) {
-  match step {
-    :absent(who, hours) => for hour in hours.list() { @absent.add((who, hour)) }
-    :present(who, hours) => for hour in hours.list() { @absent.swap_remove((who, hour)) }
-    :away(year, hours) => for hour in hours.list() { @away.add(("{year}", hour)) }
-    :back(year, hours) => for hour in hours.list() { @away.swap_remove(("{year}", hour)) }
-    :assign(owner, hour, who) => {
-      years = grid[owner][hour]
-      if not (@is_gap(years, hour) and @may_take(who, years, hour)) { return }
-      if @covers.put(("{years}", hour), who) is some(earlier) { @counts[earlier] -= 1 }
-      @counts[who] += 1
-    }
-  }
-
-  for lesson, holder in copy @covers {
-    was_marked = step is :absent(who, _) and who == holder
-    if was_marked or not (@is_gap(lesson.0, lesson.1) and @may_take(holder, lesson.0, lesson.1)) {
-      @covers.swap_remove(lesson)
-      @counts[holder] -= 1
-    }
-  }
-}
-
-fn Hours.when(self) -> When {
-  if @first == @last { :during(@first + 1) } else { :between(@first + 1, @last + 1) }
+fn when_of(hours: Hours?) -> When {
+  Hours { first, last } = hours else return :all_day
+  if first == last { :during(first + 1) } else { :between(first + 1, last + 1) }
 }
 
 fn change_for(step: Step) -> Change? {
   match step {
-    :absent(who, hours) => :mark_absent(StaffId(who + 1), hours.when())
-    :present(who, hours) => :mark_present(StaffId(who + 1), hours.when())
-    :away(year, hours) => :send_away("{year}A", hours.when())
-    :back(year, hours) => :bring_back("{year}A", hours.when())
+    :absent(who, hours) => :mark_absent(StaffId(who + 1), when_of(hours))
+    :present(who, hours) => :mark_present(StaffId(who + 1), when_of(hours))
+    :away(year, hours) => :send_away("{year}A", when_of(hours))
+    :back(year, hours) => :bring_back("{year}A", when_of(hours))
     :assign(owner, hour, who) => :assign(try session_of(owner, hour), StaffId(who + 1))
+    :reopen(owner, hour) => :reopen(try session_of(owner, hour))
+    :fill => none
   }
 }
 
 fn session_of(owner: Int, hour: Int) -> Session? {
   duty = small_school().duty(StaffId(owner + 1), Slot { weekday: 1, period: hour + 1 })
   Session { period: hour + 1, lesson: try duty.lesson() }
-}
-
-fn expect_agreement(kept: Book, model: Model) {
-  (sheet, counts) = (kept.day(monday), Tallies(kept, term_of(monday, Set())))
-  for owner in 0..5 {
-    expect counts.of(StaffId(owner + 1)) == model.counts[owner]
-    for hour, years in grid[owner] {
-      session = session_of(owner, hour) else continue
-      offered = offers_for(kept.timetable, sheet, counts, session).map(offer => Int(offer.id) - 1)
-      expect offered.sorted() == [0, 1, 2, 3, 4].filter(who => model.may_take(who, years, hour))
-      expect sheet.gaps(kept.timetable).has(session) == model.is_gap(years, hour)
-      expect sheet.covers.get(session).map(id => Int(id) - 1) == model.covers.get(("{years}", hour))
-    }
-  }
 }
 
 test "gaps, offers, cover and tallies agree with the model" (steps: List<Step>) {
@@ -112,10 +143,10 @@ test "gaps, offers, cover and tallies agree with the model" (steps: List<Step>) 
     :assign(0, 0, 4),
     :assign(0, 1, 4),
   ]
-  var kept = Book(small_school()), model = Model {}
+  var both = Both(small_school())
   for step in opening + steps {
-    if change_for(step) is some(change) { kept.apply(monday, change) }
-    model.play(step)
-    expect_agreement(kept, model)
+    if step is :fill { both.fill(monday) }
+    if change_for(step) is some(change) { both.apply(monday, change) }
+    both.expect_agreement(monday)
   }
 }
