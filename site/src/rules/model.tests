@@ -30,9 +30,13 @@ pub fn Both.fill(edit self, date: Date) {
 }
 
 pub fn Both.expect_agreement(self, date: Date) {
+  expect_same_term(@kept, @model, date)
+  expect @kept.day(date).is_filed == @model.filed.has(date)
+
+  // A filed day shows only the record of its cover, which is among the term's.
+  if @model.filed.has(date) { return }
   expect_same_sheet(@kept, @model, date)
   expect_same_papers(@kept, @model, date)
-  expect_same_term(@kept, @model, date)
 }
 
 fn expect_same_sheet(kept: Book, model: Model, date: Date) {

@@ -15,6 +15,7 @@ pub data Model {
   covers: Map<(Date, Session), StaffId> = Map(),
   counts: Map<(Date, StaffId), Int> = Map(),
   work_set: Map<(Date, Session), Text> = Map(),
+  filed: Set<Date> = Set(),
 }
 
 fn periods_of(when: When) -> List<Int> {
@@ -176,6 +177,7 @@ fn Model.wrongly_covered(self, date: Date) -> List<Session> {
 
 // Returns false if the change is refused.
 pub fn Model.apply(edit self, date: Date, change: Change) -> ignorable Bool {
+  if @filed.has(date) { return false }
   match change {
     :mark_absent(id, when) => {
       for period in periods_of(when) { @absent.add((date, id, period)) }
@@ -218,4 +220,30 @@ pub fn Model.fill(edit self, date: Date, listed: [Session]) -> Int {
   }
 
   @covers.size - had
+}
+
+pub fn Model.revise(edit self, timetable: School, today: Date) {
+  before = copy self
+  @timetable = timetable
+  for date in Set.of(@absent.keys().map(tick => tick.0)) {
+    if @filed.has(date) { continue }
+    wrong = @wrongly_covered(date)
+    if date >= today {
+      for session in wrong { @reopen(date, session) }
+    } else if not wrong.is_empty() or @gaps(date) != before.gaps(date) {
+      @filed.add(date)
+    }
+  }
+}
+
+pub fn Model.erase_earlier_terms(edit self, today: Date) {
+  for start in copy @term_starts {
+    if start > today { continue }
+    @absent.retain(tick => tick.0 >= start)
+    @away.retain(tick => tick.0 >= start)
+    @covers.retain((key, _) => key.0 >= start)
+    @counts.retain((key, _) => key.0 >= start)
+    @work_set.retain((key, _) => key.0 >= start)
+    @filed.retain(date => date >= start)
+  }
 }

@@ -1,0 +1,98 @@
+// Plays a random week at a random school against the plain model, while the timetable is edited
+// and terms begin.
+import json
+import random { Rng }
+import time { Date }
+import ./away { When }
+import ./book { Book }
+import ./changes { Change }
+import ./model { Both }
+import ./plain_model { Model }
+import ./random_school { any_period, classes, edit_at_random, one_of, random_school }
+import ./tallies { term_of }
+
+// Thursday, Friday, Monday and Thursday, so they cross a year and a weekend, and two share lessons.
+const days = [
+  Date { year: 2026, month: 12, day: 31 },
+  Date { year: 2027, month: 1, day: 1 },
+  Date { year: 2027, month: 1, day: 4 },
+  Date { year: 2027, month: 1, day: 7 },
+]
+
+const steps_a_day = 25
+
+fn any_when(edit rng: Rng, model: Model) -> When {
+  (one, other) = (any_period(edit rng, model.timetable), any_period(edit rng, model.timetable))
+  one_of(edit rng, [When.all_day, :during(one), :between(min(one, other), max(one, other))])
+}
+
+// Most changes are aimed where they'll do something, and the rest anywhere.
+fn any_change(edit rng: Rng, model: Model, date: Date) -> Change? {
+  (staff, when) = (model.timetable.staff.keys(), any_when(edit rng, model))
+  is_aimed = rng.chance(0.8)
+  match rng.below(14) {
+    0..=3 => return :mark_absent(one_of(edit rng, staff), when)
+    4 => {
+      absent = model.absent.keys().filter(tick => tick.0 == date).map(tick => tick.1)
+      return :mark_present(try rng.choice(if is_aimed { absent } else { staff }), when)
+    }
+    5 => return :send_away(one_of(edit rng, classes), when)
+    6 => {
+      away = model.away.keys().filter(tick => tick.0 == date).map(tick => tick.1)
+      return :bring_back(try rng.choice(if is_aimed { away } else { classes }), when)
+    }
+    else => {}
+  }
+
+  session =
+    try rng.choice(model.sessions(date).filter(it => not is_aimed or model.is_gap(date, it)))
+  able = staff.filter(id => not is_aimed or model.may_take(date, id, session))
+  match rng.below(5) {
+    0 => :reopen(session)
+    1 => :set_work(session, "Page {rng.below(100)}")
+    else => :assign(session, try rng.choice(able))
+  }
+}
+
+fn take_any_step(edit rng: Rng, edit both: Both, today: Date, open_day: Date) {
+  match rng.below(40) {
+    0..=4 => both.fill(open_day)
+    5..=9 => {
+      var timetable = copy both.kept.timetable
+      edit_at_random(edit rng, edit timetable, open_day.weekday())
+      both.kept.revise(timetable, today)
+      both.model.revise(timetable, today)
+    }
+    10 | 11 => {
+      edit starts = both.kept.term_starts
+      if starts.has(open_day) { starts.swap_remove(open_day) } else { starts.add(open_day) }
+      both.model.term_starts = copy starts
+    }
+    12 => {
+      if term_of(today, both.kept.term_starts).start is some(start) {
+        both.kept.forget_days_before(start)
+      }
+
+      both.model.erase_earlier_terms(today)
+    }
+    else => if any_change(edit rng, both.model, open_day) is some(change) {
+      both.apply(open_day, change)
+    }
+  }
+}
+
+test "a week at any school agrees with the model, and is read back each night" (seed: Int) {
+  set_time_limit(2m)
+  var rng = random.new(seed)
+  var both = Both(random_school(edit rng))
+  for today in days {
+    for _ in 0..steps_a_day {
+      open_day = if rng.chance(0.6) { today } else { one_of(edit rng, days) }
+      take_any_step(edit rng, edit both, today, open_day)
+      both.expect_agreement(open_day)
+    }
+
+    both.kept = json.decode<Book>(json.encode(both.kept))
+    for date in days { both.expect_agreement(date) }
+  }
+}
