@@ -1,5 +1,8 @@
 import test_tabs { BrowserTab, css }
 import ../pages { open_without, pick, tick }
+import ../rules/book { Book }
+import ../rules/sample { sample_book }
+import ../rules/small_school { monday }
 
 with test_tabs
 
@@ -72,4 +75,27 @@ test "a printout has the chosen papers, and none of the controls" {
   tab.set_printing(true)
   expect tab.is_visible(css(".slip")) and not tab.is_visible(css(".notice"))
   expect not tab.is_visible("Print") and not tab.is_visible("Undo")
+}
+
+test "on a very bad day the notice still has every lesson once, with the name on its slip" {
+  set_time_limit(2m)
+  var kept = Book(sample_book(monday).timetable)
+  for id in kept.timetable.staff.keys()[..14] { kept.apply(monday, :mark_absent(id, :all_day)) }
+  tab = pages.open_book(kept)
+  tab.press("f")
+  listed = tab.texts(css(".lesson b"))
+  tab.click("Notice & slips")
+
+  cells = tab.texts(css(".notice tbody td"))
+  rows = cells.chunks(5).list()
+  expect listed.size > 25 and rows.map(row => row[1]) == listed
+  names = Set.of(rows.map(row => row[4]))
+  expect names == Set.of(tab.texts(css(".slip h2")) + ["NOT COVERED"])
+  for name in tab.texts(css(".slip h2")) {
+    slip = `.slip[aria-label="Slip for ` + name + `"]`
+    own = rows.filter(row => row[4] == name)
+    expect tab.texts(css("{slip} h3")) == own.map(row => row[0])
+    expect tab.texts(css("{slip} section p"))
+      == own.map(row => "{row[1]} in {row[2]}, for {row[3]}")
+  }
 }
