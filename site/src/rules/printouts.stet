@@ -66,8 +66,9 @@ pub fn slips_for(timetable: School, sheet: Day) -> List<Slip> {
     any slip in result { slip.id == holder }
   }
 
-  // Nobody gets two slips, and no slip has a lesson twice.
+  // Nobody gets two slips or a blank one, and no slip has a lesson twice.
   claim result.all_distinct(slip => slip.id)
+  claim every slip in result { sheet.covers.values().has(slip.id) }
   claim every slip in result { slip.sessions.all_distinct(session => session) }
 
   holders = Set.of(sheet.covers.values()).keys().sorted_by(id => timetable.name_of(id))
