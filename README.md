@@ -34,41 +34,80 @@ bells, the site plan that walks are estimated from, and backups.
 
 ## What's proved
 
-These hold for every timetable. The claims are in `site/src/rules/`.
+These hold for every timetable. The claims are in `site/src/rules/`. Who is free, and what needs
+cover, are defined for them in `facts.stet`, which reads the saved data and calls none of the code.
 
+**Who can cover**
+
+- **A lesson is listed, just once, exactly when some of its children are in and none of its teachers
+  is.** A teacher is freed exactly when they're in and all of that lesson's classes are away
+  (`day.stet`, `lines.stet`).
 - **Nobody is offered during a lesson they still teach, or a planning period.** Nor is anyone who is
-  absent, not in, gone from the school or covering another lesson then. Everyone else is offered
-  (`offers.stet`).
-- **Someone who is marked absent, for any part of a day, is left with no cover that day**
-  (`changes.stet`, `book.stet`).
-- **Entering a name alone leaves that person or class out for the whole day,** whatever was marked.
-  An entry adds just its own periods, and never unticks anyone. If they're all marked already, the
-  day doesn't change (`entries.stet`). Finding the name and periods in what's typed is only tested.
-- **Marking a class away for some periods never changes the cover in any other period**
-  (`book.stet`). Turning what's typed or clicked into those periods is only tested.
+  absent, not in, gone from the school or covering another lesson then. Everyone else is offered,
+  once, in the order given under Decisions, and can be assigned (`offers.stet`, `book.stet`).
+- **An offer has the right name, term tally, count for the day and subject match,** and rightly says
+  whether they're freed, a substitute or free (`offers.stet`). Where a walk starts, how long it is,
+  and which spellings are the same subject are only tested.
+
+**Changes**
+
+- **No change leaves cover with someone who couldn't be offered it,** or that isn't needed, as when
+  a trip is called off or the timetable is edited. Filed days, described below, are the exception
+  (`book.stet`).
+- **Someone who is marked absent, for any part of a day, is left with no cover that day.** Everyone
+  else keeps theirs (`changes.stet`, `book.stet`).
+- **Every other change to a day keeps the cover that it has no reason to reopen.** Assigning and
+  reopening touch just their own lesson. A trip or an untick takes off cover only in its own
+  periods, and only if it's no longer needed or its person is no longer free. The work that's set
+  stays, and no other day changes (`changes.stet`, `book.stet`).
+- **A tick or an untick reaches just its own periods,** for just that person or class. Entering a
+  name alone leaves them out for the whole day, whatever was marked. If an entry's periods are all
+  marked already, the day doesn't change (`entries.stet`, `book.stet`). Turning what's typed or
+  clicked into a name and periods is only tested.
+- **Fill the rest replaces nobody, and leaves no lesson open that someone could take.** It changes
+  nothing but that day's cover, and counts what it filled (`fill.stet`). Whom it picks is only
+  tested.
+- **A timetable edit keeps all the cover from today on that is still needed, and whose person is
+  still free.** It never alters a tick, or the cover from before today. It files a past day exactly
+  when that no longer fits, and a filed day refuses every change (`book.stet`).
+- **Erasing the days before a date keeps every day from then on** (`book.stet`).
+
+**Tallies and papers**
+
 - **Term tallies count each covered lesson exactly once.** They add up to the number of lessons
-  covered in the term. Reassigning a lesson moves one count from the old person to the new, and
-  changes nobody else's (`tallies.stet`).
-- **A lesson is listed exactly when some of its children are in and none of its teachers is**
-  (`day.stet`).
-- **No later change leaves cover that breaks the first rule,** or that isn't needed, as when a trip
-  is called off or the timetable is edited. Filed days, described below, are the exception. A new
-  timetable never alters the cover from before today (`book.stet`). This rule is also checked
-  whenever saved data or a backup is read.
-- **Everyone who covers gets a slip,** with all of their lessons and no others (`printouts.stet`).
+  covered in the term, which runs from one start up to the next. Reassigning a lesson moves one
+  count from the old person to the new, and changes nobody else's (`tallies.stet`).
+- **The two lists under Term tallies have a row for each lesson covered that term, and for each
+  person with their tally,** and no others. Only a leaver with no cover is left out (`ledger.stet`).
+  They add up to the same as long as nobody is deleted from the staff. That an import deletes nobody
+  is proved (`timetable_file.stet`), and that the Timetable screen doesn't is only tested.
+- **The notice has each lesson that needs cover just once, with the person whose slip it's on.** It
+  names nobody exactly when the lesson is on no slip (`printouts.stet`, `lines.stet`). Its lists of
+  who is out, and the names of each lesson's own teachers, are only tested.
+- **Everyone who covers gets one slip,** with each of their lessons once and no others. Nobody else
+  gets one (`printouts.stet`).
+
+The proofs end at the values that the rules return, and say nothing of a call that panics.
+
+## What's checked as it runs
+
+Saved data and backups are refused if a day that isn't filed has cover that isn't needed, or is with
+someone who couldn't be offered it.
 
 ## What's only tested
 
-- All that the page draws and prints, its keys, Undo, and which day and term it passes to the rules.
+- All that the page draws and prints, including its wording and the order of lessons and rows. So
+  are its keys, Undo, and which day and term it passes to the rules.
 - That no word on the notice or a slip is cut off. It's measured in windows from 320 to 1920 wide,
   and with the print styles at three widths of paper. Page breaks aren't tested.
 - That nothing in "Who is out?" lies over a name or its box, or cuts it off, and that a click on a
   name does what its box does. The lists are measured with 1 to 16 periods, in windows from 390 to
   1920 wide.
 - Reading a name and its periods, the suggestions, and the message about who is no longer needed.
-- That other changes keep the cover they've no reason to reopen. Random mornings are compared with a
-  separate plain model for this, and for the lists and tallies.
-- Who is shown as freed, the order of offers, the figures beside them, and Fill the rest.
+- Walks, and whom Fill the rest picks. A separate plain model checks these, and the cover, offers,
+  papers and tallies too, over random weeks at schools that start with 2 to 12 people and 1 to 16
+  periods. They mix every kind of change to a day with timetable edits, new terms, erasing and
+  saving (`weeks.tests`).
 - Reading and writing CSV, matching the spellings of names, backups, and two tabs at once.
 
 ## Decisions
@@ -103,7 +142,8 @@ The owner has settled the first four. The brief leaves the rest open.
   folds away, in a window that's too short for it and six offers.
 - A tally includes cover that's been arranged for later in the term.
 - Changing a lesson's classes, subject or room reopens its cover from today on. A past day that no
-  longer fits the timetable is *filed*: its cover still counts, but can't be edited.
+  longer fits the timetable is *filed*: its cover still counts, but can't be edited. A day fits as
+  long as the same lessons need cover, and everyone who gave it would still be free.
 
 ## Limits
 
