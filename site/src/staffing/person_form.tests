@@ -1,5 +1,7 @@
 import test_tabs { css }
 import ../pages { covers, open_without, pick, select_tab }
+import ../rules/book { Book }
+import ../rules/small_school { ann, small_school }
 
 with test_tabs
 
@@ -42,4 +44,19 @@ test "someone who leaves is off the lists, but their past cover still counts" {
   expect not tab.is_visible("Cat")
   select_tab(tab, "Term tallies")
   expect pages.table_rows(tab, ".shares", 3)[0] == "Cat | Has left | 1"
+}
+
+test "a teacher who comes back as a substitute doesn't hide the lessons that were once hers" {
+  var timetable = small_school()
+  _ = timetable.hire(Person { ..timetable.staff[ann], name: "Eve" })
+  tab = pages.open_book(Book(timetable))
+  select_tab(tab, "Timetable")
+  for label in ["Remove", "Remove Ann", "Add a person"] { tab.click(label) }
+  tab.type("Name", "Ann")
+  tab.click("Save")
+
+  select_tab(tab, "Cover")
+  pages.tick(tab, "Eve")
+  expect tab.texts(css(".lesson b")) == ["7A Maths", "8A Maths"]
+  expect tab.texts(css(".offer .name")).has("Ann")
 }
