@@ -2,6 +2,7 @@
 import json { Json }
 import time { TimeOfDay }
 import unicode
+import ./facts { duty_in }
 import ./plan { Plan }
 
 pub const max_periods = 16
@@ -121,6 +122,18 @@ pub fn School.hire(edit self, take person: Person) -> StaffId {
 
 // Someone who had left comes back under their old id, and so with their old tally.
 pub fn School.find_or_hire(edit self, name: Str) -> StaffId {
+  // Adding a name changes nobody's lessons. One that came with it would seem to have an adult
+  // while its real teacher was absent.
+  claim every id: StaffId {
+    every slot: Slot {
+      duty_in(self, id, slot).lesson() == duty_in(old self, id, slot).lesson()
+    }
+  }
+
+  // Whoever is added is on the staff, and those who were there already keep their whole week.
+  claim @staff.get(result) is some(added) and not added.has_left
+  claim every id, person in old @staff { person.has_left or @staff.get(id) == person }
+
   id = @find(name) else return @hire(Person { name })
   @staff[id].has_left = false
   id
