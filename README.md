@@ -70,6 +70,8 @@ cover, are defined for them in `facts.stet`, which reads the saved data and call
 - **A timetable edit keeps all the cover from today on that is still needed, and whose person is
   still free.** It never alters a tick, or the cover from before today. It files a past day exactly
   when that no longer fits, and a filed day refuses every change (`book.stet`).
+- **Adding a person changes nobody's lessons,** even if it brings back someone who had left
+  (`school.stet`).
 - **Erasing the days before a date keeps every day from then on** (`book.stet`).
 
 **Tallies and papers**
@@ -140,6 +142,7 @@ The owner has settled the first four. The brief leaves the rest open.
 - A walk starts from the person's lesson or cover in the period before, or else from the staff room.
   In period 1 a teacher starts from the room that they use most. The plan of the walk shrinks, or
   folds away, in a window that's too short for it and six offers.
+- Adding the name of someone who has left brings them back with their tally, and an empty week.
 - A tally includes cover that's been arranged for later in the term.
 - Changing a lesson's classes, subject or room reopens its cover from today on. A past day that no
   longer fits the timetable is *filed*: its cover still counts, but can't be edited. A day fits as

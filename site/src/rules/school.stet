@@ -120,7 +120,8 @@ pub fn School.hire(edit self, take person: Person) -> StaffId {
   id
 }
 
-// Someone who had left comes back under their old id, and so with their old tally.
+// Someone who had left comes back under their old id, and so with their old tally, but with an
+// empty week.
 pub fn School.find_or_hire(edit self, name: Str) -> StaffId {
   // Adding a name changes nobody's lessons. One that came with it would seem to have an adult
   // while its real teacher was absent.
@@ -135,7 +136,9 @@ pub fn School.find_or_hire(edit self, name: Str) -> StaffId {
   claim every id, person in old @staff { person.has_left or @staff.get(id) == person }
 
   id = @find(name) else return @hire(Person { name })
-  @staff[id].has_left = false
+  edit person = @staff[id]
+  if person.has_left { person.week.clear() }
+  person.has_left = false
   id
 }
 
