@@ -1,5 +1,7 @@
 import test_tabs { BrowserTab, css, open_tab }
 import ../pages { covers, open_without, pick, progress, tick }
+import ../rules/book { Book }
+import ../rules/small_school { cat, small_school, sue }
 
 with test_tabs
 
@@ -57,6 +59,17 @@ test "typing finds only those who are offered" {
   tab.type("Choose cover", "ca")
   tab.press("enter")
   expect covers(tab) == ["Cat", "Needs cover"] and tab.value("Choose cover") == ""
+}
+
+test "a name that's typed in full gets the lesson, though it's inside a better offer's name" {
+  var timetable = small_school()
+  timetable.staff[sue].name = "Jordan Lee"
+  timetable.staff[cat].name = "Dan Lee"
+  tab = pages.open_book(Book(timetable))
+  tick(tab, "Ann")
+  tab.type("Choose cover", "Dan Lee")
+  tab.press("enter")
+  expect covers(tab) == ["Dan Lee", "Needs cover"]
 }
 
 test "a double click, or an Enter that's held down, assigns one lesson" {
