@@ -128,7 +128,8 @@ The owner has settled the first four. The brief leaves the rest open.
 - A tick for the whole day takes in any periods that the day gains later. Periods that were marked
   by number don't, even if they filled the day and the name alone then said "already out".
 - A name that's typed in full is the first suggestion, so `Oak` ticks the class Oak, and not Sam
-  Oakley. If a person and a class have the very same name, the person is first.
+  Oakley. If a person and a class have the very same name, the person is first. Choosing cover or a
+  subject by name works the same way.
 - In "Who is out?", the periods are beside a name where there's room, and otherwise below it. The
   search's suggestions, and messages in a narrow window, float over the lists while they're open.
 - When a tick or an untick takes off cover that's no longer needed, a message names each person and

@@ -1,4 +1,5 @@
 // Everything that has a key. One list feeds the shortcuts, the palette and the help sheet.
+import text_search
 import widgets/dialog
 import widgets/shortcuts { Command, Keys }
 import ./morning/picking
@@ -42,12 +43,21 @@ fn morning_commands() -> List<Command<Action>> {
     command(:fill, "f", "Fill the open lessons"),
   ]
   for index, offer in picking.offered {
-    if index < picking.numbered_offers {
-      listed.push(command(:assign(index), "{index + 1}", "Assign {offer.name}"))
-    }
+    keys = if index < picking.numbered_offers { "{index + 1}" } else { "" }
+    listed.push(command(:assign(index), keys, "Assign {offer.name}"))
   }
 
   listed
+}
+
+// The palette runs the first command that has the typed text in it. So an offer goes later for each
+// other name that's inside its own, or no text would reach Dan Lee while Jordan Lee is above him.
+fn in_palette_order(commands: [Command<Action>]) -> List<Command<Action>> {
+  commands.sorted_by(listed => if listed.id is :assign(_) {
+    picking.offered.count(offer => text_search.contains(listed.label, offer.name)) - 1
+  } else {
+    0
+  })
 }
 
 // The day only changes where it can be seen.
@@ -111,7 +121,7 @@ pub fn show_help() { @overlay = :help }
 pub view Overlays() {
   match @overlay {
     some(:palette) => <shortcuts.Palette
-      commands={@available}
+      commands={in_palette_order(@available)}
       on.run={perform(value)}
       on.close={@overlay = none}
     />

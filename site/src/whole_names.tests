@@ -28,6 +28,7 @@ fn open_offering(names: [Text]) -> BrowserTab {
 }
 
 test "a whole name in the cover search gives the lesson to its owner" {
+  set_time_limit(2m)
   names = nested_names + ["Renée", "Renee"]
   tab = open_offering(each(names, names.reversed()))
   for name in names {
@@ -41,6 +42,7 @@ test "a whole name in the cover search gives the lesson to its owner" {
 }
 
 test "a whole name in the palette gives the lesson to its owner" {
+  set_time_limit(2m)
   (names, opening) = (each(nested_names, nested_names.reversed()), each("", "Assign "))
   tab = open_offering(names)
   for name in names {

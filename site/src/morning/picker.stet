@@ -1,11 +1,11 @@
 // The selected lesson, and the list of people who could cover it.
 import icons { Icon }
-import text_search
 import widgets/combobox
 import ../commands
 import ../office
 import ../rules/day { Session }
 import ../rules/lines { line_for, period_title }
+import ../rules/name_search { named }
 import ../rules/offers { Offer }
 import ./picking
 import ./walk_map { WalkMap }
@@ -63,7 +63,7 @@ view LessonHeading(session: Session) {
 
 view OfferList(session: Session) {
   var typed = ""
-  live matches = picking.offered.filter(offer => text_search.contains(offer.name, @typed.trim()))
+  live matches = named(@typed, picking.offered, offer => offer.name)
   live list = combobox.choices(@matches, mode: :always_open, on.pick: pick_by_pointer(value))
 
   fn start_over() {

@@ -1,12 +1,12 @@
 // The lists on which absent staff and classes on trips are ticked off.
-import text_search
 import widgets/combobox
 import ../commands
 import ../office
 import ../rules/away { When }
 import ../rules/changes { Change }
 import ../rules/entries { Entry, change_on_entering }
-import ../rules/school { Period, is_same_name }
+import ../rules/name_search { named }
+import ../rules/school { Period }
 import ../rules/school_days { previous_school_day, weekday_name }
 import ../rules/ticking { read_tick }
 import ./picking
@@ -74,7 +74,7 @@ view Search() {
   live names = (@people + @classes).map(entry => name_of(entry))
   live reading = read_tick(@typed, @names, office.timetable.period_count)
   live matches = if @reading is :tick(name, when) and not name.is_blank() {
-    named(name).map(entry => Suggestion { entry, when })
+    named(name, @people + @classes, entry => name_of(entry)).map(entry => Suggestion { entry, when })
   } else {
     []
   }
@@ -113,17 +113,6 @@ view Search() {
 
   // Enter closes the list, and the reason has to outlast that.
   if @was_entered and @refusal is some(reason) { <p class="danger" role="alert">{reason}</p> }
-}
-
-// A name that's typed in full comes first, since that's the one that Enter ticks. Then come those
-// with a word that begins this way, so "an" finds Ann before Daniel.
-fn named(typed: Str) -> List<Entry> {
-  found = (@people + @classes).filter(entry => text_search.contains(name_of(entry), typed))
-  start = text_search.fold(typed)
-  found.sorted_by(entry => {
-    name = name_of(entry)
-    (not is_same_name(name, typed), not " {text_search.fold(name)}".contains(" {start}"))
-  })
 }
 
 view Checklist(title: Str, entries: [Entry], ...ul) {

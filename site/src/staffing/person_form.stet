@@ -1,9 +1,9 @@
 // The dialog for adding a member of staff, or changing their details.
-import text_search
 import unicode
 import widgets/combobox { Option }
 import widgets/dialog
 import ../office
+import ../rules/name_search { named }
 import ../rules/school { Person, Role, School, StaffId }
 
 data Details { name: Text, role: Role, subjects: List<Text> }
@@ -34,8 +34,7 @@ pub view PersonForm(editing: StaffId?, person: Person, on.save: Text, on.close) 
   var typed_subject = ""
   live name = "{unicode.trim(@details.name)}"
   live is_taken = is_name_taken(office.timetable, @name, editing)
-  live suggested =
-    office.timetable.subjects().filter(subject => text_search.contains(subject, @typed_subject))
+  live suggested = named(@typed_subject, office.timetable.subjects(), subject => subject)
 
   <dialog.AlertDialog aria-labelledby="person-title" on.close={on.close()}>
     <form
