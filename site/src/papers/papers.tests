@@ -54,6 +54,15 @@ test "the work that's set follows its lesson to another teacher" {
   expect tab.value("Work set for 7A Maths in period 1") == "Page 42"
 }
 
+test "the work that's set outlasts a reload, though the cursor is still in its box" {
+  tab = open_papers()
+  tab.type("Work set for 7A Maths in period 1", "Page 42")
+  test_tabs.wait(1m)
+  tab.reload()
+  tab.click("Notice & slips")
+  expect tab.value("Work set for 7A Maths in period 1") == "Page 42"
+}
+
 test "the notice can be copied as text" {
   tab = open_papers()
   tab.click("Copy as text")
