@@ -110,7 +110,8 @@ someone who couldn't be offered it.
   papers and tallies too, over random weeks at schools that start with 2 to 12 people and 1 to 16
   periods. They mix every kind of change to a day with timetable edits, new terms, erasing and
   saving (`weeks.tests`).
-- Reading and writing CSV, matching the spellings of names, backups, and two tabs at once.
+- Reading and writing CSV, matching the spellings of names, backups, two tabs at once, and that
+  what's typed is saved.
 
 ## Decisions
 
@@ -144,6 +145,8 @@ The owner has settled the first four. The brief leaves the rest open.
   In period 1 a teacher starts from the room that they use most. The plan of the walk shrinks, or
   folds away, in a window that's too short for it and six offers.
 - Adding the name of someone who has left brings them back with their tally, and an empty week.
+- The work that's set, the school's name and a room's floor are saved after two seconds' pause in the
+  typing, or on leaving the field or the page. Each save is one step for Undo.
 - A tally includes cover that's been arranged for later in the term.
 - Changing a lesson's classes, subject or room reopens its cover from today on. A past day that no
   longer fits the timetable is *filed*: its cover still counts, but can't be edited. A day fits as

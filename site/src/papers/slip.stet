@@ -1,5 +1,6 @@
 // The slip that goes in a covering teacher's pigeonhole.
 import locale
+import ../autosave { autosave }
 import ../office
 import ../rules/day { Session }
 import ../rules/lines { line_for, period_title }
@@ -13,13 +14,17 @@ pub view SlipPaper(slip: Slip) {
       <p class="eyebrow">"Cover · {locale.date(office.date, :full)}"</p>
       <h2>{name}</h2>
     </header>
-    for session in slip.sessions key session { <SlipLesson session={session}/> }
+    for session in slip.sessions key session { <SlipLesson key={office.date} session={session}/> }
   </article>
 }
 
 view SlipLesson(session: Session) {
+  live work = autosave(
+    office.sheet.work_set.get(session) else "",
+    on.save: office.apply(:set_work(session, value.trim())),
+  )
+
   line = line_for(office.timetable, office.sheet, session)
-  work = office.sheet.work_set.get(session) else ""
 
   <section>
     <h3>{period_title(office.timetable, session.period)}</h3>
@@ -28,9 +33,10 @@ view SlipLesson(session: Session) {
       rows="1"
       aria-label="Work set for {session.lesson.title()} in period {session.period}"
       placeholder="Add the work set…"
-      key={office.date}
-      value={work}
-      on.change={office.apply(:set_work(session, value.trim()))}
+      value={@work.text}
+      on.input={@work.type(value)}
+      on.change={@work.finish()}
+      on.blur={@work.finish()}
     ></textarea>
   </section>
 }

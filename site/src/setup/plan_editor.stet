@@ -1,5 +1,6 @@
 // The site plan, on which a room is moved by choosing it and then an empty square.
 import extra/data_table/cells { Cell }
+import ../autosave { autosave }
 import ../office
 import ../rules/plan { Floor, Square, short_label }
 
@@ -35,7 +36,8 @@ fn move_cursor(key: KeyEvent) {
   Window.focus("plan-cursor")
 }
 
-fn set_floor(room: Str, floor: Floor) {
+fn set_floor(room: Str, typed: Str) {
+  floor = Floor.of(typed.to_int() else return) else return
   office.edit_timetable(it => if edit it.plan.rooms.get(room) is some(place) {
     place.floor = floor
   })
@@ -85,12 +87,26 @@ pub view PlanEditor() {
 view RoomInHand(room: Str) {
   <span>"Choose an empty square for " <b>{room}</b> "."</span>
   if @placed.get(room) is some(place) {
-    <label class="end">
-      "Floor"
-      <input type="number" min="0" max="9" value={place.floor} on.change={set_floor(room, value)}/>
-    </label>
+    <FloorField room={room} floor={place.floor}/>
     <button on.click={take_off(room)}>"Take off the plan"</button>
   }
+}
+
+view FloorField(room: Str, floor: Floor) {
+  live field = autosave("{floor}", on.save: set_floor(room, value))
+
+  <label class="end">
+    "Floor"
+    <input
+      type="number"
+      min="0"
+      max="9"
+      value={@field.text}
+      on.input={@field.type(value)}
+      on.change={@field.finish()}
+      on.blur={@field.finish()}
+    />
+  </label>
 }
 
 view SquareButton(square: Square) {

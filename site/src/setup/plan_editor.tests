@@ -28,3 +28,14 @@ test "a room that has no place is put down by keyboard, and can be taken off aga
   tab.click("Take off the plan")
   expect tab.texts(css(".unplaced button")) == ["Gym"]
 }
+
+test "a floor that isn't from 0 to 9 leaves the room where it was" {
+  tab = open_without([])
+  select_tab(tab, "School")
+  tab.click("M1")
+  for typed in ["3", each("10", "-1", "1.5", "")] {
+    tab.type("Floor", typed)
+    tab.focus("School name")
+    expect tab.value("Floor") == "3"
+  }
+}

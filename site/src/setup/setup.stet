@@ -1,6 +1,7 @@
 // The screen for the things that are set once.
 import time { TimeOfDay }
 import widgets/toasts
+import ../autosave { autosave }
 import ../office
 import ../rules/school { Period, max_periods }
 import ./plan_editor { PlanEditor }
@@ -51,9 +52,19 @@ pub view Setup() {
 }
 
 view SchoolDay() {
+  live name = autosave(office.timetable.name, on.save: rename(value))
+
   <section class="panel">
     <h2>"The school day"</h2>
-    <label>"School name" <input value={office.timetable.name} on.change={rename(value)}/></label>
+    <label>
+      "School name"
+      <input
+        value={@name.text}
+        on.input={@name.type(value)}
+        on.change={@name.finish()}
+        on.blur={@name.finish()}
+      />
+    </label>
     <label>
       "Periods in a day"
       <select value={office.timetable.period_count} on.change={set_period_count(value)}>

@@ -1,0 +1,35 @@
+// Saves a text field while the cursor is still in it. Each save writes the whole book and is a step
+// for Undo, so it waits for a pause in the typing.
+const pause = 2s
+
+// Show `text` in the field, and call `type` on its input, and `finish` on its change and its blur.
+pub helper autosave(saved: Text, on.save: Text) {
+  var draft: Text? = none
+  pub live text = @draft else saved
+
+  fn save() {
+    if @draft is some(draft) and draft != saved { on.save(copy draft) }
+  }
+
+  pub fn type(typed: Text) { @draft = typed }
+
+  pub fn finish() {
+    save()
+    @draft = none
+  }
+
+  task save_after_a_pause {
+    run while @draft is not none
+    restart on @draft
+
+    await sleep(pause)
+    save()
+  }
+
+  task save_on_leaving {
+    run while @draft is not none
+
+    await Window.wait_for(["pagehide"])
+    finish()
+  }
+}
