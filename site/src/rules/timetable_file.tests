@@ -1,6 +1,7 @@
+import ./day { Day }
 import ./sample { sample_school }
 import ./school { Person }
-import ./small_school { ann, games, small_school, sue }
+import ./small_school { ann, games, monday, small_school, sue }
 
 const top = "Teacher,Day,Period,Class,Subject,Room\n"
 
@@ -62,4 +63,21 @@ expect problem_in("{top}\"Ann,Mon").starts_with("Line 2: ")
 
 test "any text is either read or refused" (text: Text) {
   _ = problem_in(each(text, "{top}{text}", "{top}Ann,Mon,1,{text},Art,A1"))
+}
+
+test "nobody can be given cover in a period that the file says is planning, or not in" {
+  subject = each("Planning", "PLANNING", "PPA", "ppa", "Not in", "Off")
+  (class, room) = (each("", "7A", "7A + 8A", "-"), each("", "M1"))
+  other_row = each("", "Ann,Mon,1,7A,Maths,M1\n", "Ann,Mon,1,,Free,\n")
+  row = "Ann,Mon,1,{class},{subject},{room}\n"
+  text = top + each(row + other_row, other_row + row)
+
+  imported = read_timetable(text, small_school()) catch _ {
+    expect class != "" or other_row != ""
+    return
+  }
+
+  var sheet = Day { date: monday }
+  for name in imported.classes() { sheet.trips.mark(name, :all_day) }
+  expect not sheet.is_spare(imported, ann, 1)
 }
