@@ -144,6 +144,8 @@ The owner has settled the first four. The brief leaves the rest open.
 - A walk starts from the person's lesson or cover in the period before, or else from the staff room.
   In period 1 a teacher starts from the room that they use most. The plan of the walk shrinks, or
   folds away, in a window that's too short for it and six offers.
+- An import refuses a row that has a class beside Planning, PPA, Not in or Off, since it could mean
+  either a lesson or protected time.
 - Adding the name of someone who has left brings them back with their tally, and an empty week.
 - The work that's set, the school's name and a room's floor are saved after two seconds' pause in the
   typing, or on leaving the field or the page. Each save is one step for Undo.

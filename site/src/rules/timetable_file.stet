@@ -97,15 +97,23 @@ fn read_slot(row: Row) -> Slot {
   Slot { weekday, period }
 }
 
+table duty_named(subject: Str) -> Duty? {
+  "planning" or "ppa" => :planning
+  "not in" or "off"   => :off
+  "free"              => :free
+  else                => none
+}
+
 fn read_duty(row: Row, edit known: Spellings) -> Duty {
-  classes = split_names(row.class)
+  (classes, named) = (split_names(row.class), duty_named(row.subject.lower_ascii()))
   if classes.is_empty() {
-    return match row.subject.lower_ascii() {
-      "planning" | "ppa" => :planning
-      "not in" | "off" => :off
-      "free" => :free
-      else => fail row.problem("with no class, the subject has to be Planning, Not in or Free.")
-    }
+    return named
+      else fail row.problem("with no class, the subject has to be Planning, Not in or Free.")
+  }
+
+  // It could be this teacher's own planning time, or a class that they take during someone else's.
+  if named is some(:planning | :off) {
+    fail row.problem("“{row.subject}” isn't a lesson. Clear the class, or give the subject taught.")
   }
 
   if row.subject.is_empty() or row.room.is_empty() {

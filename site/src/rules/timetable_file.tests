@@ -45,7 +45,10 @@ test "a mistake is refused with its row" {
       "Ann,Mon,1,,Planing,",
       "Row 2: with no class, the subject has to be Planning, Not in or Free.",
     ),
-    ("Ann,Mon,1,7A,PPA,Staff room", "Row 2: “PPA” isn't a lesson, so leave its class blank."),
+    (
+      "Ann,Mon,1,7A,PPA,Staff room",
+      "Row 2: “PPA” isn't a lesson. Clear the class, or give the subject taught.",
+    ),
     (
       "Ann,Mon,1,,Planning,\nAnn,Mon,1,,Free,",
       "Row 3: Ann already has something else in that period.",
