@@ -81,3 +81,12 @@ test "neither Undo nor a stray key changes the open day from this screen" {
   select_tab(tab, "Cover")
   expect tab.texts(css("h1")) == ["Tuesday, March 2, 2027"]
 }
+
+test "someone who isn't in all day is still not in when the day gains a period" {
+  tab = open_without([])
+  open_slot(tab, "Sue", "Monday period 1: Free")
+  for label in ["Not in", "All of Monday", "Save", "School"] { tab.click(label) }
+  tab.type("Periods in a day", "4")
+  select_tab(tab, "Timetable")
+  expect tab.texts(css(".slot span"))[..5] == ["Not in", "Not in", "Not in", "Not in", "Free"]
+}
