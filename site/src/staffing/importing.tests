@@ -1,5 +1,7 @@
 import test_tabs { BrowserTab, css, open_tab }
 import ../pages { covers, open_without, pick, select_tab }
+import ../rules/school { Duty, Slot }
+import ../rules/small_school { small_school, sue }
 
 with test_tabs
 
@@ -49,4 +51,30 @@ test "a bad file can't be used, even after a good one" {
     == "Row 5: “Sat” isn't a day from Monday to Friday."
   expect drop_file(tab, [0xe9]).starts_with("It isn't UTF-8 text.")
   expect tab.is_disabled("Use this timetable")
+}
+
+test "however the day gets longer, a substitute is offered in the new period just on days she's in" {
+  set_time_limit(5m)
+  (off, planning, free) = (Duty.off, Duty.planning, Duty.free)
+  duties =
+    each([off, off, off], [planning, planning, planning], [planning, off, off], [off, free, off])
+  var timetable = small_school()
+  for index, duty in duties {
+    timetable.staff[sue].set_duty(Slot { weekday: 1, period: index + 1 }, duty)
+  }
+
+  tab = pages.open_book(Book(timetable))
+  if each(true, false) {
+    select_tab(tab, "School")
+    tab.type("Periods in a day", "5")
+  }
+
+  select_tab(tab, "Timetable")
+  tab.click("Import")
+  _ = drop_file(tab, "{two_teachers}\nAnn,Mon,5,7A,Maths,M1")
+  tab.click("Use this timetable")
+  select_tab(tab, "Cover")
+  pages.tick(tab, "Ann")
+  tab.click(css(".period:last-child .lesson"))
+  expect tab.texts(css(".offer .name")) == if duties.has(:free) { ["Sue", "Cat"] } else { ["Cat"] }
 }
