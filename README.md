@@ -128,6 +128,8 @@ The owner has settled the first four. The brief leaves the rest open.
   reopens nothing. Otherwise its periods are added to those that are marked.
 - A tick for the whole day takes in any periods that the day gains later. Periods that were marked
   by number don't, even if they filled the day and the name alone then said "already out".
+- Someone who is not in, or planning, for all of a weekday stays so in any periods that the day
+  gains. That doesn't apply to those in an imported file, which gives their whole week.
 - A name that's typed in full is the first suggestion, so `Oak` ticks the class Oak, and not Sam
   Oakley. If a person and a class have the very same name, the person is first. Choosing cover or a
   subject by name works the same way.

@@ -4,6 +4,7 @@ import time { TimeOfDay }
 import unicode
 import ./facts { duty_in }
 import ./plan { Plan }
+import ./school_days { weekdays }
 
 pub const max_periods = 16
 
@@ -82,6 +83,22 @@ pub fn Person.usual_room(self) -> Text? {
 
 pub fn Person.set_duty(edit self, slot: Slot, duty: Duty) {
   if duty is :free { @week.swap_remove(slot) } else { @week[slot] = duty }
+}
+
+// Call this when the day gains periods. On a day when they have no lesson and no free period, they
+// go on as they ended it, so that they aren't offered for cover on their day off.
+pub fn Person.lengthen_days(edit self, from: Period, to: Period) {
+  for weekday in weekdays {
+    last = copy (@week.get(Slot { weekday, period: from }) else continue)
+    duties = List.filled_by(from, index => @week.get(Slot { weekday, period: index + 1 }))
+    if not duties.all(duty => duty is some(:planning | :off)) { continue }
+    for period in from + 1..=to { @set_duty(Slot { weekday, period }, last) }
+  }
+}
+
+pub fn School.set_period_count(edit self, count: Period) {
+  for _, edit person in @staff { person.lengthen_days(@period_count, count) }
+  @period_count = count
 }
 
 pub fn School.periods(self) -> List<Period> {

@@ -59,6 +59,14 @@ pub fn read_timetable(text: Str, current: School) -> School fails FileProblem {
     revised.period_count = max(revised.period_count, slot.period)
   }
 
+  // The file gives the whole week of those who are in it, and says nothing of the others.
+  listed = Set.of(ids.values())
+  for id, edit person in revised.staff {
+    if not listed.has(id) {
+      person.lengthen_days(current.period_count, revised.period_count)
+    }
+  }
+
   revised
 }
 

@@ -25,7 +25,7 @@ fn set_period_count(count: Period) {
     return toasts.show("There are still lessons in period {last}.", kind: :warning)
   }
 
-  office.edit_timetable(it => it.period_count = count)
+  office.edit_timetable(it => it.set_period_count(count))
 }
 
 fn set_bell(period: Period, start: TimeOfDay?) {
