@@ -78,3 +78,15 @@ test "however the day gets longer, a substitute is offered in the new period jus
   tab.click(css(".period:last-child .lesson"))
   expect tab.texts(css(".offer .name")) == if duties.has(:free) { ["Sue", "Cat"] } else { ["Cat"] }
 }
+
+const everyone_else = "Ben,,,,,\nCat,,,,,\nDev,,,,,"
+
+test "an import that would take off today's cover doesn't say that tallies are kept" {
+  tab = open_without(["Ann"])
+  tab.press("f")
+  select_tab(tab, "Timetable")
+  tab.click("Import")
+  text = "Teacher,Day,Period,Class,Subject,Room\nAnn,Mon,3,7A,Maths,M1\n{everyone_else}"
+  expect drop_file(tab, text)
+    == "That makes 5 people and 1 class. The cover for 2 lessons from today on will be taken off."
+}
