@@ -1,7 +1,9 @@
+import json
 import test_tabs { BrowserTab, css, open_tab }
 import ../pages { covers, open_without, pick, select_tab }
+import ../rules/fill { fill_open_lessons }
 import ../rules/school { Duty, Slot }
-import ../rules/small_school { small_school, sue }
+import ../rules/small_school { ann, monday, small_school, sue }
 
 with test_tabs
 
@@ -89,4 +91,34 @@ test "an import that would take off today's cover doesn't say that tallies are k
   text = "Teacher,Day,Period,Class,Subject,Room\nAnn,Mon,3,7A,Maths,M1\n{everyone_else}"
   expect drop_file(tab, text)
     == "That makes 5 people and 1 class. The cover for 2 lessons from today on will be taken off."
+}
+
+fn cover_count(tab: BrowserTab) -> Int {
+  json.decode<Book>(tab.stored(:local, "cover-book") else "").cover_count()
+}
+
+test "what an import says about cover beforehand is what it then does" {
+  set_time_limit(5m)
+  var kept = Book(small_school())
+  for days_ahead in [-7, 0, 7] {
+    date = monday.plus_days(days_ahead) else panic("it's within the calendar")
+    kept.apply(date, :mark_absent(ann, :all_day))
+    fill_open_lessons(edit kept, date)
+  }
+
+  tab = pages.open_book(kept)
+  select_tab(tab, "Timetable")
+  lessons = "Teacher,Day,Period,Class,Subject,Room\nAnn,Mon,1,7A,Maths,M1\nAnn,Mon,2,8A,Maths,"
+  for room in ["M1", "M9"] {
+    for others in ["", everyone_else, "Sue,Mon,1,,Off,\nSue,Mon,2,,Off,\n{everyone_else}"] {
+      tab.click("Import")
+      said = drop_file(tab, "{lessons}{room}\n{others}")
+      tab.click("Use this timetable")
+
+      lost = kept.cover_count() - cover_count(tab)
+      expect said.contains("The cover for {lost} lessons") == (lost > 0)
+      expect said.contains("Tallies are kept.") == (lost == 0 and others != "")
+      tab.store(:local, "cover-book", json.encode(kept))
+    }
+  }
 }
