@@ -97,7 +97,19 @@ fn summary(imported: School) -> Text {
 
 fn losses(imported: School) -> Text {
   if office.kept.is_sample { return "The sample school and its cover will be erased." }
+  var after = copy office.kept, sentences = List<Text>()
+  after.revise(imported, office.today)
+  lost = office.kept.cover_count() - after.cover_count()
+  if lost > 0 {
+    lessons = lost.with_noun("lesson", "lessons")
+    sentences.push("The cover for {lessons} from today on will be taken off.")
+  }
+
   leavers = @current.current_staff().filter(id => imported.staff[id].has_left)
-  if leavers.is_empty() { return "Tallies are kept." }
-  "These teachers aren't in it, and will be removed: {leavers.map(id => imported.name_of(id)).join(", ")}."
+  if not leavers.is_empty() {
+    names = leavers.map(id => imported.name_of(id)).join(", ")
+    sentences.push("These teachers aren't in it, and will be removed: {names}.")
+  }
+
+  if sentences.is_empty() { "Tallies are kept." } else { sentences.join(" ") }
 }
