@@ -9,6 +9,26 @@ It's written in Stet, whose pages are experimental, and has only been tried in C
     stet run --watch    # serves it locally, and needs Node 22.15 or later
     stet release        # writes the site to site/dist
 
+## Open questions for the owner
+
+The brief doesn't settle these. Each says what the page does today.
+
+1. **Should naming the sample school clear it out?** It doesn't. If you type your school's name and
+   import afterwards, the sample's two made-up substitutes stay and are given real lessons, and its
+   cover stays in the tallies. Import first, or use Start afresh.
+2. **Should a timetable edit spare cover that was given earlier today?** It doesn't, so importing
+   next term's timetable on the last afternoon takes that day's cover out of the tallies. The import
+   says so first, and other edits say so afterwards.
+3. **Should the work that's set follow a lesson whose room, subject or classes are edited?** It
+   doesn't. The lesson reopens with no work, and nothing says that the work has gone.
+4. **Should Undo go back to the lesson that it reopens?** The next lesson stays selected, so **1**,
+   **Ctrl+Z**, **2** assigns that one.
+5. **Should the whole name of someone who isn't free find nobody?** If Mr Hill is absent, typing
+   `Mr Hill` and Enter gives the lesson to Mr Hillman, who is the one that's shown.
+6. **Should the page stop when its saved records can't be read?** It shows the sample with a
+   warning, which goes at the first edit. The browser keeps the old text, but the page can't get it.
+7. **Should a spelling be correctable?** Retyping `10A` as `10a` changes nothing, even by an import.
+
 ## Using it
 
 It opens on a sample school. A morning goes like this, and the mouse works too.
@@ -69,7 +89,8 @@ cover, are defined for them in `facts.stet`, which reads the saved data and call
   tested.
 - **A timetable edit keeps all the cover from today on that is still needed, and whose person is
   still free.** It never alters a tick, or the cover from before today. It files a past day exactly
-  when that no longer fits, and a filed day refuses every change (`book.stet`).
+  when that no longer fits, and a filed day refuses every change (`book.stet`). A lesson whose room,
+  subject or classes are edited counts as a new one, so it keeps neither its cover nor its work.
 - **Adding a person changes nobody's lessons,** even if it brings back someone who had left
   (`school.stet`).
 - **Erasing the days before a date keeps every day from then on** (`book.stet`).
@@ -149,8 +170,8 @@ The owner has settled the first four. The brief leaves the rest open.
 - An import refuses a row that has a class beside Planning, PPA, Not in or Off, since it could mean
   either a lesson or protected time.
 - Adding the name of someone who has left brings them back with their tally, and an empty week.
-- The work that's set, the school's name and a room's floor are saved after two seconds' pause in the
-  typing, or on leaving the field or the page. Each save is one step for Undo.
+- The work that's set, the school's name and a room's floor are saved after a two-second pause in
+  the typing, or on leaving the field or the page. Each save is one step for Undo.
 - A tally includes cover that's been arranged for later in the term.
 - Changing a lesson's classes, subject or room reopens its cover from today on. A past day that no
   longer fits the timetable is *filed*: its cover still counts, but can't be edited. A day fits as
@@ -161,6 +182,10 @@ The owner has settled the first four. The brief leaves the rest open.
 The timetable is one week, from Monday to Friday, with up to 16 periods a day. The site plan holds
 128 rooms. A year at a school of 100 teachers took 0.7 MB of the browser's 5 MB, and earlier terms
 can be erased. If two tabs save within a few milliseconds, one change may be lost.
+
+An exported timetable doesn't say who is a substitute, so use a backup to move to another computer.
+A backup that has been edited by hand to give two people one name is accepted. Their cover is kept
+apart, but they look the same on the page.
 
 ## Stet's parts
 
