@@ -74,7 +74,8 @@ view Search() {
   live names = (@people + @classes).map(entry => name_of(entry))
   live reading = read_tick(@typed, @names, office.timetable.period_count)
   live matches = if @reading is :tick(name, when) and not name.is_blank() {
-    named(name, @people + @classes, entry => name_of(entry)).map(entry => Suggestion { entry, when })
+    named(name, @people + @classes, entry => name_of(entry))
+      .map(entry => Suggestion { entry, when })
   } else {
     []
   }

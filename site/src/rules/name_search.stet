@@ -1,4 +1,5 @@
-// Finds people, classes or subjects by name. Enter picks the first that's found, so the order matters.
+// Finds people, classes or subjects by name. Enter picks the first that's found, so the order
+// matters.
 import text_search
 import ./school { is_same_name }
 
