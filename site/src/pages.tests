@@ -55,3 +55,12 @@ fn notice_lists(tab: BrowserTab) -> List<Text> {
   select_tab(tab, "Cover")
   lists
 }
+
+pub fn term_total(tab: BrowserTab) -> Int { tallies(tab).values().sum() }
+
+// Each person's count on the Term tallies screen, which is left showing.
+pub fn tallies(tab: BrowserTab) -> Map<Text, Int> {
+  select_tab(tab, "Term tallies")
+  rows = tab.texts(css(".shares tbody td:not([colspan])")).chunks(3).list()
+  Map.of(rows, row => (row[0], row[2].to_int() else panic("a tally is a number")))
+}

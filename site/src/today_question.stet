@@ -1,0 +1,1 @@
+// The question that a timetable edit asks before it takes off any of today's cover.
