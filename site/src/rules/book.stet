@@ -77,8 +77,14 @@ pub fn Book.apply(edit self, date: Date, change: Change) -> ignorable Bool {
   true
 }
 
+// What the secretary can say when a new timetable would take off some of today's cover.
+pub type Answer = reopen | today_is_over
+
 // Replaces the timetable. From today on, cover that it rules out is reopened.
-pub fn Book.revise(edit self, timetable: School, today: Date) {
+pub fn Book.revise(edit self, timetable: School, today: Date, answer: Answer? = none) {
+  // Today's cover may have been given already, so it stays unless she says to reopen it.
+  claim answer == :reopen or @day(today).covers == (old self).day(today).covers
+
   claim identical(@timetable, timetable) and has_the_same_settings(self, old self)
   claim every date, _ in @days { (old @days).has(date) }
   claim every date, sheet in old @days {
