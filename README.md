@@ -16,9 +16,6 @@ The brief doesn't settle these. Each says what the page does today.
 1. **Should naming the sample school clear it out?** It doesn't. If you type your school's name and
    import afterwards, the sample's two made-up substitutes stay and are given real lessons, and its
    cover stays in the tallies. Import first, or use Start afresh.
-2. **Should a timetable edit spare cover that was given earlier today?** It doesn't, so importing
-   next term's timetable on the last afternoon takes that day's cover out of the tallies. The import
-   says so first, and other edits say so afterwards.
 3. **Should the work that's set follow a lesson whose room, subject or classes are edited?** It
    doesn't. The lesson reopens with no work, and nothing says that the work has gone.
 4. **Should Undo go back to the lesson that it reopens?** The next lesson stays selected, so **1**,
@@ -87,9 +84,13 @@ cover, are defined for them in `facts.stet`, which reads the saved data and call
 - **Fill the rest replaces nobody, and leaves no lesson open that someone could take.** It changes
   nothing but that day's cover, and counts what it filled (`fill.stet`). Whom it picks is only
   tested.
+- **No timetable edit takes today's cover out of the tallies unless the answer is Reopen.** With no
+  answer, an edit is refused exactly when it would take some off (`book.stet`). That the page then
+  asks, with the right number, and passes on the answer is only tested.
 - **A timetable edit keeps all the cover from today on that is still needed, and whose person is
   still free.** It never alters a tick, or the cover from before today. It files a past day exactly
-  when that no longer fits, and a filed day refuses every change (`book.stet`). A lesson whose room,
+  when that no longer fits, and a filed day refuses every change (`book.stet`). After "Today is
+  over", today is a past day for that edit. A lesson whose room,
   subject or classes are edited counts as a new one, so it keeps neither its cover nor its work.
 - **Adding a person changes nobody's lessons,** even if it brings back someone who had left
   (`school.stet`).
@@ -136,7 +137,7 @@ someone who couldn't be offered it.
 
 ## Decisions
 
-The owner has settled the first four. The brief leaves the rest open.
+The owner has settled these.
 
 - **Being marked absent for even one period reopens all of that person's cover that day,** however
   it's entered. The secretary can give back a lesson that they're still in for, which puts it back
@@ -147,6 +148,15 @@ The owner has settled the first four. The brief leaves the rest open.
   whatever is marked, its suggestion says "all day", and one Undo takes it back.
 - **An entry whose periods are all marked already says "already out",** and changes nothing, so it
   reopens nothing. Otherwise its periods are added to those that are marked.
+- **A timetable edit or an import asks before it takes off any of today's cover,** and says for how
+  many lessons. *Reopen* takes it off. *Today is over* files today, so all its cover counts and it
+  can't be edited. *Cancel*, or Esc, changes nothing. Later days reopen with either answer, and one
+  Undo takes it back. An import into the sample just erases it.
+
+The brief leaves the rest open.
+
+- An answer about today's cover is refused, with a message, if another tab has changed anything
+  since the question, or the date has changed. An import's preview counts what Reopen would take off.
 - A tick for the whole day takes in any periods that the day gains later. Periods that were marked
   by number don't, even if they filled the day and the name alone then said "already out".
 - Someone who is not in, or planning, for all of a weekday stays so in any periods that the day

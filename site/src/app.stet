@@ -14,6 +14,7 @@ import ./setup/setup { Setup }
 import ./staffing/importing { ImportDialog }
 import ./staffing/staffing { Staffing }
 import ./term/term_tallies { TermTallies }
+import ./today_question { TodayQuestion }
 
 const config = site.Config { base: "./" }
 
@@ -40,6 +41,7 @@ view Page() {
     <StorageWarning/>
     <main><tabs.Panel id="screens"><CurrentScreen/></tabs.Panel></main>
     <commands.Overlays/>
+    <TodayQuestion/>
     <dialog.ConfirmDialog/>
     <toasts.ToastList/>
     <tooltips.Tooltips/>

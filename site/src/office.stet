@@ -4,7 +4,7 @@ import storage
 import time { Date }
 import extra/undo
 import widgets/toasts
-import ./rules/book { Book }
+import ./rules/book { Answer, Book, cover_at_stake }
 import ./rules/changes { Change }
 import ./rules/printouts { stood_down }
 import ./rules/sample { sample_book }
@@ -12,10 +12,14 @@ import ./rules/school { School }
 import ./rules/school_days { first_school_day_from }
 import ./rules/tallies { Tallies, term_of }
 
+// A timetable edit that's waiting for an answer, with the book and the day that it was made on.
+data HeldEdit { before: Book, today: Date, revised: School, confirmation: Text? }
+
 pub var today = date_now()
 pub var date = first_school_day_from(date_now())
 
 var history = undo.History<Book>.new(max_steps: 50)
+var held: HeldEdit? = none
 
 live saved = storage.slot(
   "cover-book",
@@ -35,6 +39,10 @@ pub live gaps = @sheet.gaps(@timetable)
 pub live open_gaps = @sheet.open_gaps(@timetable)
 pub live term = term_of(@date, @kept.term_starts)
 pub live term_tallies = Tallies(@kept, @term)
+
+// While an edit is held, this is how many of today's lessons it would take the cover off.
+pub live lessons_at_stake: Int? =
+  @held.map(it => cover_at_stake(it.before.day(it.today), it.revised))
 
 fn date_now() -> Date { locale.local_date(Clock.now()) else time.date(Clock.now()) }
 
@@ -92,19 +100,46 @@ action warn_stood_down(text: Text) {
   _ = await toasts.show_with_button(text, "Noted", kind: :warning, duration: 20s)
 }
 
-pub fn edit_timetable(make_change: pure fn(edit School)) {
-  (from, covered) = (@today, @kept.cover_count())
-  edit_book(it => {
+// An edit that would take off some of today's cover is held until `settle_held_edit` is called.
+// `confirmation` is shown once it has been made.
+pub fn edit_timetable(make_change: pure fn(edit School), confirmation: Text? = none) {
+  revise(make_change, none, confirmation)
+}
+
+// With no answer, the edit is dropped.
+pub fn settle_held_edit(answer: Answer?) {
+  asked = @held.take() else return
+  if answer is none { return }
+
+  // The answer is only good for what was asked, and another tab or midnight may have changed that.
+  @saved.read_again()
+  if @kept != asked.before or @today != asked.today {
+    return toasts.show("The sheet has changed, so the timetable wasn't edited.", kind: :warning)
+  }
+
+  revise(it => it = copy asked.revised, answer, asked.confirmation)
+}
+
+fn revise(make_change: pure fn(edit School), answer: Answer?, confirmation: Text?) {
+  from = @today
+  (before, revised, was_made) = edit_book(it => {
     var revised = copy it.timetable
     make_change(edit revised)
-    it.revise(revised, from)
+    (copy it, copy revised, it.revise(revised, from, answer))
   })
 
-  lost = covered - @kept.cover_count()
+  if not was_made {
+    @held = HeldEdit { before, today: from, revised, confirmation }
+    return
+  }
+
+  lost = before.cover_count() - @kept.cover_count()
   if lost > 0 {
     lessons = lost.with_noun("lesson", "lessons")
     toasts.show("The cover for {lessons} no longer fits, and has been taken off.", kind: :warning)
   }
+
+  if confirmation is some(text) { toasts.show(text) }
 }
 
 pub fn undo_edit() {

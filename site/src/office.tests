@@ -39,7 +39,7 @@ test "a timetable edit reopens cover from today on, whichever day is open" {
   tab = open_three_mondays([])
   go_to(tab, each(last_week, next_week))
   for label in ["Timetable", "Cat"] { select_tab(tab, label) }
-  for label in ["Monday period 1: Free", "Planning", "Save"] { tab.click(label) }
+  for label in ["Monday period 1: Free", "Planning", "Save", "Reopen"] { tab.click(label) }
 
   expect tab.is_visible("The cover for 2 lessons no longer fits, and has been taken off.")
   for day in [monday, next_week] { expect covers_on(tab, day) == ["Needs cover", "Dev"] }

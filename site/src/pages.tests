@@ -64,3 +64,40 @@ pub fn tallies(tab: BrowserTab) -> Map<Text, Int> {
   rows = tab.texts(css(".shares tbody td:not([colspan])")).chunks(3).list()
   Map.of(rows, row => (row[0], row[2].to_int() else panic("a tally is a number")))
 }
+
+// Gives the import dialog a file, and returns what it says about it.
+pub fn drop_file(tab: BrowserTab, contents: [u8]) -> Text {
+  name = "{contents.size}.csv"
+  tab.add_file(name, "text/csv", contents)
+  tab.drop_files(css(".drop-zone"), [name])
+  tab.texts(css("dialog .alert")).join("")
+}
+
+pub fn import_timetable(tab: BrowserTab, contents: Str) {
+  select_tab(tab, "Timetable")
+  tab.click("Import")
+  _ = drop_file(tab, contents)
+  tab.click("Use this timetable")
+}
+
+pub const three_teachers = """
+  Teacher,Day,Period,Class,Subject,Room
+  Ann Lee,Mon,1,7A,Maths,M1
+  Mr Hill,Mon,2,7A,Art,A1
+  Mr Hillman,Mon,3,7A,Art,A1
+  """
+
+pub fn open_three_teachers() -> BrowserTab {
+  tab = open_tab("/")
+  for label in ["School", "Start afresh", "Replace them"] { tab.click(label) }
+  import_timetable(tab, three_teachers)
+  select_tab(tab, "Cover")
+  tab
+}
+
+pub fn open_slot(tab: BrowserTab, name: Str, slot: Str) {
+  for label in ["Timetable", name] { select_tab(tab, label) }
+  tab.click(slot)
+}
+
+pub fn saved_text(tab: BrowserTab) -> Text? { tab.stored(:local, "cover-book") }

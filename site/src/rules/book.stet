@@ -80,21 +80,29 @@ pub fn Book.apply(edit self, date: Date, change: Change) -> ignorable Bool {
 // What the secretary can say when a new timetable would take off some of today's cover.
 pub type Answer = reopen | today_is_over
 
-// Replaces the timetable. From today on, cover that it rules out is reopened.
-pub fn Book.revise(edit self, timetable: School, today: Date, answer: Answer? = none) {
+// Replaces the timetable. Cover that it rules out is reopened, or filed if its day is over. Returns
+// false, and changes nothing, if some of that cover is today's and there's no answer yet.
+pub fn Book.revise(edit self, timetable: School, today: Date, answer: Answer?) -> ignorable Bool {
   // Today's cover may have been given already, so it stays unless she says to reopen it.
   claim answer == :reopen or @day(today).covers == (old self).day(today).covers
 
-  claim identical(@timetable, timetable) and has_the_same_settings(self, old self)
+  claim result == (answer is not none or not would_lose_cover((old self).day(today), timetable))
+  claim result or identical(self, old self)
+  claim has_the_same_settings(self, old self)
   claim every date, _ in @days { (old @days).has(date) }
-  claim every date, sheet in old @days {
-    is_revised_rightly(sheet, old @timetable, timetable, today, @day(date))
+  claim if result {
+    identical(@timetable, timetable) and every date, sheet in old @days {
+      is_over = date < today or (date == today and answer == :today_is_over)
+      is_revised_rightly(sheet, old @timetable, timetable, is_over, @day(date))
+    }
   }
 
   // What was covered before today stays covered, and so stays in the tallies.
   claim every date, sheet in old @days {
     date >= today or identical(@day(date).covers, sheet.covers)
   }
+
+  if answer is none and cover_at_stake(@day(today), timetable) > 0 { return false }
 
   var days = Map<Date, Day>()
   for date, sheet in @days {
@@ -104,7 +112,7 @@ pub fn Book.revise(edit self, timetable: School, today: Date, answer: Answer? = 
 
     invariant every done, was in @days {
       _rest.has(done)
-        or done >= today
+        or not is_past(done, today, answer)
         or (days.get(done) is some(kept) and identical(kept.covers, was.covers))
     }
 
@@ -112,27 +120,51 @@ pub fn Book.revise(edit self, timetable: School, today: Date, answer: Answer? = 
     invariant every done, was in @days {
       _rest.has(done)
         or (days.get(done) is some(kept)
-          and is_revised_rightly(was, @timetable, timetable, today, kept))
+          and is_revised_rightly(was, @timetable, timetable, is_past(done, today, answer), kept))
     }
 
-    days[date] = revised(sheet, @timetable, timetable, today)
+    days[date] = revised(sheet, @timetable, timetable, is_past(date, today, answer))
   }
 
   self = Book { ..self, timetable, days }
+  true
+}
+
+fn is_past(date: Date, today: Date, answer: Answer?) -> Bool {
+  if answer == :today_is_over { date <= today } else { date < today }
+}
+
+spec fn would_lose_cover(sheet: Day, timetable: School) -> Bool {
+  not sheet.is_filed
+    and any session, id in sheet.covers { if_it_fits(timetable, sheet, session, id) is none }
+}
+
+// The number of a day's lessons whose cover this timetable would take off.
+pub fn cover_at_stake(sheet: Day, timetable: School) -> Int {
+  claim (result > 0) == would_lose_cover(sheet, timetable)
+
+  if sheet.is_filed { return 0 }
+  sheet.covers.count((session, id) => not sheet.cover_fits(timetable, session, id))
 }
 
 // All that a new timetable may do to one day's sheet.
-spec fn is_revised_rightly(was: Day, before: School, after: School, today: Date, now: Day) -> Bool {
+spec fn is_revised_rightly(
+  was: Day,
+  before: School,
+  after: School,
+  is_over: Bool,
+  now: Day,
+) -> Bool {
   opaque
 
   if was.is_filed { return identical(now, was) }
 
   // A past day is filed just when it no longer fits, and nothing else about it changes.
-  if was.date < today {
+  if is_over {
     return identical(now, Day { ..was, is_filed: not still_fits(was, before, after) })
   }
 
-  // From today on, all cover stays that is still needed, and whose person is still free.
+  // On any other day, all cover stays that is still needed, and whose person is still free.
   identical(now, Day { ..was, covers: now.covers }) and every session: Session {
     now.covers.get(session) == if_it_fits(after, was, session, was.covers.get(session))
   }
@@ -150,16 +182,16 @@ spec fn still_fits(sheet: Day, before: School, after: School) -> Bool {
     and every session, id in sheet.covers { is_free(after, sheet, id, session.period) }
 }
 
-fn revised(sheet: Day, before: School, after: School, today: Date) -> Day {
+fn revised(sheet: Day, before: School, after: School, is_over: Bool) -> Day {
   claim result.date == sheet.date
   claim if sheet.is_filed or is_sound(sheet, before) { result.is_filed or is_sound(result, after) }
-  claim sheet.date >= today or identical(result.covers, sheet.covers)
+  claim not is_over or identical(result.covers, sheet.covers)
   claim if sheet.is_filed or is_sound(sheet, before) {
-    is_revised_rightly(sheet, before, after, today, result)
+    is_revised_rightly(sheet, before, after, is_over, result)
   }
 
   if sheet.is_filed { return sheet }
-  if sheet.date < today {
+  if is_over {
     return Day { ..sheet, is_filed: not matches_both(sheet, before, after) }
   }
 
@@ -173,9 +205,7 @@ fn revised(sheet: Day, before: School, after: School, today: Date) -> Day {
 fn matches_both(sheet: Day, before: School, after: School) -> Bool {
   claim if is_sound(sheet, before) { result == still_fits(sheet, before, after) }
 
-  is_cover_right = sheet.covers.all(
-    (session, id) => sheet.needs_cover(after, session) and sheet.is_spare(after, id, session.period)
-  )
+  is_cover_right = sheet.covers.all((session, id) => sheet.cover_fits(after, session, id))
   is_cover_right
     and open_lessons_remain(sheet, before, after)
     and open_lessons_remain(sheet, after, before)

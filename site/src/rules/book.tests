@@ -20,7 +20,7 @@ test "a new planning period reopens today's cover, and files yesterday as it was
     timetable.staff[cat].set_duty(Slot { weekday, period: 1 }, :planning)
   }
 
-  kept.revise(timetable, tuesday)
+  kept.revise(timetable, tuesday, :reopen)
 
   expect kept.day(tuesday).covers.is_empty() and not kept.day(tuesday).is_filed
   expect kept.day(monday).covers.get(first_maths) == cat and kept.day(monday).is_filed
@@ -34,7 +34,7 @@ test "a new planning period leaves the cover that still fits, today and later" {
   kept.apply(monday, :assign(first_art, sue))
   timetable.staff[cat].set_duty(Slot { weekday: 1, period: 1 }, :planning)
 
-  kept.revise(timetable, monday)
+  kept.revise(timetable, monday, :reopen)
 
   expect kept.day(monday).covers.into_list() == [(first_art, sue)]
   expect kept.day(tuesday) == covered_on_both_days().day(tuesday)
@@ -42,7 +42,7 @@ test "a new planning period leaves the cover that still fits, today and later" {
 
 test "a change that has nothing to do with yesterday leaves it open to correction" {
   var kept = covered_on_both_days()
-  kept.revise(School { ..small_school(), name: "New name" }, tuesday)
+  kept.revise(School { ..small_school(), name: "New name" }, tuesday, none)
   expect kept.apply(monday, :assign(first_maths, sue))
 }
 
@@ -51,7 +51,7 @@ test "yesterday is filed if an edit would give it a lesson to cover that it neve
   var kept = Book(small_school()), timetable = small_school()
   kept.apply(monday, :mark_absent(ben, :during(3)))
   timetable.staff[cat].has_left = true
-  kept.revise(timetable, tuesday)
+  kept.revise(timetable, tuesday, none)
   expect kept.day(monday).is_filed
 }
 
@@ -59,7 +59,7 @@ test "yesterday isn't filed for an edit to a lesson that its teacher was in for"
   var kept = Book(small_school()), timetable = small_school()
   kept.apply(monday, :mark_absent(ann, :during(1)))
   timetable.staff[ann].set_duty(Slot { weekday: 1, period: 2 }, :free)
-  kept.revise(timetable, tuesday)
+  kept.revise(timetable, tuesday, none)
   expect kept.apply(monday, :assign(first_maths, sue))
 }
 

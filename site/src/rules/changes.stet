@@ -89,10 +89,7 @@ pub fn settle(edit sheet: Day, timetable: School) {
       == if_it_fits(timetable, sheet, session, (old sheet).covers.get(session))
   }
 
-  sheet.covers = sheet.covers.filter(
-    (session, id) => sheet.needs_cover(timetable, session)
-      and sheet.is_spare(timetable, id, session.period)
-  )
+  sheet.covers = sheet.covers.filter((session, id) => sheet.cover_fits(timetable, session, id))
 }
 
 // Returns false, and changes nothing, for an assignment that the rules don't allow.

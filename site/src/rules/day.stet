@@ -61,6 +61,11 @@ pub fn Day.is_spare(self, school: School, id: StaffId, period: Period) -> Bool {
   }
 }
 
+// Whether cover that has been arranged is still needed, and its person is still free.
+pub fn Day.cover_fits(self, school: School, session: Session, id: StaffId) -> Bool {
+  @needs_cover(school, session) and @is_spare(school, id, session.period)
+}
+
 pub fn Day.is_freed(self, school: School, id: StaffId, period: Period) -> Bool {
   @duty(school, id, period) is :teaching(_) and @is_spare(school, id, period)
 }

@@ -27,7 +27,7 @@ test "a filed day isn't filled, though it has lessons that someone could take" {
   var kept = Book(small_school()), timetable = small_school()
   kept.apply(monday, :mark_absent(ann, :all_day))
   timetable.staff[ann].set_duty(school.Slot { weekday: 1, period: 2 }, :free)
-  kept.revise(timetable, tuesday)
+  kept.revise(timetable, tuesday, none)
 
   expect kept.day(monday).is_filed and kept.day(monday).open_gaps(timetable).size == 1
   expect fill_open_lessons(edit kept, monday) == 0

@@ -11,7 +11,7 @@ fn after_two_have_left() -> Book {
   kept.apply(monday, :assign(Session { period: 2, lesson: maths_8a }, sue))
   kept.apply(monday, :assign(first_maths, sue))
   for id in [dev, sue] { timetable.staff[id].has_left = true }
-  kept.revise(timetable, tuesday)
+  kept.revise(timetable, tuesday, none)
   kept
 }
 

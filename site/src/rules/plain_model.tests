@@ -236,6 +236,12 @@ pub fn Model.revise(edit self, timetable: School, today: Date) {
   }
 }
 
+pub fn Model.cover_at_stake(self, timetable: School, today: Date) -> Int {
+  var tried = copy self
+  tried.revise(timetable, today)
+  @covers_on(today).size - tried.covers_on(today).size
+}
+
 pub fn Model.erase_earlier_terms(edit self, today: Date) {
   for start in copy @term_starts {
     if start > today { continue }

@@ -4,11 +4,12 @@ import json
 import random { Rng }
 import time { Date }
 import ./away { When }
-import ./book { Book }
+import ./book { Answer, Book }
 import ./changes { Change }
 import ./model { Both }
 import ./plain_model { Model }
 import ./random_school { any_period, classes, edit_at_random, one_of, random_school }
+import ./school { School }
 import ./tallies { term_of }
 
 // Thursday, Friday, Monday and Thursday, so they cross a year and a weekend, and two share lessons.
@@ -54,14 +55,26 @@ fn any_change(edit rng: Rng, model: Model, date: Date) -> Change? {
   }
 }
 
+// The edit is tried with no answer, as the page does. If it's held, it gets any answer, or none.
+fn revise(edit rng: Rng, edit both: Both, timetable: School, today: Date) {
+  at_stake = both.model.cover_at_stake(timetable, today)
+  expect book.cover_at_stake(both.kept.day(today), timetable) == at_stake
+  expect both.kept.revise(timetable, today, none) == (at_stake == 0)
+  if at_stake == 0 { return both.model.revise(timetable, today) }
+
+  answer = one_of(edit rng, [some(Answer.reopen), :reopen, :today_is_over, none]) else return
+  expect both.kept.revise(timetable, today, answer)
+  tomorrow = today.plus_days(1) else panic("it's within the calendar")
+  both.model.revise(timetable, if answer == :today_is_over { tomorrow } else { today })
+}
+
 fn take_any_step(edit rng: Rng, edit both: Both, today: Date, open_day: Date) {
   match rng.below(40) {
     0..=4 => both.fill(open_day)
     5..=9 => {
       var timetable = copy both.kept.timetable
       edit_at_random(edit rng, edit timetable, open_day.weekday())
-      both.kept.revise(timetable, today)
-      both.model.revise(timetable, today)
+      revise(edit rng, edit both, timetable, today)
     }
     10 | 11 => {
       edit starts = both.kept.term_starts

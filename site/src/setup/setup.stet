@@ -13,7 +13,7 @@ fn rename(typed: Str) {
   if typed.is_blank() { return }
   from = office.today
   office.edit_book(it => {
-    it.revise(school.School { ..it.timetable, name: typed.trim() }, from)
+    it.revise(school.School { ..it.timetable, name: typed.trim() }, from, none)
     it.is_sample = false
   })
 }

@@ -26,13 +26,13 @@ fn preview_of(text: Str) -> Preview {
 }
 
 fn adopt(imported: School) {
+  confirmation = "The timetable is in. Bell times and the site plan are on the School screen."
   if office.kept.is_sample {
     office.edit_book(it => it = Book(imported))
+    toasts.show(confirmation)
   } else {
-    office.edit_timetable(it => it = copy imported)
+    office.edit_timetable(it => it = copy imported, confirmation: confirmation)
   }
-
-  toasts.show("The timetable is in. Bell times and the site plan are on the School screen.")
 }
 
 pub fn export_timetable() {
@@ -98,7 +98,7 @@ fn summary(imported: School) -> Text {
 fn losses(imported: School) -> Text {
   if office.kept.is_sample { return "The sample school and its cover will be erased." }
   var after = copy office.kept, sentences = List<Text>()
-  after.revise(imported, office.today)
+  after.revise(imported, office.today, :reopen)
   lost = office.kept.cover_count() - after.cover_count()
   if lost > 0 {
     lessons = lost.with_noun("lesson", "lessons")

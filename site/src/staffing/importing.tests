@@ -1,6 +1,6 @@
 import json
 import test_tabs { BrowserTab, css, open_tab }
-import ../pages { covers, open_without, pick, select_tab }
+import ../pages { covers, drop_file, open_without, pick, select_tab }
 import ../rules/fill { fill_open_lessons }
 import ../rules/school { Duty, Slot }
 import ../rules/small_school { ann, monday, small_school, sue }
@@ -13,13 +13,6 @@ const two_teachers = """
   Ann,Mon,2,8A,Maths,M1
   Cat,Mon,1,,Planning,
   """
-
-fn drop_file(tab: BrowserTab, contents: [u8]) -> Text {
-  name = "{contents.size}.csv"
-  tab.add_file(name, "text/csv", contents)
-  tab.drop_files(css(".drop-zone"), [name])
-  tab.texts(css("dialog .alert")).join("")
-}
 
 test "a first import leaves nothing of the sample" {
   tab = open_tab("/")
@@ -37,7 +30,7 @@ test "a later import names the leavers, and keeps only the cover that still fits
   select_tab(tab, "Timetable")
   tab.click("Import")
   expect drop_file(tab, two_teachers).ends_with("will be removed: Ben, Dev.")
-  tab.click("Use this timetable")
+  for label in ["Use this timetable", "Reopen"] { tab.click(label) }
   select_tab(tab, "Cover")
   expect covers(tab) == ["Needs cover", "Sue"]
 }
@@ -114,6 +107,7 @@ test "what an import says about cover beforehand is what it then does" {
       tab.click("Import")
       said = drop_file(tab, "{lessons}{room}\n{others}")
       tab.click("Use this timetable")
+      if room == "M9" or others.starts_with("Sue") { tab.click("Reopen") }
 
       lost = kept.cover_count() - cover_count(tab)
       expect said.contains("The cover for {lost} lessons") == (lost > 0)

@@ -1,12 +1,7 @@
-import test_tabs { BrowserTab, css }
-import ../pages { covers, open_without, pick, progress, select_tab }
+import test_tabs { css }
+import ../pages { covers, open_slot, open_without, pick, progress, select_tab }
 
 with test_tabs
-
-fn open_slot(tab: BrowserTab, name: Str, slot: Str) {
-  for label in ["Timetable", name] { select_tab(tab, label) }
-  tab.click(slot)
-}
 
 test "a week shows each lesson with its room" {
   tab = open_without([])
@@ -19,8 +14,7 @@ test "protecting a period takes its cover away, and stops the person being offer
   tab = open_without(["Ann"])
   pick(tab, "Cat")
   open_slot(tab, "Cat", "Monday period 1: Free")
-  tab.click("Planning")
-  tab.click("Save")
+  for label in ["Planning", "Save", "Reopen"] { tab.click(label) }
   expect tab.is_visible("The cover for 1 lesson no longer fits, and has been taken off.")
   select_tab(tab, "Cover")
   tab.click(css(".lesson b", text: "7A Maths"))
