@@ -1,4 +1,4 @@
-import test_tabs { css }
+import test_tabs { BrowserTab, css, open_tab }
 import ../pages { covers, open_without, pick, select_tab, tick }
 
 with test_tabs
@@ -84,11 +84,43 @@ test "erasing earlier terms keeps this term's cover" {
   expect covers(tab) == []
 }
 
-test "the sample stops being one when it's given a name" {
-  tab = test_tabs.open_tab("/")
+fn name_the_sample(tab: BrowserTab) {
   select_tab(tab, "School")
-  expect tab.is_visible("Sample: use your own")
-  tab.type("School name", "Hill School")
+  tab.type("School name", "Oak Lane")
   tab.press("enter")
-  expect not tab.is_visible("Sample: use your own")
+  expect tab.has_text(css("dialog"), "Erase the sample, and start Oak Lane?")
+}
+
+test "a school that's started by naming the sample has none of its people or cover" {
+  tab = open_tab("/")
+  name_the_sample(tab)
+  tab.click("Cancel")
+  expect tab.value("School name") == "Alder Vale School" and tab.is_visible("Sample: use your own")
+  expect pages.term_total(tab) == 81
+
+  name_the_sample(tab)
+  tab.click("Erase it")
+  expect tab.value("School name") == "Oak Lane" and not tab.is_visible("Sample: use your own")
+  expect tab.value("Periods in a day") == "6" and tab.value("Period 1 starts") == "08:50"
+  select_tab(tab, "Term tallies")
+  expect tab.is_visible("There are no staff yet.")
+    and tab.is_visible("No lessons have been covered.")
+
+  pages.import_timetable(tab, pages.three_teachers)
+  select_tab(tab, "Cover")
+  tick(tab, "Ann Lee")
+  expect tab.is_visible("Oak Lane")
+  expect tab.texts(css(".offer .name, .offer .term-count"))
+    == ["Mr Hill", "0 covers", "Mr Hillman", "0 covers"]
+}
+
+test "a pause in naming the sample asks nothing and saves nothing, and nor does leaving the page" {
+  tab = open_tab("/")
+  select_tab(tab, "School")
+  tab.type("School name", "Oak Lane")
+  test_tabs.wait(3s)
+  expect tab.count(css("dialog")) == 0 and tab.value("School name") == "Oak Lane"
+  expect pages.saved_text(tab) is none
+  tab.reload()
+  expect pages.saved_text(tab) is none and tab.is_visible("Alder Vale School")
 }
