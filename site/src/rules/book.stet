@@ -10,7 +10,7 @@ pub type Book {
   pub readonly timetable: School,
   pub readonly days: Map<Date, Day> = Map(),
   pub term_starts: Set<Date> = Set(),
-  pub is_sample: Bool = false,
+  pub readonly is_sample: Bool = false,
 }
   claim every date, sheet in @days { sheet.date == date }
   // allow(slow-guard): the inner loops are over one school's staff, and one day's cover.
@@ -18,7 +18,10 @@ pub type Book {
 
 pub Book is Json
 
-pub fn Book.new(take timetable: School) -> Book { Book { timetable } }
+// A book is the sample, or isn't, for good. So made-up people and cover can't turn into real ones.
+pub fn Book.new(take timetable: School, is_sample: Bool = false) -> Book {
+  Book { timetable, is_sample }
+}
 
 // A day on which nothing has been entered is blank.
 pub fn Book.day(self, date: Date) -> Day {

@@ -42,8 +42,7 @@ pub fn sample_book(today: Date) -> Book {
   morning = first_school_day_from(today)
   term_start = (morning.plus_days(-days_of_history) else morning).monday()
 
-  var kept = Book(sample_school())
-  kept.is_sample = true
+  var kept = Book(sample_school(), is_sample: true)
   kept.term_starts.add(term_start)
   for index, date in term_start.through(morning) {
     if date < morning and is_school_day(date) { add_past_day(edit kept, date, index) }
