@@ -13,9 +13,6 @@ It's written in Stet, whose pages are experimental, and has only been tried in C
 
 The brief doesn't settle these. Each says what the page does today.
 
-1. **Should naming the sample school clear it out?** It doesn't. If you type your school's name and
-   import afterwards, the sample's two made-up substitutes stay and are given real lessons, and its
-   cover stays in the tallies. Import first, or use Start afresh.
 3. **Should the work that's set follow a lesson whose room, subject or classes are edited?** It
    doesn't. The lesson reopens with no work, and nothing says that the work has gone.
 4. **Should Undo go back to the lesson that it reopens?** The next lesson stays selected, so **1**,
@@ -94,6 +91,8 @@ cover, are defined for them in `facts.stet`, which reads the saved data and call
   subject or classes are edited counts as a new one, so it keeps neither its cover nor its work.
 - **Adding a person changes nobody's lessons,** even if it brings back someone who had left
   (`school.stet`).
+- **A school that's started by naming the sample has no people and no cover,** and has the sample's
+  periods and bell times (`sample.stet`). That the page asks first is only tested.
 - **Erasing the days before a date keeps every day from then on** (`book.stet`).
 
 **Tallies and papers**
@@ -152,6 +151,9 @@ The owner has settled these.
   many lessons. *Reopen* takes it off. *Today is over* files today, so all its cover counts and it
   can't be edited. *Cancel*, or Esc, changes nothing. Later days reopen with either answer, and one
   Undo takes it back. An import into the sample just erases it.
+- **Naming the sample asks whether to erase it,** on Enter or on leaving the field. Yes leaves an
+  empty school with that name, and the periods and bell times that were showing. Otherwise it stays
+  the sample, under its old name.
 
 The brief leaves the rest open.
 
@@ -181,7 +183,8 @@ The brief leaves the rest open.
   either a lesson or protected time.
 - Adding the name of someone who has left brings them back with their tally, and an empty week.
 - The work that's set, the school's name and a room's floor are saved after a two-second pause in
-  the typing, or on leaving the field or the page. Each save is one step for Undo.
+  the typing, or on leaving the field or the page. Each save is one step for Undo. The sample's name
+  is the exception, since changing it asks first.
 - A tally includes cover that's been arranged for later in the term.
 - Changing a lesson's classes, subject or room reopens its cover from today on. A past day that no
   longer fits the timetable is *filed*: its cover still counts, but can't be edited. A day fits as

@@ -3,7 +3,8 @@
 const pause = 2s
 
 // Show `text` in the field, and call `type` on its input, and `finish` on its change and its blur.
-pub helper autosave(saved: Text, on.save: Text) {
+// Turn `saves_early` off if a save asks a question, and then only `finish` saves.
+pub helper autosave(saved: Text, saves_early: Bool = true, on.save: Text) {
   var draft: Text? = none
   pub live text = @draft else saved
 
@@ -19,7 +20,7 @@ pub helper autosave(saved: Text, on.save: Text) {
   }
 
   task save_after_a_pause {
-    run while @draft is not none
+    run while saves_early and @draft is not none
     restart on @draft
 
     await sleep(pause)
@@ -27,7 +28,7 @@ pub helper autosave(saved: Text, on.save: Text) {
   }
 
   task save_on_leaving {
-    run while @draft is not none
+    run while saves_early and @draft is not none
 
     await Window.wait_for(["pagehide"])
     finish()

@@ -3,7 +3,7 @@ import random
 import time { Date, TimeOfDay }
 import ./book { Book }
 import ./plan { Place, Square, staff_room }
-import ./school { Lesson, Person, School, Slot, StaffId }
+import ./school { Lesson, Period, Person, School, Slot, StaffId }
 import ./school_days { first_school_day_from, is_school_day, weekdays }
 
 const classes = ["7A", "8A", "9A", "10A", "11A", "7B", "8B", "9B", "10B", "11B"]
@@ -56,6 +56,18 @@ pub fn sample_book(today: Date) -> Book {
   kept.apply(morning, :send_away("8A", :all_day))
   kept.apply(morning, :send_away("8B", :all_day))
   kept
+}
+
+// The school that's started by naming the sample.
+pub fn book_named(name: Text, sample: School) -> Book {
+  claim result.timetable.staff.is_empty() and result.days.is_empty() and not result.is_sample
+  claim result.timetable.name == name and result.timetable.period_count == sample.period_count
+  claim every period: Period {
+    period > sample.period_count or result.timetable.bells.get(period) == sample.bells.get(period)
+  }
+
+  showing = sample.bells.filter((period, _) => period <= sample.period_count)
+  Book(School { name, period_count: sample.period_count, bells: showing })
 }
 
 fn add_past_day(edit kept: Book, date: Date, index: Int) {

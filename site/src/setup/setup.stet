@@ -1,21 +1,33 @@
 // The screen for the things that are set once.
 import time { TimeOfDay }
+import widgets/dialog
 import widgets/toasts
 import ../autosave { autosave }
 import ../office
+import ../rules/sample { book_named }
 import ../rules/school { Period, max_periods }
 import ./plan_editor { PlanEditor }
 import ./records { Records }
 
-// Once it has a name of its own, the sample is someone's real school, which an import mustn't
-// erase.
 fn rename(typed: Str) {
-  if typed.is_blank() { return }
-  from = office.today
-  office.edit_book(it => {
-    it.revise(school.School { ..it.timetable, name: typed.trim() }, from, none)
-    it.is_sample = false
-  })
+  name = "{typed.trim()}"
+  if name.is_empty() or name == office.timetable.name { return }
+  if office.kept.is_sample { return ask_to_erase_the_sample(name) }
+  office.edit_timetable(it => it.name = name)
+}
+
+action ask_to_erase_the_sample(name: Text) {
+  skip if running
+
+  if await dialog.confirm(
+    "Erase the sample, and start {name}?",
+    detail: "Its made-up people, timetable, site plan and cover go. The periods and bell times stay.",
+    accept: "Erase it",
+    is_destructive: true,
+  ) {
+    // Another tab may have put a real school in its place meanwhile.
+    office.edit_book(it => if it.is_sample { it = book_named(name, it.timetable) })
+  }
 }
 
 // A lesson in a period that had gone would never be listed for cover.
@@ -52,7 +64,8 @@ pub view Setup() {
 }
 
 view SchoolDay() {
-  live name = autosave(office.timetable.name, on.save: rename(value))
+  live name =
+    autosave(office.timetable.name, saves_early: not office.kept.is_sample, on.save: rename(value))
 
   <section class="panel">
     <h2>"The school day"</h2>

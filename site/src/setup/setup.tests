@@ -124,3 +124,40 @@ test "a pause in naming the sample asks nothing and saves nothing, and nor does 
   tab.reload()
   expect pages.saved_text(tab) is none and tab.is_visible("Alder Vale School")
 }
+
+test "leaving the sample's name asks once, wherever the cursor goes" {
+  set_time_limit(2m)
+  tab = open_tab("/")
+  select_tab(tab, "School")
+  tab.type("Periods in a day", "7")
+  tab.type("Period 7 starts", "15:20")
+  tab.type("School name", "Oak Lane")
+  match each(0..3) {
+    0 => tab.press("tab")
+    1 => tab.click(css("h1"))
+    else => select_tab(tab, "Cover")
+  }
+
+  tab.click("Erase it")
+  expect tab.count(css("dialog")) == 0 and tab.is_visible("Oak Lane")
+  select_tab(tab, "School")
+  expect tab.value("Periods in a day") == "7" and tab.value("Period 7 starts") == "15:20"
+  tab.click("Undo")
+  expect tab.value("School name") == "Alder Vale School" and pages.term_total(tab) == 81
+}
+
+test "the sample isn't erased by a second Enter, a blank name or its own name" {
+  tab = open_tab("/")
+  select_tab(tab, "School")
+  tab.type("School name", each("Oak Lane", " ", "Alder Vale School "))
+  for _ in 0..2 { tab.press("enter") }
+  expect tab.count(css("dialog")) == 0 and pages.saved_text(tab) is none
+}
+
+test "a yes to erasing the sample spares a school that another tab has imported since" {
+  tab = open_tab("/")
+  name_the_sample(tab)
+  pages.import_timetable(open_tab("/"), pages.three_teachers)
+  tab.click("Erase it")
+  expect pages.tallies(tab).keys() == ["Ann Lee", "Mr Hill", "Mr Hillman"]
+}
