@@ -78,3 +78,11 @@ test "the palette runs a command by name" {
   for key in ["ctrl+k", "c", "a", "t", "enter"] { tab.press(key) }
   expect covers(tab) == ["Cat", "Needs cover"]
 }
+
+test "after an Undo, a number assigns the lesson that it reopened" {
+  tab = open_tab("/")
+  for key in ["1", "ctrl+z", "2"] { tab.press(key) }
+  expect tab.texts(css(".lesson.covered b, .lesson.covered .cover")) == ["9A English", "Owen Pryce"]
+  expect tab.has_text(css(".period:has(.covered) h3"), "Period 1")
+  expect covers(tab).count(cover => cover == "Needs cover") == 7
+}
