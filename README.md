@@ -15,8 +15,6 @@ The brief doesn't settle these. Each says what the page does today.
 
 3. **Should the work that's set follow a lesson whose room, subject or classes are edited?** It
    doesn't. The lesson reopens with no work, and nothing says that the work has gone.
-4. **Should Undo go back to the lesson that it reopens?** The next lesson stays selected, so **1**,
-   **Ctrl+Z**, **2** assigns that one.
 5. **Should the whole name of someone who isn't free find nobody?** If Mr Hill is absent, typing
    `Mr Hill` and Enter gives the lesson to Mr Hillman, who is the one that's shown.
 6. **Should the page stop when its saved records can't be read?** It shows the sample with a
@@ -154,6 +152,7 @@ The owner has settled these.
 - **Naming the sample asks whether to erase it,** on Enter or on leaving the field. Yes leaves an
   empty school with that name, and the periods and bell times that were showing. Otherwise it stays
   the sample, under its old name.
+- **An Undo that changes the cover of just one listed lesson selects it.** Redo selects nothing.
 
 The brief leaves the rest open.
 

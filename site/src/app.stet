@@ -7,6 +7,7 @@ import widgets/tooltips
 import ./commands
 import ./filed_day { FiledDay }
 import ./morning/morning { Morning }
+import ./morning/picking
 import ./office
 import ./papers/papers { Papers }
 import ./screens { Screen }
@@ -86,7 +87,7 @@ view Tools() {
       aria-label="Undo"
       data-tip="Undo"
       disabled={not office.can_undo}
-      on.click={office.undo_edit()}
+      on.click={picking.undo()}
     >
       <Icon name={icons.undo_2}/>
     </button>

@@ -97,7 +97,7 @@ fn perform(chosen: Action) {
     :go_to(screen) => screens.show(screen)
     :previous_day => office.open_day(previous_school_day(office.date))
     :next_day => office.open_day(next_school_day(office.date))
-    :undo => office.undo_edit()
+    :undo => picking.undo()
     :redo => office.redo_edit()
     :show(wanted) => @overlay = wanted
   }

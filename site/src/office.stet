@@ -142,10 +142,14 @@ fn revise(make_change: pure fn(edit School), answer: Answer?, confirmation: Text
   if confirmation is some(text) { toasts.show(text) }
 }
 
-pub fn undo_edit() {
+// Returns the book as it was before the Undo, or none if there was nothing to undo.
+pub fn undo_edit() -> Book? {
   @saved.read_again()
-  var version = copy @kept
-  if @history.undo(edit version) { show_version(version) }
+  undone = copy @kept
+  var version = copy undone
+  if not @history.undo(edit version) { return none }
+  show_version(version)
+  undone
 }
 
 pub fn redo_edit() {

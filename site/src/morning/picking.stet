@@ -61,6 +61,18 @@ pub fn reopen() {
   @chosen = session
 }
 
+// An Undo that changes the cover of just one listed lesson selects it, so that it can be put right.
+pub fn undo() {
+  undone = office.undo_edit() else return
+  had = undone.day(office.date).covers
+  [session] = office.gaps.filter(gap => had.get(gap) != office.sheet.covers.get(gap)) else return
+  @chosen = session
+
+  // The focus follows from another lesson, but isn't taken from a search.
+  if not Window.find(".lesson:focus", "id").is_empty() { focus_selected() }
+  Window.scroll_into_view("selected-lesson")
+}
+
 pub fn fill_the_rest() {
   if office.open_gaps.is_empty() { return }
   open_date = office.date
