@@ -3,7 +3,7 @@ import json { Json }
 import time { Date }
 import ./changes { Change, cover_after, has_the_right_ticks, if_it_fits, settle, work_after }
 import ./day { Day, Session }
-import ./facts { is_free, is_left_alone, is_sound, is_unharmed }
+import ./facts { is_free, is_left_alone, is_sound, is_unharmed, keeps_the_work }
 import ./school { School }
 
 pub type Book {
@@ -98,6 +98,13 @@ pub fn Book.revise(edit self, timetable: School, today: Date, answer: Answer?) -
       is_over = date < today or (date == today and answer == :today_is_over)
       is_revised_rightly(sheet, old @timetable, timetable, is_over, @day(date))
     }
+  }
+
+  // Changing only a room never loses the work that's set.
+  claim every date, sheet in old @days {
+    date < today
+      or @day(date).is_filed
+      or keeps_the_work(sheet, old @timetable, @timetable, @day(date).work_set)
   }
 
   // What was covered before today stays covered, and so stays in the tallies.

@@ -29,6 +29,44 @@ pub spec fn has_the_same_duties(before: School, after: School, weekday: Int) -> 
   }
 }
 
+// One of a lesson's teachers still gives it after a timetable edit, in the same room or another.
+pub spec fn carries_on(
+  before: School,
+  after: School,
+  sheet: Day,
+  from: Session,
+  to: Session,
+) -> Bool {
+  opaque
+
+  slot = Slot { weekday: sheet.date.weekday(), period: from.period }
+  to.period == from.period
+    and to.lesson.classes == from.lesson.classes
+    and to.lesson.subject == from.lesson.subject
+    and any id: StaffId {
+      duty_in(before, id, slot) == :teaching(from.lesson)
+        and duty_in(after, id, slot) == :teaching(to.lesson)
+    }
+}
+
+// Each lesson that carries on still has all of the work that was set for it.
+pub spec fn keeps_the_work(
+  was: Day,
+  before: School,
+  after: School,
+  now: Map<Session, Text>,
+) -> Bool {
+  opaque
+
+  every from, work in was.work_set {
+    every to: Session {
+      if carries_on(before, after, was, from, to) {
+        now.get(to) is some(set) and set.contains(work)
+      }
+    }
+  }
+}
+
 spec fn has_pupils(trips: Away<Text>, lesson: Lesson, period: Period) -> Bool {
   opaque
 
