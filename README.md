@@ -13,8 +13,6 @@ It's written in Stet, whose pages are experimental, and has only been tried in C
 
 The brief doesn't settle these. Each says what the page does today.
 
-3. **Should the work that's set follow a lesson whose room, subject or classes are edited?** It
-   doesn't. The lesson reopens with no work, and nothing says that the work has gone.
 5. **Should the whole name of someone who isn't free find nobody?** If Mr Hill is absent, typing
    `Mr Hill` and Enter gives the lesson to Mr Hillman, who is the one that's shown.
 6. **Should the page stop when its saved records can't be read?** It shows the sample with a
@@ -85,8 +83,11 @@ cover, are defined for them in `facts.stet`, which reads the saved data and call
 - **A timetable edit keeps all the cover from today on that is still needed, and whose person is
   still free.** It never alters a tick, or the cover from before today. It files a past day exactly
   when that no longer fits, and a filed day refuses every change (`book.stet`). After "Today is
-  over", today is a past day for that edit. A lesson whose room,
-  subject or classes are edited counts as a new one, so it keeps neither its cover nor its work.
+  over", today is a past day for that edit. A lesson whose room, subject or classes are edited
+  counts as a new one, so it doesn't keep its cover.
+- **Changing only a room never loses the work that's set,** from today on. It follows each of the
+  lesson's teachers, word for word unless two lessons join, and no other work is touched
+  (`work.stet`, `book.stet`). The count of lessons that lose their work in other edits is only tested.
 - **Adding a person changes nobody's lessons,** even if it brings back someone who had left
   (`school.stet`).
 - **A school that's started by naming the sample has no people and no cover,** and has the sample's
@@ -153,6 +154,9 @@ The owner has settled these.
   empty school with that name, and the periods and bell times that were showing. Otherwise it stays
   the sample, under its old name.
 - **An Undo that changes the cover of just one listed lesson selects it.** Redo selects nothing.
+- **When only the room of a teacher's lesson changes, its work follows it,** from today on, though
+  its cover reopens. When any other edit loses work from today on, a message says for how many
+  lessons.
 
 The brief leaves the rest open.
 
@@ -184,6 +188,8 @@ The brief leaves the rest open.
 - The work that's set, the school's name and a room's floor are saved after a two-second pause in
   the typing, or on leaving the field or the page. Each save is one step for Undo. The sample's name
   is the exception, since changing it asks first.
+- If teachers who shared a lesson part, each keeps its work. If two lessons join in one room, both
+  lots of work are kept, a line each. Work that was lost comes back if its lesson does.
 - A tally includes cover that's been arranged for later in the term.
 - Changing a lesson's classes, subject or room reopens its cover from today on. A past day that no
   longer fits the timetable is *filed*: its cover still counts, but can't be edited. A day fits as

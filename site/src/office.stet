@@ -139,6 +139,12 @@ fn revise(make_change: pure fn(edit School), answer: Answer?, confirmation: Text
     toasts.show("The cover for {lessons} no longer fits, and has been taken off.", kind: :warning)
   }
 
+  without_work = @kept.work_lost_since(before, from)
+  if without_work > 0 {
+    lessons = without_work.with_noun("lesson has lost its", "lessons have lost their")
+    toasts.show("{lessons} work.", kind: :warning)
+  }
+
   if confirmation is some(text) { toasts.show(text) }
 }
 

@@ -5,6 +5,7 @@ import ./changes { Change, cover_after, has_the_right_ticks, if_it_fits, settle,
 import ./day { Day, Session }
 import ./facts { is_free, is_left_alone, is_sound, is_unharmed, keeps_the_work }
 import ./school { School }
+import ./work { lost_work_count, moves_only_with_its_lesson, work_after_edit }
 
 pub type Book {
   pub readonly timetable: School,
@@ -91,6 +92,10 @@ pub fn Book.revise(edit self, timetable: School, today: Date, answer: Answer?) -
 
   claim result == (answer is not none or not would_lose_cover((old self).day(today), timetable))
   claim result or identical(self, old self)
+  claim if answer == :today_is_over and would_lose_cover((old self).day(today), timetable) {
+    @day(today).is_filed
+  }
+
   claim has_the_same_settings(self, old self)
   claim every date, _ in @days { (old @days).has(date) }
   claim if result {
@@ -100,11 +105,14 @@ pub fn Book.revise(edit self, timetable: School, today: Date, answer: Answer?) -
     }
   }
 
-  // Changing only a room never loses the work that's set.
-  claim every date, sheet in old @days {
-    date < today
-      or @day(date).is_filed
-      or keeps_the_work(sheet, old @timetable, @timetable, @day(date).work_set)
+  // Changing only a room never loses the work that's set, on any day that's still to come.
+  claim if result {
+    every date, sheet in old @days {
+      is_over = date < today or (date == today and answer == :today_is_over)
+      is_over
+        or sheet.is_filed
+        or keeps_the_work(sheet, old @timetable, timetable, @day(date).work_set)
+    }
   }
 
   // What was covered before today stays covered, and so stays in the tallies.
@@ -175,9 +183,14 @@ spec fn is_revised_rightly(
   }
 
   // On any other day, all cover stays that is still needed, and whose person is still free.
-  identical(now, Day { ..was, covers: now.covers }) and every session: Session {
+  keeps_the_cover = every session: Session {
     now.covers.get(session) == if_it_fits(after, was, session, was.covers.get(session))
   }
+
+  keeps_the_cover
+    and identical(now, Day { ..was, covers: now.covers, work_set: now.work_set })
+    and keeps_the_work(was, before, after, now.work_set)
+    and moves_only_with_its_lesson(was, before, after, now.work_set)
 }
 
 // The same lessons need cover, and everyone who gave it is still free.
@@ -207,7 +220,7 @@ fn revised(sheet: Day, before: School, after: School, is_over: Bool) -> Day {
 
   var settled = copy sheet
   settle(edit settled, after)
-  settled
+  Day { ..settled, work_set: work_after_edit(sheet, before, after) }
 }
 
 // Every edit runs this on every past day, and `needs_cover` is slow. So it isn't asked whether a
@@ -255,3 +268,11 @@ pub fn Book.days_unlike(self, other: Book) -> List<Date> {
 }
 
 pub fn Book.cover_count(self) -> Int { @days.map((_, sheet) => sheet.covers.size).sum() }
+
+// The number of lessons, from today on, that lost their work in the edit that led from `before`.
+pub fn Book.work_lost_since(self, before: Book, today: Date) -> Int {
+  before.days
+    .filter((date, _) => date >= today and not @day(date).is_filed)
+    .map((_, was) => lost_work_count(was, before.timetable, @timetable))
+    .sum()
+}

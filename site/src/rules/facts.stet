@@ -29,7 +29,24 @@ pub spec fn has_the_same_duties(before: School, after: School, weekday: Int) -> 
   }
 }
 
-// One of a lesson's teachers still gives it after a timetable edit, in the same room or another.
+// This person had the lesson before a timetable edit, and has it after, in the same room or
+// another.
+pub spec fn takes_it_along(
+  before: School,
+  after: School,
+  sheet: Day,
+  from: Session,
+  to: Session,
+  id: StaffId,
+) -> Bool {
+  slot = Slot { weekday: sheet.date.weekday(), period: from.period }
+  to.period == from.period
+    and to.lesson.classes == from.lesson.classes
+    and to.lesson.subject == from.lesson.subject
+    and duty_in(before, id, slot) == :teaching(from.lesson)
+    and duty_in(after, id, slot) == :teaching(to.lesson)
+}
+
 pub spec fn carries_on(
   before: School,
   after: School,
@@ -39,14 +56,7 @@ pub spec fn carries_on(
 ) -> Bool {
   opaque
 
-  slot = Slot { weekday: sheet.date.weekday(), period: from.period }
-  to.period == from.period
-    and to.lesson.classes == from.lesson.classes
-    and to.lesson.subject == from.lesson.subject
-    and any id: StaffId {
-      duty_in(before, id, slot) == :teaching(from.lesson)
-        and duty_in(after, id, slot) == :teaching(to.lesson)
-    }
+  any id, _ in before.staff { takes_it_along(before, after, sheet, from, to, id) }
 }
 
 // Each lesson that carries on still has all of the work that was set for it.

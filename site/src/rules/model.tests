@@ -58,9 +58,13 @@ fn expect_same_sheet(kept: Book, model: Model, date: Date) {
     expect gaps.has(session) == model.is_gap(date, session)
     expect offers_for(timetable, sheet, counts, session) == model.offers(date, session)
     expect sheet.covers.get(session) == model.covers.get((date, session))
-    expect sheet.work_set.get(session) == model.work_set.get((date, session))
+    expect sheet.work_set.get(session).map(lines_of)
+      == model.work_set.get((date, session)).map(lines_of)
   }
 }
+
+// When two lessons join, nothing says whose work comes first.
+fn lines_of(work: Text) -> Set<Text> { Set.of(work.lines().map(line => "{line}")) }
 
 fn expect_same_papers(kept: Book, model: Model, date: Date) {
   staff = model.timetable.staff

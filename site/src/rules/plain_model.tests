@@ -222,18 +222,57 @@ pub fn Model.fill(edit self, date: Date, listed: [Session]) -> Int {
   @covers.size - had
 }
 
-pub fn Model.revise(edit self, timetable: School, today: Date) {
+// Each teacher whose lesson is the same, but perhaps for its room, takes its work along. Returns
+// the number of lessons whose work is lost.
+fn Model.move_work(edit self, before: Model, date: Date) -> Int {
+  var brought = Map<Session, List<Text>>(), dropped = List<(Session, Text)>()
+  for key, work in before.work_set {
+    if key.0 != date { continue }
+    (session, teachers) = (key.1, before.teachers(date, key.1))
+    var is_taken_along = false
+    for id in teachers {
+      :teaching(lesson) = @duty(date, id, session.period) else continue
+      if (lesson.classes, lesson.subject) != (session.lesson.classes, session.lesson.subject) {
+        continue
+      }
+
+      brought.get_or_insert(Session { ..session, lesson }, []).push(work)
+      is_taken_along = true
+    }
+
+    if is_taken_along {
+      @work_set.retain((other, _) => other != key)
+    } else if not teachers.is_empty() and work != "" {
+      dropped.push((session, work))
+    }
+  }
+
+  for session, works in brought {
+    @work_set[(date, session)] = Set.of(works.filter(work => work != "")).keys().join("\n")
+  }
+
+  dropped.count(
+    ((session, work)) => not @sessions(date).has(session) or @work_set[(date, session)] != work
+  )
+}
+
+// Returns the number of lessons that lost their work.
+pub fn Model.revise(edit self, timetable: School, today: Date) -> ignorable Int {
+  var lost = 0
   before = copy self
   @timetable = timetable
-  for date in Set.of(@absent.keys().map(tick => tick.0)) {
+  for date in Set.of(@absent.keys().map(tick => tick.0) + @work_set.keys().map(key => key.0)) {
     if @filed.has(date) { continue }
     wrong = @wrongly_covered(date)
     if date >= today {
       for session in wrong { @reopen(date, session) }
+      lost += @move_work(before, date)
     } else if not wrong.is_empty() or @gaps(date) != before.gaps(date) {
       @filed.add(date)
     }
   }
+
+  lost
 }
 
 pub fn Model.cover_at_stake(self, timetable: School, today: Date) -> Int {

@@ -42,6 +42,17 @@ pub fn edit_at_random(edit rng: Rng, edit timetable: School, weekday: Int) {
   }
 }
 
+// About half of that day's lessons move, so some that were taught together part, and others join.
+pub fn change_rooms(edit rng: Rng, edit timetable: School, weekday: Int) {
+  for _, edit person in timetable.staff {
+    for slot, edit duty in person.week {
+      if slot.weekday == weekday and copy duty is :teaching(lesson) and rng.chance(0.5) {
+        duty = :teaching(Lesson { ..lesson, room: one_of(edit rng, rooms) })
+      }
+    }
+  }
+}
+
 fn hire(edit rng: Rng, edit timetable: School) {
   var person = Person { name: "Person {timetable.staff.size}" }
   if rng.chance(0.25) { person.role = :substitute }

@@ -8,7 +8,7 @@ import ./book { Answer, Book }
 import ./changes { Change }
 import ./model { Both }
 import ./plain_model { Model }
-import ./random_school { any_period, classes, edit_at_random, one_of, random_school }
+import ./random_school { any_period, change_rooms, classes, edit_at_random, one_of, random_school }
 import ./school { School }
 import ./tallies { term_of }
 
@@ -57,15 +57,20 @@ fn any_change(edit rng: Rng, model: Model, date: Date) -> Change? {
 
 // The edit is tried with no answer, as the page does. If it's held, it gets any answer, or none.
 fn revise(edit rng: Rng, edit both: Both, timetable: School, today: Date) {
-  at_stake = both.model.cover_at_stake(timetable, today)
+  (before, at_stake) = (copy both.kept, both.model.cover_at_stake(timetable, today))
   expect book.cover_at_stake(both.kept.day(today), timetable) == at_stake
   expect both.kept.revise(timetable, today, none) == (at_stake == 0)
-  if at_stake == 0 { return both.model.revise(timetable, today) }
 
-  answer = one_of(edit rng, [some(Answer.reopen), :reopen, :today_is_over, none]) else return
-  expect both.kept.revise(timetable, today, answer)
-  tomorrow = today.plus_days(1) else panic("it's within the calendar")
-  both.model.revise(timetable, if answer == :today_is_over { tomorrow } else { today })
+  var first_open = today
+  if at_stake > 0 {
+    answer = one_of(edit rng, [some(Answer.reopen), :reopen, :today_is_over, none]) else return
+    expect both.kept.revise(timetable, today, answer)
+    if answer == :today_is_over {
+      first_open = today.plus_days(1) else panic("it's within the calendar")
+    }
+  }
+
+  expect both.kept.work_lost_since(before, today) == both.model.revise(timetable, first_open)
 }
 
 fn take_any_step(edit rng: Rng, edit both: Both, today: Date, open_day: Date) {
@@ -74,6 +79,11 @@ fn take_any_step(edit rng: Rng, edit both: Both, today: Date, open_day: Date) {
     5..=9 => {
       var timetable = copy both.kept.timetable
       edit_at_random(edit rng, edit timetable, open_day.weekday())
+      revise(edit rng, edit both, timetable, today)
+    }
+    13 | 14 => {
+      var timetable = copy both.kept.timetable
+      change_rooms(edit rng, edit timetable, open_day.weekday())
       revise(edit rng, edit both, timetable, today)
     }
     10 | 11 => {

@@ -116,3 +116,20 @@ test "what an import says about cover beforehand is what it then does" {
     }
   }
 }
+
+test "an import moves the work of a lesson whose room changes, and counts the work that it loses" {
+  tab = open_without(["Ann"])
+  for key in ["f", "g", "n"] { tab.press(key) }
+  tab.type("Work set for 7A Maths in period 1", "Page 40")
+  tab.type("Work set for 8A Maths in period 2", "Page 80")
+  pages.import_timetable(
+    tab,
+    two_teachers.replace("7A,Maths,M1", "7A,Maths,M9").replace("8A", "9A"),
+  )
+  tab.click("Reopen")
+  expect tab.is_visible("1 lesson has lost its work.")
+
+  for key in ["g", "c", "f", "g", "n"] { tab.press(key) }
+  expect tab.value("Work set for 7A Maths in period 1") == "Page 40"
+  expect tab.value("Work set for 9A Maths in period 2") == ""
+}
