@@ -153,3 +153,22 @@ test "the site plan never leaves room for fewer than six offers, and a tall wind
 
   expect tab.is_visible(css(".walk-map svg"))
 }
+
+test "the whole name of someone who isn't free gives the lesson to nobody" {
+  tab = pages.open_three_teachers()
+  for name in ["Ann Lee", "Mr Hill"] { tick(tab, name) }
+  tab.click(css(".lesson b", text: "7A Maths"))
+  tab.type("Choose cover", "mr hill")
+  tab.press("enter")
+  expect covers(tab) == ["Needs cover", "Needs cover"]
+  expect tab.is_visible("Mr Hill isn't free in period 1.")
+
+  if each(true, false) {
+    tab.type("Choose cover", "Mr Hillm")
+    tab.press("enter")
+  } else {
+    pick(tab, "Mr Hillman")
+  }
+
+  expect covers(tab) == ["Mr Hillman", "Needs cover"]
+}
