@@ -3,8 +3,8 @@
 import test_tabs { BrowserTab, css }
 import ./pages { covers, open_book, select_tab }
 import ./rules/book { Book }
-import ./rules/school { Lesson, Person, School, Slot }
-import ./rules/small_school { maths_7a, monday }
+import ./rules/school { Duty, Lesson, Person, School, Slot }
+import ./rules/small_school { art_8a, maths_7a, monday }
 
 with test_tabs
 
@@ -15,17 +15,21 @@ const nested_names: List<Text> = [
   "Joanna", "Anna", "Ann",
 ]
 
+const first_slot = Slot { weekday: 1, period: 1 }
+
 // These substitutes are offered, in this order, for the one lesson that needs cover.
-fn open_offering(names: [Text]) -> BrowserTab {
+fn book_offering(names: [Text]) -> Book {
   var timetable = School { name: "Any School" }
   teacher = timetable.hire(Person { name: "Zed" })
-  timetable.staff[teacher].set_duty(Slot { weekday: 1, period: 1 }, :teaching(maths_7a))
+  timetable.staff[teacher].set_duty(first_slot, :teaching(maths_7a))
   for name in names { _ = timetable.hire(Person { name, role: :substitute }) }
 
   var kept = Book(timetable)
   kept.apply(monday, :mark_absent(teacher, :all_day))
-  open_book(kept)
+  kept
 }
+
+fn open_offering(names: [Text]) -> BrowserTab { open_book(book_offering(names)) }
 
 test "a whole name in the cover search gives the lesson to its owner" {
   set_time_limit(2m)
@@ -52,6 +56,59 @@ test "a whole name in the palette gives the lesson to its owner" {
     expect covers(tab) == [name]
     tab.click("Reopen")
   }
+}
+
+// These people aren't free, for each reason in turn.
+fn open_with_some_busy(busy: [Text]) -> BrowserTab {
+  var kept = book_offering(nested_names), timetable = copy kept.timetable
+  for index, name in busy {
+    id = timetable.find(name) else panic("they have all been hired")
+    duty = [Duty.planning, :off, :teaching(art_8a), :free][index % 4]
+    timetable.staff[id].set_duty(first_slot, duty)
+    if duty is :free { kept.apply(monday, :mark_absent(id, :during(1))) }
+  }
+
+  kept.revise(timetable, monday, none)
+  open_book(kept)
+}
+
+test "a whole name never gives the lesson to someone else, whoever isn't free" {
+  set_time_limit(5m)
+  (parity, is_in_palette) = (each(0, 1), each(true, false))
+  busy = nested_names.filter(name => nested_names.find(name).map(at => at % 2) == parity)
+  tab = open_with_some_busy(busy)
+  for name in nested_names {
+    if is_in_palette { tab.press("ctrl+k") }
+    tab.type(if is_in_palette { css("dialog input") } else { "Choose cover" }, name.lower_ascii())
+    tab.press("enter")
+    if busy.has(name) {
+      expect covers(tab) == ["Needs cover"]
+      expect is_in_palette or tab.is_visible("{name} isn't free in period 1.")
+      tab.press("escape")
+    } else {
+      expect covers(tab) == [name]
+      tab.click("Reopen")
+    }
+  }
+}
+
+test "a name isn't refused for a leaver, or for one of two people who share it" {
+  var kept = book_offering(["Ann", "Ann", "Lee", "Dan Lee"]), timetable = copy kept.timetable
+  for name in ["Ann", "Lee"] {
+    id = timetable.find(name) else panic("they have been hired")
+    if name == "Ann" {
+      kept.apply(monday, :mark_absent(id, :all_day))
+    } else {
+      timetable.staff[id].has_left = true
+    }
+  }
+
+  kept.revise(timetable, monday, none)
+  tab = open_book(kept)
+  (typed, chosen) = each(("Ann", "Ann"), ("Lee", "Dan Lee"))
+  tab.type("Choose cover", typed)
+  tab.press("enter")
+  expect covers(tab) == [chosen]
 }
 
 test "a whole subject is the one that's added to a person" {
