@@ -13,8 +13,6 @@ It's written in Stet, whose pages are experimental, and has only been tried in C
 
 The brief doesn't settle these. Each says what the page does today.
 
-5. **Should the whole name of someone who isn't free find nobody?** If Mr Hill is absent, typing
-   `Mr Hill` and Enter gives the lesson to Mr Hillman, who is the one that's shown.
 6. **Should the page stop when its saved records can't be read?** It shows the sample with a
    warning, which goes at the first edit. The browser keeps the old text, but the page can't get it.
 7. **Should a spelling be correctable?** Retyping `10A` as `10a` changes nothing, even by an import.
@@ -157,6 +155,8 @@ The owner has settled these.
 - **When only the room of a teacher's lesson changes, its work follows it,** from today on, though
   its cover reopens. When any other edit loses work from today on, a message says for how many
   lessons.
+- **The whole name of someone on the staff who isn't offered assigns nobody.** Enter in the cover
+  search says that they aren't free in that period, and others who match can still be clicked.
 
 The brief leaves the rest open.
 
@@ -168,7 +168,8 @@ The brief leaves the rest open.
   gains. That doesn't apply to those in an imported file, which gives their whole week.
 - A name that's typed in full is the first suggestion, so `Oak` ticks the class Oak, and not Sam
   Oakley. If a person and a class have the very same name, the person is first. Choosing cover or a
-  subject by name works the same way.
+  subject by name works the same way. The palette lists someone as "not free" if their name is
+  inside an offer's, so that it doesn't assign the other person.
 - In "Who is out?", the periods are beside a name where there's room, and otherwise below it. The
   search's suggestions, and messages in a narrow window, float over the lists while they're open.
 - When a tick or an untick takes off cover that's no longer needed, a message names each person and

@@ -4,6 +4,7 @@ import widgets/dialog
 import widgets/shortcuts { Command, Keys }
 import ./morning/picking
 import ./office
+import ./rules/school { StaffId }
 import ./rules/school_days { next_school_day, previous_school_day }
 import ./screens { Screen }
 
@@ -13,6 +14,7 @@ type Action =
   | leave_field
   | find_cover
   | assign(index: Int)
+  | say_not_free(StaffId)
   | reopen
   | fill
   | go_to(Screen)
@@ -50,11 +52,21 @@ fn morning_commands() -> List<Command<Action>> {
   listed
 }
 
-// The palette runs the first command that has the typed text in it. So an offer goes later for each
-// other name that's inside its own, or no text would reach Dan Lee while Jordan Lee is above him.
-fn in_palette_order(commands: [Command<Action>]) -> List<Command<Action>> {
-  commands.sorted_by(listed => if listed.id is :assign(_) {
-    picking.offered.count(offer => text_search.contains(listed.label, offer.name)) - 1
+// The palette runs the first command that has the typed text in it. So a person goes later for each
+// other name that's inside their own, or no text would reach Dan Lee while Jordan Lee is above him.
+// If Dan Lee isn't free he's still listed, so that his name doesn't assign Jordan Lee.
+fn palette_commands() -> List<Command<Action>> {
+  assignable = @available.filter(listed => listed.id is :assign(_))
+  var commands = copy @available, names = picking.offered.map(offer => offer.name)
+  for id in picking.not_free {
+    name = office.timetable.name_of(id)
+    if not assignable.any(listed => text_search.contains(listed.label, name)) { continue }
+    commands.push(command(:say_not_free(id), "", "Assign {name} (not free)"))
+    names.push(name)
+  }
+
+  commands.sorted_by(listed => if listed.id is (:assign(_) | :say_not_free(_)) {
+    names.count(name => text_search.contains(listed.label, name)) - 1
   } else {
     0
   })
@@ -92,6 +104,7 @@ fn perform(chosen: Action) {
       picking.assign_numbered(index)
       picking.focus_selected()
     }
+    :say_not_free(id) => picking.say_not_free(id)
     :reopen => picking.reopen()
     :fill => picking.fill_the_rest()
     :go_to(screen) => screens.show(screen)
@@ -121,7 +134,7 @@ pub fn show_help() { @overlay = :help }
 pub view Overlays() {
   match @overlay {
     some(:palette) => <shortcuts.Palette
-      commands={in_palette_order(@available)}
+      commands={palette_commands()}
       on.run={perform(value)}
       on.close={@overlay = none}
     />

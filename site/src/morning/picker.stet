@@ -83,10 +83,16 @@ view OfferList(session: Session) {
       if not key.repeat { picking.assign_numbered(number - 1) }
     } else if key.key != "Enter" {
       _ = @list.press(key)
-    } else if not key.repeat and @list.active is some(index) {
-      picking.assign(copy @matches[index])
-      start_over()
+    } else if not key.repeat {
+      enter()
     }
+  }
+
+  // The whole name of someone who isn't free doesn't mean another person whose name has it inside.
+  fn enter() {
+    if picking.not_free_named(@typed) is some(id) { return picking.say_not_free(id) }
+    picking.assign(copy @matches[@list.active else return])
+    start_over()
   }
 
   <input

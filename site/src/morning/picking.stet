@@ -4,6 +4,7 @@ import ../office
 import ../rules/day { Session }
 import ../rules/fill { fill_open_lessons }
 import ../rules/offers { Offer, offers_for }
+import ../rules/school { StaffId, is_same_name }
 
 // The first offers can be assigned by the keys 1 to 9.
 pub const numbered_offers = 9
@@ -22,6 +23,9 @@ pub live offered: List<Offer> = if @selected is some(session) {
 } else {
   []
 }
+
+// The rest of the staff.
+pub live not_free: List<StaffId> = office.timetable.current_staff().filter(id => not @offered.any(offer => offer.id == id))
 
 pub fn select(session: Session) { @chosen = session }
 
@@ -48,6 +52,17 @@ pub fn assign(offer: Offer) {
 
   @chosen = next_open_after(session) else session
   Window.scroll_into_view("selected-lesson")
+}
+
+// Someone whose whole name this is, unless it's also the name of someone who is offered.
+pub fn not_free_named(typed: Str) -> StaffId? {
+  if @offered.any(offer => is_same_name(offer.name, typed)) { return none }
+  @not_free.first_where(id => is_same_name(office.timetable.name_of(id), typed))
+}
+
+pub fn say_not_free(id: StaffId) {
+  session = @selected else return
+  toasts.show("{office.timetable.name_of(id)} isn't free in period {session.period}.", kind: :warning)
 }
 
 fn next_open_after(session: Session) -> Session? {
