@@ -30,3 +30,50 @@ test "records that can't be read stop the page, and are left alone until a backu
   tab.click("Replace them")
   expect progress(tab) == "8 of 8 lessons covered. Ready to print." and not is_stopped(tab)
 }
+
+const all_keys = [
+  "f", "1", "r", "a", "enter", "]", "ctrl+z", "ctrl+shift+z", "ctrl+k", "?", "g", "s",
+]
+
+test "however the records are damaged, the page offers just two ways on, and saves nothing" {
+  set_time_limit(2m)
+  tab = pages.open_without(["Ann"])
+  pages.pick(tab, "Cat")
+
+  // The last gives the lesson to Dev, who has planning time then.
+  whole = saved_text(tab) else panic("something has been saved")
+  damaged = each(cut_short(tab), "", "null", "\{}", whole.replace(`"M1"}},3]`, `"M1"}},4]`))
+  tab.store(:local, "cover-book", damaged)
+  if each(true, false) { tab.reload() }
+
+  for key in all_keys { tab.press(key) }
+  test_tabs.wait(1m)
+  expect is_stopped(tab) and saved_text(tab) == damaged
+  expect tab.texts(css("button, a, dialog")) == ["Restore", "Start afresh"]
+  expect not tab.has_text(css("body"), "Alder Vale")
+}
+
+type Edit = tick | assign | fill | undo | timetable | typing | term
+
+test "no edit saves over damage that this tab hasn't yet heard of" {
+  set_time_limit(2m)
+  tab = pages.open_without(["Ann"])
+  chosen = each(Edit.tick, :assign, :fill, :undo, :timetable, :typing, :term)
+  damaged = cut_short(tab)
+  tab.store(:local, "cover-book", damaged, is_heard: false)
+  match chosen {
+    :tick => pages.tick(tab, "Ben")
+    :assign => tab.press("1")
+    :fill => tab.press("f")
+    :undo => tab.click("Undo")
+    :timetable => for label in ["Timetable", "Remove", "Remove Ann"] { tab.click(label) }
+    :typing => {
+      select_tab(tab, "School")
+      tab.type("School name", "Hill School")
+      test_tabs.wait(1m)
+    }
+    :term => for label in ["Term tallies", "Set term dates", "Add this term"] { tab.click(label) }
+  }
+
+  expect saved_text(tab) == damaged and is_stopped(tab)
+}
