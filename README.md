@@ -13,8 +13,6 @@ It's written in Stet, whose pages are experimental, and has only been tried in C
 
 The brief doesn't settle these. Each says what the page does today.
 
-6. **Should the page stop when its saved records can't be read?** It shows the sample with a
-   warning, which goes at the first edit. The browser keeps the old text, but the page can't get it.
 7. **Should a spelling be correctable?** Retyping `10A` as `10a` changes nothing, even by an import.
 
 ## Using it
@@ -157,6 +155,8 @@ The owner has settled these.
   lessons.
 - **The whole name of someone on the staff who isn't offered assigns nobody.** Enter in the cover
   search says that they aren't free in that period, and others who match can still be clicked.
+- **If the saved records can't be read, the page stops.** It shows a warning, offers only to restore
+  a backup or start afresh, and saves nothing until one is done.
 
 The brief leaves the rest open.
 

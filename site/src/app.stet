@@ -14,39 +14,48 @@ import ./screens { Screen }
 import ./setup/setup { Setup }
 import ./staffing/importing { ImportDialog }
 import ./staffing/staffing { Staffing }
+import ./stopped { Stopped }
 import ./term/term_tallies { TermTallies }
 import ./today_question { TodayQuestion }
 
 const config = site.Config { base: "./" }
 
 view Page() {
-  <div class="app" on.keydown={commands.press(event)}>
-    <header class="bar no-print">
-      <div class="masthead">
-        <Icon name={icons.sunrise}/>
-        <b>"Morning Cover Sheet"</b>
-        <span>{office.timetable.name}</span>
-        <SampleNote/>
-      </div>
-      <tabs.Tabs
-        id="screens"
-        aria-label="Screens"
-        items={Screen.all}
-        selected={screens.showing}
-        on.select={screens.show(value)}
-      >
-        view label(screen) { {screen.title} }
-      </tabs.Tabs>
-      <Tools/>
-    </header>
-    <StorageWarning/>
-    <main><tabs.Panel id="screens"><CurrentScreen/></tabs.Panel></main>
-    <commands.Overlays/>
-    <TodayQuestion/>
+  <div class="app" on.keydown={if not office.is_unreadable { commands.press(event) }}>
+    if office.is_unreadable { <Stopped/> } else { <Running/> }
     <dialog.ConfirmDialog/>
     <toasts.ToastList/>
     <tooltips.Tooltips/>
   </div>
+}
+
+view Running() {
+  <header class="bar no-print">
+    <div class="masthead">
+      <Icon name={icons.sunrise}/>
+      <b>"Morning Cover Sheet"</b>
+      <span>{office.timetable.name}</span>
+      <SampleNote/>
+    </div>
+    <tabs.Tabs
+      id="screens"
+      aria-label="Screens"
+      items={Screen.all}
+      selected={screens.showing}
+      on.select={screens.show(value)}
+    >
+      view label(screen) { {screen.title} }
+    </tabs.Tabs>
+    <Tools/>
+  </header>
+  if office.has_save_failed {
+    <p class="alert danger storage-warning no-print" role="alert">
+      "Changes aren't being saved. Back up on the School screen before you close this page, and erase earlier terms to make room."
+    </p>
+  }
+  <main><tabs.Panel id="screens"><CurrentScreen/></tabs.Panel></main>
+  <commands.Overlays/>
+  <TodayQuestion/>
 }
 
 view CurrentScreen() {
@@ -58,17 +67,6 @@ view CurrentScreen() {
     :timetable => <Staffing/>
     :school => <Setup/>
   }
-}
-
-view StorageWarning() {
-  if not office.has_save_failed and not office.is_unreadable { return }
-  <p class="alert danger storage-warning no-print" role="alert">
-    if office.has_save_failed {
-      "Changes aren't being saved. Back up on the School screen before you close this page, and erase earlier terms to make room."
-    } else {
-      "Your saved records couldn't be read, so this is the sample. Restore a backup on the School screen."
-    }
-  </p>
 }
 
 view SampleNote() {

@@ -1,4 +1,5 @@
 // The state that every screen shares: the saved book, and the day that it's open at.
+import json
 import locale
 import storage
 import time { Date }
@@ -12,6 +13,8 @@ import ./rules/school { School }
 import ./rules/school_days { first_school_day_from }
 import ./rules/tallies { Tallies, term_of }
 
+const storage_key = "cover-book"
+
 // A timetable edit that's waiting for an answer, with the book and the day that it was made on.
 data HeldEdit { before: Book, today: Date, revised: School, confirmation: Text? }
 
@@ -22,7 +25,7 @@ var history = undo.History<Book>.new(max_steps: 50)
 var held: HeldEdit? = none
 
 live saved = storage.slot(
-  "cover-book",
+  storage_key,
   sample_book(@today),
   shows_notice: false,
   on.outside_change: @history.clear(),
@@ -70,16 +73,36 @@ task watch_for_waking {
 
 pub fn open_day(wanted: Date) { @date = first_school_day_from(wanted) }
 
-// Every edit goes through here, so that it's saved at once and can be undone.
-pub fn edit_book<R: Owned>(make_change: pure fn(edit Book) -> R) -> R {
+// Takes in any save that this tab hasn't heard of. Returns false if the records can't be read.
+fn read_newest() -> Bool {
+  @saved.read_again()
+  if @is_unreadable { @history.clear() }
+  not @is_unreadable
+}
+
+// Every edit goes through here, so that it's saved at once and can be undone. While the saved
+// records can't be read, the book is only a stand-in, so this saves nothing and returns none.
+pub fn edit_book<R: Owned>(make_change: pure fn(edit Book) -> R) -> ignorable R? {
+  if not read_newest() { return none }
   (before, outcome) = @saved.change(it => (copy it, make_change(edit it)))
   if before != @kept { @history.record(before) }
   outcome
 }
 
+// This is the only way to save over records that can't be read, and Undo can't go back to those.
+pub fn replace_book(replacement: Book) {
+  if edit_book(it => it = copy replacement) is not none { return }
+  @saved.set(replacement)
+
+  // The slot keeps a copy of the old text first. If there's no room for that, it has to go.
+  if @has_save_failed and Storage.set(:local, storage_key, json.encode(replacement)) {
+    @saved.set(replacement)
+  }
+}
+
 pub fn apply(change: Change) -> ignorable Bool {
   open_date = @date
-  (before, was_allowed) = edit_book(it => (it.day(open_date), it.apply(open_date, change)))
+  (before, was_allowed) = edit_book(it => (it.day(open_date), it.apply(open_date, change))) else return false
 
   sentences = stood_down(@timetable, before, @sheet)
   if not sentences.is_empty() { warn_stood_down(sentences.join(" ")) }
@@ -112,8 +135,7 @@ pub fn settle_held_edit(answer: Answer?) {
   if answer is none { return }
 
   // The answer is only good for what was asked, and another tab or midnight may have changed that.
-  @saved.read_again()
-  if @kept != asked.before or @today != asked.today {
+  if not read_newest() or @kept != asked.before or @today != asked.today {
     return toasts.show("The sheet has changed, so the timetable wasn't edited.", kind: :warning)
   }
 
@@ -126,7 +148,7 @@ fn revise(make_change: pure fn(edit School), answer: Answer?, confirmation: Text
     var revised = copy it.timetable
     make_change(edit revised)
     (copy it, copy revised, it.revise(revised, from, answer))
-  })
+  }) else return
 
   if not was_made {
     @held = HeldEdit { before, today: from, revised, confirmation }
@@ -150,7 +172,7 @@ fn revise(make_change: pure fn(edit School), answer: Answer?, confirmation: Text
 
 // Returns the book as it was before the Undo, or none if there was nothing to undo.
 pub fn undo_edit() -> Book? {
-  @saved.read_again()
+  if not read_newest() { return none }
   undone = copy @kept
   var version = copy undone
   if not @history.undo(edit version) { return none }
@@ -159,7 +181,7 @@ pub fn undo_edit() -> Book? {
 }
 
 pub fn redo_edit() {
-  @saved.read_again()
+  if not read_newest() { return }
   var version = copy @kept
   if @history.redo(edit version) { show_version(version) }
 }

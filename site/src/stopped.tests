@@ -77,3 +77,55 @@ test "no edit saves over damage that this tab hasn't yet heard of" {
 
   expect saved_text(tab) == damaged and is_stopped(tab)
 }
+
+fn open_stopped() -> BrowserTab {
+  tab = test_tabs.open_blank_tab()
+  tab.store(:local, "cover-book", "damaged")
+  tab.visit("/")
+  tab
+}
+
+test "starting afresh gets every tab going again, and Undo can't bring in the sample" {
+  (tab, other) = (pages.open_without(["Ann"]), test_tabs.open_tab("/"))
+  tab.store(:local, "cover-book", "damaged")
+  other.reload()
+  expect is_stopped(tab) and is_stopped(other)
+  chooser = each(tab, other)
+  for label in ["Start afresh", "Replace them"] { chooser.click(label) }
+  for each_tab in [tab, other] {
+    expect not is_stopped(each_tab) and each_tab.is_visible("Our school")
+    expect each_tab.is_disabled("Undo")
+  }
+}
+
+test "a file that isn't a backup, or a change of mind, leaves the page stopped" {
+  tab = open_stopped()
+  tab.add_file("other.json", "application/json", "[]")
+  tab.type(css("input[type=file]"), "other.json")
+  expect tab.is_visible("That isn't a backup from this page.")
+  for label in ["Start afresh", "Cancel"] { tab.click(label) }
+  expect is_stopped(tab) and saved_text(tab) == "damaged"
+}
+
+test "starting afresh says so if it can't be saved, and can be tried again" {
+  tab = open_stopped()
+  for is_full in [true, false] {
+    tab.set_storage_full(is_full)
+    for label in ["Start afresh", "Replace them"] { tab.click(label) }
+    expect is_stopped(tab) == is_full
+    expect tab.count(css(".alert"), showing: "saved") == if is_full { 2 } else { 0 }
+  }
+}
+
+test "damaged records that fill most of the browser's storage can still be replaced" {
+  set_time_limit(2m)
+  tab = open_stopped()
+
+  // Measuring moves the test to Chromium, whose storage has its real limit.
+  expect not tab.overflows_horizontally(css("html"))
+  tab.store(:local, "cover-book", "damaged ".repeat(500_000))
+  for label in ["Start afresh", "Replace them"] { tab.click(label) }
+  expect tab.count(css(".storage-warning")) == 0
+  tab.reload()
+  expect tab.is_visible("Our school")
+}

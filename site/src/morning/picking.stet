@@ -91,7 +91,7 @@ pub fn undo() {
 pub fn fill_the_rest() {
   if office.open_gaps.is_empty() { return }
   open_date = office.date
-  filled = office.edit_book(it => fill_open_lessons(edit it, open_date))
+  filled = office.edit_book(it => fill_open_lessons(edit it, open_date)) else return
   left = office.open_gaps.size
   remainder = if left == 0 { "" } else { " Nobody is free for the {left} left." }
   toasts.show("Filled {filled.with_noun("lesson", "lessons")}.{remainder}")

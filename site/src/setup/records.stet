@@ -23,13 +23,13 @@ action restore(file: File) {
   text = await Files.read_text(file) else ""
   backup = json.try_decode<Book>(text)
     else return toasts.show("That isn't a backup from this page.", kind: :error)
-  await replace_book(backup, "Restore the backup of {backup.timetable.name}?")
+  await ask_to_replace(backup, "Restore the backup of {backup.timetable.name}?")
 }
 
-fn replace_book(replacement: Book, question: Str) {
+fn ask_to_replace(replacement: Book, question: Str) {
   detail = "This replaces the timetable, the cover and the tallies that are here now."
   if await dialog.confirm(question, detail: detail, accept: "Replace them", is_destructive: true) {
-    office.edit_book(it => it = copy replacement)
+    office.replace_book(replacement)
   }
 }
 
@@ -51,23 +51,25 @@ pub view Records() {
     </p>
     <div class="row">
       <button on.click={download_backup()}><Icon name={icons.download}/>"Back up"</button>
-      <uploads.FileButton
-        accept=".json"
-        multiple={false}
-        on.files={for file in value { restore(file) }}
-      >
-        <Icon name={icons.upload}/>"Restore"
-      </uploads.FileButton>
+      <RestoreButton/>
     </div>
     <div class="row">
       <button disabled={@term_start is none} on.click={forget_earlier_terms()}>
         "Erase earlier terms"
       </button>
-      <button
-        on.click={await replace_book(Book(school.empty()), "Start again with an empty school?")}
-      >
-        "Start afresh"
-      </button>
+      <StartAfreshButton/>
     </div>
   </section>
+}
+
+pub view RestoreButton() {
+  <uploads.FileButton accept=".json" multiple={false} on.files={for file in value { restore(file) }}>
+    <Icon name={icons.upload}/>"Restore"
+  </uploads.FileButton>
+}
+
+pub view StartAfreshButton() {
+  <button on.click={await ask_to_replace(Book(school.empty()), "Start again with an empty school?")}>
+    "Start afresh"
+  </button>
 }

@@ -55,6 +55,9 @@ test "the page says when what was saved can't be read, and when it can't save" {
   tab.store(:local, "cover-book", "damaged")
   tab.reload()
   expect tab.has_text(css(".storage-warning"), "couldn't be read")
+  for label in ["Start afresh", "Replace them"] { tab.click(label) }
+  pages.import_timetable(tab, pages.three_teachers)
+  select_tab(tab, "Cover")
   tab.set_storage_full(true)
   tick(tab, "7A")
   expect tab.has_text(css(".storage-warning"), "aren't being saved")

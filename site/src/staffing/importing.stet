@@ -28,8 +28,7 @@ fn preview_of(text: Str) -> Preview {
 fn adopt(imported: School) {
   confirmation = "The timetable is in. Bell times and the site plan are on the School screen."
   if office.kept.is_sample {
-    office.edit_book(it => it = Book(imported))
-    toasts.show(confirmation)
+    if office.edit_book(it => it = Book(imported)) is not none { toasts.show(confirmation) }
   } else {
     office.edit_timetable(it => it = copy imported, confirmation: confirmation)
   }
