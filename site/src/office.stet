@@ -102,7 +102,8 @@ pub fn replace_book(replacement: Book) {
 
 pub fn apply(change: Change) -> ignorable Bool {
   open_date = @date
-  (before, was_allowed) = edit_book(it => (it.day(open_date), it.apply(open_date, change))) else return false
+  (before, was_allowed) =
+    edit_book(it => (it.day(open_date), it.apply(open_date, change))) else return false
 
   sentences = stood_down(@timetable, before, @sheet)
   if not sentences.is_empty() { warn_stood_down(sentences.join(" ")) }

@@ -25,7 +25,8 @@ pub live offered: List<Offer> = if @selected is some(session) {
 }
 
 // The rest of the staff.
-pub live not_free: List<StaffId> = office.timetable.current_staff().filter(id => not @offered.any(offer => offer.id == id))
+pub live not_free: List<StaffId> =
+  office.timetable.current_staff().filter(id => not @offered.any(offer => offer.id == id))
 
 pub fn select(session: Session) { @chosen = session }
 
@@ -62,7 +63,10 @@ pub fn not_free_named(typed: Str) -> StaffId? {
 
 pub fn say_not_free(id: StaffId) {
   session = @selected else return
-  toasts.show("{office.timetable.name_of(id)} isn't free in period {session.period}.", kind: :warning)
+  toasts.show(
+    "{office.timetable.name_of(id)} isn't free in period {session.period}.",
+    kind: :warning,
+  )
 }
 
 fn next_open_after(session: Session) -> Session? {

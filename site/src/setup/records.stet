@@ -63,13 +63,19 @@ pub view Records() {
 }
 
 pub view RestoreButton() {
-  <uploads.FileButton accept=".json" multiple={false} on.files={for file in value { restore(file) }}>
+  <uploads.FileButton
+    accept=".json"
+    multiple={false}
+    on.files={for file in value { restore(file) }}
+  >
     <Icon name={icons.upload}/>"Restore"
   </uploads.FileButton>
 }
 
 pub view StartAfreshButton() {
-  <button on.click={await ask_to_replace(Book(school.empty()), "Start again with an empty school?")}>
+  <button
+    on.click={await ask_to_replace(Book(school.empty()), "Start again with an empty school?")}
+  >
     "Start afresh"
   </button>
 }
