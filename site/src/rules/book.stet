@@ -273,6 +273,6 @@ pub fn Book.cover_count(self) -> Int { @days.map((_, sheet) => sheet.covers.size
 pub fn Book.work_lost_since(self, before: Book, today: Date) -> Int {
   before.days
     .filter((date, _) => date >= today and not @day(date).is_filed)
-    .map((_, was) => lost_work_count(was, before.timetable, @timetable))
+    .map((date, was) => lost_work_count(was, @day(date), before.timetable, @timetable))
     .sum()
 }

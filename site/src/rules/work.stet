@@ -137,13 +137,11 @@ fn joined(first: Str, second: Str) -> Text {
 }
 
 // The number of lessons that had work before an edit, and whose work is now on no lesson.
-pub fn lost_work_count(was: Day, before: School, after: School) -> Int {
-  now = work_after_edit(was, before, after)
+pub fn lost_work_count(was: Day, now: Day, before: School, after: School) -> Int {
   was.work_set.count((session, work) => {
+    if work.is_empty() or not places_after(was, before, after, session).is_empty() { return false }
     was_timetabled = not was.teachers_of(before, session).is_empty()
-    has_new_teacher = not was.teachers_of(after, session).is_empty() and now.get(session) == work
-    was_timetabled
-      and not (work.is_empty() or has_new_teacher)
-      and places_after(was, before, after, session).is_empty()
+    has_new_teacher = not now.teachers_of(after, session).is_empty()
+    was_timetabled and not (has_new_teacher and now.work_set.get(session) == work)
   })
 }
