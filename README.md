@@ -9,11 +9,11 @@ It's written in Stet, whose pages are experimental, and has only been tried in C
     stet run --watch    # serves it locally, and needs Node 22.15 or later
     stet release        # writes the site to site/dist
 
-## Open questions for the owner
+## An open question for the owner
 
-The brief doesn't settle these. Each says what the page does today.
-
-7. **Should a spelling be correctable?** Retyping `10A` as `10a` changes nothing, even by an import.
+**Should an import into a school with no staff keep its number of periods?** It takes the number
+from the file, even after naming the sample has kept six. So a file whose last lesson is in period 3
+gives a day of three periods, until more are added on the School screen. The bell times are kept.
 
 ## Using it
 
@@ -81,13 +81,15 @@ cover, are defined for them in `facts.stet`, which reads the saved data and call
   when that no longer fits, and a filed day refuses every change (`book.stet`). After "Today is
   over", today is a past day for that edit. A lesson whose room, subject or classes are edited
   counts as a new one, so it doesn't keep its cover.
-- **Changing only a room never loses the work that's set,** from today on. It follows each of the
-  lesson's teachers, word for word unless two lessons join, and no other work is touched
-  (`work.stet`, `book.stet`). The count of lessons that lose their work in other edits is only tested.
+- **Changing only a room never loses the work that's set.** From today on it follows each of the
+  lesson's teachers, word for word unless two lessons join, and goes to no other lesson. A past or
+  filed day keeps its work as it was (`work.stet`, `book.stet`). The count of lessons that lose
+  their work in other edits is only tested.
 - **Adding a person changes nobody's lessons,** even if it brings back someone who had left
   (`school.stet`).
 - **A school that's started by naming the sample has no people and no cover,** and has the sample's
-  periods and bell times (`sample.stet`). That the page asks first is only tested.
+  periods and bell times (`sample.stet`). That the page asks first, and then starts that school,
+  is only tested.
 - **Erasing the days before a date keeps every day from then on** (`book.stet`).
 
 **Tallies and papers**
@@ -117,7 +119,9 @@ someone who couldn't be offered it.
 - All that the page draws and prints, including its wording and the order of lessons and rows. So
   are its keys, Undo, and which day and term it passes to the rules.
 - That no word on the notice or a slip is cut off. It's measured in windows from 320 to 1920 wide,
-  and with the print styles at three widths of paper. Page breaks aren't tested.
+  and with the print styles at three widths of paper.
+- That printed slips begin on a new page, and that none is split if it fits on one. The test reads
+  the two print styles and checks what they apply to, but doesn't print (`page_breaks.tests`).
 - That nothing in "Who is out?" lies over a name or its box, or cuts it off, and that a click on a
   name does what its box does. The lists are measured with 1 to 16 periods, in windows from 390 to
   1920 wide.
@@ -128,6 +132,7 @@ someone who couldn't be offered it.
   saving (`weeks.tests`).
 - Reading and writing CSV, matching the spellings of names, backups, two tabs at once, and that
   what's typed is saved.
+- That the page stops, and saves nothing, while its records can't be read.
 
 ## Decisions
 
@@ -145,11 +150,11 @@ The owner has settled these.
 - **A timetable edit or an import asks before it takes off any of today's cover,** and says for how
   many lessons. *Reopen* takes it off. *Today is over* files today, so all its cover counts and it
   can't be edited. *Cancel*, or Esc, changes nothing. Later days reopen with either answer, and one
-  Undo takes it back. An import into the sample just erases it.
+  Undo takes either back. An import into the sample just erases it.
 - **Naming the sample asks whether to erase it,** on Enter or on leaving the field. Yes leaves an
   empty school with that name, and the periods and bell times that were showing. Otherwise it stays
   the sample, under its old name.
-- **An Undo that changes the cover of just one listed lesson selects it.** Redo selects nothing.
+- **An Undo that changes the cover of just one listed lesson selects it.**
 - **When only the room of a teacher's lesson changes, its work follows it,** from today on, though
   its cover reopens. When any other edit loses work from today on, a message says for how many
   lessons.
@@ -157,21 +162,26 @@ The owner has settled these.
   search says that they aren't free in that period, and others who match can still be clicked.
 - **If the saved records can't be read, the page stops.** It shows a warning, offers only to restore
   a backup or start afresh, and saves nothing until one is done.
+- **Clicking the box or name of someone who is partly out unticks them.**
+- **Periods that were marked by number don't take in a period that the day gains later,** even if
+  they filled the day and the name alone then said "already out". A tick for the whole day does.
+- **Suggestions and messages may float over the lists** while they're open.
+- **A past day fits the timetable while the same lessons need cover, and those who gave it are still
+  free.** One that no longer fits is *filed*: its cover still counts, but can't be edited.
 
 The brief leaves the rest open.
 
 - An answer about today's cover is refused, with a message, if another tab has changed anything
-  since the question, or the date has changed. An import's preview counts what Reopen would take off.
-- A tick for the whole day takes in any periods that the day gains later. Periods that were marked
-  by number don't, even if they filled the day and the name alone then said "already out".
+  since the question, or the date has changed. An import's preview counts what Reopen takes off.
+- Redo doesn't select a lesson, and doesn't ask again about today's cover.
+- The school that's started by naming the sample has no site plan and no term dates.
 - Someone who is not in, or planning, for all of a weekday stays so in any periods that the day
   gains. That doesn't apply to those in an imported file, which gives their whole week.
 - A name that's typed in full is the first suggestion, so `Oak` ticks the class Oak, and not Sam
   Oakley. If a person and a class have the very same name, the person is first. Choosing cover or a
   subject by name works the same way. The palette lists someone as "not free" if their name is
   inside an offer's, so that it doesn't assign the other person.
-- In "Who is out?", the periods are beside a name where there's room, and otherwise below it. The
-  search's suggestions, and messages in a narrow window, float over the lists while they're open.
+- In "Who is out?", the periods are beside a name where there's room, and otherwise below it.
 - When a tick or an untick takes off cover that's no longer needed, a message names each person and
   period. It stays for 20 seconds, or until Undo.
 - Free periods are offered last. Otherwise a subject match comes first, then a freed teacher before
@@ -192,9 +202,7 @@ The brief leaves the rest open.
 - If teachers who shared a lesson part, each keeps its work. If two lessons join in one room, both
   lots of work are kept, a line each. Work that was lost comes back if its lesson does.
 - A tally includes cover that's been arranged for later in the term.
-- Changing a lesson's classes, subject or room reopens its cover from today on. A past day that no
-  longer fits the timetable is *filed*: its cover still counts, but can't be edited. A day fits as
-  long as the same lessons need cover, and everyone who gave it would still be free.
+- Changing a lesson's classes, subject or room reopens its cover from today on.
 
 ## Limits
 
@@ -205,6 +213,9 @@ can be erased. If two tabs save within a few milliseconds, one change may be los
 An exported timetable doesn't say who is a substitute, so use a backup to move to another computer.
 A backup that has been edited by hand to give two people one name is accepted. Their cover is kept
 apart, but they look the same on the page.
+
+A spelling's capitals can't be corrected. Retyping `10A` as `10a` changes nothing, even by an
+import. The palette ignores accents, so it can't tell Renee from Renée, though the cover search can.
 
 ## Stet's parts
 
