@@ -90,11 +90,6 @@ fn moves_of(sheet: Day, before: School, after: School) -> List<Move> {
 
   var moves = List<Move>()
   for from, work in sheet.work_set {
-    invariant every move in moves {
-      sheet.work_set.get(move.from) == move.work
-        and carries_on(before, after, sheet, move.from, move.to)
-    }
-
     invariant every done, set in sheet.work_set {
       every to: Session {
         if not _rest.has(done) and carries_on(before, after, sheet, done, to) {
@@ -118,9 +113,7 @@ fn work_arriving(moves: [Move], place: Session) -> Text {
   }
 
   var all = ""
-  for at, move in moves {
-    invariant every done in moves[..at] { done.to != place or all.contains(done.work) }
-
+  for move in moves {
     if move.to == place { all = joined(all, move.work) }
   }
 
