@@ -9,12 +9,6 @@ It's written in Stet, whose pages are experimental, and has only been tried in C
     stet run --watch    # serves it locally, and needs Node 22.15 or later
     stet release        # writes the site to site/dist
 
-## An open question for the owner
-
-**Should an import into a school with no staff keep its number of periods?** It takes the number
-from the file, even after naming the sample has kept six. So a file whose last lesson is in period 3
-gives a day of three periods, until more are added on the School screen. The bell times are kept.
-
 ## Using it
 
 It opens on a sample school. A morning goes like this, and the mouse works too.
@@ -26,6 +20,19 @@ It opens on a sample school. A morning goes like this, and the mouse works too.
 3. Press **1** to **9** to assign someone and move on, or **F** to fill every open lesson that can be.
    **R** reopens a lesson, **Ctrl+Z** undoes, and **?** lists the keys.
 4. Press **G** and then **N** for the notice and slips. Add the work that's set, and print.
+
+An absence or a trip that lasts several days is entered once.
+
+- **Until.** `Callum until Thu` or `11A 5-6 until 12 Mar` enters the same thing on every school day
+  from the open day through that one. Write the day as `Thu`, `Thursday`, `12 Mar`, `Mar 12`,
+  `12 March` or `2027-03-12`.
+- **Back.** `Callum back` unticks his spell from the open day, and `Callum back Thu` from Thursday.
+  By mouse, the calendar button on a ticked row has both Until and Back.
+- **Keep on.** On a covered lesson, **K** or the button gives its covering person all of that
+  teacher's open lessons that they could be offered, to the end of the spell. As with R and F, press
+  **Esc** first if the cursor is in a search.
+- **Days ahead** (**G** and then **D**) lists each day from today on when anyone is out, and how much
+  of it is covered. Click a day, or use **↑**, **↓** and **Enter**, to open its sheet.
 
 For your own school, import a CSV file like this one, or enter people on the Timetable screen.
 
@@ -168,9 +175,30 @@ The owner has settled these.
 - **Suggestions and messages may float over the lists** while they're open.
 - **A past day fits the timetable while the same lessons need cover, and those who gave it are still
   free.** One that no longer fits is *filed*: its cover still counts, but can't be edited.
+- **An import into a school with no staff takes its number of periods from the file.**
+- **A spell is a day on which a person or class is out, and the unbroken school days after it on
+  which they're out in just the same periods,** however those were entered. If it outlasts the open
+  day, their row and the notice say until when. Clicking a box or a period changes only the open day.
+- **Until and Back leave each day as doing it by hand would, and change no other day.** Filed days
+  are skipped, and a message says so. Until says "already out" only if no day would change. When
+  either reopens cover, or someone is no longer needed, the message names the days.
+- **A day without a year is the first such day on or after the open day,** and a weekend date ends
+  on the Friday before. A day is refused if it can't be read, doesn't exist, is before the open day,
+  or is over 26 weeks after it.
+- **Keep on replaces nobody, and leaves open only what that person couldn't be offered.** For a
+  shared lesson it follows the first teacher named. It's ordinary cover, which counts in its own
+  day's term, and lessons that open later aren't given automatically.
+- **Each Until, Back or Keep on is one Undo.**
 
 The brief leaves the rest open.
 
+- Back on a Saturday or a Sunday leaves Friday marked, and unticks from the Monday. The 26 weeks are
+  counted to the day as it's written. Back takes no periods, since it unticks the whole spell.
+- Until by mouse repeats the periods that are ticked on that row. Like typing, it only ever adds, so
+  use Back to shorten a spell.
+- A filed day is part of a spell if its ticks match. Back and Keep on pass over it, and say so. Days
+  ahead gives only the number of its lessons that were covered, as its sheet does.
+- In a message, more than three school days in a row are named by the first and the last.
 - An answer about today's cover is refused, with a message, if another tab has changed anything
   since the question, or the date has changed. An import's preview counts what Reopen takes off.
 - Redo doesn't select a lesson, and doesn't ask again about today's cover.
@@ -209,6 +237,9 @@ The brief leaves the rest open.
 The timetable is one week, from Monday to Friday, with up to 16 periods a day. The site plan holds
 128 rooms. A year at a school of 100 teachers took 0.7 MB of the browser's 5 MB, and earlier terms
 can be erased. If two tabs save within a few milliseconds, one change may be lost.
+
+The page doesn't know holidays. Until marks every weekday, even in half term, and Keep on gives
+cover on those days, which counts in the tallies. So enter each side of a holiday by itself.
 
 An exported timetable doesn't say who is a substitute, so use a backup to move to another computer.
 A backup that has been edited by hand to give two people one name is accepted. Their cover is kept
