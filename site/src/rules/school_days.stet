@@ -1,9 +1,9 @@
 // The school week runs from Monday to Friday.
-import time { Date }
+import time { Date, month_names }
 
 pub const weekdays = [1, 2, 3, 4, 5]
 
-const weekday_names = ["Monday", "Tuesday", "Wednesday", "Thursday", "Friday", "Saturday", "Sunday"]
+pub const weekday_names = ["Monday", "Tuesday", "Wednesday", "Thursday", "Friday", "Saturday", "Sunday"]
 
 pub fn weekday_name(weekday: Int) -> Str { weekday_names[weekday - 1] }
 
@@ -16,6 +16,17 @@ pub fn first_school_day_from(date: Date) -> Date {
 pub fn next_school_day(date: Date) -> Date { step_to_school_day(date, 1) }
 
 pub fn previous_school_day(date: Date) -> Date { step_to_school_day(date, -1) }
+
+pub fn school_days_through(first: Date, last: Date) -> List<Date> {
+  claim every date: Date { result.has(date) == (first <= date <= last and date.weekday() <= 5) }
+  claim result.all_distinct(date => date)
+
+  first.through(last).filter(date => is_school_day(date))
+}
+
+pub fn day_title(date: Date) -> Text {
+  "{weekday_name(date.weekday())} {date.day} {month_names[date.month - 1]}"
+}
 
 // At either end of the calendar, it stays where it is.
 fn step_to_school_day(from: Date, step: Int) -> Date {
