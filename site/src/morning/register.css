@@ -45,7 +45,8 @@ label span::after {
   font-weight: 600;
 }
 
-.reminder { flex-basis: 100%; margin: -0.125rem 0 0.125rem; }
+.reminder, .until { flex-basis: 100%; margin: -0.125rem 0 0.125rem; }
+.until { color: var(--tone); font-size: 0.75rem; }
 .periods { display: flex; flex-wrap: wrap; gap: 2px; padding-block: 2px; }
 .periods button {
   width: 1.375rem;

@@ -4,10 +4,11 @@ import ../commands
 import ../office
 import ../rules/away { When }
 import ../rules/changes { Change }
-import ../rules/entries { Entry, change_on_entering }
+import ../rules/entries { Entry, change_on_entering, classes_in, people_in }
 import ../rules/name_search { named }
 import ../rules/school { Period }
-import ../rules/school_days { previous_school_day, weekday_name }
+import ../rules/school_days { day_title, previous_school_day, weekday_name }
+import ../rules/spells { out_until }
 import ../rules/ticking { read_tick }
 import ./picking
 
@@ -16,19 +17,12 @@ data Suggestion { entry: Entry, when: When }
 var last_typed: Entry? = none
 
 live day_before = office.kept.day(previous_school_day(office.date))
-live people = office.timetable.current_staff().map(id => Entry.person(id))
-live classes = office.timetable.classes().map(name => Entry.class(name))
+live people = people_in(office.timetable)
+live classes = classes_in(office.timetable)
 
-fn name_of(entry: Entry) -> Text {
-  match entry {
-    :person(id) => office.timetable.name_of(id)
-    :class(name) => name
-  }
-}
+fn name_of(entry: Entry) -> Text { entry.title(office.timetable) }
 
-fn periods_out(entry: Entry) -> List<Period> {
-  office.timetable.periods().filter(period => entry.is_out(office.sheet, period))
-}
+fn periods_out(entry: Entry) -> List<Period> { entry.periods_out(office.timetable, office.sheet) }
 
 // An illness often lasts, so the secretary is reminded of who ended the last day absent.
 fn was_absent_last(entry: Entry) -> Bool {
@@ -126,6 +120,7 @@ view Checklist(title: Str, entries: [Entry], ...ul) {
 view EntryRow(entry: Entry) {
   live name = name_of(entry)
   live out = periods_out(entry)
+  live last_day = if @out.is_empty() { none } else { out_until(office.kept, entry, office.date) }
 
   <li class.out={not @out.is_empty()} id={if @last_typed == entry { "last-typed" }}>
     <label>
@@ -150,6 +145,7 @@ view EntryRow(entry: Entry) {
         </button>
       }
     </div>
+    if @last_day is some(last) { <p class="until">"Until {day_title(last)}"</p> }
     if @out.is_empty() and was_absent_last(entry) {
       <p class="reminder">
         <small class="badge warning">"Out on {weekday_name(@day_before.date.weekday())}"</small>

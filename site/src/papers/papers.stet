@@ -14,7 +14,7 @@ table Batch | label: Str | has_notice: Bool | has_slips: Bool {
   slips     | "Slips"    | false            | true
 }
 
-live day_notice = notice_for(office.timetable, office.sheet)
+live day_notice = notice_for(office.kept, office.date)
 live day_slips = slips_for(office.timetable, office.sheet)
 
 action copy_notice() {

@@ -9,6 +9,21 @@ import ./school { Period, School, StaffId }
 
 pub type Entry = person(StaffId) | class(Text)
 
+pub fn people_in(timetable: School) -> List<Entry> {
+  timetable.current_staff().map(id => Entry.person(id))
+}
+
+pub fn classes_in(timetable: School) -> List<Entry> {
+  timetable.classes().map(name => Entry.class(name))
+}
+
+pub fn Entry.title(self, timetable: School) -> Text {
+  match self {
+    :person(id) => timetable.name_of(id)
+    :class(name) => name
+  }
+}
+
 pub fn Entry.is_out(self, sheet: Day, period: Period) -> Bool {
   claim if self is :person(id) { result == is_absent(sheet.absent, id, period) }
   claim if self is :class(name) { result == is_away(sheet.trips, name, period) }
@@ -17,6 +32,10 @@ pub fn Entry.is_out(self, sheet: Day, period: Period) -> Bool {
     :person(id) => sheet.absent.has(id, period)
     :class(name) => sheet.trips.has(name, period)
   }
+}
+
+pub fn Entry.periods_out(self, timetable: School, sheet: Day) -> List<Period> {
+  timetable.periods().filter(period => @is_out(sheet, period))
 }
 
 pub fn Entry.marking(self, when: When, is_out: Bool) -> Change {

@@ -68,7 +68,7 @@ fn lines_of(work: Text) -> Set<Text> { Set.of(work.lines().map(line => "{line}")
 
 fn expect_same_papers(kept: Book, model: Model, date: Date) {
   staff = model.timetable.staff
-  lines = notice_for(kept.timetable, kept.day(date)).lessons
+  lines = notice_for(kept, date).lessons
   expect Set.of(lines.map(line => line.session)) == model.gaps(date)
   expect lines.size == model.gaps(date).size
   expect lines == lines.sorted_by(line => line.session.period)

@@ -1,8 +1,12 @@
 // What goes on the staff room notice, and on each covering teacher's slip.
+import time { Date }
+import ./book { Book }
 import ./day { Day, Session, in_order }
-import ./facts { is_sound }
+import ./entries { Entry, classes_in, people_in }
 import ./lines { Line, lines_for, lists_the_day, period_title }
 import ./school { Period, School, StaffId }
+import ./school_days { day_title }
+import ./spells { out_until }
 
 pub const not_covered = "NOT COVERED"
 
@@ -10,31 +14,34 @@ pub data Notice { absent: Text, away: Text, lessons: List<Line> }
 
 pub data Slip { key id: StaffId, sessions: List<Session> }
 
-pub fn notice_for(timetable: School, sheet: Day) -> Notice {
-  claim lists_the_day(result.lessons, timetable, sheet)
+pub fn notice_for(kept: Book, date: Date) -> Notice {
+  claim lists_the_day(result.lessons, kept.timetable, kept.day(date))
 
-  absent = timetable.current_staff().filter_map(
-    id => when_out(timetable, timetable.name_of(id), period => sheet.absent.has(id, period))
-  )
-  away = timetable.classes()
-    .filter_map(class => when_out(timetable, class, period => sheet.trips.has(class, period)))
   Notice {
-    absent: list_or_none(absent),
-    away: list_or_none(away),
-    lessons: lines_for(timetable, sheet),
+    absent: list_of_those_out(kept, date, people_in(kept.timetable)),
+    away: list_of_those_out(kept, date, classes_in(kept.timetable)),
+    lessons: lines_for(kept.timetable, kept.day(date)),
   }
 }
 
-fn list_or_none(names: [Text]) -> Text {
+fn list_of_those_out(kept: Book, date: Date, entries: [Entry]) -> Text {
+  sheet = kept.day(date)
+  names =
+    entries.filter_map(entry => when_out(kept.timetable, sheet, entry, out_until(kept, entry, date)))
   if names.is_empty() { "None" } else { names.join(", ") }
 }
 
-// The name, followed by the periods if they aren't the whole day. It's none if they aren't out.
-fn when_out(timetable: School, name: Str, is_out: fn(Period) -> Bool) -> Text? {
-  out = timetable.periods().filter(is_out)
+// The name, followed by the periods if they aren't the whole day, and by any last day. It's none if
+// they aren't out.
+fn when_out(timetable: School, sheet: Day, entry: Entry, last_day: Date?) -> Text? {
+  out = entry.periods_out(timetable, sheet)
   if out.is_empty() { return none }
-  if out.size == timetable.period_count { return "{name}" }
-  "{name} ({period_list(out)})"
+
+  var details = List<Text>()
+  if out.size < timetable.period_count { details.push(period_list(out)) }
+  if last_day is some(last) { details.push("until {day_title(last)}") }
+  name = entry.title(timetable)
+  if details.is_empty() { name } else { "{name} ({details.join(", ")})" }
 }
 
 fn period_list(periods: [Period]) -> Text {
@@ -84,12 +91,14 @@ fn slip_for(sheet: Day, id: StaffId) -> Slip {
   }
 }
 
-// The staff room and the pigeonholes never disagree. Every day in the book is sound but a filed
-// one, which has neither a notice nor slips.
-pub proof fn the_notice_agrees_with_the_slips(timetable: School, sheet: Day) {
-  require is_sound(sheet, timetable)
+// The staff room and the pigeonholes never disagree. A filed day has neither a notice nor slips.
+pub proof fn the_notice_agrees_with_the_slips(kept: Book, date: Date) {
+  spec timetable = kept.timetable
+  spec sheet = kept.day(date)
 
-  claim if notice_for(timetable, sheet) returns notice
+  require not sheet.is_filed
+
+  claim if notice_for(kept, date) returns notice
       and slips_for(timetable, sheet) returns slips {
     has_every_slips_lessons = every slip in slips {
       every session in slip.sessions {
@@ -104,7 +113,7 @@ pub proof fn the_notice_agrees_with_the_slips(timetable: School, sheet: Day) {
     }
   }
 
-  prove if notice_for(timetable, sheet) returns notice {
+  prove if notice_for(kept, date) returns notice {
     every session, id in sheet.covers {
       any line in notice.lessons {
         line.session == session and line.cover == timetable.name_of(id)

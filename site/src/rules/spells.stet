@@ -1,0 +1,53 @@
+// A spell is a day on which someone is out, and the unbroken school days after it on which they're
+// out in just the same periods. Nothing is stored for it: it's read from the days' ticks.
+import time { Date }
+import ./book { Book }
+import ./entries { Entry }
+import ./school { Period }
+import ./school_days { is_school_day, school_days_through }
+
+spec fn is_out_alike(kept: Book, entry: Entry, one: Date, other: Date) -> Bool {
+  opaque
+
+  every period: Period {
+    period > kept.timetable.period_count
+      or entry.is_out(kept.day(one), period) == entry.is_out(kept.day(other), period)
+  }
+}
+
+// Whether `date` is in the spell that runs from `first`.
+pub spec fn is_in_spell(kept: Book, entry: Entry, first: Date, date: Date) -> Bool {
+  opaque
+
+  is_out = any period: Period {
+    period <= kept.timetable.period_count and entry.is_out(kept.day(first), period)
+  }
+
+  is_out and first <= date and date.weekday() <= 5 and every between: Date {
+    if first <= between <= date and between.weekday() <= 5 {
+      is_out_alike(kept, entry, first, between)
+    }
+  }
+}
+
+// It's empty if they aren't out on the first day.
+pub fn spell_from(kept: Book, entry: Entry, first: Date) -> List<Date> {
+  claim every date: Date { result.has(date) == is_in_spell(kept, entry, first, date) }
+  claim result.all_distinct(date => date)
+
+  out = entry.periods_out(kept.timetable, kept.day(first))
+  if out.is_empty() { return [] }
+
+  var last = first
+  while last.plus_days(1) is some(next) {
+    if is_school_day(next) and entry.periods_out(kept.timetable, kept.day(next)) != out { break }
+    last = next
+  }
+
+  school_days_through(first, last)
+}
+
+// The last day of a spell that outlasts this day.
+pub fn out_until(kept: Book, entry: Entry, date: Date) -> Date? {
+  spell_from(kept, entry, date).filter(day => day > date).max()
+}
