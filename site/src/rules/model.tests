@@ -5,6 +5,7 @@ import ./away { When }
 import ./book { Book }
 import ./changes { Change }
 import ./day { Session }
+import ./entries { Entry }
 import ./fill { fill_open_lessons }
 import ./ledger { covered_in, shares_in }
 import ./offers { offers_for }
@@ -12,7 +13,9 @@ import ./plain_model { Model }
 import ./printouts { notice_for, slips_for }
 import ./school { School, Slot, StaffId }
 import ./small_school { monday, small_school }
+import ./spells { spell_from }
 import ./tallies { Tallies, term_of }
+import ./until_and_back { Span, enter_span }
 
 pub data Both { kept: Book, model: Model }
 
@@ -27,6 +30,18 @@ pub fn Both.apply(edit self, date: Date, change: Change) {
 pub fn Both.fill(edit self, date: Date) {
   listed = @kept.day(date).gaps(@kept.timetable)
   expect fill_open_lessons(edit @kept, date) == @model.fill(date, listed)
+}
+
+pub fn Both.enter_span(edit self, entry: Entry, span: Span) {
+  changed = match span {
+    :until(when, first, last) => @model.enter_until(entry, when, first, last)
+    :back(first) => {
+      expect spell_from(@kept, entry, first) == @model.spell(entry, first)
+      @model.come_back(entry, first)
+    }
+  }
+
+  expect enter_span(edit @kept, entry, span).changed == changed
 }
 
 pub fn Both.expect_agreement(self, date: Date) {

@@ -4,6 +4,7 @@ import time { Date }
 import ./away { When }
 import ./changes { Change }
 import ./day { Session }
+import ./entries { Entry }
 import ./offers { Offer }
 import ./school { Duty, Lesson, Period, School, Slot, StaffId }
 
@@ -220,6 +221,60 @@ pub fn Model.fill(edit self, date: Date, listed: [Session]) -> Int {
   }
 
   @covers.size - had
+}
+
+fn Model.periods_out(self, date: Date, entry: Entry) -> List<Int> {
+  periods_of(:between(1, @timetable.period_count)).filter(period => match entry {
+    :person(id) => @absent.has((date, id, period))
+    :class(name) => @away.has((date, name, period))
+  })
+}
+
+fn following_weekday(date: Date) -> Date {
+  date.plus_days(if date.weekday() == 5 { 3 } else { 1 }) else panic("it's within the calendar")
+}
+
+pub fn Model.spell(self, entry: Entry, first: Date) -> List<Date> {
+  var days = List<Date>(), date = first
+  out = @periods_out(first, entry)
+  while not out.is_empty() and @periods_out(date, entry) == out {
+    days.push(date)
+    date = following_weekday(date)
+  }
+
+  days
+}
+
+// These two go day by day, as she would by hand. They return the days that they changed.
+pub fn Model.enter_until(edit self, entry: Entry, when: When, first: Date, last: Date) -> List<Date> {
+  var changed = List<Date>(), date = first
+  while date <= last {
+    out = @periods_out(date, entry)
+    is_new = periods_of(when).any(period => period <= @timetable.period_count and not out.has(period))
+    tick: Change = match entry {
+      :person(id) => :mark_absent(id, when)
+      :class(name) => :send_away(name, when)
+    }
+
+    if is_new and @apply(date, tick) { changed.push(date) }
+    date = following_weekday(date)
+  }
+
+  changed
+}
+
+pub fn Model.come_back(edit self, entry: Entry, first: Date) -> List<Date> {
+  untick: Change = match entry {
+    :person(id) => :mark_present(id, :all_day)
+    :class(name) => :bring_back(name, :all_day)
+  }
+
+  var changed = List<Date>()
+  for date in @spell(entry, first) {
+    if @apply(date, untick) { changed.push(date) }
+  }
+
+  changed
 }
 
 // Each teacher whose lesson is the same, but perhaps for its room, takes its work along. Returns

@@ -6,10 +6,12 @@ import time { Date }
 import ./away { When }
 import ./book { Answer, Book }
 import ./changes { Change }
+import ./entries { Entry }
 import ./model { Both }
 import ./plain_model { Model }
 import ./random_school { any_period, change_rooms, classes, edit_at_random, one_of, random_school }
 import ./school { School }
+import ./school_days { school_days_through }
 import ./tallies { term_of }
 
 // Thursday, Friday, Monday and Thursday, so they cross a year and a weekend, and two share lessons.
@@ -21,6 +23,9 @@ const days = [
 ]
 
 const steps_a_day = 25
+
+// A spell also takes in the days between those, and may go on for one more.
+const spell_days = school_days_through(days[0], Date { year: 2027, month: 1, day: 8 })
 
 fn any_when(edit rng: Rng, model: Model) -> When {
   (one, other) = (any_period(edit rng, model.timetable), any_period(edit rng, model.timetable))
@@ -73,6 +78,24 @@ fn revise(edit rng: Rng, edit both: Both, timetable: School, today: Date) {
   expect both.kept.work_lost_since(before, today) == both.model.revise(timetable, first_open)
 }
 
+// Most are for someone who is out on the open day.
+fn any_entry(edit rng: Rng, model: Model, date: Date) -> Entry {
+  out = model.absent.keys().filter(tick => tick.0 == date).map(tick => Entry.person(tick.1))
+    + model.away.keys().filter(tick => tick.0 == date).map(tick => Entry.class(tick.1))
+  anyone = model.timetable.staff.keys().map(id => Entry.person(id))
+    + classes.map(name => Entry.class(name))
+  one_of(edit rng, if out.is_empty() or rng.chance(0.3) { anyone } else { out })
+}
+
+fn take_any_step_over_days(edit rng: Rng, edit both: Both, open_day: Date) {
+  entry = any_entry(edit rng, both.model, open_day)
+  later = one_of(edit rng, spell_days.filter(date => date >= open_day))
+  match rng.below(3) {
+    0 => both.enter_span(entry, :back(one_of(edit rng, [open_day, later])))
+    else => both.enter_span(entry, :until(any_when(edit rng, both.model), open_day, later))
+  }
+}
+
 fn take_any_step(edit rng: Rng, edit both: Both, today: Date, open_day: Date) {
   match rng.below(40) {
     0..=4 => both.fill(open_day)
@@ -112,10 +135,11 @@ test "a week at any school agrees with the model, and is read back each night" (
     for _ in 0..steps_a_day {
       open_day = if rng.chance(0.6) { today } else { one_of(edit rng, days) }
       take_any_step(edit rng, edit both, today, open_day)
+      if rng.chance(0.25) { take_any_step_over_days(edit rng, edit both, open_day) }
       both.expect_agreement(open_day)
     }
 
     both.kept = json.decode<Book>(json.encode(both.kept))
-    for date in days { both.expect_agreement(date) }
+    for date in spell_days { both.expect_agreement(date) }
   }
 }
