@@ -66,7 +66,7 @@ view Search() {
   var typed = ""
   var was_entered = false
   live names = (@people + @classes).map(entry => name_of(entry))
-  live reading = read_tick(@typed, @names, office.timetable.period_count)
+  live reading = read_tick(@typed, @names, office.timetable.period_count, office.date)
   live matches = if @reading is :tick(name, when) and not name.is_blank() {
     named(name, @people + @classes, entry => name_of(entry))
       .map(entry => Suggestion { entry, when })

@@ -246,11 +246,18 @@ pub fn Model.spell(self, entry: Entry, first: Date) -> List<Date> {
 }
 
 // These two go day by day, as she would by hand. They return the days that they changed.
-pub fn Model.enter_until(edit self, entry: Entry, when: When, first: Date, last: Date) -> List<Date> {
+pub fn Model.enter_until(
+  edit self,
+  entry: Entry,
+  when: When,
+  first: Date,
+  last: Date,
+) -> List<Date> {
   var changed = List<Date>(), date = first
   while date <= last {
     out = @periods_out(date, entry)
-    is_new = periods_of(when).any(period => period <= @timetable.period_count and not out.has(period))
+    is_new =
+      periods_of(when).any(period => period <= @timetable.period_count and not out.has(period))
     tick: Change = match entry {
       :person(id) => :mark_absent(id, when)
       :class(name) => :send_away(name, when)

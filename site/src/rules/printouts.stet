@@ -26,8 +26,9 @@ pub fn notice_for(kept: Book, date: Date) -> Notice {
 
 fn list_of_those_out(kept: Book, date: Date, entries: [Entry]) -> Text {
   sheet = kept.day(date)
-  names =
-    entries.filter_map(entry => when_out(kept.timetable, sheet, entry, out_until(kept, entry, date)))
+  names = entries.filter_map(
+    entry => when_out(kept.timetable, sheet, entry, out_until(kept, entry, date))
+  )
   if names.is_empty() { "None" } else { names.join(", ") }
 }
 
@@ -98,8 +99,7 @@ pub proof fn the_notice_agrees_with_the_slips(kept: Book, date: Date) {
 
   require not sheet.is_filed
 
-  claim if notice_for(kept, date) returns notice
-      and slips_for(timetable, sheet) returns slips {
+  claim if notice_for(kept, date) returns notice and slips_for(timetable, sheet) returns slips {
     has_every_slips_lessons = every slip in slips {
       every session in slip.sessions {
         any line in notice.lessons {

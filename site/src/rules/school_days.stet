@@ -3,7 +3,9 @@ import time { Date, month_names }
 
 pub const weekdays = [1, 2, 3, 4, 5]
 
-pub const weekday_names = ["Monday", "Tuesday", "Wednesday", "Thursday", "Friday", "Saturday", "Sunday"]
+pub const weekday_names = [
+  "Monday", "Tuesday", "Wednesday", "Thursday", "Friday", "Saturday", "Sunday",
+]
 
 pub fn weekday_name(weekday: Int) -> Str { weekday_names[weekday - 1] }
 
@@ -18,7 +20,10 @@ pub fn next_school_day(date: Date) -> Date { step_to_school_day(date, 1) }
 pub fn previous_school_day(date: Date) -> Date { step_to_school_day(date, -1) }
 
 pub fn school_days_through(first: Date, last: Date) -> List<Date> {
-  claim every date: Date { result.has(date) == (first <= date <= last and date.weekday() <= 5) }
+  claim every date: Date {
+    result.has(date) == (first <= date <= last and date.weekday() <= 5)
+  }
+
   claim result.all_distinct(date => date)
 
   first.through(last).filter(date => is_school_day(date))

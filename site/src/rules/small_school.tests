@@ -21,6 +21,8 @@ pub const sue = StaffId(5)
 pub const monday = Date { year: 2027, month: 3, day: 1 }
 pub const tuesday = Date { year: 2027, month: 3, day: 2 }
 
+pub fn march(day: Int) -> Date { Date.of(2027, 3, day) else panic("it's in March") }
+
 pub const maths_7a = Lesson { classes: ["7A"], subject: "Maths", room: "M1" }
 pub const maths_8a = Lesson { classes: ["8A"], subject: "Maths", room: "M1" }
 pub const art_8a = Lesson { classes: ["8A"], subject: "Art", room: "A1" }

@@ -1,7 +1,5 @@
 import ./away { When }
-import ./small_school { ann, small_school }
-
-fn march(day: Int) -> Date { Date.of(2027, 3, day) else panic("it's in March") }
+import ./small_school { ann, march, small_school }
 
 fn book_with(entry: Entry, marks: [(Int, When)]) -> Book {
   var kept = Book(small_school())

@@ -1,16 +1,47 @@
 // What the secretary types to tick someone: part of a name, and perhaps periods, as in "11A 5-6".
+// It may go on with "until" and a last day, or with "back".
 import text_search
+import time { Date }
 import ./away { When }
 import ./school { Period }
+import ./typed_day { DayRefusal, read_day }
+import ./until_and_back { Span, back_on, out_through }
 
-pub type Reading = tick(name: Text, When) | refused(reason: Text)
+pub type Reading = tick(name: Text, When) | span(name: Text, Span) | refused(reason: Text)
+
+pub fn read_tick(typed: Str, names: [Text], period_count: Period, open_day: Date) -> Reading {
+  plain = read_name_and_periods(typed, names, period_count)
+  words = typed.trim().split(' ').list()
+  at = words.find_last_where(word => word.lower_ascii() is "until" | "back") else return plain
+  (who, day) = (words[..at].join(" "), words[at + 1..].join(" "))
+  if who.is_blank() or is_in_a_name(typed, names) { return plain }
+
+  is_until = words[at].equals_no_case_ascii("until")
+  is_open_day = day.is_blank() and not is_until
+  date = (if is_open_day { open_day } else { read_day(day, open_day) }) catch refusal {
+    // Unless a day follows, the word may be part of a name, as in "Jo Back 3".
+    is_name = refusal == :unreadable and is_in_a_name(words[..=at].join(" "), names)
+    return if is_name { plain } else { :refused(refusal.reason()) }
+  }
+
+  match read_name_and_periods(who, names, period_count) {
+    :tick(name, when) if is_until => :span(name, out_through(when, open_day, date))
+    :tick(name, :all_day) => :span(name, back_on(date))
+    :tick(_, _) => :refused("Back unticks the whole spell, so leave out the periods.")
+    refused => refused
+  }
+}
+
+fn is_in_a_name(text: Str, names: [Text]) -> Bool {
+  names.any(known => text_search.contains(known, text.trim()))
+}
 
 // The name is as much of the text as is found in one of `names`, so "Year 3" can be a class.
-pub fn read_tick(typed: Str, names: [Text], period_count: Period) -> Reading {
+fn read_name_and_periods(typed: Str, names: [Text], period_count: Period) -> Reading {
   words = typed.trim().split(' ').list()
   for count in reverse 1..=words.size {
     (name, rest) = (words[..count].join(" "), words[count..].join(" "))
-    if not names.any(known => text_search.contains(known, name.trim())) { continue }
+    if not is_in_a_name(name, names) { continue }
     if not rest.bytes.any(byte => byte.is_digit()) { break }
     return read_periods(name.trim(), rest.replace("–", "-"), period_count)
   }

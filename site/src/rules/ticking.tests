@@ -1,5 +1,11 @@
+import ./small_school { march, monday }
+
 fn reading(typed: Str) -> Reading {
-  read_tick(typed, ["Victor Lund", "11A", "Year 3", "Year 10", "Set 1-2"], 6)
+  names: List<Text> = [
+    "Victor Lund", "11A", "Year 3", "Year 10", "Set 1-2", "Jo Back", "Sam Backhouse",
+    "Until Fri Club",
+  ]
+  read_tick(typed, names, 6, monday)
 }
 
 test "a name, or part of one, can be followed by a period or a range" {
@@ -30,9 +36,53 @@ test "a range is taken just when it runs forwards within the day, and has just i
   is_valid = 1 <= first <= last <= 6
   match reading("11A {first}-{last}") {
     :refused(_) => expect not is_valid
+    :span(_, _) => panic("no day was given")
     :tick(name, when) => {
       expect is_valid and name == "11A"
       for period in 1..=16 { expect when.includes(period) == (first <= period <= last) }
     }
   }
+}
+
+test "a name and any periods can be followed by a last day" {
+  expect reading(each("vic until Thu", " vic  UNTIL  4 mar "))
+    == :span("vic", :until(:all_day, monday, march(4)))
+  expect reading("11A 5-6 until 12 Mar") == :span("11A", :until(:between(5, 6), monday, march(12)))
+  expect reading("Year 3 until Mon") == :span("Year 3", :until(:all_day, monday, monday))
+}
+
+test "back is from the open day, unless another is given" {
+  expect reading("vic back") == :span("vic", :back(monday))
+  expect reading("Year 3 Back thu") == :span("Year 3", :back(march(4)))
+}
+
+test "with a day at the weekend, Friday is the last day out" {
+  day = each("Sat", "MAR 7")
+  expect reading("vic until {day}") == :span("vic", :until(:all_day, monday, march(5)))
+  expect reading("vic back {day}") == :span("vic", :back(march(8)))
+}
+
+test "a bad day or bad periods are refused, and so is back with periods" {
+  typed = each(
+    "vic until",
+    "vic until soon",
+    "vic back soon",
+    "vic back 31 Aug",
+    "vic 7 until Thu",
+    "vic until Thu 5",
+    "vic 5 back",
+  )
+  expect reading(typed) is :refused(_)
+}
+
+test "until and back can be part of a name" {
+  name = each("Jo Back", "Sam back", "back", "until Fri", "Until Fri Club")
+  expect reading(name) == :tick(name, :all_day)
+  expect reading("{name} 3") == :tick(name, :during(3))
+  expect reading("{name} until Thu") == :span(name, :until(:all_day, monday, march(4)))
+  expect reading("{name} back") == :span(name, :back(monday))
+}
+
+test "back with a day is read as that, though a name goes on in the same way" {
+  expect reading(each("Sam back Thu", "Sam back 4 Mar")) == :span("Sam", :back(march(4)))
 }

@@ -6,10 +6,19 @@ import ./changes { Change, cover_after, has_the_right_ticks, work_after }
 import ./day { Day, Session }
 import ./entries { Entry, change_on_entering }
 import ./school { Period, School }
-import ./school_days { school_days_through }
+import ./school_days {
+  first_school_day_from, is_school_day, previous_school_day, school_days_through,
+}
 import ./spells { is_in_spell, spell_from }
 
 pub type Span = until(When, first: Date, last: Date) | back(first: Date)
+
+// For both of these, a day at the weekend leaves the Friday before as the last day out.
+pub fn out_through(when: When, first: Date, day: Date) -> Span {
+  :until(when, first, if is_school_day(day) { day } else { previous_school_day(day) })
+}
+
+pub fn back_on(day: Date) -> Span { :back(first_school_day_from(day)) }
 
 // The days that a span would change, and the filed days that it would skip. The suggestion shows
 // this, and `enter_span` carries it out.
@@ -21,11 +30,13 @@ spec fn reaches(kept: Book, entry: Entry, span: Span, date: Date) -> Bool {
 
   if kept.day(date).is_filed { return false }
   match span {
-    :until(when, first, last) => first <= date <= last and date.weekday() <= 5 and any period: Period {
-      period <= kept.timetable.period_count
-        and when.includes(period)
-        and not entry.is_out(kept.day(date), period)
-    }
+    :until(when, first, last) => first <= date <= last
+      and date.weekday() <= 5
+      and any period: Period {
+        period <= kept.timetable.period_count
+          and when.includes(period)
+          and not entry.is_out(kept.day(date), period)
+      }
     :back(first) => is_in_spell(kept, entry, first, date)
   }
 }
@@ -60,13 +71,18 @@ pub fn reach_of(kept: Book, entry: Entry, span: Span) -> Reach {
 }
 
 fn would_change(timetable: School, sheet: Day, entry: Entry, span: Span) -> Bool {
-  is_marked = span is :until(when, _, _) and change_on_entering(timetable, sheet, entry, when) is none
+  is_marked =
+    span is :until(when, _, _) and change_on_entering(timetable, sheet, entry, when) is none
   not (sheet.is_filed or is_marked)
 }
 
 pub fn enter_span(edit kept: Book, entry: Entry, span: Span) -> ignorable Reach {
-  spec by_hand =
-    if span is :until(when, _, _) { entry.marking(when, true) } else { entry.marking(:all_day, false) }
+  spec by_hand = if span is :until(when, _, _) {
+    entry.marking(when, true)
+  } else {
+    entry.marking(:all_day, false)
+  }
+
   claim identical(kept.timetable, old kept.timetable) and has_the_same_settings(kept, old kept)
   claim every date: Date {
     if reaches(old kept, entry, span, date) {
