@@ -7,11 +7,14 @@ import extra/undo
 import widgets/toasts
 import ./rules/book { Answer, Book, cover_at_stake }
 import ./rules/changes { Change }
+import ./rules/entries { Entry }
 import ./rules/printouts { stood_down }
 import ./rules/sample { sample_book }
 import ./rules/school { School }
-import ./rules/school_days { first_school_day_from }
+import ./rules/school_days { day_title, first_school_day_from }
+import ./rules/span_words { span_news }
 import ./rules/tallies { Tallies, term_of }
+import ./rules/until_and_back { Span, enter_span }
 
 const storage_key = "cover-book"
 
@@ -106,7 +109,7 @@ pub fn apply(change: Change) -> ignorable Bool {
     edit_book(it => (it.day(open_date), it.apply(open_date, change))) else return false
 
   sentences = stood_down(@timetable, before, @sheet)
-  if not sentences.is_empty() { warn_stood_down(sentences.join(" ")) }
+  if not sentences.is_empty() { show_news(sentences.join(" ")) }
 
   reopened = @open_gaps.count(session => before.covers.has(session))
   if reopened > 0 {
@@ -116,9 +119,19 @@ pub fn apply(change: Change) -> ignorable Bool {
   was_allowed
 }
 
-// These people may already hold a slip, so there's time to note them. A toast with a button goes
-// when its action is stopped, which lets Undo withdraw it.
-action warn_stood_down(text: Text) {
+pub fn apply_span(entry: Entry, span: Span) {
+  (before, reach) = edit_book(it => (copy it, enter_span(edit it, entry, span))) else return
+  if span is :back(first) and reach.changed.is_empty() and reach.skipped.is_empty() {
+    return toasts.show("{entry.title(@timetable)} isn't out on {day_title(first)}.", kind: :warning)
+  }
+
+  sentences = span_news(before, @kept, reach)
+  if not sentences.is_empty() { show_news(sentences.join(" ")) }
+}
+
+// It names people who may already hold a slip, or other days, so there's time to note them. A toast
+// with a button goes when its action is stopped, which lets Undo withdraw it.
+action show_news(text: Text) {
   overlap if running
 
   _ = await toasts.show_with_button(text, "Noted", kind: :warning, duration: 20s)
@@ -191,5 +204,5 @@ pub fn redo_edit() {
 fn show_version(version: Book) {
   if version.timetable == @timetable and version.days_unlike(@kept) is [changed] { @date = changed }
   @saved.set(version)
-  warn_stood_down.stop()
+  show_news.stop()
 }

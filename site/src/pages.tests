@@ -101,3 +101,39 @@ pub fn open_slot(tab: BrowserTab, name: Str, slot: Str) {
 }
 
 pub fn saved_text(tab: BrowserTab) -> Text? { tab.stored(:local, "cover-book") }
+
+pub fn enter(tab: BrowserTab, text: Str) {
+  tab.type("Tick by name", text)
+  tab.press("enter")
+}
+
+pub fn suggestions_for(tab: BrowserTab, text: Str) -> List<Text> {
+  tab.type("Tick by name", text)
+  tab.texts(css(".register [role=option]"))
+}
+
+// The term's total, and then these people's tallies.
+pub fn tallies_of(tab: BrowserTab, names: [Str]) -> List<Int> {
+  select_tab(tab, "Term tallies")
+  listed = tab.texts(css("tr:has(.tally) td:first-child"))
+  counts = tab.texts(css(".tally")).map(text => text.to_int() else panic("a tally is a number"))
+  select_tab(tab, "Cover")
+  [counts.sum()] + names.map(name => counts[listed.find(name) else panic("they are listed")])
+}
+
+// The messages that are showing, oldest first, without their buttons.
+pub fn said(tab: BrowserTab) -> List<Text> {
+  tab.texts(css(".toast")).map(text => text.cut_last('.').0 + ".")
+}
+
+// How the open day stands, and then each of the next few. It goes back to the first.
+pub fn progress_over(tab: BrowserTab, day_count: Int) -> List<Text> {
+  var lines: List<Text> = [progress(tab)]
+  for _ in 1..day_count {
+    tab.click("Next day")
+    lines.push(progress(tab))
+  }
+
+  for _ in 1..day_count { tab.click("Previous day") }
+  lines
+}

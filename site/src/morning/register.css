@@ -46,6 +46,7 @@ label span::after {
 }
 
 .reminder, .until { flex-basis: 100%; margin: -0.125rem 0 0.125rem; }
+.preview { display: block; white-space: normal; }
 .until { color: var(--tone); font-size: 0.75rem; }
 .periods { display: flex; flex-wrap: wrap; gap: 2px; padding-block: 2px; }
 .periods button {

@@ -8,11 +8,15 @@ import ../rules/entries { Entry, change_on_entering, classes_in, people_in }
 import ../rules/name_search { named }
 import ../rules/school { Period }
 import ../rules/school_days { day_title, previous_school_day, weekday_name }
+import ../rules/span_words { preview }
 import ../rules/spells { out_until }
 import ../rules/ticking { read_tick }
+import ../rules/until_and_back { Span }
 import ./picking
 
-data Suggestion { entry: Entry, when: When }
+type Extent = open_day(When) | days(Span)
+
+data Suggestion { entry: Entry, extent: Extent }
 
 var last_typed: Entry? = none
 
@@ -51,13 +55,28 @@ pub view Register() {
   </section>
 }
 
-fn change_for(suggestion: Suggestion) -> Change? {
-  change_on_entering(office.timetable, office.sheet, suggestion.entry, suggestion.when)
+fn change_for(entry: Entry, when: When) -> Change? {
+  change_on_entering(office.timetable, office.sheet, entry, when)
 }
 
-// A pick only ever ticks, so that a name that's entered twice isn't marked present again.
+fn enter_span(entry: Entry, span: Span) {
+  office.apply_span(entry, span)
+  picking.select_first_open()
+}
+
+fn suggestions(name: Str, extent: Extent) -> List<Suggestion> {
+  if name.is_blank() { return [] }
+  named(name, @people + @classes, entry => name_of(entry))
+    .map(entry => Suggestion { entry, extent })
+}
+
+// Only "back" unticks, so that a name that's entered twice isn't marked present again.
 fn tick_by_name(suggestion: Suggestion) {
-  if change_for(suggestion) is some(change) { make_change(change) }
+  match suggestion.extent {
+    :open_day(when) => if change_for(suggestion.entry, when) is some(change) { make_change(change) }
+    :days(span) => enter_span(suggestion.entry, span)
+  }
+
   @last_typed = suggestion.entry
   Window.scroll_into_view("last-typed")
 }
@@ -67,11 +86,10 @@ view Search() {
   var was_entered = false
   live names = (@people + @classes).map(entry => name_of(entry))
   live reading = read_tick(@typed, @names, office.timetable.period_count, office.date)
-  live matches = if @reading is :tick(name, when) and not name.is_blank() {
-    named(name, @people + @classes, entry => name_of(entry))
-      .map(entry => Suggestion { entry, when })
-  } else {
-    []
+  live matches = match @reading {
+    :tick(name, when) => suggestions(name, :open_day(when))
+    :span(name, span) => suggestions(name, :days(span))
+    :refused(_) => []
   }
 
   live refusal: Text? = if @reading is :refused(reason) { reason } else { none }
@@ -95,19 +113,39 @@ view Search() {
     }
   >
     view row(suggestion) {
-      is_already_out = change_for(suggestion) is none
-      {name_of(suggestion.entry)}
-      match suggestion.when {
-        :all_day => if not is_already_out { ", all day" }
-        :during(period) => ", period {period}"
-        :between(first, last) => ", periods {first}-{last}"
-      }
-      if is_already_out { <small class="muted">" (already out)"</small> }
+      <SuggestionText entry={suggestion.entry} extent={suggestion.extent}/>
     }
   </combobox.Combobox>
 
   // Enter closes the list, and the reason has to outlast that.
   if @was_entered and @refusal is some(reason) { <p class="danger" role="alert">{reason}</p> }
+}
+
+view SuggestionText(entry: Entry, extent: Extent) {
+  match extent {
+    :open_day(when) => {
+      is_already_out = change_for(entry, when) is none
+      "{name_of(entry)}{periods_typed(when)}"
+      if is_already_out {
+        <small class="muted">" (already out)"</small>
+      } else if when is :all_day {
+        ", all day"
+      }
+    }
+    :days(span) => <span>
+      {name_of(entry)}
+      if span is :until(when, _, _) { {periods_typed(when)} }
+      " " <small class="preview">{preview(office.kept, entry, span)}</small>
+    </span>
+  }
+}
+
+fn periods_typed(when: When) -> Text {
+  match when {
+    :all_day => ""
+    :during(period) => ", period {period}"
+    :between(first, last) => ", periods {first}-{last}"
+  }
 }
 
 view Checklist(title: Str, entries: [Entry], ...ul) {

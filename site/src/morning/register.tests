@@ -1,7 +1,8 @@
 import json
 import test_tabs { BrowserTab, css, role, wait }
 import ../pages {
-  classes_away, open_filled_sample, open_without, progress, select_tab, staff_absent, tick,
+  classes_away, enter, open_filled_sample, open_without, progress, staff_absent, suggestions_for,
+  tallies_of, tick,
 }
 import ../rules/book { Book }
 import ../rules/day { Day }
@@ -9,25 +10,6 @@ import ../rules/school { Lesson, Person, School, Slot }
 import ../rules/small_school { monday, small_school }
 
 with test_tabs
-
-fn enter(tab: BrowserTab, text: Str) {
-  tab.type("Tick by name", text)
-  tab.press("enter")
-}
-
-fn suggestions_for(tab: BrowserTab, text: Str) -> List<Text> {
-  tab.type("Tick by name", text)
-  tab.texts(css(".register [role=option]"))
-}
-
-// The term's total, and then these people's tallies.
-fn tallies_of(tab: BrowserTab, names: [Str]) -> List<Int> {
-  select_tab(tab, "Term tallies")
-  listed = tab.texts(css("tr:has(.tally) td:first-child"))
-  counts = tab.texts(css(".tally")).map(text => text.to_int() else panic("a tally is a number"))
-  select_tab(tab, "Cover")
-  [counts.sum()] + names.map(name => counts[listed.find(name) else panic("they are listed")])
-}
 
 test "ticking teachers lists their lessons, and unticking takes them away" {
   tab = open_without([])

@@ -45,7 +45,7 @@ fn when_out(timetable: School, sheet: Day, entry: Entry, last_day: Date?) -> Tex
   if details.is_empty() { name } else { "{name} ({details.join(", ")})" }
 }
 
-fn period_list(periods: [Period]) -> Text {
+pub fn period_list(periods: [Period]) -> Text {
   numbers = periods.map(period => "{period}").join(", ")
   if periods.size == 1 { "period {numbers}" } else { "periods {numbers}" }
 }
@@ -122,12 +122,21 @@ pub proof fn the_notice_agrees_with_the_slips(kept: Book, date: Date) {
   }
 }
 
-// A sentence for each person whose slip has lessons that no longer need any cover.
-pub fn stood_down(timetable: School, before: Day, after: Day) -> List<Text> {
+// Each person whose slip has lessons that no longer need any cover, with the periods of those.
+pub fn needless_periods(
+  timetable: School,
+  before: Day,
+  after: Day,
+) -> List<(StaffId, List<Period>)> {
   slips_for(timetable, before).filter_map(slip => {
     needless = slip.sessions.filter(session => not after.needs_cover(timetable, session))
     if needless.is_empty() { return none }
-    periods = period_list(needless.map(session => session.period))
-    "{timetable.name_of(slip.id)} is no longer needed in {periods}."
+    (slip.id, needless.map(session => session.period))
   })
+}
+
+pub fn stood_down(timetable: School, before: Day, after: Day) -> List<Text> {
+  needless_periods(timetable, before, after).map(
+    ((id, periods)) => "{timetable.name_of(id)} is no longer needed in {period_list(periods)}."
+  )
 }

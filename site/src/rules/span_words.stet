@@ -1,0 +1,85 @@
+// What the secretary is told about a change to several days, before it's made and after.
+import time { Date }
+import ./book { Book }
+import ./entries { Entry }
+import ./printouts { needless_periods, period_list }
+import ./school { StaffId }
+import ./school_days { day_title, next_school_day, school_days_through }
+import ./until_and_back { Reach, Span, reach_of }
+
+const longest_run_in_full = 3
+
+// Names days that are in order. A long run of them is named by its ends.
+pub fn day_list(dates: [Date]) -> Text {
+  var runs = List<List<Date>>()
+  for at, date in dates {
+    if at == 0 or next_school_day(dates[at - 1]) != date { runs.push([]) }
+    runs[runs.size - 1].push(date)
+  }
+
+  parts = runs.flat_map(run => if run.size > longest_run_in_full {
+    ["{day_title(run[0])} to {day_title(run[run.size - 1])}"]
+  } else {
+    run.map(date => day_title(date))
+  })
+
+  if parts.size < 2 { return parts.join("") }
+  "{parts[..parts.size - 1].join(", ")} and {parts[parts.size - 1]}"
+}
+
+// What a span would do, to follow the name in its suggestion.
+pub fn preview(kept: Book, entry: Entry, span: Span) -> Text {
+  Reach { changed, skipped } = reach_of(kept, entry, span)
+  match span {
+    :until(_, first, last) => {
+      length = school_days_through(first, last).size.with_noun("school day", "school days")
+      "until {day_title(last)}, {length}{if changed.is_empty() { " (already out)" } else { "" }}"
+    }
+    :back(first) if changed.is_empty() and skipped.is_empty() => "isn't out on {day_title(first)}"
+    :back(_) if changed.is_empty() => "back, but {day_list(skipped)} can't be edited"
+    :back(_) => "back, which clears {day_list(changed)}"
+  }
+}
+
+// The sentences that follow an Until or a Back.
+pub fn span_news(before: Book, after: Book, reach: Reach) -> List<Text> {
+  stood_down_on(before, after, reach.changed)
+    + reopened_on(before, after, reach.changed)
+    + skipped_news(reach.skipped)
+}
+
+pub fn skipped_news(filed: [Date]) -> List<Text> {
+  match filed.size {
+    0 => []
+    1 => ["{day_list(filed)} is filed, and was skipped."]
+    else => ["{day_list(filed)} are filed, and were skipped."]
+  }
+}
+
+fn stood_down_on(before: Book, after: Book, dates: [Date]) -> List<Text> {
+  var occasions = Map<StaffId, List<Text>>()
+  for date in dates {
+    for (id, periods) in needless_periods(after.timetable, before.day(date), after.day(date)) {
+      occasions.get_or_insert(id, []).push("on {day_title(date)} in {period_list(periods)}")
+    }
+  }
+
+  occasions.map(
+    (id, listed) => "{after.timetable.name_of(id)} is no longer needed {listed.join(", or ")}."
+  )
+}
+
+fn reopened_on(before: Book, after: Book, dates: [Date]) -> List<Text> {
+  var count = 0, days = List<Date>()
+  for date in dates {
+    (was, now) = (before.day(date), after.day(date))
+    reopened = was.covers.count(
+      (session, _) => not now.covers.has(session) and now.needs_cover(after.timetable, session)
+    )
+    count += reopened
+    if reopened > 0 { days.push(date) }
+  }
+
+  if count == 0 { return [] }
+  ["{count.with_noun("lesson needs", "lessons need")} cover again, on {day_list(days)}."]
+}
