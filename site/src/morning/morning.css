@@ -23,5 +23,5 @@ kbd { background: var(--card); color: var(--foreground); }
     padding-bottom: 0.625rem;
   }
   .hints { display: flex; }
-  .desk { grid-template: minmax(0, 1fr) / 20rem minmax(0, 1fr) minmax(25rem, 0.9fr); }
+  .desk { grid-template: minmax(0, 1fr) / 21.5rem minmax(0, 1fr) minmax(25rem, 0.9fr); }
 }

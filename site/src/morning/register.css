@@ -6,12 +6,14 @@ h3 { padding-top: 0.5rem; border-top: 1px solid var(--border); }
 /* The box hangs in a column of its own, so that a near miss can't land on a period. */
 li {
   --box-column: 1.5rem;
+  --days-column: 1.5rem;
+  position: relative;
   display: flex;
   flex-wrap: wrap;
   align-content: start;
   align-items: start;
   margin: 0 0 2px;
-  padding-inline: calc(0.375rem + var(--box-column)) 0.375rem;
+  padding-inline: calc(0.375rem + var(--box-column)) calc(0.375rem + var(--days-column));
   border-radius: 0.375rem;
 }
 li:hover { background: var(--muted); }
@@ -67,5 +69,5 @@ label span::after {
 
 @media (max-width: 68rem) {
   .people, .classes { flex: none; max-height: 14rem; }
-  ul { display: grid; grid-template-columns: repeat(auto-fill, minmax(17rem, 1fr)); gap: 0 1rem; }
+  ul { display: grid; grid-template-columns: repeat(auto-fill, minmax(min(18.5rem, 100%), 1fr)); gap: 0 1rem; }
 }

@@ -6,12 +6,14 @@ import ../rules/away { When }
 import ../rules/changes { Change }
 import ../rules/entries { Entry, change_on_entering, classes_in, people_in }
 import ../rules/name_search { named }
+import ../rules/printouts { period_list }
 import ../rules/school { Period }
 import ../rules/school_days { day_title, previous_school_day, weekday_name }
 import ../rules/span_words { preview }
 import ../rules/spells { out_until }
 import ../rules/ticking { read_tick }
 import ../rules/until_and_back { Span }
+import ./other_days { OtherDays }
 import ./picking
 
 type Extent = open_day(When) | days(Span)
@@ -97,7 +99,7 @@ view Search() {
   <combobox.Combobox
     id="register-search"
     aria-label="Tick by name"
-    placeholder="Name or class, and any periods: 11A 5-6"
+    placeholder="Name or class: 11A 5-6, Ann until Thu"
     mode={:auto_highlight}
     text={@typed}
     options={@matches}
@@ -135,7 +137,7 @@ view SuggestionText(entry: Entry, extent: Extent) {
     :days(span) => <span>
       {name_of(entry)}
       if span is :until(when, _, _) { {periods_typed(when)} }
-      " " <small class="preview">{preview(office.kept, entry, span)}</small>
+      " " <small class="preview muted">{preview(office.kept, entry, span)}</small>
     </span>
   }
 }
@@ -145,6 +147,7 @@ fn periods_typed(when: When) -> Text {
     :all_day => ""
     :during(period) => ", period {period}"
     :between(first, last) => ", periods {first}-{last}"
+    :among(listed) => ", {period_list(listed)}"
   }
 }
 
@@ -184,6 +187,9 @@ view EntryRow(entry: Entry) {
       }
     </div>
     if @last_day is some(last) { <p class="until">"Until {day_title(last)}"</p> }
+    if not @out.is_empty() {
+      <OtherDays key={office.date} entry={entry} on.choose={enter_span(entry, value)}/>
+    }
     if @out.is_empty() and was_absent_last(entry) {
       <p class="reminder">
         <small class="badge warning">"Out on {weekday_name(@day_before.date.weekday())}"</small>

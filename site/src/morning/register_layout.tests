@@ -5,7 +5,7 @@ import ../pages { open_book, open_filled_sample, progress, select_tab, staff_abs
 import ../rules/book { Book }
 import ../rules/school { Lesson, Period, Person, School, Slot }
 import ../rules/school_days { previous_school_day }
-import ../rules/small_school { monday }
+import ../rules/small_school { monday, tuesday }
 
 with test_tabs
 
@@ -94,10 +94,20 @@ fn expect_whole_rows(tab: BrowserTab, period_count: Int, width: Int) {
   (setting, per_row) = ("{period_count} periods, {width} wide", 2 + period_count)
   for list in ["ul.people", "ul.classes"] {
     rows = tab.bounding_boxes(css("{list} li"))
-    parts = tab.bounding_boxes(css("{list} :is(input, label span, button)"))
+    parts = tab.bounding_boxes(css("{list} :is(input, label span, .periods button)"))
     expect parts.size == rows.size * per_row and are_apart(rows)
+
+    // Only a ticked row has these.
+    extras = if tab.count(css("{list} .out")) == 0 {
+      []
+    } else {
+      tab.bounding_boxes(css("{list} :is(.other-days, .until)"))
+    }
+
+    expect extras.all(extra => rows.any(row => encloses(row, extra)))
     for index, row in rows {
       own = parts[index * per_row..(index + 1) * per_row]
+        + extras.filter(extra => extra.overlaps(row))
       is_whole = are_apart(own) and own.all(part => encloses(row, part)) and own[0].width >= 16.0
       if not is_whole {
         panic("row {index} of {list} is covered or cut off at {setting}")
@@ -135,7 +145,7 @@ fn awkward_names() -> List<Text> {
 }
 
 // Each name goes to a teacher and, with a number, to a class. The teachers were out the day before,
-// so those who are in have a reminder too.
+// so those who are in have a reminder too. Those who are ticked have a last day.
 fn awkward_book(period_count: Period, is_ticked: Bool) -> Book {
   var timetable = School { name: "Awkward", period_count }
   for name in awkward_names() {
@@ -148,8 +158,10 @@ fn awkward_book(period_count: Period, is_ticked: Bool) -> Book {
   for id, person in timetable.staff {
     kept.apply(previous_school_day(monday), :mark_absent(id, :all_day))
     if is_ticked {
-      kept.apply(monday, :mark_absent(id, :all_day))
-      kept.apply(monday, :send_away("7{person.name}", :all_day))
+      for date in [monday, tuesday] {
+        kept.apply(date, :mark_absent(id, :all_day))
+        kept.apply(date, :send_away("7{person.name}", :all_day))
+      }
     }
   }
 
@@ -199,4 +211,19 @@ test "a tick leaves the periods beside a name, or below it, as they were" {
   })
 
   expect edges[0] == edges[1]
+}
+
+test "the form for Until and Back opens within its row, and covers no name" {
+  set_time_limit(2m)
+  tab = open_book(awkward_book(each(1, 6, 16), true))
+  name = awkward_names()[0]
+  tab.click("Until or back for {name}")
+  tab.type("Day", "2027-03-24")
+  for width in [390, 600, 1089, 1920] {
+    tab.resize(width, 900)
+    (row, form) = (tab.bounding_box(css("li:has(.span-form)")), tab.bounding_box(css(".span-form")))
+    controls = tab.bounding_boxes(css(".span-form > *"))
+    expect encloses(row, form) and are_apart(controls) and controls.all(it => encloses(form, it))
+    expect not tab.bounding_boxes(css("ul.people label")).any(label => label.overlaps(form))
+  }
 }

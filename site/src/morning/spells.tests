@@ -161,3 +161,62 @@ test "the message names the days on which cover is taken off, until that's undon
   enter(tab, "Sue 3 until Fri")
   expect said(tab) == ["3 lessons need cover again, on Monday 1 March and Tuesday 2 March."]
 }
+
+fn by_mouse(tab: BrowserTab, name: Str, day: Str, button: Str) {
+  tab.click("Until or back for {name}")
+  tab.type("Day", day)
+  tab.click(button)
+}
+
+test "choosing a day on a ticked row does the same as typing it" {
+  set_time_limit(2m)
+  tab = open_filled_sample()
+  for (typed, name, day, button) in [
+    ("Callum Fraser until Thu", "Callum Fraser", "2027-03-04", "Until"),
+    ("Callum back Wed", "Callum Fraser", "2027-03-03", "Back"),
+    ("8B until 14 Mar", "8B", "2027-03-14", "Until"),
+    ("8B back Sat", "8B", "2027-03-06", "Back"),
+    ("8B back", "8B", "2027-03-01", "Back"),
+  ] {
+    before = saved_text(tab)
+    enter(tab, typed)
+    by_typing = saved_text(tab)
+    tab.press("ctrl+z")
+    if tab.is_enabled("Today") { tab.click("Today") }
+    by_mouse(tab, name, day, button)
+    expect saved_text(tab) == by_typing and by_typing != before
+    expect tab.count(css(".span-form")) == 0
+  }
+}
+
+test "until by mouse repeats the row's periods, even with a gap between them" {
+  tab = open_without([])
+  expect tab.count(css(".other-days")) == 0
+  for period in [1, 3] { tab.click("Ben is out in period {period}") }
+  by_mouse(tab, "Ben", "2027-03-03", "Until")
+  expect staff_absent(tab) == "Ben (periods 1, 3, until Wednesday 3 March)"
+}
+
+test "a row says what its day would do, or why it's refused" {
+  tab = open_without(["Ann"])
+  tab.click("Until or back for Ann")
+  expect tab.texts(css(".span-form small"))
+    == ["until Monday 1 March, 1 school day (already out)", "back, which clears Monday 1 March"]
+  for (day, reason) in [
+    ("2027-02-26", "Friday 26 February 2027 is before the open day."),
+    ("2027-08-31", "Tuesday 31 August 2027 is over 26 weeks after the open day."),
+  ] {
+    tab.type("Day", day)
+    expect tab.is_visible(reason) and tab.count(css(".span-form button")) == 0
+  }
+}
+
+test "typing in a row's date assigns nobody, and the form closes on Esc or another day" {
+  tab = open_without([])
+  enter(tab, "Ann until Tue")
+  tab.click("Until or back for Ann")
+  for key in ["1", "2", "f"] { tab.press(key) }
+  expect tab.is_focused("Day") and progress(tab) == "0 of 2 lessons covered, 2 to go."
+  if each(true, false) { tab.press("escape") } else { tab.click("Next day") }
+  expect tab.count(css(".span-form")) == 0 and tab.count(css(".other-days")) == 1
+}

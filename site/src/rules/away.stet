@@ -1,18 +1,26 @@
 // Who is out of school on one day, and for which periods. It serves for both staff and classes.
 import ./school { Period, max_periods }
 
-pub type When = all_day | during(Period) | between(first: Period, last: Period)
+pub type When =
+  | all_day
+  | during(Period)
+  | between(first: Period, last: Period)
+  | among(List<Period>)
 
 pub fn When.includes(self, period: Period) -> Bool {
   // Other claims rely on this, so it's pinned down here. A range takes in both of its ends.
   claim if self is :all_day { result }
   claim if self is :during(only) { result == (period == only) }
   claim if self is :between(first, last) { result == not (period < first or period > last) }
+  claim if self is :among(listed) {
+    result == any one in listed { one == period }
+  }
 
   match self {
     :all_day => true
     :during(only) => only == period
     :between(first, last) => first <= period <= last
+    :among(listed) => listed.has(period)
   }
 }
 

@@ -24,6 +24,7 @@ fn periods_of(when: When) -> List<Int> {
     :all_day => (1, 16)
     :during(only) => (Int(only), Int(only))
     :between(from, to) => (Int(from), Int(to))
+    :among(listed) => return listed.map(period => Int(period))
   }
 
   List.filled_by(last - first + 1, index => first + index)

@@ -29,7 +29,12 @@ const spell_days = school_days_through(days[0], Date { year: 2027, month: 1, day
 
 fn any_when(edit rng: Rng, model: Model) -> When {
   (one, other) = (any_period(edit rng, model.timetable), any_period(edit rng, model.timetable))
-  one_of(edit rng, [When.all_day, :during(one), :between(min(one, other), max(one, other))])
+  one_of(edit rng, [
+    When.all_day,
+    :during(one),
+    :between(min(one, other), max(one, other)),
+    :among([one, other]),
+  ])
 }
 
 // Most changes are aimed where they'll do something, and the rest anywhere.
