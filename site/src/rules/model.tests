@@ -7,6 +7,7 @@ import ./changes { Change }
 import ./day { Session }
 import ./entries { Entry }
 import ./fill { fill_open_lessons }
+import ./keep_on { keep_on }
 import ./ledger { covered_in, shares_in }
 import ./offers { offers_for }
 import ./plain_model { Model }
@@ -42,6 +43,13 @@ pub fn Both.enter_span(edit self, entry: Entry, span: Span) {
   }
 
   expect enter_span(edit @kept, entry, span).changed == changed
+}
+
+pub fn Both.keep_on(edit self, first: Date, lesson: Session) {
+  done = keep_on(edit @kept, first, lesson) else panic("the lesson is covered")
+  given = done.days.flat_map(day => List.filled(day.given, day.date))
+  left = done.days.flat_map(day => List.filled(day.left, day.date))
+  expect (given, left) == @model.keep_on(first, lesson)
 }
 
 pub fn Both.expect_agreement(self, date: Date) {

@@ -285,6 +285,21 @@ pub fn Model.come_back(edit self, entry: Entry, first: Date) -> List<Date> {
   changed
 }
 
+// Returns the day of each lesson that was given, and of each that was left.
+pub fn Model.keep_on(edit self, first: Date, lesson: Session) -> (List<Date>, List<Date>) {
+  (teacher, cover) = (@teachers(first, lesson)[0], @covers[(first, lesson)])
+  var given = List<Date>(), left = List<Date>()
+  for date in @spell(:person(teacher), first) {
+    for session in @gaps(date) {
+      is_theirs = @teachers(date, session).has(teacher)
+      if @filed.has(date) or @covers.has((date, session)) or not is_theirs { continue }
+      if @apply(date, :assign(session, cover)) { given.push(date) } else { left.push(date) }
+    }
+  }
+
+  (given, left)
+}
+
 // Each teacher whose lesson is the same, but perhaps for its room, takes its work along. Returns
 // the number of lessons whose work is lost.
 fn Model.move_work(edit self, before: Model, date: Date) -> Int {

@@ -95,8 +95,13 @@ fn any_entry(edit rng: Rng, model: Model, date: Date) -> Entry {
 fn take_any_step_over_days(edit rng: Rng, edit both: Both, open_day: Date) {
   entry = any_entry(edit rng, both.model, open_day)
   later = one_of(edit rng, spell_days.filter(date => date >= open_day))
-  match rng.below(3) {
+  match rng.below(5) {
     0 => both.enter_span(entry, :back(one_of(edit rng, [open_day, later])))
+    1 | 2 => if not both.model.filed.has(open_day) {
+      if rng.choice(both.model.covers_on(open_day)) is some((lesson, _)) {
+        both.keep_on(open_day, lesson)
+      }
+    }
     else => both.enter_span(entry, :until(any_when(edit rng, both.model), open_day, later))
   }
 }
@@ -140,7 +145,7 @@ test "a week at any school agrees with the model, and is read back each night" (
     for _ in 0..steps_a_day {
       open_day = if rng.chance(0.6) { today } else { one_of(edit rng, days) }
       take_any_step(edit rng, edit both, today, open_day)
-      if rng.chance(0.25) { take_any_step_over_days(edit rng, edit both, open_day) }
+      if rng.chance(0.4) { take_any_step_over_days(edit rng, edit both, open_day) }
       both.expect_agreement(open_day)
     }
 
