@@ -16,6 +16,7 @@ type Action =
   | assign(index: Int)
   | say_not_free(StaffId)
   | reopen
+  | keep_on
   | fill
   | go_to(Screen)
   | previous_day
@@ -42,6 +43,7 @@ fn morning_commands() -> List<Command<Action>> {
     command(:find_cover, "c", "Choose cover by name"),
     command(:leave_field, "escape", "Back to the lessons"),
     command(:reopen, "r", "Reopen this lesson"),
+    command(:keep_on, "k", "Keep on this lesson's cover"),
     command(:fill, "f", "Fill the open lessons"),
   ]
   for index, offer in picking.offered {
@@ -106,6 +108,7 @@ fn perform(chosen: Action) {
     }
     :say_not_free(id) => picking.say_not_free(id)
     :reopen => picking.reopen()
+    :keep_on => picking.keep_on()
     :fill => picking.fill_the_rest()
     :go_to(screen) => screens.show(screen)
     :previous_day => office.open_day(previous_school_day(office.date))

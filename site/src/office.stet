@@ -7,12 +7,14 @@ import extra/undo
 import widgets/toasts
 import ./rules/book { Answer, Book, cover_at_stake }
 import ./rules/changes { Change }
+import ./rules/day { Session }
 import ./rules/entries { Entry }
+import ./rules/keep_on { keep_on }
 import ./rules/printouts { stood_down }
 import ./rules/sample { sample_book }
 import ./rules/school { School }
 import ./rules/school_days { day_title, first_school_day_from }
-import ./rules/span_words { span_news }
+import ./rules/span_words { keep_on_news, span_news }
 import ./rules/tallies { Tallies, term_of }
 import ./rules/until_and_back { Span, enter_span }
 
@@ -127,6 +129,13 @@ pub fn apply_span(entry: Entry, span: Span) {
 
   sentences = span_news(before, @kept, reach)
   if not sentences.is_empty() { show_news(sentences.join(" ")) }
+}
+
+pub fn keep_cover_on(session: Session) {
+  open_date = @date
+  outcome = edit_book(it => keep_on(edit it, open_date, session)) else return
+  done = outcome else return toasts.show("This lesson has nobody to keep on.", kind: :warning)
+  show_news(keep_on_news(@timetable, done).join(" "))
 }
 
 // It names people who may already hold a slip, or other days, so there's time to note them. A toast

@@ -123,7 +123,7 @@ pub fn tallies_of(tab: BrowserTab, names: [Str]) -> List<Int> {
 
 // The messages that are showing, oldest first, without their buttons.
 pub fn said(tab: BrowserTab) -> List<Text> {
-  tab.texts(css(".toast")).map(text => text.cut_last('.').0 + ".")
+  tab.texts(css(".toast")).map(text => text.cut_last('.').0 + ".").reversed()
 }
 
 // How the open day stands, and then each of the next few. It goes back to the first.
@@ -136,4 +136,21 @@ pub fn progress_over(tab: BrowserTab, day_count: Int) -> List<Text> {
 
   for _ in 1..day_count { tab.click("Previous day") }
   lines
+}
+
+// Each ticked name, followed by any last day.
+pub fn ticked(tab: BrowserTab) -> List<Text> { tab.texts(css(".out label, .until")) }
+
+// Selects a lesson, and leaves the search that a click goes on to.
+pub fn choose_lesson(tab: BrowserTab, title: Str) {
+  tab.click(css(".lesson b", text: title))
+  tab.press("escape")
+}
+
+// Callum is out until Thursday, and Victor has been kept on for him.
+pub fn keep_victor_on(tab: BrowserTab) {
+  enter(tab, "Callum Fraser until Thu")
+  choose_lesson(tab, "11B Science")
+  test_tabs.wait(1m)
+  tab.press("k")
 }

@@ -53,16 +53,17 @@ test "however the records are damaged, the page offers just two ways on, and sav
   expect not tab.has_text(css("body"), "Alder Vale")
 }
 
-type Edit = tick | assign | fill | undo | timetable | typing | term
+type Edit = tick | until | assign | fill | undo | timetable | typing | term
 
 test "no edit saves over damage that this tab hasn't yet heard of" {
   set_time_limit(2m)
   tab = pages.open_without(["Ann"])
-  chosen = each(Edit.tick, :assign, :fill, :undo, :timetable, :typing, :term)
+  chosen = each(Edit.tick, :until, :assign, :fill, :undo, :timetable, :typing, :term)
   damaged = cut_short(tab)
   tab.store(:local, "cover-book", damaged, is_heard: false)
   match chosen {
     :tick => pages.tick(tab, "Ben")
+    :until => pages.enter(tab, "Ben until Fri")
     :assign => tab.press("1")
     :fill => tab.press("f")
     :undo => tab.click("Undo")

@@ -10,7 +10,8 @@ import ./register { Register }
 
 const hints = [
   ("A", "tick by name"), ("↑ ↓", "choose a lesson"), ("1–9", "assign"), ("C", "assign by name"),
-  ("R", "reopen"), ("F", "fill the rest"), ("Esc", "leave a field"), ("?", "all keys"),
+  ("R", "reopen"), ("K", "keep on"), ("F", "fill the rest"), ("Esc", "leave a field"),
+  ("?", "all keys"),
 ]
 
 pub view Morning() {

@@ -1,5 +1,6 @@
 .picker { overflow-y: auto; }
 header { display: flex; align-items: start; justify-content: space-between; gap: 1rem; }
+.actions { display: grid; flex: none; gap: 0.25rem; }
 input { flex: none; width: 100%; }
 
 .offer-grid {

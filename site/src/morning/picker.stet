@@ -56,7 +56,10 @@ view LessonHeading(session: Session) {
       <p class="muted">"For {@line.absent}"</p>
     </div>
     if @line.cover is not none {
-      <button class="small" on.click={picking.reopen()}>"Reopen"</button>
+      <div class="actions">
+        <button class="small" on.click={picking.reopen()}>"Reopen"</button>
+        <button class="small" on.click={picking.keep_on()}>"Keep on"</button>
+      </div>
     }
   </header>
 }

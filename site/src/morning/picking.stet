@@ -80,6 +80,12 @@ pub fn reopen() {
   @chosen = session
 }
 
+pub fn keep_on() {
+  session = copy (@selected else return)
+  office.keep_cover_on(session)
+  @chosen = session
+}
+
 // An Undo that changes the cover of just one listed lesson selects it, so that it can be put right.
 pub fn undo() {
   undone = office.undo_edit() else return

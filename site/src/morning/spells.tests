@@ -2,13 +2,10 @@
 import test_tabs { BrowserTab, css, wait }
 import ../pages {
   classes_away, enter, open_filled_sample, open_slot, open_without, progress, progress_over, said,
-  saved_text, select_tab, staff_absent, suggestions_for, tick,
+  saved_text, select_tab, staff_absent, suggestions_for, tick, ticked,
 }
 
 with test_tabs
-
-// Each ticked name, followed by any last day.
-fn ticked(tab: BrowserTab) -> List<Text> { tab.texts(css(".out label, .until")) }
 
 test "days that are ticked one by one make a spell, on the row and on the notice" {
   tab = open_without(["Ann", "Ben"])

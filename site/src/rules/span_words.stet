@@ -2,8 +2,9 @@
 import time { Date }
 import ./book { Book }
 import ./entries { Entry }
+import ./keep_on { KeptOn }
 import ./printouts { needless_periods, period_list }
-import ./school { StaffId }
+import ./school { School, StaffId }
 import ./school_days { day_title, next_school_day, school_days_through }
 import ./until_and_back { Reach, Span, reach_of }
 
@@ -48,7 +49,24 @@ pub fn span_news(before: Book, after: Book, reach: Reach) -> List<Text> {
     + skipped_news(reach.skipped)
 }
 
-pub fn skipped_news(filed: [Date]) -> List<Text> {
+pub fn keep_on_news(timetable: School, done: KeptOn) -> List<Text> {
+  (given, left) = (done.days.sum(day => day.given), done.days.sum(day => day.left))
+  given_on = day_list(done.days.filter(day => day.given > 0).map(day => day.date))
+  left_on = day_list(done.days.filter(day => day.left > 0).map(day => day.date))
+
+  (cover, teacher) = (timetable.name_of(done.cover), timetable.name_of(done.teacher))
+  opening = "{cover} was given {given.with_noun("lesson", "lessons")} for {teacher}"
+  [
+    if given == 0 { "{opening}." } else { "{opening}, on {given_on}." },
+    if left == 0 {
+      "None are left open."
+    } else {
+      "{left.with_noun("is", "are")} left open, on {left_on}."
+    },
+  ] + skipped_news(done.skipped)
+}
+
+fn skipped_news(filed: [Date]) -> List<Text> {
   match filed.size {
     0 => []
     1 => ["{day_list(filed)} is filed, and was skipped."]
