@@ -52,10 +52,14 @@
 }
 main > :global([role="tabpanel"]) { margin: 0; padding: 0; outline: none; }
 
+@media (max-width: 75rem) {
+  .bar { column-gap: 1rem; }
+  .bar :global([role="tablist"]) { gap: 0; }
+  .bar :global([role="tab"]) { padding-inline: 0.5rem; font-size: 0.8125rem; }
+}
 @media (max-width: 56rem) {
   .bar { padding: 0.25rem 0.625rem 0.5rem; }
-  .bar :global([role="tablist"]) { order: 1; width: 100%; gap: 0; }
-  .bar :global([role="tab"]) { padding-inline: 0.5rem; font-size: 0.8125rem; }
+  .bar :global([role="tablist"]) { order: 1; flex-wrap: wrap; width: 100%; }
 }
 
 .storage-warning { margin: 1rem 1.25rem 0; }

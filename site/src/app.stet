@@ -4,6 +4,7 @@ import widgets/dialog
 import widgets/tabs
 import widgets/toasts
 import widgets/tooltips
+import ./ahead/days_ahead { DaysAhead }
 import ./commands
 import ./filed_day { FiledDay }
 import ./morning/morning { Morning }
@@ -63,6 +64,7 @@ view CurrentScreen() {
     :morning | :papers if office.sheet.is_filed => <FiledDay/>
     :morning => <Morning/>
     :papers => <Papers/>
+    :ahead => <DaysAhead/>
     :tallies => <TermTallies/>
     :timetable => <Staffing/>
     :school => <Setup/>

@@ -52,7 +52,7 @@ test "every screen fits a phone, and so does the notice's last column" {
   tab = open_tab("/")
   tab.resize(390, 800)
   tab.press("f")
-  for screen in ["Cover", "Term tallies", "Timetable", "School", "Notice & slips"] {
+  for screen in ["Cover", "Days ahead", "Term tallies", "Timetable", "School", "Notice & slips"] {
     pages.select_tab(tab, screen)
     expect not tab.overflows_horizontally(css("html"))
   }
@@ -76,7 +76,13 @@ test "the background reaches the foot of the window on every screen" {
 test "random use of any screen leaves a book that can be read" {
   set_time_limit(5m)
   tab = open_without(["Ann", "8A"])
-  pages.select_tab(tab, each("Cover", "Notice & slips", "Term tallies", "Timetable", "School"))
+  pages.select_tab(tab, each(Screen.all).title)
   tab.run_random_steps(60)
   expect json.try_decode<Book>(tab.stored(:local, "cover-book") else "") is not none
+}
+
+test "every screen's tab shows whole on a phone" {
+  tab = open_tab("/")
+  tab.resize(390, 800)
+  expect tab.bounding_boxes(css("#screens [role=tab]")).all(it => it.x + it.width <= 390.0)
 }

@@ -2,6 +2,7 @@
 import text_search
 import widgets/dialog
 import widgets/shortcuts { Command, Keys }
+import ./ahead/days_ahead
 import ./morning/picking
 import ./office
 import ./rules/school { StaffId }
@@ -18,6 +19,7 @@ type Action =
   | reopen
   | keep_on
   | fill
+  | move_day(step: Int)
   | go_to(Screen)
   | previous_day
   | next_day
@@ -76,6 +78,10 @@ fn palette_commands() -> List<Command<Action>> {
 
 // The day only changes where it can be seen.
 fn day_commands() -> List<Command<Action>> {
+  if screens.showing == :ahead {
+    return [command(:move_day(1), "down", "Next day"), command(:move_day(-1), "up", "Previous day")]
+  }
+
   if screens.showing is not (:morning | :papers) { return [] }
   [
     command(:previous_day, "[", "Go to the day before"),
@@ -110,6 +116,7 @@ fn perform(chosen: Action) {
     :reopen => picking.reopen()
     :keep_on => picking.keep_on()
     :fill => picking.fill_the_rest()
+    :move_day(step) => days_ahead.move_by(step)
     :go_to(screen) => screens.show(screen)
     :previous_day => office.open_day(previous_school_day(office.date))
     :next_day => office.open_day(next_school_day(office.date))
@@ -122,7 +129,7 @@ fn perform(chosen: Action) {
 // A key that's held down only repeats a move, so that it can't assign the whole day.
 pub fn press(key: KeyEvent) {
   chosen = @listener.press(key, @available) else return
-  if not key.repeat or chosen is :move_lesson(_) { perform(chosen) }
+  if not key.repeat or chosen is (:move_lesson(_) | :move_day(_)) { perform(chosen) }
 }
 
 // A search field keeps Ctrl+Z for its own text, but once it's empty that means the sheet's Undo.

@@ -2,6 +2,7 @@
 pub table Screen | title: Str       | keys: Str {
   morning        | "Cover"          | "g c"
   papers         | "Notice & slips" | "g n"
+  ahead          | "Days ahead"     | "g d"
   tallies        | "Term tallies"   | "g t"
   timetable      | "Timetable"      | "g w"
   school         | "School"         | "g s"

@@ -34,7 +34,7 @@ fn list_of_those_out(kept: Book, date: Date, entries: [Entry]) -> Text {
 
 // The name, followed by the periods if they aren't the whole day, and by any last day. It's none if
 // they aren't out.
-fn when_out(timetable: School, sheet: Day, entry: Entry, last_day: Date?) -> Text? {
+pub fn when_out(timetable: School, sheet: Day, entry: Entry, last_day: Date?) -> Text? {
   out = entry.periods_out(timetable, sheet)
   if out.is_empty() { return none }
 
