@@ -72,6 +72,10 @@ h2 { font-family: var(--font-heading); font-size: 1.25rem; }
   text-transform: uppercase;
 }
 
+/* A message about a long spell names many days. It takes the toast's width, and scrolls. */
+.toast:has(button ~ button) { flex-wrap: wrap; justify-content: end; }
+.toast:has(button ~ button) > :first-child { flex-basis: 100%; max-height: 35dvh; overflow-y: auto; }
+
 @media (max-width: 40rem) {
   .screen { padding-inline: 0.625rem; }
   .screen-head h1 { font-size: 1.375rem; }

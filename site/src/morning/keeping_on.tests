@@ -152,3 +152,19 @@ test "K goes by the newest records, though another tab's change hasn't been hear
   tab.press("k")
   expect saved_text(tab) == newest and said(tab).has("This lesson has nobody to keep on.")
 }
+
+test "the message about 26 weeks stays within the window" {
+  set_time_limit(2m)
+  tab = open_filled_sample()
+  (width, height) = each((1366, 650), (390, 700))
+  tab.resize(width, height)
+  enter(tab, "Callum until 30 Aug")
+  choose_lesson(tab, "11B Science")
+  tab.press("k")
+  wait(1m)
+  enter(tab, "Callum back")
+  wait(1s)
+  expect said(tab)[0].ends_with("on Monday 30 August in periods 2, 3, 5, 6.")
+  toast = tab.bounding_box(css(".toast"))
+  expect toast.y >= 0.0 and toast.y + toast.height <= F64(height)
+}

@@ -42,11 +42,11 @@ pub fn preview(kept: Book, entry: Entry, span: Span) -> Text {
   }
 }
 
-// The sentences that follow an Until or a Back.
+// The sentences that follow an Until or a Back. Those that can be very long come last.
 pub fn span_news(before: Book, after: Book, reach: Reach) -> List<Text> {
-  stood_down_on(before, after, reach.changed)
+  skipped_news(reach.skipped)
     + reopened_on(before, after, reach.changed)
-    + skipped_news(reach.skipped)
+    + stood_down_on(before, after, reach.changed)
 }
 
 pub fn keep_on_news(timetable: School, done: KeptOn) -> List<Text> {
