@@ -21,6 +21,12 @@ spec fn has_anyone_out(timetable: School, sheet: Day, entries: [Entry]) -> Bool 
   }
 }
 
+spec fn is_listed(kept: Book, today: Date, entries: [Entry], date: Date) -> Bool {
+  opaque
+
+  date >= today and date.weekday() <= 5 and has_anyone_out(kept.timetable, kept.day(date), entries)
+}
+
 spec fn tells_its_cover(row: ComingDay, timetable: School, sheet: Day) -> Bool {
   opaque
 
@@ -37,21 +43,30 @@ pub fn coming_days(kept: Book, today: Date) -> List<ComingDay> {
 
 fn days_out(kept: Book, today: Date, entries: [Entry]) -> List<ComingDay> {
   claim every date: Date {
-    (any row in result { row.date == date })
-      == (date >= today
-        and date.weekday() <= 5
-        and has_anyone_out(kept.timetable, kept.day(date), entries))
+    (any row in result { row.date == date }) == is_listed(kept, today, entries, date)
   }
 
   claim every at in 1..result.size { result[at - 1].date < result[at].date }
   claim every row in result { tells_its_cover(row, kept.timetable, kept.day(row.date)) }
 
-  dates = kept.days.keys().filter(
-    date => date >= today
-      and is_school_day(date)
-      and is_anyone_out(kept.timetable, kept.day(date), entries)
-  )
-  dates.sorted().map(date => row_for(kept.timetable, kept.day(date), entries))
+  dates_out(kept, today, entries).map(date => row_for(kept.timetable, kept.day(date), entries))
+}
+
+fn dates_out(kept: Book, today: Date, entries: [Entry]) -> List<Date> {
+  claim every date: Date { result.has(date) == is_listed(kept, today, entries, date) }
+  claim every at in 1..result.size { result[at - 1] < result[at] }
+
+  prove every date: Date {
+    kept.days.has(date) or not has_anyone_out(kept.timetable, kept.day(date), entries)
+  }
+
+  kept.days.keys()
+    .filter(
+      date => date >= today
+        and is_school_day(date)
+        and is_anyone_out(kept.timetable, kept.day(date), entries)
+    )
+    .sorted()
 }
 
 fn is_anyone_out(timetable: School, sheet: Day, entries: [Entry]) -> Bool {

@@ -45,8 +45,18 @@ spec fn is_kept_on(
 pub fn keep_on(edit kept: Book, first: Date, lesson: Session) -> KeptOn? {
   claim identical(kept.timetable, old kept.timetable) and has_the_same_settings(kept, old kept)
   claim result is not none or identical(kept, old kept)
+
+  // A covered lesson is always kept on, with its own cover and for one of its own teachers.
+  spec opened = (old kept).day(first)
+  claim opened.is_filed or (result is none) == not opened.covers.has(lesson)
   claim if result is some(done) {
-    (old kept).day(first).covers.get(lesson) == done.cover and every date: Date {
+    slot = Slot { weekday: first.weekday(), period: lesson.period }
+    opened.covers.get(lesson) == done.cover
+      and duty_in(kept.timetable, done.teacher, slot) == :teaching(lesson.lesson)
+  }
+
+  claim if result is some(done) {
+    every date: Date {
       was = (old kept).day(date)
       if is_in_spell(old kept, :person(done.teacher), first, date) and not was.is_filed {
         is_kept_on(kept.timetable, was, done.teacher, done.cover, kept.day(date))
@@ -67,7 +77,19 @@ pub fn keep_on(edit kept: Book, first: Date, lesson: Session) -> KeptOn? {
   spell = spell_from(kept, :person(teacher), first)
 
   var done = KeptOn { teacher, cover, days: [], skipped: [] }
-  for date in spell {
+  for at, date in spell {
+    invariant done.teacher == teacher and done.cover == cover
+    invariant identical(kept.timetable, old kept.timetable)
+      and has_the_same_settings(kept, old kept)
+    invariant every other: Date {
+      was = (old kept).day(other)
+      if spell[..at].has(other) and not was.is_filed {
+        is_kept_on(kept.timetable, was, teacher, cover, kept.day(other))
+      } else {
+        identical(kept.days.get(other), old kept.days.get(other))
+      }
+    }
+
     if kept.day(date).is_filed {
       done.skipped.push(date)
     } else {
@@ -79,12 +101,32 @@ pub fn keep_on(edit kept: Book, first: Date, lesson: Session) -> KeptOn? {
 }
 
 fn keep_on_for_a_day(edit kept: Book, date: Date, teacher: StaffId, cover: StaffId) -> DayKept {
+  proved require not kept.day(date).is_filed
+  claim identical(kept.timetable, old kept.timetable) and has_the_same_settings(kept, old kept)
+  claim every other: Date {
+    other == date or identical(kept.days.get(other), old kept.days.get(other))
+  }
+
+  claim is_kept_on(kept.timetable, (old kept).day(date), teacher, cover, kept.day(date))
+
   sheet = kept.day(date)
   open = sheet.sessions_of(kept.timetable, teacher)
     .filter(session => not sheet.covers.has(session) and sheet.needs_cover(kept.timetable, session))
 
   var given = 0
-  for session in open {
+  for at, session in open {
+    invariant identical(kept.timetable, old kept.timetable)
+      and has_the_same_settings(kept, old kept)
+    invariant every other: Date {
+      other == date or identical(kept.days.get(other), old kept.days.get(other))
+    }
+
+    invariant identical(kept.day(date), Day { ..sheet, covers: kept.day(date).covers })
+    invariant every lesson: Session {
+      is_given = open[..at].has(lesson) and is_unharmed(kept.timetable, sheet, cover, lesson)
+      kept.day(date).covers.get(lesson) == if is_given { cover } else { sheet.covers.get(lesson) }
+    }
+
     if kept.apply(date, :assign(session, cover)) { given += 1 }
   }
 

@@ -35,19 +35,39 @@ pub fn spell_from(kept: Book, entry: Entry, first: Date) -> List<Date> {
   claim every date: Date { result.has(date) == is_in_spell(kept, entry, first, date) }
   claim result.all_distinct(date => date)
 
-  out = entry.periods_out(kept.timetable, kept.day(first))
-  if out.is_empty() { return [] }
+  if entry.periods_out(kept.timetable, kept.day(first)).is_empty() { return [] }
 
   var last = first
   while last.plus_days(1) is some(next) {
-    if is_school_day(next) and entry.periods_out(kept.timetable, kept.day(next)) != out { break }
+    invariant first <= last
+    invariant every between: Date {
+      if first <= between <= last and between.weekday() <= 5 {
+        is_out_alike(kept, entry, first, between)
+      }
+    }
+
+    if is_school_day(next) and not has_the_same_periods(kept, entry, first, next) { break }
+    prove every between: Date { not (last < between < next) }
     last = next
   }
 
   school_days_through(first, last)
 }
 
+fn has_the_same_periods(kept: Book, entry: Entry, one: Date, other: Date) -> Bool {
+  claim result == is_out_alike(kept, entry, one, other)
+
+  (sheet, other_sheet) = (kept.day(one), kept.day(other))
+  kept.timetable.periods()
+    .all(period => entry.is_out(sheet, period) == entry.is_out(other_sheet, period))
+}
+
 // The last day of a spell that outlasts this day.
 pub fn out_until(kept: Book, entry: Entry, date: Date) -> Date? {
+  claim if result is some(last) { last > date and is_in_spell(kept, entry, date, last) }
+  claim every day: Date {
+    not is_in_spell(kept, entry, date, day) or day <= (result else date)
+  }
+
   spell_from(kept, entry, date).filter(day => day > date).max()
 }

@@ -92,12 +92,44 @@ pub fn enter_span(edit kept: Book, entry: Entry, span: Span) -> ignorable Reach 
     }
   }
 
+  // No morning of an absence is missed, and coming back never rewrites the days before.
+  claim if span is :until(when, first, last) {
+    every date: Date {
+      if first <= date <= last and date.weekday() <= 5 and not kept.day(date).is_filed {
+        every period: Period {
+          period > kept.timetable.period_count
+            or not when.includes(period)
+            or entry.is_out(kept.day(date), period)
+        }
+      }
+    }
+  }
+
+  claim if span is :back(first) {
+    every date: Date {
+      date >= first or identical(kept.days.get(date), old kept.days.get(date))
+    }
+  }
+
   change = match span {
     :until(when, _, _) => entry.marking(when, true)
     :back(_) => entry.marking(:all_day, false)
   }
 
   reach = reach_of(kept, entry, span)
-  for date in reach.changed { kept.apply(date, change) }
+  for at, date in reach.changed {
+    invariant identical(kept.timetable, old kept.timetable)
+      and has_the_same_settings(kept, old kept)
+    invariant every other: Date {
+      if reach.changed[..at].has(other) {
+        is_as_by_hand(kept.timetable, (old kept).day(other), change, kept.day(other))
+      } else {
+        identical(kept.days.get(other), old kept.days.get(other))
+      }
+    }
+
+    kept.apply(date, change)
+  }
+
   reach
 }
