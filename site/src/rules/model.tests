@@ -4,6 +4,7 @@ import time { Date }
 import ./away { When }
 import ./book { Book }
 import ./changes { Change }
+import ./coming_days { coming_days }
 import ./day { Session }
 import ./entries { Entry }
 import ./fill { fill_open_lessons }
@@ -60,6 +61,16 @@ pub fn Both.expect_agreement(self, date: Date) {
   if @model.filed.has(date) { return }
   expect_same_sheet(@kept, @model, date)
   expect_same_papers(@kept, @model, date)
+}
+
+// `dates` has every school day on which anyone might be out.
+pub fn Both.expect_same_days_ahead(self, today: Date, dates: [Date]) {
+  expected = dates.filter(date => date >= today and @model.has_anyone_out(date)).map(date => {
+    covered = @model.covers_on(date).size
+    (date, covered, if @model.filed.has(date) { 0 } else { @model.gaps(date).size - covered })
+  })
+
+  expect coming_days(@kept, today).map(day => (day.date, day.covered, day.open)) == expected
 }
 
 fn expect_same_sheet(kept: Book, model: Model, date: Date) {

@@ -231,6 +231,15 @@ fn Model.periods_out(self, date: Date, entry: Entry) -> List<Int> {
   })
 }
 
+// A leaver doesn't count, and nor does a class that no longer has any lessons.
+pub fn Model.has_anyone_out(self, date: Date) -> Bool {
+  @timetable.staff.any((id, person) => {
+    classes = @week_of(id).flat_map(lesson => lesson.classes).map(name => Entry.class(name))
+    not person.has_left
+      and (classes + [:person(id)]).any(it => not @periods_out(date, it).is_empty())
+  })
+}
+
 fn following_weekday(date: Date) -> Date {
   date.plus_days(if date.weekday() == 5 { 3 } else { 1 }) else panic("it's within the calendar")
 }

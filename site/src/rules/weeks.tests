@@ -151,5 +151,6 @@ test "a week at any school agrees with the model, and is read back each night" (
 
     both.kept = json.decode<Book>(json.encode(both.kept))
     for date in spell_days { both.expect_agreement(date) }
+    both.expect_same_days_ahead(today, spell_days)
   }
 }
