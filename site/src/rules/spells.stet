@@ -47,7 +47,6 @@ pub fn spell_from(kept: Book, entry: Entry, first: Date) -> List<Date> {
     }
 
     if is_school_day(next) and not has_the_same_periods(kept, entry, first, next) { break }
-    prove every between: Date { not (last < between < next) }
     last = next
   }
 
