@@ -99,6 +99,24 @@ cover, are defined for them in `facts.stet`, which reads the saved data and call
   is only tested.
 - **Erasing the days before a date keeps every day from then on** (`book.stet`).
 
+**Several days**
+
+- **Until and Back leave each day with the ticks, cover and work that doing it by hand would, and
+  change no other day.** After Until they're out in those periods on every school day through the
+  last that isn't filed. It changes only days on which it adds a period, and Back only the days of
+  the spell, never an earlier one (`until_and_back.stet`). Reading the day, and where a weekend date
+  ends, are only tested.
+- **A spell has just the unbroken school days with the same periods,** and the day that's found for
+  a row or the notice is its last (`spells.stet`).
+- **Keep on replaces nobody, and gives just those of the teacher's open lessons in the spell that
+  the person could be offered.** So it leaves none open that they could take, except on a filed day,
+  and it changes nothing else (`keep_on.stet`). That it follows the first teacher of a shared
+  lesson, and its counts, are only tested.
+- **Days ahead has each school day from today on when anyone is out, once and in order.** It has
+  the number of lessons covered, and counts some as open exactly when a day that isn't filed has any
+  (`coming_days.stet`). The list of people and classes that it looks through, the names that it
+  shows and the number open are only tested.
+
 **Tallies and papers**
 
 - **Term tallies count each covered lesson exactly once.** They add up to the number of lessons
@@ -132,11 +150,12 @@ someone who couldn't be offered it.
 - That nothing in "Who is out?" lies over a name or its box, or cuts it off, and that a click on a
   name does what its box does. The lists are measured with 1 to 16 periods, in windows from 390 to
   1920 wide.
-- Reading a name and its periods, the suggestions, and the message about who is no longer needed.
+- Reading a name, its periods and its day, the suggestions, and the messages about who is no longer
+  needed, what has reopened and what was skipped.
 - Walks, and whom Fill the rest picks. A separate plain model checks these, and the cover, offers,
   papers and tallies too, over random weeks at schools that start with 2 to 12 people and 1 to 16
-  periods. They mix every kind of change to a day with timetable edits, new terms, erasing and
-  saving (`weeks.tests`).
+  periods. They mix every kind of change to a day with Until, Back, Keep on, timetable edits, new
+  terms, erasing and saving (`weeks.tests`).
 - Reading and writing CSV, matching the spellings of names, backups, two tabs at once, and that
   what's typed is saved.
 - That the page stops, and saves nothing, while its records can't be read.
@@ -198,7 +217,10 @@ The brief leaves the rest open.
   use Back to shorten a spell.
 - A filed day is part of a spell if its ticks match. Back and Keep on pass over it, and say so. Days
   ahead gives only the number of its lessons that were covered, as its sheet does.
-- In a message, more than three school days in a row are named by the first and the last.
+- In a message, more than three school days in a row are named by the first and the last. A message
+  after Until, Back or Keep on stays for 20 seconds, or until Undo, and scrolls if it's long.
+- An Undo that changes several days leaves the open day as it is.
+- "Until" or "back" is part of a name unless a day follows it, so `Jo Back 3` is Jo Back in period 3.
 - An answer about today's cover is refused, with a message, if another tab has changed anything
   since the question, or the date has changed. An import's preview counts what Reopen takes off.
 - Redo doesn't select a lesson, and doesn't ask again about today's cover.
@@ -236,7 +258,9 @@ The brief leaves the rest open.
 
 The timetable is one week, from Monday to Friday, with up to 16 periods a day. The site plan holds
 128 rooms. A year at a school of 100 teachers took 0.7 MB of the browser's 5 MB, and earlier terms
-can be erased. If two tabs save within a few milliseconds, one change may be lost.
+can be erased. At such a school, Until, Back and Keep on each took under half a second for a four-
+week spell, and about a second at most for 26 weeks of 16 periods. If two tabs save within a few
+milliseconds, one change may be lost.
 
 The page doesn't know holidays. Until marks every weekday, even in half term, and Keep on gives
 cover on those days, which counts in the tallies. So enter each side of a holiday by itself.
@@ -257,6 +281,8 @@ shortcuts and combobox widgets. These were left out:
   sort or search. The plan does use its rules for the arrow keys.
 - **data_table's cards, for the notice on a phone.** They take five lines a lesson, and begin in
   windows where the table still fits. The notice restyles its rows instead.
+- **The menus' popover, for Until and Back by mouse.** It would lie over other names, so the form
+  opens inside the row.
 - **sortable and zoomable, for the site plan.** Rooms go on squares and not in an order, and the plan
   fits an office monitor whole.
 - **panes, for the three columns,** which have to rearrange themselves on a tablet and a phone.
