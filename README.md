@@ -220,7 +220,8 @@ The brief leaves the rest open.
 - In a message, more than three school days in a row are named by the first and the last. A message
   after Until, Back or Keep on stays for 20 seconds, or until Undo, and scrolls if it's long.
 - An Undo that changes several days leaves the open day as it is.
-- "Until" or "back" is part of a name unless a day follows it, so `Jo Back 3` is Jo Back in period 3.
+- A name that has "back" or "until" in it can still be given periods, so `Jo Back 3` is Jo Back in
+  period 3. `Jo Back back` unticks her.
 - An answer about today's cover is refused, with a message, if another tab has changed anything
   since the question, or the date has changed. An import's preview counts what Reopen takes off.
 - Redo doesn't select a lesson, and doesn't ask again about today's cover.
