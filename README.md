@@ -9,6 +9,13 @@ It's written in Stet, whose pages are experimental, and has only been tried in C
     stet run --watch    # serves it locally, and needs Node 22.15 or later
     stet release        # writes the site to site/dist
 
+## Open question
+
+**What should become of cover that was arranged on a day before it became a holiday?** For now it's
+*set aside*: it's on no sheet and in no tally, and the holiday's row says for how many lessons. That
+goes for past and filed days too. Nothing is erased, so a holiday with the wrong dates costs
+nothing: removing it brings back its days' ticks, cover and work.
+
 ## Using it
 
 It opens on a sample school. A morning goes like this, and the mouse works too.
@@ -33,6 +40,9 @@ An absence or a trip that lasts several days is entered once.
   **Esc** first if the cursor is in a search.
 - **Days ahead** (**G** and then **D**) lists each day from today on when anyone is out, and how much
   of it is covered. Click a day, or use **↑**, **↓** and **Enter**, to open its sheet.
+
+**Holidays** and training days go in *Set term dates*, under Term tallies. Give the first and last
+day, which may be the same. The page then passes over those days as it does a Saturday.
 
 For your own school, import a CSV file like this one, or enter people on the Timetable screen.
 
@@ -208,11 +218,23 @@ The owner has settled these.
   shared lesson it follows the first teacher named. It's ordinary cover, which counts in its own
   day's term, and lessons that open later aren't given automatically.
 - **Each Until, Back or Keep on is one Undo.**
+- **A school day is a weekday that's in no holiday.** Holidays may overlap, and don't start a term.
+  One is refused if it ends before it begins, or over 26 weeks after. Adding or removing one is one
+  Undo. They're saved and go into backups, and older records and the sample have none.
+- **A holiday is passed over as a weekend is.** The arrows skip it, and a date in it opens the next
+  school day, as does adding one that has the open day. Until doesn't mark or count it, and a last
+  day in it ends on the school day before, though the 26 weeks are still calendar weeks. A spell
+  runs on across it, and Back on a day in it unticks from the next school day. Days ahead leaves it
+  out. The "Out on Friday" reminder looks at the last school day, however long ago.
 
 The brief leaves the rest open.
 
 - Back on a Saturday or a Sunday leaves Friday marked, and unticks from the Monday. The 26 weeks are
   counted to the day as it's written. Back takes no periods, since it unticks the whole spell.
+- A holiday that's added twice is listed once. If one moved the page off the open day, undoing or
+  removing it goes back there, unless another day has been opened since.
+- Until, Back and Keep on leave what's set aside in a holiday as it is. A timetable edit treats it
+  as it does any other cover, and counts it in its question and messages, since it may come back.
 - Until by mouse repeats the periods that are ticked on that row. Like typing, it only ever adds, so
   use Back to shorten a spell.
 - A filed day is part of a spell if its ticks match. Back and Keep on pass over it, and say so. Days
@@ -225,7 +247,8 @@ The brief leaves the rest open.
 - An answer about today's cover is refused, with a message, if another tab has changed anything
   since the question, or the date has changed. An import's preview counts what Reopen takes off.
 - Redo doesn't select a lesson, and doesn't ask again about today's cover.
-- The school that's started by naming the sample has no site plan and no term dates.
+- The school that's started by naming the sample has no site plan, term dates or holidays. An import
+  into the sample erases its holidays too. Erasing earlier terms keeps every holiday.
 - Someone who is not in, or planning, for all of a weekday stays so in any periods that the day
   gains. That doesn't apply to those in an imported file, which gives their whole week.
 - A name that's typed in full is the first suggestion, so `Oak` ticks the class Oak, and not Sam
@@ -262,9 +285,6 @@ The timetable is one week, from Monday to Friday, with up to 16 periods a day. T
 can be erased. At such a school, Until, Back and Keep on each took under half a second for a four-
 week spell, and about a second at most for 26 weeks of 16 periods. If two tabs save within a few
 milliseconds, one change may be lost.
-
-The page doesn't know holidays. Until marks every weekday, even in half term, and Keep on gives
-cover on those days, which counts in the tallies. So enter each side of a holiday by itself.
 
 An exported timetable doesn't say who is a substitute, so use a backup to move to another computer.
 A backup that has been edited by hand to give two people one name is accepted. Their cover is kept
