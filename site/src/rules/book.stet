@@ -1,9 +1,11 @@
-// The cover book is everything that's saved: the timetable, the terms and each day's sheet.
+// The cover book is everything that's saved: the timetable, the terms, the holidays and each day's
+// sheet.
 import json { Json }
 import time { Date }
 import ./changes { Change, cover_after, has_the_right_ticks, if_it_fits, settle, work_after }
 import ./day { Day, Session }
 import ./facts { is_free, is_left_alone, is_sound, is_unharmed, keeps_the_work }
+import ./holidays { Holiday }
 import ./school { School }
 import ./work { lost_work_count, moves_only_with_its_lesson, work_after_edit }
 
@@ -11,6 +13,7 @@ pub type Book {
   pub readonly timetable: School,
   pub readonly days: Map<Date, Day> = Map(),
   pub term_starts: Set<Date> = Set(),
+  pub holidays: Set<Holiday> = Set(),
   pub readonly is_sample: Bool = false,
 }
   claim every date, sheet in @days { sheet.date == date }
@@ -36,7 +39,7 @@ pub fn Book.day(self, date: Date) -> Day {
 }
 
 pub spec fn has_the_same_settings(one: Book, other: Book) -> Bool {
-  identical(one.term_starts, other.term_starts) and one.is_sample == other.is_sample
+  identical(one.term_starts, other.term_starts) and identical(one.holidays, other.holidays) and one.is_sample == other.is_sample
 }
 
 // Returns false, and changes nothing, if the day is filed or the rules don't allow the change.

@@ -9,6 +9,7 @@
 //
 // On Tuesday there's just Ann's first lesson. The Gym isn't on the site plan.
 import time { Date, TimeOfDay }
+import ./holidays { Holiday }
 import ./plan { Place, Square }
 import ./school { Duty, Lesson, Person, School, Slot, StaffId }
 
@@ -22,6 +23,8 @@ pub const monday = Date { year: 2027, month: 3, day: 1 }
 pub const tuesday = Date { year: 2027, month: 3, day: 2 }
 
 pub fn march(day: Int) -> Date { Date.of(2027, 3, day) else panic("it's in March") }
+
+pub const half_term = Holiday { first: march(8), last: march(12) }
 
 pub const maths_7a = Lesson { classes: ["7A"], subject: "Maths", room: "M1" }
 pub const maths_8a = Lesson { classes: ["8A"], subject: "Maths", room: "M1" }
