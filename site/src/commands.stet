@@ -118,8 +118,8 @@ fn perform(chosen: Action) {
     :fill => picking.fill_the_rest()
     :move_day(step) => days_ahead.move_by(step)
     :go_to(screen) => screens.show(screen)
-    :previous_day => office.open_day(previous_school_day(office.date))
-    :next_day => office.open_day(next_school_day(office.date))
+    :previous_day => office.open_day(previous_school_day(office.date, office.holidays))
+    :next_day => office.open_day(next_school_day(office.date, office.holidays))
     :undo => picking.undo()
     :redo => office.redo_edit()
     :show(wanted) => @overlay = wanted

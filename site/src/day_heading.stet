@@ -40,13 +40,13 @@ view DayPicker() {
     <button
       class="ghost icon"
       aria-label="Previous day"
-      on.click={office.open_day(previous_school_day(office.date))}
+      on.click={office.open_day(previous_school_day(office.date, office.holidays))}
     >
       <Icon name={icons.chevron_left}/>
     </button>
     <button
       class="ghost"
-      disabled={office.date == first_school_day_from(office.today)}
+      disabled={office.date == first_school_day_from(office.today, office.holidays)}
       on.click={office.open_day(office.today)}
     >
       "Today"
@@ -54,7 +54,7 @@ view DayPicker() {
     <button
       class="ghost icon"
       aria-label="Next day"
-      on.click={office.open_day(next_school_day(office.date))}
+      on.click={office.open_day(next_school_day(office.date, office.holidays))}
     >
       <Icon name={icons.chevron_right}/>
     </button>

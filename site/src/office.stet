@@ -24,8 +24,8 @@ const storage_key = "cover-book"
 data HeldEdit { before: Book, today: Date, revised: School, confirmation: Text? }
 
 pub var today = date_now()
-pub var date = first_school_day_from(date_now())
 
+var wanted_day = date_now()
 var history = undo.History<Book>.new(max_steps: 50)
 var held: HeldEdit? = none
 
@@ -42,6 +42,10 @@ pub live can_undo = @history.can_undo()
 pub live can_redo = @history.can_redo()
 pub live kept = @saved.value
 pub live timetable = @kept.timetable
+pub live holidays = @kept.holidays
+
+// It's a school day however the holidays change, as by Redo, a backup or another tab.
+pub live date = first_school_day_from(@wanted_day, @holidays)
 pub live sheet = @kept.day(@date)
 pub live gaps = @sheet.gaps(@timetable)
 pub live open_gaps = @sheet.open_gaps(@timetable)
@@ -58,7 +62,7 @@ fn date_now() -> Date { locale.local_date(Clock.now()) else time.date(Clock.now(
 fn follow_the_calendar() {
   if date_now() == @today { return }
   @today = date_now()
-  open_day(@today)
+  @wanted_day = @today
 }
 
 task watch_the_clock {
@@ -76,7 +80,7 @@ task watch_for_waking {
   }
 }
 
-pub fn open_day(wanted: Date) { @date = first_school_day_from(wanted) }
+pub fn open_day(wanted: Date) { @wanted_day = first_school_day_from(wanted, @holidays) }
 
 // Takes in any save that this tab hasn't heard of. Returns false if the records can't be read.
 fn read_newest() -> Bool {
@@ -110,6 +114,10 @@ pub fn apply(change: Change) -> ignorable Bool {
   (before, was_allowed) =
     edit_book(it => (it.day(open_date), it.apply(open_date, change))) else return false
 
+  // Another tab has just made that day a holiday, so there's no news about the sheet that's
+  // showing.
+  if @date != open_date { return was_allowed }
+
   sentences = stood_down(@timetable, before, @sheet)
   if not sentences.is_empty() { show_news(sentences.join(" ")) }
 
@@ -135,7 +143,7 @@ pub fn keep_cover_on(session: Session) {
   open_date = @date
   outcome = edit_book(it => keep_on(edit it, open_date, session)) else return
   done = outcome else return toasts.show("This lesson has nobody to keep on.", kind: :warning)
-  show_news(keep_on_news(@timetable, done).join(" "))
+  show_news(keep_on_news(@kept, done).join(" "))
 }
 
 // It names people who may already hold a slip, or other days, so there's time to note them. A toast
@@ -211,7 +219,10 @@ pub fn redo_edit() {
 
 // If that changes just one day's sheet, the day is opened, so that nothing is undone out of sight.
 fn show_version(version: Book) {
-  if version.timetable == @timetable and version.days_unlike(@kept) is [changed] { @date = changed }
+  if version.timetable == @timetable and version.days_unlike(@kept) is [changed] {
+    @wanted_day = changed
+  }
+
   @saved.set(version)
   show_news.stop()
 }

@@ -1,7 +1,7 @@
 // The rules are proved for whichever day and term they're given. These check that the page gives
 // them the right ones, by opening a day that isn't today.
 import test_tabs { BrowserTab, css }
-import ./pages { covers, open_book, select_tab, table_rows }
+import ./pages { covers, go_to, open_book, select_tab, table_rows }
 import ./rules/day { Session }
 import ./rules/small_school { ann, cat, dev, maths_7a, maths_8a, monday, small_school }
 
@@ -21,13 +21,6 @@ fn open_three_mondays(term_starts: [Date]) -> BrowserTab {
   }
 
   open_book(made)
-}
-
-fn go_to(tab: BrowserTab, day: Date) {
-  select_tab(tab, "Cover")
-  tab.click("Go to a date")
-  tab.type(css("input[type=date]"), "{day}")
-  tab.click("Open this day")
 }
 
 fn covers_on(tab: BrowserTab, day: Date) -> List<Text> {

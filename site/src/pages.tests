@@ -1,6 +1,7 @@
 // Helpers for the page tests. Their clock starts on Monday, 1 March 2027.
 import json
 import test_tabs { BrowserTab, css, open_tab }
+import time { Date }
 import ./rules/book { Book }
 import ./rules/small_school { small_school }
 
@@ -43,6 +44,16 @@ pub fn table_rows(tab: BrowserTab, within: Str, columns: Int) -> List<Text> {
 }
 
 pub fn select_tab(tab: BrowserTab, label: Str) { tab.click(test_tabs.role(:tab, label)) }
+
+pub fn go_to(tab: BrowserTab, day: Date) {
+  select_tab(tab, "Cover")
+  tab.click("Go to a date")
+  tab.type(css("input[type=date]"), "{day}")
+  tab.click("Open this day")
+}
+
+// The heading's date, without the badge that says how far it is from today.
+pub fn open_day(tab: BrowserTab) -> Text { tab.texts(css("h1"))[0].words().list()[..4].join(" ") }
 
 // These two read the top of the notice, and go back to the Cover screen.
 pub fn staff_absent(tab: BrowserTab) -> Text { notice_lists(tab)[0] }

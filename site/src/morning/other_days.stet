@@ -58,9 +58,10 @@ view SpanForm(entry: Entry, on.choose: Span, ...div) {
     if out_of_reach(day, office.date) is some(refusal) {
       <p class="danger" role="alert">{refusal.reason()}</p>
     } else {
-      until = out_through(ticked_periods(entry), office.date, day)
+      until = out_through(ticked_periods(entry), office.date, day, office.holidays)
+      back = back_on(day, office.holidays)
       <Choice label="Until" entry={entry} span={until} on.choose={on.choose(until)}/>
-      <Choice label="Back" entry={entry} span={back_on(day)} on.choose={on.choose(back_on(day))}/>
+      <Choice label="Back" entry={entry} span={back} on.choose={on.choose(back)}/>
     }
   </div>
 }

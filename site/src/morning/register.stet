@@ -22,7 +22,7 @@ data Suggestion { entry: Entry, extent: Extent }
 
 var last_typed: Entry? = none
 
-live day_before = office.kept.day(previous_school_day(office.date))
+live day_before = office.kept.day(previous_school_day(office.date, office.holidays))
 live people = people_in(office.timetable)
 live classes = classes_in(office.timetable)
 
@@ -87,7 +87,8 @@ view Search() {
   var typed = ""
   var was_entered = false
   live names = (@people + @classes).map(entry => name_of(entry))
-  live reading = read_tick(@typed, @names, office.timetable.period_count, office.date)
+  live reading =
+    read_tick(@typed, @names, office.timetable.period_count, office.date, office.holidays)
   live matches = match @reading {
     :tick(name, when) => suggestions(name, :open_day(when))
     :span(name, span) => suggestions(name, :days(span))

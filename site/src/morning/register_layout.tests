@@ -156,7 +156,7 @@ fn awkward_book(period_count: Period, is_ticked: Bool) -> Book {
 
   var kept = Book(timetable)
   for id, person in timetable.staff {
-    kept.apply(previous_school_day(monday), :mark_absent(id, :all_day))
+    kept.apply(previous_school_day(monday, Set()), :mark_absent(id, :all_day))
     if is_ticked {
       for date in [monday, tuesday] {
         kept.apply(date, :mark_absent(id, :all_day))

@@ -39,7 +39,9 @@ pub fn Book.day(self, date: Date) -> Day {
 }
 
 pub spec fn has_the_same_settings(one: Book, other: Book) -> Bool {
-  identical(one.term_starts, other.term_starts) and identical(one.holidays, other.holidays) and one.is_sample == other.is_sample
+  identical(one.term_starts, other.term_starts)
+    and identical(one.holidays, other.holidays)
+    and one.is_sample == other.is_sample
 }
 
 // Returns false, and changes nothing, if the day is filed or the rules don't allow the change.

@@ -24,7 +24,9 @@ spec fn has_anyone_out(timetable: School, sheet: Day, entries: [Entry]) -> Bool 
 spec fn is_listed(kept: Book, today: Date, entries: [Entry], date: Date) -> Bool {
   opaque
 
-  date >= today and date.weekday() <= 5 and has_anyone_out(kept.timetable, kept.day(date), entries)
+  date >= today
+    and is_school_day(date, kept.holidays)
+    and has_anyone_out(kept.timetable, kept.day(date), entries)
 }
 
 spec fn tells_its_cover(row: ComingDay, timetable: School, sheet: Day) -> Bool {
@@ -63,7 +65,7 @@ fn dates_out(kept: Book, today: Date, entries: [Entry]) -> List<Date> {
   kept.days.keys()
     .filter(
       date => date >= today
-        and is_school_day(date)
+        and is_school_day(date, kept.holidays)
         and is_anyone_out(kept.timetable, kept.day(date), entries)
     )
     .sorted()

@@ -39,13 +39,15 @@ const substitutes = [("Eileen Burke", "English", 5), ("Victor Lund", "Science", 
 
 // The coming morning has its absences ticked, and no cover yet.
 pub fn sample_book(today: Date) -> Book {
-  morning = first_school_day_from(today)
+  morning = first_school_day_from(today, Set())
   term_start = (morning.plus_days(-days_of_history) else morning).monday()
 
   var kept = Book(sample_school(), is_sample: true)
   kept.term_starts.add(term_start)
   for index, date in term_start.through(morning) {
-    if date < morning and is_school_day(date) { add_past_day(edit kept, date, index) }
+    if date < morning and is_school_day(date, kept.holidays) {
+      add_past_day(edit kept, date, index)
+    }
   }
 
   for name in ["Amara Okafor", "Callum Fraser", "Helen Marsh"] {

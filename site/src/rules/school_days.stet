@@ -1,5 +1,6 @@
-// The school week runs from Monday to Friday.
+// The school week runs from Monday to Friday, except in the holidays.
 import time { Date, month_names }
+import ./holidays { Holiday, is_holiday }
 
 pub const weekdays = [1, 2, 3, 4, 5]
 
@@ -9,24 +10,35 @@ pub const weekday_names = [
 
 pub fn weekday_name(weekday: Int) -> Str { weekday_names[weekday - 1] }
 
-pub fn is_school_day(date: Date) -> Bool { weekdays.has(date.weekday()) }
+pub fn is_school_day(date: Date, holidays: Set<Holiday>) -> Bool {
+  // Other claims rely on this, so it's pinned down here.
+  claim result
+    == (date.weekday() <= 5
+      and every holiday in holidays { date < holiday.first or date > holiday.last })
 
-pub fn first_school_day_from(date: Date) -> Date {
-  if is_school_day(date) { date } else { next_school_day(date) }
+  weekdays.has(date.weekday()) and not is_holiday(date, holidays)
 }
 
-pub fn next_school_day(date: Date) -> Date { step_to_school_day(date, 1) }
+pub fn first_school_day_from(date: Date, holidays: Set<Holiday>) -> Date {
+  if is_school_day(date, holidays) { date } else { next_school_day(date, holidays) }
+}
 
-pub fn previous_school_day(date: Date) -> Date { step_to_school_day(date, -1) }
+pub fn next_school_day(date: Date, holidays: Set<Holiday>) -> Date {
+  step_to_school_day(date, holidays, 1)
+}
 
-pub fn school_days_through(first: Date, last: Date) -> List<Date> {
+pub fn previous_school_day(date: Date, holidays: Set<Holiday>) -> Date {
+  step_to_school_day(date, holidays, -1)
+}
+
+pub fn school_days_through(first: Date, last: Date, holidays: Set<Holiday>) -> List<Date> {
   claim every date: Date {
-    result.has(date) == (first <= date <= last and date.weekday() <= 5)
+    result.has(date) == (first <= date <= last and is_school_day(date, holidays))
   }
 
   claim result.all_distinct(date => date)
 
-  first.through(last).filter(date => is_school_day(date))
+  first.through(last).filter(date => is_school_day(date, holidays))
 }
 
 pub fn day_title(date: Date) -> Text {
@@ -34,17 +46,18 @@ pub fn day_title(date: Date) -> Text {
 }
 
 // At either end of the calendar, it stays where it is.
-fn step_to_school_day(from: Date, step: Int) -> Date {
+fn step_to_school_day(from: Date, holidays: Set<Holiday>, step: Int) -> Date {
   var date = from
   loop {
     date = date.plus_days(step) else return from
-    if is_school_day(date) { return date }
+    if is_school_day(date, holidays) { return date }
   }
 }
 
 test "the weekend is skipped in both directions" {
   [friday, saturday, monday] =
     [5, 6, 8].map(day => Date { year: 2027, month: 3, day }) else panic("there are three")
-  expect next_school_day(friday) == monday and previous_school_day(monday) == friday
-  expect first_school_day_from(friday) == friday and first_school_day_from(saturday) == monday
+  expect next_school_day(friday, Set()) == monday and previous_school_day(monday, Set()) == friday
+  expect first_school_day_from(friday, Set()) == friday
+    and first_school_day_from(saturday, Set()) == monday
 }

@@ -2,19 +2,20 @@
 import time { Date }
 import ./book { Book }
 import ./entries { Entry }
+import ./holidays { Holiday }
 import ./keep_on { KeptOn }
 import ./printouts { needless_periods, period_list }
-import ./school { School, StaffId }
+import ./school { StaffId }
 import ./school_days { day_title, next_school_day, school_days_through }
 import ./until_and_back { Reach, Span, reach_of }
 
 const longest_run_in_full = 3
 
 // Names days that are in order. A long run of them is named by its ends.
-pub fn day_list(dates: [Date]) -> Text {
+pub fn day_list(dates: [Date], holidays: Set<Holiday>) -> Text {
   var runs = List<List<Date>>()
   for at, date in dates {
-    if at == 0 or next_school_day(dates[at - 1]) != date { runs.push([]) }
+    if at == 0 or next_school_day(dates[at - 1], holidays) != date { runs.push([]) }
     runs[runs.size - 1].push(date)
   }
 
@@ -33,28 +34,29 @@ pub fn preview(kept: Book, entry: Entry, span: Span) -> Text {
   Reach { changed, skipped } = reach_of(kept, entry, span)
   match span {
     :until(_, first, last) => {
-      length = school_days_through(first, last).size.with_noun("school day", "school days")
+      length =
+        school_days_through(first, last, kept.holidays).size.with_noun("school day", "school days")
       "until {day_title(last)}, {length}{if changed.is_empty() { " (already out)" } else { "" }}"
     }
     :back(first) if changed.is_empty() and skipped.is_empty() => "isn't out on {day_title(first)}"
-    :back(_) if changed.is_empty() => "back, but {day_list(skipped)} can't be edited"
-    :back(_) => "back, which clears {day_list(changed)}"
+    :back(_) if changed.is_empty() => "back, but {day_list(skipped, kept.holidays)} can't be edited"
+    :back(_) => "back, which clears {day_list(changed, kept.holidays)}"
   }
 }
 
 // The sentences that follow an Until or a Back. Those that can be very long come last.
 pub fn span_news(before: Book, after: Book, reach: Reach) -> List<Text> {
-  skipped_news(reach.skipped)
+  skipped_news(reach.skipped, after.holidays)
     + reopened_on(before, after, reach.changed)
     + stood_down_on(before, after, reach.changed)
 }
 
-pub fn keep_on_news(timetable: School, done: KeptOn) -> List<Text> {
+pub fn keep_on_news(kept: Book, done: KeptOn) -> List<Text> {
   (given, left) = (done.days.sum(day => day.given), done.days.sum(day => day.left))
-  given_on = day_list(done.days.filter(day => day.given > 0).map(day => day.date))
-  left_on = day_list(done.days.filter(day => day.left > 0).map(day => day.date))
+  given_on = day_list(done.days.filter(day => day.given > 0).map(day => day.date), kept.holidays)
+  left_on = day_list(done.days.filter(day => day.left > 0).map(day => day.date), kept.holidays)
 
-  (cover, teacher) = (timetable.name_of(done.cover), timetable.name_of(done.teacher))
+  (cover, teacher) = (kept.timetable.name_of(done.cover), kept.timetable.name_of(done.teacher))
   opening = "{cover} was given {given.with_noun("lesson", "lessons")} for {teacher}"
   [
     if given == 0 { "{opening}." } else { "{opening}, on {given_on}." },
@@ -63,14 +65,14 @@ pub fn keep_on_news(timetable: School, done: KeptOn) -> List<Text> {
     } else {
       "{left.with_noun("is", "are")} left open, on {left_on}."
     },
-  ] + skipped_news(done.skipped)
+  ] + skipped_news(done.skipped, kept.holidays)
 }
 
-fn skipped_news(filed: [Date]) -> List<Text> {
+fn skipped_news(filed: [Date], holidays: Set<Holiday>) -> List<Text> {
   match filed.size {
     0 => []
-    1 => ["{day_list(filed)} is filed, and was skipped."]
-    else => ["{day_list(filed)} are filed, and were skipped."]
+    1 => ["{day_list(filed, holidays)} is filed, and was skipped."]
+    else => ["{day_list(filed, holidays)} are filed, and were skipped."]
   }
 }
 
@@ -99,5 +101,7 @@ fn reopened_on(before: Book, after: Book, dates: [Date]) -> List<Text> {
   }
 
   if count == 0 { return [] }
-  ["{count.with_noun("lesson needs", "lessons need")} cover again, on {day_list(days)}."]
+  [
+    "{count.with_noun("lesson needs", "lessons need")} cover again, on {day_list(days, after.holidays)}.",
+  ]
 }

@@ -23,8 +23,8 @@ pub spec fn is_in_spell(kept: Book, entry: Entry, first: Date, date: Date) -> Bo
     period <= kept.timetable.period_count and entry.is_out(kept.day(first), period)
   }
 
-  is_out and first <= date and date.weekday() <= 5 and every between: Date {
-    if first <= between <= date and between.weekday() <= 5 {
+  is_out and first <= date and is_school_day(date, kept.holidays) and every between: Date {
+    if first <= between <= date and is_school_day(between, kept.holidays) {
       is_out_alike(kept, entry, first, between)
     }
   }
@@ -41,16 +41,19 @@ pub fn spell_from(kept: Book, entry: Entry, first: Date) -> List<Date> {
   while last.plus_days(1) is some(next) {
     invariant first <= last
     invariant every between: Date {
-      if first <= between <= last and between.weekday() <= 5 {
+      if first <= between <= last and is_school_day(between, kept.holidays) {
         is_out_alike(kept, entry, first, between)
       }
     }
 
-    if is_school_day(next) and not has_the_same_periods(kept, entry, first, next) { break }
+    if is_school_day(next, kept.holidays) and not has_the_same_periods(kept, entry, first, next) {
+      break
+    }
+
     last = next
   }
 
-  school_days_through(first, last)
+  school_days_through(first, last, kept.holidays)
 }
 
 fn has_the_same_periods(kept: Book, entry: Entry, one: Date, other: Date) -> Bool {

@@ -1,5 +1,5 @@
 import ./away { When }
-import ./small_school { ann, march, small_school }
+import ./small_school { ann, half_term, march, small_school }
 
 fn book_with(entry: Entry, marks: [(Int, When)]) -> Book {
   var kept = Book(small_school())
@@ -33,4 +33,11 @@ test "a spell has just the same periods each day, however they were entered" {
 test "a tick in a period that the day no longer has is no spell" {
   entry = Entry.person(ann)
   expect spell(book_with(entry, [(1, :during(4)), (2, :during(4))]), entry, 1) == []
+}
+
+test "a spell runs across a holiday, whatever was ticked in it" {
+  entry = Entry.person(ann)
+  var kept = book_with(entry, [(5, :all_day), (8, :all_day), (9, :during(1)), (15, :all_day)])
+  kept.holidays.add(half_term)
+  expect spell(kept, entry, 5) == [5, 15] and out_until(kept, entry, march(5)) == march(15)
 }

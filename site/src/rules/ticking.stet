@@ -3,13 +3,20 @@
 import text_search
 import time { Date }
 import ./away { When }
+import ./holidays { Holiday }
 import ./school { Period }
 import ./typed_day { DayRefusal, read_day }
 import ./until_and_back { Span, back_on, out_through }
 
 pub type Reading = tick(name: Text, When) | span(name: Text, Span) | refused(reason: Text)
 
-pub fn read_tick(typed: Str, names: [Text], period_count: Period, open_day: Date) -> Reading {
+pub fn read_tick(
+  typed: Str,
+  names: [Text],
+  period_count: Period,
+  open_day: Date,
+  holidays: Set<Holiday>,
+) -> Reading {
   plain = read_name_and_periods(typed, names, period_count)
   words = typed.trim().split(' ').list()
   at = words.find_last_where(word => word.lower_ascii() is "until" | "back") else return plain
@@ -25,8 +32,8 @@ pub fn read_tick(typed: Str, names: [Text], period_count: Period, open_day: Date
   }
 
   match read_name_and_periods(who, names, period_count) {
-    :tick(name, when) if is_until => :span(name, out_through(when, open_day, date))
-    :tick(name, :all_day) => :span(name, back_on(date))
+    :tick(name, when) if is_until => :span(name, out_through(when, open_day, date, holidays))
+    :tick(name, :all_day) => :span(name, back_on(date, holidays))
     :tick(_, _) => :refused("Back unticks the whole spell, so leave out the periods.")
     refused => refused
   }

@@ -1,11 +1,11 @@
-import ./small_school { march, monday }
+import ./small_school { half_term, march, monday }
 
-fn reading(typed: Str) -> Reading {
+fn reading(typed: Str, holidays: [Holiday] = []) -> Reading {
   names: List<Text> = [
     "Victor Lund", "11A", "Year 3", "Year 10", "Set 1-2", "Jo Back", "Sam Backhouse",
     "Until Fri Club",
   ]
-  read_tick(typed, names, 6, monday)
+  read_tick(typed, names, 6, monday, Set.of(holidays))
 }
 
 test "a name, or part of one, can be followed by a period or a range" {
@@ -60,6 +60,18 @@ test "with a day at the weekend, Friday is the last day out" {
   day = each("Sat", "MAR 7")
   expect reading("vic until {day}") == :span("vic", :until(:all_day, monday, march(5)))
   expect reading("vic back {day}") == :span("vic", :back(march(8)))
+}
+
+test "with a day in a holiday, the school day before is the last day out" {
+  day = each(6..=14)
+  expect reading("vic until {day} Mar", [half_term])
+    == :span("vic", :until(:all_day, monday, march(5)))
+  expect reading("vic back {day} Mar", [half_term]) == :span("vic", :back(march(15)))
+}
+
+test "the 26 weeks take in the holidays" {
+  expect reading("vic until 30 Aug", [half_term]) is :span(_, _)
+  expect reading("vic until 31 Aug", [half_term]) is :refused(_)
 }
 
 test "a bad day or bad periods are refused, and so is back with periods" {

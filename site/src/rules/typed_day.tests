@@ -51,5 +51,5 @@ test "any day within reach reads back, from any open day" (open_day: Date, ahead
 }
 
 test "26 weeks from a Monday has 131 school days" {
-  expect school_days_through(monday, read_day("30 Aug", monday)).size == 131
+  expect school_days_through(monday, read_day("30 Aug", monday), Set()).size == 131
 }

@@ -5,6 +5,7 @@ import ./book { Book, has_the_same_settings }
 import ./changes { Change, cover_after, has_the_right_ticks, work_after }
 import ./day { Day, Session }
 import ./entries { Entry, change_on_entering }
+import ./holidays { Holiday }
 import ./school { Period, School }
 import ./school_days {
   first_school_day_from, is_school_day, previous_school_day, school_days_through,
@@ -13,12 +14,19 @@ import ./spells { is_in_spell, spell_from }
 
 pub type Span = until(When, first: Date, last: Date) | back(first: Date)
 
-// For both of these, a day at the weekend leaves the Friday before as the last day out.
-pub fn out_through(when: When, first: Date, day: Date) -> Span {
-  :until(when, first, if is_school_day(day) { day } else { previous_school_day(day) })
+// For both of these, a day at the weekend or in a holiday leaves the school day before as the last
+// day out.
+pub fn out_through(when: When, first: Date, day: Date, holidays: Set<Holiday>) -> Span {
+  :until(
+    when,
+    first,
+    if is_school_day(day, holidays) { day } else { previous_school_day(day, holidays) },
+  )
 }
 
-pub fn back_on(day: Date) -> Span { :back(first_school_day_from(day)) }
+pub fn back_on(day: Date, holidays: Set<Holiday>) -> Span {
+  :back(first_school_day_from(day, holidays))
+}
 
 // The days that a span would change, and the filed days that it would skip. The suggestion shows
 // this, and `enter_span` carries it out.
@@ -31,7 +39,7 @@ spec fn reaches(kept: Book, entry: Entry, span: Span, date: Date) -> Bool {
   if kept.day(date).is_filed { return false }
   match span {
     :until(when, first, last) => first <= date <= last
-      and date.weekday() <= 5
+      and is_school_day(date, kept.holidays)
       and any period: Period {
         period <= kept.timetable.period_count
           and when.includes(period)
@@ -60,7 +68,7 @@ pub fn reach_of(kept: Book, entry: Entry, span: Span) -> Reach {
   claim result.changed.all_distinct(date => date)
 
   days = match span {
-    :until(_, first, last) => school_days_through(first, last)
+    :until(_, first, last) => school_days_through(first, last, kept.holidays)
     :back(first) => spell_from(kept, entry, first)
   }
 
@@ -95,12 +103,23 @@ pub fn enter_span(edit kept: Book, entry: Entry, span: Span) -> ignorable Reach 
   // No morning of an absence is missed, and coming back never rewrites the days before.
   claim if span is :until(when, first, last) {
     every date: Date {
-      if first <= date <= last and date.weekday() <= 5 and not kept.day(date).is_filed {
+      if first <= date <= last
+          and is_school_day(date, kept.holidays)
+          and not kept.day(date).is_filed {
         every period: Period {
           period > kept.timetable.period_count
             or not when.includes(period)
             or entry.is_out(kept.day(date), period)
         }
+      }
+    }
+  }
+
+  // Nobody is marked out, or back, on a day when the school is shut.
+  claim every holiday in kept.holidays {
+    every date: Date {
+      if holiday.first <= date <= holiday.last {
+        identical(kept.days.get(date), old kept.days.get(date))
       }
     }
   }

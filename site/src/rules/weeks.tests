@@ -25,7 +25,7 @@ const days = [
 const steps_a_day = 25
 
 // A spell also takes in the days between those, and may go on for one more.
-const spell_days = school_days_through(days[0], Date { year: 2027, month: 1, day: 8 })
+const spell_days = school_days_through(days[0], Date { year: 2027, month: 1, day: 8 }, Set())
 
 fn any_when(edit rng: Rng, model: Model) -> When {
   (one, other) = (any_period(edit rng, model.timetable), any_period(edit rng, model.timetable))
