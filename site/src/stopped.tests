@@ -53,12 +53,12 @@ test "however the records are damaged, the page offers just two ways on, and sav
   expect not tab.has_text(css("body"), "Alder Vale")
 }
 
-type Edit = tick | until | assign | fill | undo | timetable | typing | term
+type Edit = tick | until | assign | fill | undo | timetable | typing | term | holiday
 
 test "no edit saves over damage that this tab hasn't yet heard of" {
   set_time_limit(2m)
   tab = pages.open_without(["Ann"])
-  chosen = each(Edit.tick, :until, :assign, :fill, :undo, :timetable, :typing, :term)
+  chosen = each(Edit.tick, :until, :assign, :fill, :undo, :timetable, :typing, :term, :holiday)
   damaged = cut_short(tab)
   tab.store(:local, "cover-book", damaged, is_heard: false)
   match chosen {
@@ -74,6 +74,14 @@ test "no edit saves over damage that this tab hasn't yet heard of" {
       test_tabs.wait(1m)
     }
     :term => for label in ["Term tallies", "Set term dates", "Add this term"] { tab.click(label) }
+    :holiday => {
+      for label in ["Term tallies", "Set term dates"] { tab.click(label) }
+      for end in ["First day of a holiday", "Last day of the holiday"] {
+        tab.type(end, "2027-03-03")
+      }
+
+      tab.click("Add this holiday")
+    }
   }
 
   expect saved_text(tab) == damaged and is_stopped(tab)
