@@ -274,6 +274,10 @@ pub fn Book.days_unlike(self, other: Book) -> List<Date> {
 
 pub fn Book.cover_count(self) -> Int { @days.map((_, sheet) => sheet.covers.size).sum() }
 
+pub fn Book.cover_set_aside(self, holiday: Holiday) -> Int {
+  @days.map((date, sheet) => if holiday.has(date) { sheet.covers.size } else { 0 }).sum()
+}
+
 // The number of lessons, from today on, that lost their work in the edit that led from `before`.
 pub fn Book.work_lost_since(self, before: Book, today: Date) -> Int {
   before.days

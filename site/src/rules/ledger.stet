@@ -47,17 +47,17 @@ pub fn covered_on(timetable: School, sheet: Day) -> List<Covered> {
 
 pub fn covered_in(kept: Book, term: Term) -> List<Covered> {
   // Each of the term's covered lessons has a row, and there are no others.
-  claim result.size == all_covered(kept.days.values(), term)
+  claim result.size == all_covered(kept.days.values(), kept.holidays, term)
   claim every date, sheet in kept.days {
     every session, id in sheet.covers {
-      if term.has(date) {
+      if term.counts(date, kept.holidays) {
         any row in result { is_row_for(row, kept.timetable, date, session, id) }
       }
     }
   }
 
   claim every row in result {
-    term.has(row.date) and any session, id in kept.day(row.date).covers {
+    term.counts(row.date, kept.holidays) and any session, id in kept.day(row.date).covers {
       is_row_for(row, kept.timetable, row.date, session, id)
     }
   }
@@ -66,22 +66,22 @@ pub fn covered_in(kept: Book, term: Term) -> List<Covered> {
   var rows = List<Covered>()
   for at, sheet in sheets {
     // The claims hold for the sheets that have been listed so far.
-    invariant rows.size == all_covered(sheets[..at], term)
+    invariant rows.size == all_covered(sheets[..at], kept.holidays, term)
     invariant every done in sheets[..at] {
       every session, id in done.covers {
-        if term.has(done.date) {
+        if term.counts(done.date, kept.holidays) {
           any row in rows { is_row_for(row, kept.timetable, done.date, session, id) }
         }
       }
     }
 
     invariant every row in rows {
-      term.has(row.date) and any session, id in kept.day(row.date).covers {
+      term.counts(row.date, kept.holidays) and any session, id in kept.day(row.date).covers {
         is_row_for(row, kept.timetable, row.date, session, id)
       }
     }
 
-    if term.has(sheet.date) { rows.append(covered_on(kept.timetable, sheet)) }
+    if term.counts(sheet.date, kept.holidays) { rows.append(covered_on(kept.timetable, sheet)) }
   }
 
   rows.sort_by(row => row.date)
@@ -90,11 +90,12 @@ pub fn covered_in(kept: Book, term: Term) -> List<Covered> {
 
 // Someone who has left is listed only if they covered in this term.
 spec fn is_listed(kept: Book, term: Term, id: StaffId, person: Person) -> Bool {
-  not person.has_left or lessons_covered(kept.days.values(), term, id) != 0
+  not person.has_left or lessons_covered(kept.days.values(), kept.holidays, term, id) != 0
 }
 
 spec fn is_share_of(share: Share, kept: Book, term: Term, id: StaffId, person: Person) -> Bool {
-  share.name == person.name and share.count == lessons_covered(kept.days.values(), term, id)
+  share.name == person.name
+    and share.count == lessons_covered(kept.days.values(), kept.holidays, term, id)
 }
 
 pub fn shares_in(kept: Book, term: Term) -> List<Share> {
@@ -113,7 +114,7 @@ pub fn shares_in(kept: Book, term: Term) -> List<Share> {
   }
 
   claim result.sum(share => share.count)
-    == staff.keys().sum(id => lessons_covered(kept.days.values(), term, id))
+    == staff.keys().sum(id => lessons_covered(kept.days.values(), kept.holidays, term, id))
 
   counts = Tallies(kept, term)
   var shares = List<Share>()

@@ -91,7 +91,7 @@ pub proof fn each_offer_shows_its_tally(kept: Book, term: Term, date: Date, sess
   claim if Tallies(kept, term) returns counts
       and offers_for(kept.timetable, kept.day(date), counts, session) returns offered {
     every offer in offered {
-      offer.term_count == lessons_covered(kept.days.values(), term, offer.id)
+      offer.term_count == lessons_covered(kept.days.values(), kept.holidays, term, offer.id)
     }
   }
 }

@@ -5,6 +5,7 @@ import ./book { Book }
 import ./changes { Change }
 import ./day { Day, Session }
 import ./facts { lessons_held }
+import ./holidays { Holiday, is_holiday }
 import ./school { StaffId }
 
 // A term runs from its first day until the next one begins. An end that's none is open.
@@ -12,6 +13,15 @@ pub data Term { start: Date?, next_start: Date? }
 
 pub fn Term.has(self, date: Date) -> Bool {
   not (@start is some(first) and date < first) and not (@next_start is some(next) and date >= next)
+}
+
+// Cover that was arranged before its day became a holiday is set aside, since there's no lesson.
+pub fn Term.counts(self, date: Date, holidays: Set<Holiday>) -> Bool {
+  // Other claims rely on this, so it's pinned down here.
+  claim result
+    == (@has(date) and every holiday in holidays { date < holiday.first or date > holiday.last })
+
+  @has(date) and not is_holiday(date, holidays)
 }
 
 pub fn term_of(date: Date, starts: Set<Date>) -> Term {
@@ -38,34 +48,37 @@ pub fn covers_by(sheet: Day, id: StaffId) -> Int {
 }
 
 // The number of lessons in the term whose cover is this person.
-pub spec fn lessons_covered(sheets: [Day], term: Term, id: StaffId) -> Int {
-  sheets.sum(sheet => if term.has(sheet.date) { lessons_held(sheet, id) } else { 0 })
+pub spec fn lessons_covered(sheets: [Day], holidays: Set<Holiday>, term: Term, id: StaffId) -> Int {
+  sheets.sum(sheet => if term.counts(sheet.date, holidays) { lessons_held(sheet, id) } else { 0 })
 }
 
 pub type Tallies { counts: Map<StaffId, Int> }
 
 pub fn Tallies.of(self, id: StaffId) -> Int { @counts.get(id) else 0 }
 
-pub spec fn all_covered(sheets: [Day], term: Term) -> Int {
-  sheets.sum(sheet => if term.has(sheet.date) { sheet.covers.size } else { 0 })
+pub spec fn all_covered(sheets: [Day], holidays: Set<Holiday>, term: Term) -> Int {
+  sheets.sum(sheet => if term.counts(sheet.date, holidays) { sheet.covers.size } else { 0 })
 }
 
 pub fn Tallies.new(kept: Book, term: Term) -> Tallies {
   claim every id: StaffId {
-    result.of(id) == lessons_covered(kept.days.values(), term, id)
+    result.of(id) == lessons_covered(kept.days.values(), kept.holidays, term, id)
   }
 
   // Between them, the tallies have each of the term's covered lessons exactly once.
-  claim result.counts.values().sum() == all_covered(kept.days.values(), term)
+  claim result.counts.values().sum() == all_covered(kept.days.values(), kept.holidays, term)
 
   sheets = kept.days.values()
   var counted = Tallies { counts: Map() }
   for at, sheet in sheets {
     // Both claims hold for the sheets that have been counted so far.
-    invariant every id: StaffId { counted.of(id) == lessons_covered(sheets[..at], term, id) }
-    invariant counted.counts.values().sum() == all_covered(sheets[..at], term)
+    invariant every id: StaffId {
+      counted.of(id) == lessons_covered(sheets[..at], kept.holidays, term, id)
+    }
 
-    if term.has(sheet.date) { counted.add(sheet.covers.values()) }
+    invariant counted.counts.values().sum() == all_covered(sheets[..at], kept.holidays, term)
+
+    if term.counts(sheet.date, kept.holidays) { counted.add(sheet.covers.values()) }
   }
 
   counted
@@ -91,12 +104,12 @@ pub proof fn assigning_moves_one_count(
   chosen: StaffId,
   anyone: StaffId,
 ) {
-  require term.has(date)
+  require term.counts(date, before.holidays)
   claim if changed(before, date, :assign(session, chosen)) is some(after) {
     gained = if anyone == chosen { 1 } else { 0 }
     lost = if before.day(date).covers.get(session) == anyone { 1 } else { 0 }
-    lessons_covered(after.days.values(), term, anyone)
-      == lessons_covered(before.days.values(), term, anyone) + gained - lost
+    lessons_covered(after.days.values(), after.holidays, term, anyone)
+      == lessons_covered(before.days.values(), before.holidays, term, anyone) + gained - lost
   }
 }
 

@@ -48,8 +48,17 @@ pub view HolidayDates() {
 }
 
 view HolidayRow(holiday: Holiday) {
+  live set_aside = office.kept.cover_set_aside(holiday)
+
   <li>
-    <div>{title_of(holiday)}</div>
+    <div>
+      {title_of(holiday)}
+      if @set_aside > 0 {
+        <small class="set-aside" role="status">
+          "The cover for {@set_aside.with_noun("lesson", "lessons")} is set aside, and isn't in the tallies. Removing the holiday brings it back."
+        </small>
+      }
+    </div>
     <button
       type="button"
       class="ghost icon"

@@ -127,6 +127,24 @@ test "removing a holiday leaves its days empty, and those after it as they were"
   expect listed(tab) == [half_term] and counts(tab) == [103, 31]
 }
 
+test "cover that was already given for a holiday is set aside, until the holiday is removed" {
+  set_time_limit(2m)
+  tab = open_filled_sample()
+  keep_victor_on_for(tab, "Callum Fraser until 16 Mar")
+  expect counts(tab) == [115, 43]
+  saved = saved_text(tab)
+
+  add_holiday(tab, 8, 12)
+  expect listed(tab)[0].contains("The cover for 12 lessons is set aside, and isn't in the tallies.")
+  expect counts(tab) == [103, 31] and days_ahead(tab) == [1, 2, 3, 4, 5, 15, 16]
+  expect tab.texts(css(".offer", showing: "Victor Lund"))[0].contains("31 covers")
+  select_tab(tab, "Term tallies")
+  expect tab.has_text(css(".screen-head p"), "103 lessons covered")
+
+  remove_holiday(tab, half_term)
+  expect saved_text(tab) == saved and counts(tab) == [115, 43]
+}
+
 test "a last day in a holiday ends the spell before it, and there's a reminder after it" {
   set_time_limit(2m)
   tab = open_with_half_term()
@@ -225,12 +243,15 @@ test "holidays are saved and backed up, and an older backup has none" {
 
 test "a long list of holidays fits a phone, and a refusal is in view" {
   set_time_limit(2m)
-  tab = open_without([])
+  tab = open_without(["Ann"])
+  tab.press("1")
   tab.resize(390, 700)
   open_term_dates(tab)
+  submit(tab, "2027-03-01", "2027-03-01")
   for day in 10..20 { submit(tab, "2027-09-{day}", "2027-12-{day}") }
   submit(tab, "2027-03-12", "2027-03-08")
   (frame, alert) = (tab.bounding_box(css("dialog")), tab.bounding_box(css("dialog .alert")))
   expect frame.y <= alert.y and alert.y + alert.height <= frame.y + frame.height <= 700.0
   expect not tab.overflows_horizontally(css("dialog"))
+    and not tab.overflows_horizontally(css(".set-aside"))
 }
