@@ -8,12 +8,14 @@ import ./coming_days { coming_days }
 import ./day { Session }
 import ./entries { Entry }
 import ./fill { fill_open_lessons }
+import ./holidays { Holiday }
 import ./keep_on { keep_on }
 import ./ledger { covered_in, shares_in }
 import ./offers { offers_for }
 import ./plain_model { Model }
 import ./printouts { notice_for, slips_for }
 import ./school { School, Slot, StaffId }
+import ./school_days { first_school_day_from }
 import ./small_school { monday, small_school }
 import ./spells { spell_from }
 import ./tallies { Tallies, term_of }
@@ -32,6 +34,23 @@ pub fn Both.apply(edit self, date: Date, change: Change) {
 pub fn Both.fill(edit self, date: Date) {
   listed = @kept.day(date).gaps(@kept.timetable)
   expect fill_open_lessons(edit @kept, date) == @model.fill(date, listed)
+}
+
+pub fn Both.add_holiday(edit self, first: Date, last: Date) {
+  @kept.holidays.add(Holiday(first, last))
+  @model.holidays[(first, last)] = first.through(last)
+}
+
+pub fn Both.remove_holiday(edit self, first: Date, last: Date) {
+  @kept.holidays.swap_remove(Holiday(first, last))
+  @model.holidays.swap_remove((first, last))
+}
+
+// Returns the day that opens when this one is chosen.
+pub fn Both.open(self, date: Date) -> Date {
+  opened = if @model.is_shut(date) { @model.day_after(date) } else { date }
+  expect first_school_day_from(date, @kept.holidays) == opened
+  opened
 }
 
 pub fn Both.enter_span(edit self, entry: Entry, span: Span) {
@@ -65,7 +84,8 @@ pub fn Both.expect_agreement(self, date: Date) {
 
 // `dates` has every school day on which anyone might be out.
 pub fn Both.expect_same_days_ahead(self, today: Date, dates: [Date]) {
-  expected = dates.filter(date => date >= today and @model.has_anyone_out(date)).map(date => {
+  coming = dates.filter(date => date >= today and not @model.is_shut(date))
+  expected = coming.filter(date => @model.has_anyone_out(date)).map(date => {
     covered = @model.covers_on(date).size
     (date, covered, if @model.filed.has(date) { 0 } else { @model.gaps(date).size - covered })
   })
@@ -130,7 +150,7 @@ fn expect_same_term(kept: Book, model: Model, date: Date) {
   for key, id in model.covers {
     (day, period, lesson) = (key.0, key.1.period, key.1.lesson)
     title = "{lesson.classes.join(" + ")} {lesson.subject}"
-    if model.is_same_term(day, date) {
+    if model.is_same_term(day, date) and not model.is_shut(day) {
       rows.push("{day} {period} {title} {lesson.room} {staff[id].name}")
     }
   }

@@ -11,6 +11,7 @@ import ./school { Duty, Lesson, Period, School, Slot, StaffId }
 pub data Model {
   timetable: School,
   term_starts: Set<Date> = Set(),
+  holidays: Map<(Date, Date), List<Date>> = Map(),
   absent: Set<(Date, StaffId, Int)> = Set(),
   away: Set<(Date, Text, Int)> = Set(),
   covers: Map<(Date, Session), StaffId> = Map(),
@@ -87,6 +88,11 @@ pub fn Model.may_take(self, date: Date, id: StaffId, session: Session) -> Bool {
     and @covered_by(date, id, period).all(other => other == session)
 }
 
+// Each holiday is kept with a list of all its days.
+pub fn Model.is_shut(self, date: Date) -> Bool {
+  date.weekday() > 5 or @holidays.values().any(days => days.has(date))
+}
+
 pub fn Model.is_same_term(self, one: Date, other: Date) -> Bool {
   starts = @term_starts.keys()
   starts.count(start => start <= one) == starts.count(start => start <= other)
@@ -94,6 +100,7 @@ pub fn Model.is_same_term(self, one: Date, other: Date) -> Bool {
 
 pub fn Model.tally(self, date: Date, id: StaffId) -> Int {
   @counts
+    .filter((key, _) => not @is_shut(key.0))
     .map((key, count) => if key.1 == id and @is_same_term(key.0, date) { count } else { 0 })
     .sum()
 }
@@ -240,8 +247,9 @@ pub fn Model.has_anyone_out(self, date: Date) -> Bool {
   })
 }
 
-fn following_weekday(date: Date) -> Date {
-  date.plus_days(if date.weekday() == 5 { 3 } else { 1 }) else panic("it's within the calendar")
+pub fn Model.day_after(self, date: Date) -> Date {
+  next = date.plus_days(1) else panic("it's within the calendar")
+  if @is_shut(next) { @day_after(next) } else { next }
 }
 
 pub fn Model.spell(self, entry: Entry, first: Date) -> List<Date> {
@@ -249,7 +257,7 @@ pub fn Model.spell(self, entry: Entry, first: Date) -> List<Date> {
   out = @periods_out(first, entry)
   while not out.is_empty() and @periods_out(date, entry) == out {
     days.push(date)
-    date = following_weekday(date)
+    date = @day_after(date)
   }
 
   days
@@ -274,7 +282,7 @@ pub fn Model.enter_until(
     }
 
     if is_new and @apply(date, tick) { changed.push(date) }
-    date = following_weekday(date)
+    date = @day_after(date)
   }
 
   changed

@@ -1,5 +1,5 @@
-// Plays a random week at a random school against the plain model, while the timetable is edited
-// and terms begin.
+// Plays a random week at a random school against the plain model, while the timetable is edited,
+// terms begin, and holidays come and go.
 import json
 import random { Rng }
 import time { Date }
@@ -96,7 +96,7 @@ fn take_any_step_over_days(edit rng: Rng, edit both: Both, open_day: Date) {
   entry = any_entry(edit rng, both.model, open_day)
   later = one_of(edit rng, spell_days.filter(date => date >= open_day))
   match rng.below(5) {
-    0 => both.enter_span(entry, :back(one_of(edit rng, [open_day, later])))
+    0 => both.enter_span(entry, :back(both.open(one_of(edit rng, [open_day, later]))))
     1 | 2 => if not both.model.filed.has(open_day) {
       if rng.choice(both.model.covers_on(open_day)) is some((lesson, _)) {
         both.keep_on(open_day, lesson)
@@ -104,6 +104,17 @@ fn take_any_step_over_days(edit rng: Rng, edit both: Both, open_day: Date) {
     }
     else => both.enter_span(entry, :until(any_when(edit rng, both.model), open_day, later))
   }
+}
+
+// None takes in the last of `spell_days`, so the open day is always among those.
+fn change_the_holidays(edit rng: Rng, edit both: Both) {
+  if rng.chance(0.6) and rng.choice(both.model.holidays.keys()) is some((first, last)) {
+    return both.remove_holiday(first, last)
+  }
+
+  dates = days[0].through(days[3])
+  at = rng.below(dates.size)
+  both.add_holiday(dates[at], one_of(edit rng, dates[at..min(at + 4, dates.size)]))
 }
 
 fn take_any_step(edit rng: Rng, edit both: Both, today: Date, open_day: Date) {
@@ -141,9 +152,11 @@ test "a week at any school agrees with the model, and is read back each night" (
   set_time_limit(2m)
   var rng = random.new(seed)
   var both = Both(random_school(edit rng))
+  has_holidays = rng.chance(0.5)
   for today in days {
     for _ in 0..steps_a_day {
-      open_day = if rng.chance(0.6) { today } else { one_of(edit rng, days) }
+      if has_holidays and rng.chance(0.1) { change_the_holidays(edit rng, edit both) }
+      open_day = both.open(if rng.chance(0.6) { today } else { one_of(edit rng, days) })
       take_any_step(edit rng, edit both, today, open_day)
       if rng.chance(0.4) { take_any_step_over_days(edit rng, edit both, open_day) }
       both.expect_agreement(open_day)
