@@ -20,14 +20,32 @@ pub fn is_school_day(date: Date, holidays: Set<Holiday>) -> Bool {
 }
 
 pub fn first_school_day_from(date: Date, holidays: Set<Holiday>) -> Date {
+  claim result >= date and every day: Date {
+    if day >= date and is_school_day(day, holidays) {
+      is_school_day(result, holidays) and result <= day
+    }
+  }
+
   if is_school_day(date, holidays) { date } else { next_school_day(date, holidays) }
 }
 
 pub fn next_school_day(date: Date, holidays: Set<Holiday>) -> Date {
+  claim result >= date and every day: Date {
+    if day > date and is_school_day(day, holidays) {
+      is_school_day(result, holidays) and date < result <= day
+    }
+  }
+
   step_to_school_day(date, holidays, 1)
 }
 
 pub fn previous_school_day(date: Date, holidays: Set<Holiday>) -> Date {
+  claim result <= date and every day: Date {
+    if day < date and is_school_day(day, holidays) {
+      is_school_day(result, holidays) and day <= result < date
+    }
+  }
+
   step_to_school_day(date, holidays, -1)
 }
 
@@ -47,8 +65,15 @@ pub fn day_title(date: Date) -> Text {
 
 // At either end of the calendar, it stays where it is.
 fn step_to_school_day(from: Date, holidays: Set<Holiday>, step: Int) -> Date {
+  proved require step == 1 or step == -1
+
   var date = from
   loop {
+    invariant if step == 1 { from <= date } else { date <= from }
+    invariant every day: Date {
+      not ((from < day <= date or date <= day < from) and is_school_day(day, holidays))
+    }
+
     date = date.plus_days(step) else return from
     if is_school_day(date, holidays) { return date }
   }

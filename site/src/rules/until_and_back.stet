@@ -17,6 +17,14 @@ pub type Span = until(When, first: Date, last: Date) | back(first: Date)
 // For both of these, a day at the weekend or in a holiday leaves the school day before as the last
 // day out.
 pub fn out_through(when: When, first: Date, day: Date, holidays: Set<Holiday>) -> Span {
+  // It takes in every school day through the one that was given, and none after.
+  claim result is :until(periods, start, last)
+    and periods == when
+    and start == first
+    and every date: Date {
+      if is_school_day(date, holidays) { (date <= last) == (date <= day) }
+    }
+
   :until(
     when,
     first,
