@@ -76,7 +76,7 @@ cover, are defined for them in `facts.stet`, which reads the saved data and call
 
 - **No change leaves cover with someone who couldn't be offered it,** or that isn't needed, as when
   a trip is called off or the timetable is edited. Filed days, described below, are the exception
-  (`book.stet`).
+  (`book.stet`). Cover in a holiday is set aside and not taken off, as the open question says.
 - **Someone who is marked absent, for any part of a day, is left with no cover that day.** Everyone
   else keeps theirs (`changes.stet`, `book.stet`).
 - **Every other change to a day keeps the cover that it has no reason to reopen.** Assigning and
@@ -114,8 +114,7 @@ cover, are defined for them in `facts.stet`, which reads the saved data and call
 - **Until and Back leave each day with the ticks, cover and work that doing it by hand would, and
   change no other day.** After Until they're out in those periods on every school day through the
   last that isn't filed. It changes only days on which it adds a period, and Back only the days of
-  the spell, never an earlier one (`until_and_back.stet`). Reading the day, and where a weekend date
-  ends, are only tested.
+  the spell, never an earlier one (`until_and_back.stet`). Reading the day is only tested.
 - **A spell has just the unbroken school days with the same periods,** and the day that's found for
   a row or the notice is its last (`spells.stet`).
 - **Keep on replaces nobody, and gives just those of the teacher's open lessons in the spell that
@@ -127,11 +126,25 @@ cover, are defined for them in `facts.stet`, which reads the saved data and call
   (`coming_days.stet`). The list of people and classes that it looks through, the names that it
   shows and the number open are only tested.
 
+**Holidays**
+
+- **Until never marks anyone out in a holiday, and misses no school day on either side of it that
+  isn't filed.** A last day in a holiday or at a weekend takes in every school day before it, and
+  none after (`until_and_back.stet`). Back and Keep on change no day in a holiday either.
+- **A school day is a weekday that's in no holiday, and the next or previous one is the nearest,**
+  if the calendar has one (`school_days.stet`). That the arrows, the open day, Back's day and the
+  reminder use those is only tested.
+- **A holiday is refused exactly when it ends before it begins, or over 26 weeks after**
+  (`holidays.stet`).
+- **No change to a day, timetable edit or erasing of days alters the holidays** (`book.stet`). That
+  adding or removing one alters nothing else, and the count of what's set aside, are only tested.
+
 **Tallies and papers**
 
 - **Term tallies count each covered lesson exactly once.** They add up to the number of lessons
-  covered in the term, which runs from one start up to the next. Reassigning a lesson moves one
-  count from the old person to the new, and changes nobody else's (`tallies.stet`).
+  covered in the term, which runs from one start up to the next. Cover that's set aside in a holiday
+  isn't counted or listed. Reassigning a lesson moves one count from the old person to the new, and
+  changes nobody else's (`tallies.stet`).
 - **The two lists under Term tallies have a row for each lesson covered that term, and for each
   person with their tally,** and no others. Only a leaver with no cover is left out (`ledger.stet`).
   They add up to the same as long as nobody is deleted from the staff. That an import deletes nobody
@@ -147,7 +160,7 @@ The proofs end at the values that the rules return, and say nothing of a call th
 ## What's checked as it runs
 
 Saved data and backups are refused if a day that isn't filed has cover that isn't needed, or is with
-someone who couldn't be offered it.
+someone who couldn't be offered it. So are those with a holiday that couldn't have been added.
 
 ## What's only tested
 
@@ -165,7 +178,7 @@ someone who couldn't be offered it.
 - Walks, and whom Fill the rest picks. A separate plain model checks these, and the cover, offers,
   papers and tallies too, over random weeks at schools that start with 2 to 12 people and 1 to 16
   periods. They mix every kind of change to a day with Until, Back, Keep on, timetable edits, new
-  terms, erasing and saving (`weeks.tests`).
+  terms, holidays, erasing and saving (`weeks.tests`).
 - Reading and writing CSV, matching the spellings of names, backups, two tabs at once, and that
   what's typed is saved.
 - That the page stops, and saves nothing, while its records can't be read.
@@ -283,8 +296,8 @@ The brief leaves the rest open.
 The timetable is one week, from Monday to Friday, with up to 16 periods a day. The site plan holds
 128 rooms. A year at a school of 100 teachers took 0.7 MB of the browser's 5 MB, and earlier terms
 can be erased. At such a school, Until, Back and Keep on each took under half a second for a four-
-week spell, and about a second at most for 26 weeks of 16 periods. If two tabs save within a few
-milliseconds, one change may be lost.
+week spell, and about a second at most for 26 weeks of 16 periods. With 6 periods, 100 holidays made
+them no slower. If two tabs save within a few milliseconds, one change may be lost.
 
 An exported timetable doesn't say who is a substitute, so use a backup to move to another computer.
 A backup that has been edited by hand to give two people one name is accepted. Their cover is kept
