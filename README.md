@@ -60,6 +60,16 @@ bells, the site plan that walks are estimated from, and backups.
 These hold for every timetable. The claims are in `site/src/rules/`. Who is free, and what needs
 cover, are defined for them in `facts.stet`, which reads the saved data and calls none of the code.
 
+Three limits apply throughout.
+
+- **The proofs take the stored timetable as right.** Reading it from a file, and telling that two
+  spellings are the same person, class or subject, are only tested. Someone who is stored under two
+  spellings counts as two people, and so can be offered while they teach.
+- **A filed day is only a record.** It's a day that's over, and that no longer fits the timetable.
+  Its cover still counts, but it has no offers, notice or slips, and can't be changed.
+- **The rules about changes don't cover going back or starting again.** Undo, Redo, Restore, Start
+  afresh and an import into the sample can change any cover or holiday, and are only tested.
+
 **Who can cover**
 
 - **A lesson is listed, just once, exactly when some of its children are in and none of its teachers
@@ -69,15 +79,14 @@ cover, are defined for them in `facts.stet`, which reads the saved data and call
   absent, not in, gone from the school or covering another lesson then. Everyone else is offered,
   once, in the order given under Decisions, and can be assigned (`offers.stet`, `book.stet`).
 - **An offer has the right name, term tally, count for the day and subject match,** and rightly says
-  whether they're freed, a substitute or free (`offers.stet`). Where a walk starts, how long it is,
-  and which spellings are the same subject are only tested.
+  whether they're freed, a substitute or free (`offers.stet`). Where a walk starts, and how long it
+  is, are only tested.
 
 **Changes**
 
 - **No change leaves cover with someone who couldn't be offered it,** or that isn't needed, as when
-  a trip is called off or the timetable is edited. Filed days, described below, are the exception
-  (`book.stet`). Cover in a holiday is set aside and not taken off, as the open question says.
-- **Someone who is marked absent, for any part of a day, is left with no cover that day.** Everyone
+  a trip is called off or the timetable is edited (`book.stet`). Filed days are the exception.
+- **Marking someone absent, for any part of a day, takes off all their cover that day.** Everyone
   else keeps theirs (`changes.stet`, `book.stet`).
 - **Every other change to a day keeps the cover that it has no reason to reopen.** Assigning and
   reopening touch just their own lesson. A trip or an untick takes off cover only in its own
@@ -90,9 +99,9 @@ cover, are defined for them in `facts.stet`, which reads the saved data and call
 - **Fill the rest replaces nobody, and leaves no lesson open that someone could take.** It changes
   nothing but that day's cover, and counts what it filled (`fill.stet`). Whom it picks is only
   tested.
-- **No timetable edit takes today's cover out of the tallies unless the answer is Reopen.** With no
-  answer, an edit is refused exactly when it would take some off (`book.stet`). That the page then
-  asks, with the right number, and passes on the answer is only tested.
+- **A timetable edit takes off today's cover only if the secretary chooses Reopen.** An edit that
+  would take some off waits for her answer, and no other edit does (`book.stet`). That the page asks
+  her, with the right number, and passes on her answer is only tested.
 - **A timetable edit keeps all the cover from today on that is still needed, and whose person is
   still free.** It never alters a tick, or the cover from before today. It files a past day exactly
   when that no longer fits, and a filed day refuses every change (`book.stet`). After "Today is
@@ -112,32 +121,35 @@ cover, are defined for them in `facts.stet`, which reads the saved data and call
 **Several days**
 
 - **Until and Back leave each day with the ticks, cover and work that doing it by hand would, and
-  change no other day.** After Until they're out in those periods on every school day through the
-  last that isn't filed. It changes only days on which it adds a period, and Back only the days of
-  the spell, never an earlier one (`until_and_back.stet`). Reading the day is only tested.
-- **A spell has just the unbroken school days with the same periods,** and the day that's found for
-  a row or the notice is its last (`spells.stet`).
-- **Keep on replaces nobody, and gives just those of the teacher's open lessons in the spell that
-  the person could be offered.** So it leaves none open that they could take, except on a filed day,
-  and it changes nothing else (`keep_on.stet`). That it follows the first teacher of a shared
-  lesson, and its counts, are only tested.
-- **Days ahead has each school day from today on when anyone is out, once and in order.** It has
-  the number of lessons covered, and counts some as open exactly when a day that isn't filed has any
-  (`coming_days.stet`). The list of people and classes that it looks through, the names that it
-  shows and the number open are only tested.
+  change no other day.** Until marks those periods on every school day through the last day, and
+  leaves alone a day that has them all already. Back unticks the spell from the day that's given,
+  and never an earlier day. Both skip filed days (`until_and_back.stet`). Reading the day that's
+  typed is only tested.
+- **A spell is an unbroken run of school days on which someone is out in the same periods.** The
+  "until" on a row or the notice is its last day (`spells.stet`).
+- **Keep on gives the covering person every open lesson of that teacher's spell that they could be
+  offered.** It replaces nobody, skips filed days and changes nothing else (`keep_on.stet`). That it
+  follows the first teacher of a shared lesson, and its counts, are only tested.
+- **Days ahead has each school day from today on when anyone is out, once and in order.** Each day
+  has the right number of lessons covered, and rightly says whether any are open
+  (`coming_days.stet`). That it looks at every person and class, the names that it shows and the
+  number open are only tested.
 
 **Holidays**
 
 - **Until never marks anyone out in a holiday, and misses no school day on either side of it that
   isn't filed.** A last day in a holiday or at a weekend takes in every school day before it, and
-  none after (`until_and_back.stet`). Back and Keep on change no day in a holiday either.
+  none after (`until_and_back.stet`). Back and Keep on change no day in a holiday either. So what
+  was entered before the holiday was added isn't kept up to date: if the holiday is removed, it can
+  come back for someone who has since returned, or fallen ill.
 - **A school day is a weekday that's in no holiday, and the next or previous one is the nearest,**
-  if the calendar has one (`school_days.stet`). That the arrows, the open day, Back's day and the
-  reminder use those is only tested.
+  if the calendar has one (`school_days.stet`). That the arrows, the open day, Back and the
+  "Out on Friday" reminder go to those days is only tested.
 - **A holiday is refused exactly when it ends before it begins, or over 26 weeks after**
   (`holidays.stet`).
-- **No change to a day, timetable edit or erasing of days alters the holidays** (`book.stet`). That
-  adding or removing one alters nothing else, and the count of what's set aside, are only tested.
+- **Changing a day, editing the timetable or erasing earlier terms leaves the holidays as they are**
+  (`book.stet`). That adding or removing a holiday erases nothing, and the count of cover that it
+  sets aside, are only tested.
 
 **Tallies and papers**
 
@@ -147,11 +159,11 @@ cover, are defined for them in `facts.stet`, which reads the saved data and call
   changes nobody else's (`tallies.stet`).
 - **The two lists under Term tallies have a row for each lesson covered that term, and for each
   person with their tally,** and no others. Only a leaver with no cover is left out (`ledger.stet`).
-  They add up to the same as long as nobody is deleted from the staff. That an import deletes nobody
-  is proved (`timetable_file.stet`), and that the Timetable screen doesn't is only tested.
-- **The notice has each lesson that needs cover just once, with the person whose slip it's on.** It
-  names nobody exactly when the lesson is on no slip (`printouts.stet`, `lines.stet`). Its lists of
-  who is out, and the names of each lesson's own teachers, are only tested.
+  The two add up to the same because leavers stay in the records. That's proved of an import
+  (`timetable_file.stet`), and only tested of Remove on the Timetable screen.
+- **The notice has each lesson that needs cover just once, with the person whose slip it's on.** A
+  lesson is shown as not covered exactly when it's on no slip (`printouts.stet`, `lines.stet`). Its
+  lists of who is out, and the names of each lesson's own teachers, are only tested.
 - **Everyone who covers gets one slip,** with each of their lessons once and no others. Nobody else
   gets one (`printouts.stet`).
 
