@@ -69,3 +69,83 @@ README.md names each of these gaps, and I saw each happen.
   lesson to Renee.
 - **Should an exported timetable say who is a substitute?** Imported into a new school, Victor is a
   teacher, and a later file that leaves him out removes him.
+
+## 8 January 2027, a second look, at 2bf236d
+
+The code is the same as above, so those findings stand. I drove the built page in Chromium, and
+looked where that review didn't: slips printed to A4 PDFs, the School and Timetable screens, export
+and import again, dialogs left open in a second tab, and the first key after the computer wakes.
+
+I found nothing wrong with printing in dark mode or with a message showing, slips that fit a page, a
+notice of 120 lessons on a phone, odd characters in names and work, CSV rows with extra cells, odd
+entries in "Who is out?", Caps Lock and the number pad, focus after the palette, the browser's Back
+button, or restoring a backup and undoing it.
+
+Each case starts from the sample on Monday 1 March 2027.
+
+### Bugs
+
+**1. A slip that runs past one page prints its lessons on top of each other.** Press **F**, and
+**G** then **N**. Put 25 short lines of work under each of Victor's three lessons, and print on A4.
+
+- *Right:* the slip goes on to the next page, and all of it can be read. It's what tells Victor
+  where to be, and README.md expects that some slips won't fit on a page.
+- *Seen:* on the slip's second page, "Period 6", "10B Science in S2" and that lesson's work are
+  printed over most of period 5's work, and neither can be read there. The screen looks right.
+- It takes only an ordinary full day: six lessons with 63 words of work each put period 6's heading,
+  class and room over period 5's work.
+- It can spoil someone else's slip. With 60 lines under Eileen's second lesson, the last of them
+  are printed across Idris Bello's name and lesson.
+
+**2. The first key after a night's sleep changes yesterday's sheet, which is then hidden.** Enter
+`Callum until Thu`, press **Esc**, and leave the page open. Wake it on Tuesday, and press **F**
+before its next check of the clock, which is up to 30 seconds away. I moved the page's clock on by a
+day to do this, and the window kept its focus.
+
+- *Right:* the page turns to Tuesday first, as it does for a click, or the key does nothing else.
+  Monday is over, and its tallies shouldn't gain cover that nobody gave.
+- *Seen:* the page shows Tuesday with "Filled 8 lessons", and "0 of 2 lessons covered". The eight
+  are Monday's, and the term goes from 81 to 89. If Monday was filled, **R** takes off one lesson
+  that was given, and the term goes to 88. **1** assigns one of Monday's lessons with no message.
+
+**3. Someone who came back at lunch is absent again in a period that the day gains.** Enter `Tom`,
+and click his 4, 5 and 6 to untick them. Enter `Fiona 1-3`, so that their rows match. On the School
+screen, set 7 periods.
+
+- *Right:* both are out in periods 1 to 3. README.md says that only a tick for the whole day takes
+  in a new period, and his is no longer for the whole day.
+- *Seen:* the notice has "Fiona Doyle (periods 1, 2, 3)" and "Tom Whitlock (periods 1, 2, 3, 7)".
+
+**4. Remove can panic, or remove the wrong person, after another tab replaces the records.** On the
+Timetable screen, click Remove for Amara Okafor, and leave the question open. Start afresh in a
+second tab, and then confirm in the first.
+
+- *Right:* nothing changes, and a message says why, as it does for an answer about today's cover.
+- *Seen:* an uncaught error, and "Something went wrong."
+- With Restore it's silent. In a school of just Cy Dean, I left "Remove Cy Dean" open, and restored
+  a backup of Ann Lee and Ben Cole in the other tab. Confirming removed Ann Lee.
+
+**5. The page can export a timetable that it refuses to import.** Change the subject of Amara's
+lesson on Monday in period 2 to `PPA`. Export, and import that file.
+
+- *Right:* the file is read back, or the lesson is refused when it's typed, for the reason that
+  README.md gives for an import: it could be a lesson or protected time.
+- *Seen:* the lesson is saved, and the whole file is refused with "Row 3: “PPA” isn't a lesson".
+  A teacher with such a lesson is also offered as "Class away" when its class is on a trip.
+
+### For the owner to decide
+
+I saw each of these happen, and each looks deliberate.
+
+- **Should Back erase a separate absence that an illness has run into?** Tick Callum for a course on
+  Friday 5 March, and press **F** there. On Monday, enter `Callum until Thu`, and then
+  `Callum back Wed`. Friday's tick and its three covers go too, so nothing lists those lessons. The
+  suggestion and the message do name the days. It follows from the settled meaning of a spell.
+- **Should undoing an Until open another day?** `Callum until Tue` changes only Tuesday, since he's
+  already out on Monday, so Undo opens Tuesday. The next name that's entered is ticked there. No
+  message says that the day has changed, and README.md doesn't say that an Undo can do this.
+- **Should someone who works only mornings be offered in a period that the day gains?** With a
+  lesson in period 1 and "Not in" for the rest, she's offered as "Free period" in the new last one.
+  README.md carries "Not in" on only for those who are away all day.
+- **Should naming the sample say that it erases real people too?** Add a person, and then name the
+  school. The question speaks of "its made-up people", but the one who was added goes as well.
