@@ -1,9 +1,13 @@
 // A run of spaces inside a name counts as one space, whatever kind they are.
+import json
 import test_tabs { BrowserTab, css, open_tab }
 import ./pages {
   covers, drop_file, enter, import_timetable, progress, select_tab, tallies, term_total, tick,
   ticked,
 }
+import ./rules/book { Book }
+import ./rules/school { Lesson, Person, School, Slot }
+import ./rules/small_school { monday }
 
 with test_tabs
 
@@ -75,4 +79,99 @@ test "a name that older records have with two spaces is found by one, and keeps 
   import_timetable(tab, "{top}Ann Lee,Mon,2,7B,Maths,M1\nBen Cole,Mon,1,8A,Art,A1")
   expect tab.texts(css("#staff [role=tab]")) == ["Ann Lee", "Ben Cole"]
   expect tallies(tab)["Ann Lee"] == 1 and term_total(tab) == 1
+}
+
+test "either of the two Ann Lees in older records can still be edited" {
+  tab = open_saved(two_anns)
+  select_tab(tab, "Timetable")
+  tab.click(css("#staff [role=tab]:nth-child({each(1, 2)})"))
+  tab.click("Edit details")
+  tab.type("Role", "Substitute")
+  tab.click("Save")
+  expect tab.texts(css("#about")) == ["Substitute · Maths"]
+}
+
+// The first is the gap in each stored name, and the second is the one that's typed.
+const gaps: List<(Text, Text)> = [
+  (" ", "  "),
+  (" ", "\u{2003}"),
+  (" ", " \u{a0}\u{200b}"),
+  ("  ", " "),
+  ("\u{a0}\u{2009}", " "),
+]
+
+// Ann Lee is absent from the one lesson. Jordan Lee is offered first for it, and then Dan Lee.
+fn book_with(gap: Str) -> Book {
+  var timetable = School { name: "Any School" }
+  lesson = Lesson { classes: ["Year{gap}3"], subject: "Food{gap}Tech", room: "Old{gap}Hall" }
+  teacher = timetable.hire(Person { name: "Ann{gap}Lee" })
+  timetable.staff[teacher].set_duty(Slot { weekday: 1, period: 1 }, :teaching(lesson))
+  for name in ["Jordan{gap}Lee", "Dan{gap}Lee"] { _ = timetable.hire(Person { name }) }
+
+  var kept = Book(timetable)
+  kept.apply(monday, :mark_absent(teacher, :all_day))
+  kept
+}
+
+test "every search finds a name, however it's spaced there and in the records" {
+  set_time_limit(5m)
+  (stored, gap) = each(gaps)
+  tab = pages.open_book(book_with(stored))
+  expect pages.suggestions_for(tab, "Year{gap}3{gap}2") == ["Year 3, period 2"]
+  tab.type("Tick by name", "")
+
+  for is_in_palette in [false, true] {
+    for name in ["Ann", "Dan"] {
+      if is_in_palette { tab.press("ctrl+k") }
+      tab.type(if is_in_palette { css("dialog input") } else { "Choose cover" }, "{name}{gap}Lee")
+      tab.press("enter")
+    }
+
+    expect covers(tab) == ["Dan Lee"]
+    if not is_in_palette { tab.click("Reopen") }
+  }
+
+  select_tab(tab, "Term tallies")
+  for (panel, search) in [(1, "Jordan{gap}Lee"), (2, "Food{gap}Tech")] {
+    tab.type(css(".panel:nth-child({panel}) input[type=search]"), search)
+    test_tabs.wait(1s)
+  }
+
+  expect pages.table_rows(tab, ".shares", 3) == ["Jordan Lee | Teacher | 0"]
+  expect pages.table_rows(tab, ".covered-lessons", 5).size == 1
+}
+
+test "no form makes a new name out of a known one, however it's spaced there and in the records" {
+  set_time_limit(5m)
+  (stored, gap) = each(gaps)
+  before = book_with(stored)
+  tab = pages.open_book(before)
+  pages.open_slot(tab, "Dan Lee", "Monday period 2: Free")
+  tab.click("Lesson")
+  for (field, name) in [("Class", "Year 3"), ("Subject", "Food Tech"), ("Room", "Old Hall")] {
+    tab.type(field, name.replace(" ", gap))
+    expect tab.texts(css("dialog [role=option]")) == [name]
+  }
+
+  tab.press("enter")
+  tab.click("Edit details")
+  tab.type("Name", "Ann{gap}Lee")
+  expect tab.is_disabled("Save")
+  tab.type("Name", "Dan{gap}Leeson")
+  for subject in ["Food{gap}Tech,", "Road{gap}Safety,", "Road Safety,"] {
+    tab.type("Subjects they can teach, besides their own lessons", subject)
+  }
+
+  tab.click("Save")
+  after = json.decode<Book>(pages.saved_text(tab) else "").timetable
+  dan = after.staff.values()[2]
+  expect dan.name == "Dan Leeson" and dan.lessons() == before.timetable.lessons()
+  expect dan.subjects() == ["Food{stored}Tech", "Road Safety"]
+}
+
+test "a subject or a room that's only spaces isn't a name" {
+  tab = pages.open_without([])
+  pages.open_slot(tab, "Ann", "Monday period 1: 7A Maths")
+  tab.type(each("Class", "Subject", "Room"), "\u{a0}\u{200b}")
+  expect tab.is_disabled("Save")
 }
