@@ -191,6 +191,9 @@ someone who couldn't be offered it. So are those with a holiday that couldn't ha
   papers and tallies too, over random weeks at schools that start with 2 to 12 people and 1 to 16
   periods. They mix every kind of change to a day with Until, Back, Keep on, timetable edits, new
   terms, holidays, erasing and saving (`weeks.tests`).
+- That spacing makes no new name. Random runs of every kind of space go into the files and records
+  of random schools, and a few are tried in each form and search (`spellings.tests`,
+  `spaces_in_names.tests`).
 - Reading and writing CSV, matching the spellings of names, backups, two tabs at once, and that
   what's typed is saved.
 - That the page stops, and saves nothing, while its records can't be read.
@@ -251,9 +254,13 @@ The owner has settled these.
   day in it ends on the school day before, though the 26 weeks are still calendar weeks. A spell
   runs on across it, and Back on a day in it unticks from the next school day. Days ahead leaves it
   out. The "Out on Friday" reminder looks at the last school day, however long ago.
+- **Any run of spaces inside a name, of whatever kind, counts as one space.** That goes for people,
+  classes, subjects and rooms, whether they're imported, entered or searched for.
 
 The brief leaves the rest open.
 
+- Tabs, line breaks and zero-width spaces count as spaces in a name. No space at all is different,
+  so `7A` and `7 A` are two classes.
 - Back on a Saturday or a Sunday leaves Friday marked, and unticks from the Monday. The 26 weeks are
   counted to the day as it's written. Back takes no periods, since it unticks the whole spell.
 - A holiday that's added twice is listed once. If one moved the page off the open day, undoing or
@@ -315,6 +322,13 @@ An exported timetable doesn't say who is a substitute, so use a backup to move t
 A backup that has been edited by hand to give two people one name is accepted. Their cover is kept
 apart, but they look the same on the page.
 
+Older records and backups may already hold one name under two spacings. They open with the same
+cover and tallies, but the two aren't joined: they look alike, and count as two people, classes or
+rooms, so one Ann Lee can still be offered while the other teaches. Importing the timetable again
+puts all the lessons under one spelling, the single-spaced one if there is one. The other teacher is
+then removed, and keeps her own tally. Ticks on the other class don't move. A substitute who is
+there twice has to be removed by hand.
+
 A spelling's capitals can't be corrected. Retyping `10A` as `10a` changes nothing, even by an
 import. The palette ignores accents, so it can't tell Renee from Renée, though the cover search can.
 
@@ -329,6 +343,8 @@ shortcuts and combobox widgets. These were left out:
   windows where the table still fits. The notice restyles its rows instead.
 - **The menus' popover, for Until and Back by mouse.** It would lie over other names, so the form
   opens inside the row.
+- **The shortcuts' palette.** It finds no name that's typed with two spaces, so the palette here is
+  a dialog with a combobox in it.
 - **sortable and zoomable, for the site plan.** Rooms go on squares and not in an order, and the plan
   fits an office monitor whole.
 - **panes, for the three columns,** which have to rearrange themselves on a tablet and a phone.

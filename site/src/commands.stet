@@ -1,10 +1,11 @@
 // Everything that has a key. One list feeds the shortcuts, the palette and the help sheet.
-import text_search
+import widgets/combobox
 import widgets/dialog
 import widgets/shortcuts { Command, Keys }
 import ./ahead/days_ahead
 import ./morning/picking
 import ./office
+import ./rules/names { name_contains }
 import ./rules/school { StaffId }
 import ./rules/school_days { next_school_day, previous_school_day }
 import ./screens { Screen }
@@ -64,13 +65,13 @@ fn palette_commands() -> List<Command<Action>> {
   var commands = copy @available, names = picking.offered.map(offer => offer.name)
   for id in picking.not_free {
     name = office.timetable.name_of(id)
-    if not assignable.any(listed => text_search.contains(listed.label, name)) { continue }
+    if not assignable.any(listed => name_contains(listed.label, name)) { continue }
     commands.push(command(:say_not_free(id), "", "Assign {name} (not free)"))
     names.push(name)
   }
 
   commands.sorted_by(listed => if listed.id is (:assign(_) | :say_not_free(_)) {
-    names.count(name => text_search.contains(listed.label, name)) - 1
+    names.count(name => name_contains(listed.label, name)) - 1
   } else {
     0
   })
@@ -141,13 +142,37 @@ pub fn press_in_empty_field(key: KeyEvent) {
 
 pub fn show_help() { @overlay = :help }
 
+// The palette in widgets/shortcuts would find no name that's typed with two spaces.
+view Palette() {
+  var typed = ""
+  live commands = palette_commands()
+
+  <dialog.Dialog class="palette" aria-label="Commands" on.close={@overlay = none}>
+    <combobox.Combobox
+      autofocus
+      aria-label="Commands"
+      popup_label="Commands"
+      placeholder="Search commands"
+      mode={:always_open}
+      text={@typed}
+      options={@commands.filter(listed => name_contains(listed.label, @typed))}
+      on.input={@typed = value}
+      on.pick={
+        @overlay = none
+        perform(value.id)
+      }
+    >
+      view row(listed) {
+        {listed.label}
+        if listed.keys != "" { " " <shortcuts.KeyCaps keys={listed.keys}/> }
+      }
+    </combobox.Combobox>
+  </dialog.Dialog>
+}
+
 pub view Overlays() {
   match @overlay {
-    some(:palette) => <shortcuts.Palette
-      commands={palette_commands()}
-      on.run={perform(value)}
-      on.close={@overlay = none}
-    />
+    some(:palette) => <Palette/>
     some(:help) => <dialog.Dialog aria-label="Keys" on.close={@overlay = none}>
       <header class="row">
         <h2>"Keys"</h2>

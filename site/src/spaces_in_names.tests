@@ -146,8 +146,9 @@ test "no form makes a new name out of a known one, however it's spaced there and
   (stored, gap) = each(gaps)
   before = book_with(stored)
   tab = pages.open_book(before)
-  pages.open_slot(tab, "Dan Lee", "Monday period 2: Free")
-  tab.click("Lesson")
+  select_tab(tab, "Timetable")
+  tab.click(css("#staff [role=tab]", text: "Dan Lee"))
+  for label in ["Monday period 2: Free", "Lesson"] { tab.click(label) }
   for (field, name) in [("Class", "Year 3"), ("Subject", "Food Tech"), ("Room", "Old Hall")] {
     tab.type(field, name.replace(" ", gap))
     expect tab.texts(css("dialog [role=option]")) == [name]

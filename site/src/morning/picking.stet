@@ -3,8 +3,9 @@ import widgets/toasts
 import ../office
 import ../rules/day { Session }
 import ../rules/fill { fill_open_lessons }
+import ../rules/names { is_same_name }
 import ../rules/offers { Offer, offers_for }
-import ../rules/school { StaffId, is_same_name }
+import ../rules/school { StaffId }
 
 // The first offers can be assigned by the keys 1 to 9.
 pub const numbered_offers = 9

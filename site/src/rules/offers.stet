@@ -3,8 +3,9 @@ import time { Date }
 import ./book { Book }
 import ./day { Day, Session }
 import ./facts { is_freed_by_a_trip, is_unharmed, lessons_held }
+import ./names { is_same_name }
 import ./plan { staff_room }
-import ./school { Period, Person, School, Slot, StaffId, is_same_name }
+import ./school { Period, Person, School, Slot, StaffId }
 import ./tallies { Tallies, Term, lessons_covered }
 
 pub table Source | label: Str {

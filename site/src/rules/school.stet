@@ -1,8 +1,8 @@
 // The stored timetable: who works at the school, and what each of them does in each period.
 import json { Json }
 import time { TimeOfDay }
-import unicode
 import ./facts { duty_in }
+import ./names { is_same_name, is_single_spaced, name_key }
 import ./plan { Plan }
 import ./school_days { weekdays }
 
@@ -47,8 +47,6 @@ pub data School {
 pub School is Json
 
 pub fn empty() -> School { School { name: "Our school" } }
-
-pub fn is_same_name(a: Str, b: Str) -> Bool { a == b or unicode.name_key(a) == unicode.name_key(b) }
 
 pub fn Lesson.class_names(self) -> Text { @classes.join(" + ") }
 
@@ -119,13 +117,11 @@ pub fn School.name_of(self, id: StaffId) -> Text {
   @staff.get(id)?.name else "Someone unknown"
 }
 
-// Finds someone by name, even if they have left.
+// Finds someone by name, even if they have left. Older records may have two whose names are spaced
+// differently, and then one who is still here comes first, and next a single-spaced one.
 pub fn School.find(self, name: Str) -> StaffId? {
-  for id, person in @staff {
-    if is_same_name(person.name, name) { return id }
-  }
-
-  none
+  namesakes = @staff.keys().filter(id => is_same_name(@staff[id].name, name))
+  namesakes.min_by(id => (@staff[id].has_left, not is_single_spaced(@staff[id].name)))
 }
 
 pub fn School.hire(edit self, take person: Person) -> StaffId {
@@ -162,7 +158,7 @@ pub fn School.find_or_hire(edit self, name: Str) -> StaffId {
 // Everyone who still works here, in order of name.
 pub fn School.current_staff(self) -> List<StaffId> {
   ids = @staff.filter_map((id, person) => if person.has_left { none } else { id })
-  ids.sorted_by(id => unicode.name_key(@name_of(id)))
+  ids.sorted_by(id => name_key(@name_of(id)))
 }
 
 pub fn School.lessons(self) -> List<Lesson> {

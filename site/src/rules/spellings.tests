@@ -80,6 +80,17 @@ test "of two spacings in older records, a name means the one who is still on the
   expect timetable.find_or_hire(typed) == id and timetable.current_staff() == [id]
 }
 
+test "a file that's imported over both spacings gives all the lessons to one of them" {
+  var timetable = school.empty()
+  for name in each(["Ann  Lee", "Ann Lee"], ["Ann Lee", "Ann  Lee"]) {
+    _ = timetable.hire(Person { name })
+  }
+
+  file = "Teacher,Day,Period,Class,Subject,Room\nAnn Lee,,,,,\nAnn  Lee,,,,,\nann lee,,,,,"
+  imported = read_timetable(file, timetable)
+  expect imported.current_staff().map(id => imported.name_of(id)) == ["Ann Lee"]
+}
+
 test "a room that's only on the site plan keeps its place, however it's spaced there" {
   var timetable = school.empty()
   timetable.plan.rooms["Old  hall"] = Place { square: Square { column: 0, row: 0 } }

@@ -1,9 +1,9 @@
 // What the secretary types to tick someone: part of a name, and perhaps periods, as in "11A 5-6".
 // It may go on with "until" and a last day, or with "back".
-import text_search
 import time { Date }
 import ./away { When }
 import ./holidays { Holiday }
+import ./names { name_contains, single_spaced }
 import ./school { Period }
 import ./typed_day { DayRefusal, read_day }
 import ./until_and_back { Span, back_on, out_through }
@@ -18,7 +18,8 @@ pub fn read_tick(
   holidays: Set<Holiday>,
 ) -> Reading {
   plain = read_name_and_periods(typed, names, period_count)
-  words = typed.trim().split(' ').list()
+  spaced = single_spaced(typed)
+  words = spaced.split(' ').list()
   at = words.find_last_where(word => word.lower_ascii() is "until" | "back") else return plain
   (who, day) = (words[..at].join(" "), words[at + 1..].join(" "))
   if who.is_blank() or is_in_a_name(typed, names) { return plain }
@@ -39,21 +40,20 @@ pub fn read_tick(
   }
 }
 
-fn is_in_a_name(text: Str, names: [Text]) -> Bool {
-  names.any(known => text_search.contains(known, text.trim()))
-}
+fn is_in_a_name(text: Str, names: [Text]) -> Bool { names.any(known => name_contains(known, text)) }
 
 // The name is as much of the text as is found in one of `names`, so "Year 3" can be a class.
 fn read_name_and_periods(typed: Str, names: [Text], period_count: Period) -> Reading {
-  words = typed.trim().split(' ').list()
+  spaced = single_spaced(typed)
+  words = spaced.split(' ').list()
   for count in reverse 1..=words.size {
     (name, rest) = (words[..count].join(" "), words[count..].join(" "))
     if not is_in_a_name(name, names) { continue }
     if not rest.bytes.any(byte => byte.is_digit()) { break }
-    return read_periods(name.trim(), rest.replace("–", "-"), period_count)
+    return read_periods(name, rest.replace("–", "-"), period_count)
   }
 
-  :tick(typed.trim(), :all_day)
+  :tick(spaced, :all_day)
 }
 
 fn read_periods(name: Str, periods: Str, period_count: Period) -> Reading {

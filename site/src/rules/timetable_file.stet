@@ -1,6 +1,7 @@
 // The timetable as a CSV file, with a row for each period in which someone isn't free.
 import csv
 import unicode
+import ./names { single_spaced }
 import ./school { Duty, Period, School, Slot, max_periods }
 import ./school_days { weekday_name, weekdays }
 import ./spellings { Spellings, split_names }
@@ -41,15 +42,21 @@ pub fn read_timetable(text: Str, current: School) -> School fails FileProblem {
 
   var revised = copy current, known = Spellings(current)
   if current.staff.is_empty() { revised.period_count = 1 }
-  for _, edit person in revised.staff {
-    if person.role == :teacher { person.has_left = true }
-  }
-
   ids = Map.of(
     Set.of(rows.map(row => row.teacher)).keys(),
     name => (name, revised.find_or_hire(name)),
   )
-  for _, id in ids { revised.staff[id].week.clear() }
+
+  // The file gives the whole week of those who are in it, and says nothing of the others.
+  listed = Set.of(ids.values())
+  for id, edit person in revised.staff {
+    if listed.has(id) {
+      person.week.clear()
+    } else if person.role == :teacher {
+      person.has_left = true
+    }
+  }
+
   for row in rows {
     if "{row.day}{row.period}{row.class}{row.subject}".is_empty() { continue }
     slot = read_slot(row)
@@ -59,8 +66,6 @@ pub fn read_timetable(text: Str, current: School) -> School fails FileProblem {
     revised.period_count = max(revised.period_count, slot.period)
   }
 
-  // The file gives the whole week of those who are in it, and says nothing of the others.
-  listed = Set.of(ids.values())
   for id, edit person in revised.staff {
     if not listed.has(id) {
       person.lengthen_days(current.period_count, revised.period_count)
@@ -92,7 +97,7 @@ fn read_rows(text: Str) -> List<Row> {
 }
 
 fn cell_under(reader: csv.Reader, heading: Str) -> Text {
-  csv.unescape_formula(unicode.trim(reader.get(heading.lower_ascii()) else ""))
+  single_spaced(csv.unescape_formula(unicode.trim(reader.get(heading.lower_ascii()) else "")))
 }
 
 fn read_slot(row: Row) -> Slot {

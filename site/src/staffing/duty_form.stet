@@ -1,8 +1,8 @@
 // The dialog for changing what someone does in one slot of their week.
-import text_search
 import widgets/combobox
 import widgets/dialog
 import ../office
+import ../rules/names { name_contains, single_spaced }
 import ../rules/school { Duty, School, Slot, StaffId }
 import ../rules/school_days { weekday_name }
 import ../rules/spellings { Spellings, split_names }
@@ -50,7 +50,7 @@ fn first_entry(timetable: School, id: StaffId, slot: Slot) -> Entered {
 
 fn Entered.is_complete(self) -> Bool {
   @kind != :teaching
-    or not (split_names(@classes).is_empty() or @subject.is_blank() or @room.is_blank())
+    or not (split_names(@classes).is_empty() or single_spaced(@subject) == "" or single_spaced(@room) == "")
 }
 
 fn Entered.duty(self, timetable: School) -> Duty {
@@ -131,7 +131,7 @@ pub view DutyForm(id: StaffId, slot: Slot, on.close) {
 }
 
 view NameField(label: Str, edit text: Text, known: [Text], placeholder: Str = "") {
-  live suggested = known.filter(name => text_search.contains(name, @text) and name != @text)
+  live suggested = known.filter(name => name_contains(name, @text) and name != @text)
 
   <label>
     {label}

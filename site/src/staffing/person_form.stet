@@ -1,17 +1,21 @@
 // The dialog for adding a member of staff, or changing their details.
-import unicode
 import widgets/combobox { Option }
 import widgets/dialog
 import ../office
 import ../rules/name_search { named }
+import ../rules/names { is_same_name, single_spaced }
 import ../rules/school { Person, Role, School, StaffId }
+import ../rules/spellings { Spellings }
 
 data Details { name: Text, role: Role, subjects: List<Text> }
 
 // Adding the name of someone who has left brings them back, with their tally.
 fn is_name_taken(timetable: School, name: Str, editing: StaffId?) -> Bool {
   holder = timetable.find(name) else return false
-  if editing is some(id) { holder != id } else { not timetable.staff[holder].has_left }
+  id = editing else return not timetable.staff[holder].has_left
+
+  // Someone can always keep their name, though older records may have it twice.
+  not is_same_name(timetable.name_of(id), name)
 }
 
 fn save(details: Details, editing: StaffId?) {
@@ -28,11 +32,18 @@ fn as_options(names: [Text]) -> List<Option> {
   names.map(name => Option { value: name, label: name })
 }
 
+fn subjects_in(chosen: [Option]) -> List<Text> {
+  var known = Spellings(office.timetable), subjects = Set<Text>()
+  for option in chosen { subjects.add(known.of(option.value)) }
+
+  subjects.keys().filter(subject => subject != "")
+}
+
 // `editing` is none for someone new. `on.save` is given the name that was saved.
 pub view PersonForm(editing: StaffId?, person: Person, on.save: Text, on.close) {
   var details = Details { name: person.name, role: person.role, subjects: person.other_subjects }
   var typed_subject = ""
-  live name = "{unicode.trim(@details.name)}"
+  live name = single_spaced(@details.name)
   live is_taken = is_name_taken(office.timetable, @name, editing)
   live suggested = named(@typed_subject, office.timetable.subjects(), subject => subject)
 
@@ -66,7 +77,7 @@ pub view PersonForm(editing: StaffId?, person: Person, on.save: Text, on.close) 
           chosen={as_options(@details.subjects)}
           options={as_options(@suggested)}
           on.search={@typed_subject = value}
-          on.change={@details.subjects = value.map(option => option.value)}
+          on.change={@details.subjects = subjects_in(value)}
         />
       </div>
       <footer>

@@ -1,8 +1,10 @@
 import locale
-import extra/data_table { DataTable }
+import extra/data_table { DataTable, Query }
 import ../rules/ledger { Covered }
+import ./table_search { with_plain_search }
 
 pub view CoveredTable(lessons: List<Covered>) {
+  var query = Query {}
   live columns = [
     data_table.column("date", "Date"),
     data_table.column("period", "Period"),
@@ -14,7 +16,9 @@ pub view CoveredTable(lessons: List<Covered>) {
     lessons,
     row => "{row.date} {row.period} {row.cover}",
     @columns,
+    query: @query,
     default_sort: "-date",
+    on.query: @query = with_plain_search(value),
   )
 
   <DataTable

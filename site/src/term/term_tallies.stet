@@ -2,11 +2,12 @@
 import icons { Icon }
 import locale
 import time { Date }
-import extra/data_table { DataTable }
+import extra/data_table { DataTable, Query }
 import ../office
 import ../rules/ledger { Share, covered_in, shares_in }
 import ../rules/tallies { Term, term_of }
 import ./covered_table { CoveredTable }
+import ./table_search { with_plain_search }
 import ./term_dates { TermDates }
 
 fn term_title(term: Term) -> Text {
@@ -67,12 +68,20 @@ pub view TermTallies() {
 }
 
 view ShareTable(shares: List<Share>) {
+  var query = Query {}
   live columns = [
     data_table.column("name", "Name"),
     data_table.column("role", "Role", filter: true),
     data_table.column("count", "Lessons covered"),
   ]
-  live rows = data_table.table(shares, share => share.name, @columns, default_sort: "-count")
+  live rows = data_table.table(
+    shares,
+    share => share.name,
+    @columns,
+    query: @query,
+    default_sort: "-count",
+    on.query: @query = with_plain_search(value),
+  )
   live most = shares.map(share => share.count).max() else 0
 
   <DataTable table={@rows} label="Tallies" empty="There are no staff yet." class="shares">
