@@ -1,0 +1,80 @@
+#!/usr/bin/env node
+// Prints the sample's slips to PDF, and reads them back. A page test can't do this, since its
+// browser doesn't split the page into sheets of paper.
+import assert from "node:assert/strict";
+import { withTab } from "./support/chromium.mjs";
+import { piecesIn } from "./support/pdf.mjs";
+
+// In inches.
+const margin = 0.4;
+const a4 = { paperWidth: 8.27, paperHeight: 11.69 };
+
+const withoutSpaces = text => text.replace(/\s/g, "").toLowerCase();
+
+// Puts the work under the sample's eight lessons, and returns each slip's words and printed height.
+async function enterWork({ run, send }, work, paper) {
+  await send("Emulation.setEmulatedMedia", { media: "screen" });
+  const texts = await run(`
+    document.querySelectorAll(".slip textarea").forEach((box, at) => {
+      box.value = ${JSON.stringify(work)}[at];
+      box.dispatchEvent(new Event("input", { bubbles: true }));
+    });
+    [...document.querySelectorAll(".slip")].map(slip =>
+      [...slip.querySelectorAll("header, h3, p:has(b), textarea")].map(it => it.value ?? it.textContent).join(""))`);
+
+  const width = Math.round(96 * (paper.paperWidth - 2 * margin));
+  await send("Emulation.setDeviceMetricsOverride", { width, height: 900, deviceScaleFactor: 1, mobile: true });
+  await send("Emulation.setEmulatedMedia", { media: "print" });
+  const heights = await run(`[...document.querySelectorAll(".slip")].map(slip =>
+    slip.lastElementChild.getBoundingClientRect().bottom - slip.getBoundingClientRect().top
+      + parseFloat(getComputedStyle(slip).paddingBottom))`);
+  return texts.map((text, at) => ({ text: withoutSpaces(text), inches: heights[at] / 96 }));
+}
+
+// The slips are in two columns. This is the text as someone reads it, down one and then the other.
+async function print({ send }, paper) {
+  const margins = { marginTop: margin, marginBottom: margin, marginLeft: margin, marginRight: margin };
+  const { data } = await send("Page.printToPDF", { ...paper, ...margins });
+  return piecesIn(Buffer.from(data, "base64"))
+    .filter(piece => piece.page > 0) // The first page has the notice.
+    .map(piece => ({ ...piece, column: piece.x < 72 * paper.paperWidth / 2 ? 0 : 1 }))
+    .sort((a, b) => a.column - b.column || a.page - b.page || Math.round(a.y - b.y) || a.x - b.x);
+}
+
+async function expectReadable(tab, title, work, paper) {
+  const slips = await enterWork(tab, work, paper), pieces = await print(tab, paper);
+  pieces.forEach((piece, at) => {
+    assert(!piece.isClipped, `${title}: "${piece.text}" is cut off.`);
+    const above = pieces[at - 1];
+    if (above?.page !== piece.page || above.column !== piece.column) return;
+    const drop = Math.round(piece.y - above.y);
+    assert(drop === 0 || drop >= piece.size, `${title}: "${piece.text}" is printed over "${above.text}".`);
+  });
+
+  const printed = pieces.map(piece => withoutSpaces(piece.text)).join("");
+  const pageOf = pieces.flatMap(piece => [...withoutSpaces(piece.text)].map(() => piece.page));
+  assert.equal(printed.length, slips.map(slip => slip.text).join("").length, `${title}: not everything is printed once.`);
+  slips.forEach((slip, at) => {
+    const start = printed.indexOf(slip.text);
+    assert(start >= 0, `${title}: slip ${at + 1} can't be read in order.`);
+    const isSplit = pageOf[start] !== pageOf[start + slip.text.length - 1];
+    const fits = slip.inches < paper.paperHeight - 2 * margin - 0.05;
+    assert(!(fits && isSplit), `${title}: slip ${at + 1} fits on a page, but is split.`);
+  });
+}
+
+// The lessons are Ben's, Eileen's two, Grace's, Idris's and Victor's three.
+const shortLines = counts => counts.map((count, lesson) =>
+  Array.from({ length: count }, (_, line) => `Page ${lesson}, question ${line}`).join("\n"));
+
+await withTab(process.env.SITE, async tab => {
+  await tab.waitFor(".lesson");
+  for (const key of "fgn") {
+    for (const type of ["keyDown", "keyUp"]) await tab.send("Input.dispatchKeyEvent", { type, key });
+  }
+
+  await tab.waitFor(".slip:nth-child(5)");
+  await expectReadable(tab, "No work", shortLines([0, 0, 0, 0, 0, 0, 0, 0]), a4);
+  await expectReadable(tab, "Victor's three lessons", shortLines([0, 0, 0, 0, 0, 25, 25, 25]), a4);
+  await expectReadable(tab, "Eileen's period 5", shortLines([0, 0, 60, 0, 0, 0, 0, 0]), a4);
+});
