@@ -8,6 +8,7 @@ import { piecesIn } from "./support/pdf.mjs";
 // In inches.
 const margin = 0.4;
 const a4 = { paperWidth: 8.27, paperHeight: 11.69 };
+const papers = [a4, { paperWidth: 8.5, paperHeight: 11 }, { paperWidth: 11.69, paperHeight: 8.27 }];
 
 const withoutSpaces = text => text.replace(/\s/g, "").toLowerCase();
 
@@ -67,6 +68,19 @@ async function expectReadable(tab, title, work, paper) {
 const shortLines = counts => counts.map((count, lesson) =>
   Array.from({ length: count }, (_, line) => `Page ${lesson}, question ${line}`).join("\n"));
 
+function randomWork(seed) {
+  let state = seed;
+  const below = limit => Math.floor((state = state * 48271 % 0x7fffffff) / 7) % limit;
+  const oneOf = choices => choices[below(choices.length)];
+
+  // A line may be blank, may wrap, or may have a word that's wider than the slip.
+  const line = () => Array.from(
+    { length: oneOf([0, 2, 2, 2, 2, 2, 2, 3, 3, 40]) },
+    () => `word${below(1000)}`.repeat(below(100) === 0 ? 12 : 1),
+  ).join(" ");
+  return Array.from({ length: 8 }, () => Array.from({ length: below(oneOf([1, 5, 15, 30, 70])) }, line).join("\n"));
+}
+
 await withTab(process.env.SITE, async tab => {
   await tab.waitFor(".lesson");
   for (const key of "fgn") {
@@ -77,4 +91,13 @@ await withTab(process.env.SITE, async tab => {
   await expectReadable(tab, "No work", shortLines([0, 0, 0, 0, 0, 0, 0, 0]), a4);
   await expectReadable(tab, "Victor's three lessons", shortLines([0, 0, 0, 0, 0, 25, 25, 25]), a4);
   await expectReadable(tab, "Eileen's period 5", shortLines([0, 0, 60, 0, 0, 0, 0, 0]), a4);
+
+  // Eileen's slip grows a line at a time, from one that fits on a page to one that doesn't.
+  for (let count = 36; count <= 48; count++) {
+    await expectReadable(tab, `${count} lines`, shortLines([3, count, 2, 20, 0, 1, 1, 1]), a4);
+  }
+
+  for (let seed = 1; seed <= 45; seed++) {
+    await expectReadable(tab, `Seed ${seed}`, randomWork(seed), papers[seed % papers.length]);
+  }
 });
