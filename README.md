@@ -180,8 +180,9 @@ someone who couldn't be offered it. So are those with a holiday that couldn't ha
   are its keys, Undo, and which day and term it passes to the rules.
 - That no word on the notice or a slip is cut off. It's measured in windows from 320 to 1920 wide,
   and with the print styles at three widths of paper.
-- That printed slips begin on a new page, and that none is split if it fits on one. The test reads
-  the two print styles and checks what they apply to, but doesn't print (`page_breaks.tests`).
+- That every line of every slip is printed once, in order and with nothing over it, and that no slip
+  is split if it fits on a page. `test/printed_slips.mjs` prints work of many lengths to PDF, on
+  three sizes of paper, and reads it back. `page_breaks.tests` checks that slips begin a new page.
 - That nothing in "Who is out?" lies over a name or its box, or cuts it off, and that a click on a
   name does what its box does. The lists are measured with 1 to 16 periods, in windows from 390 to
   1920 wide.
@@ -256,6 +257,7 @@ The owner has settled these.
   out. The "Out on Friday" reminder looks at the last school day, however long ago.
 - **Any run of spaces inside a name, of whatever kind, counts as one space.** That goes for people,
   classes, subjects and rooms, whether they're imported, entered or searched for.
+- **A slip that's too long for a page runs on to the next.** One that fits stays whole.
 
 The brief leaves the rest open.
 

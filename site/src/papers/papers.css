@@ -18,6 +18,7 @@
 }
 
 @media print {
-  .slips { grid-template-columns: 1fr 1fr; }
+  /* A short slip isn't stretched on to the next page by a long one beside it. */
+  .slips { grid-template-columns: 1fr 1fr; align-items: start; }
   .pinboard + .slips { break-before: page; }
 }

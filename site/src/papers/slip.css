@@ -23,6 +23,11 @@ textarea {
   resize: none;
 }
 
+/* A text box can't break between its lines, so paper has the work as plain text. */
+.printed-work { display: none; padding-block: 0.125rem; font-style: italic; white-space: pre-wrap; }
+
+/* In a grid, a lesson that moves to the next page doesn't push those after it along. */
 @media print {
-  textarea:placeholder-shown { display: none; }
+  .slip, .printed-work { display: block; }
+  section { margin-top: 0.5rem; }
 }

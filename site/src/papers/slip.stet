@@ -30,6 +30,7 @@ view SlipLesson(session: Session) {
     <h3>{period_title(office.timetable, session.period)}</h3>
     <p><b>"{session.lesson.title()} in {session.lesson.room}"</b> ", for {line.absent}"</p>
     <textarea
+      class="no-print"
       rows="1"
       aria-label="Work set for {session.lesson.title()} in period {session.period}"
       placeholder="Add the work set…"
@@ -38,5 +39,6 @@ view SlipLesson(session: Session) {
       on.change={@work.finish()}
       on.blur={@work.finish()}
     ></textarea>
+    if not @work.text.is_empty() { <div class="printed-work">{@work.text}</div> }
   </section>
 }
