@@ -1,6 +1,6 @@
 // The first key of a new day, when it comes before the page has looked at the clock.
 import test_tabs { BrowserTab, css, open_tab, wait }
-import ./pages { choose_lesson, enter, open_day, progress, said, term_total }
+import ./pages { choose_lesson, enter, open_day, progress, said, saved_text, term_total }
 
 with test_tabs
 
@@ -58,4 +58,142 @@ test "yesterday can still be opened and corrected" {
   pass_midnight(tab)
   for key in ["r", "[", "r"] { tab.press(key) }
   expect open_day(tab) == "Monday, March 1, 2027" and term_total(tab) == 88
+}
+
+// Each is somewhere to leave the cursor, with a key that changes the records from there.
+table Spot      | key: Str {
+  redo          | "ctrl+shift+z"
+  name_search   | "enter"
+  empty_search  | "ctrl+z"
+  cover_number  | "2"
+  cover_enter   | "enter"
+  checkbox      | "space"
+  period        | "space"
+  reopen_button | "enter"
+  undo_button   | "space"
+  until_button  | "enter"
+  palette       | "enter"
+  work          | "x"
+  period_count  | "down"
+  lesson_form   | "enter"
+  person_form   | "enter"
+  term_form     | "enter"
+  remove        | "enter"
+  start_afresh  | "space"
+}
+
+fn click_each(tab: BrowserTab, labels: [Str]) {
+  for label in labels { tab.click(label) }
+}
+
+fn go_to_spot(tab: BrowserTab, spot: Spot) {
+  match spot {
+    :redo => for key in ["r", "ctrl+z"] { tab.press(key) }
+    :name_search => tab.type("Tick by name", "Tom")
+    :empty_search => tab.focus("Tick by name")
+    :cover_number => tab.focus("Choose cover")
+    :cover_enter => tab.type("Choose cover", "Eileen")
+    :checkbox => tab.focus(test_tabs.role(:checkbox, "Callum Fraser"))
+    :period => tab.focus("Callum Fraser is out in period 3")
+    :reopen_button => tab.focus("Reopen")
+    :undo_button => tab.focus("Undo")
+    :until_button => {
+      tab.click("Until or back for Callum Fraser")
+      tab.type("Day", "2027-03-05")
+      tab.focus("Until")
+    }
+    :palette => {
+      tab.press("ctrl+k")
+      tab.type(css("dialog input"), "Undo")
+    }
+    :work => {
+      tab.click("Notice & slips")
+      tab.focus("Work set for 11B Science in period 3")
+    }
+    :period_count => {
+      tab.click("School")
+      tab.focus("Periods in a day")
+    }
+    :lesson_form => {
+      click_each(tab, ["Timetable", "Friday period 1: Free", "Planning"])
+      tab.focus("Save")
+    }
+    :person_form => {
+      click_each(tab, ["Timetable", "Add a person"])
+      tab.type("Name", "Zed")
+    }
+    :term_form => click_each(tab, ["Term tallies", "Set term dates"])
+    :remove => {
+      click_each(tab, ["Timetable", "Ruth Adler", "Remove"])
+      tab.focus("Remove Ruth Adler")
+    }
+    :start_afresh => {
+      click_each(tab, ["School", "Start afresh"])
+      tab.focus("Replace them")
+    }
+  }
+}
+
+// How many dialogs are open, what's in two fields, and what she has been told.
+fn unfinished(tab: BrowserTab) -> (Int, List<Text>, List<Text>) {
+  fields = ["Tick by name", "Periods in a day"].filter(field => tab.count(field) == 1)
+  (tab.count(css("dialog")), fields.map(field => tab.value(field)), said(tab))
+}
+
+test "wherever the cursor is, a key that would change the records only turns the page" {
+  set_time_limit(10m)
+  (spot, is_due) = (each(Spot.all), each(false, true))
+  tab = leave_monday_filled()
+  go_to_spot(tab, spot)
+  if is_due { wait(15s) }
+  (saved, before) = (saved_text(tab), unfinished(tab))
+
+  // Without a new day, the same key has to change them, or this would test nothing.
+  tab.press(spot.key)
+  expect not is_due or unfinished(tab) == before
+  wait(3s)
+  expect (saved_text(tab) == saved) == is_due
+}
+
+test "every key turns the page, and none changes the records" {
+  set_time_limit(10m)
+  tab = leave_monday_filled()
+  pass_midnight(tab)
+  saved = saved_text(tab)
+  tab.press(each("[", "]", "down", "shift", "enter", "space", "escape", "tab", "x"))
+  expect open_day(tab) == tuesday and saved_text(tab) == saved
+}
+
+test "a key in a dialog turns the page too" {
+  tab = leave_monday_filled()
+  tab.press("?")
+  pass_midnight(tab)
+  tab.press("escape")
+  expect open_day(tab) == tuesday
+}
+
+test "a first key that's held down changes nothing, and the next press does" {
+  tab = leave_monday_filled()
+  tab.focus("Undo")
+  pass_midnight(tab)
+  saved = saved_text(tab)
+  tab.key_down("enter")
+  tab.key_repeat("enter")
+  tab.key_up("enter")
+  expect open_day(tab) == tuesday and saved_text(tab) == saved
+  tab.press("enter")
+  expect saved_text(tab) != saved
+}
+
+test "a first key that changes no record still does its job" {
+  set_time_limit(2m)
+  tab = leave_monday_filled()
+  is_typing = each(false, true)
+  if is_typing { tab.focus("Tick by name") }
+  pass_midnight(tab)
+  if not is_typing { tab.press("a") }
+  for key in ["t", "o", "m"] { tab.press(key) }
+  expect tab.value("Tick by name") == "tom"
+  tab.press("enter")
+  expect open_day(tab) == tuesday and pages.ticked(tab).has("Tom Whitlock")
 }
