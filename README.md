@@ -197,6 +197,8 @@ someone who couldn't be offered it. So are those with a holiday that couldn't ha
   `spaces_in_names.tests`).
 - Reading and writing CSV, matching the spellings of names, backups, two tabs at once, and that
   what's typed is saved.
+- That a key that turns the page to a new day saves nothing. It's tried in each kind of field,
+  button and dialog that saves (`new_day.tests`).
 - That the page stops, and saves nothing, while its records can't be read.
 
 ## Decisions
@@ -258,9 +260,14 @@ The owner has settled these.
 - **Any run of spaces inside a name, of whatever kind, counts as one space.** That goes for people,
   classes, subjects and rooms, whether they're imported, entered or searched for.
 - **A slip that's too long for a page runs on to the next.** One that fits stays whole.
+- **When the page is due to turn to a new day, any key turns it.** If that key would have changed
+  the records, it does nothing else. Yesterday can still be opened and corrected.
 
 The brief leaves the rest open.
 
+- A key that turns the page counts until it's let go, so Ctrl and then Z are one key. Other keys
+  still do their job, except that **[** and **]** stop at the new day, Space presses no button, and
+  Enter picks nothing in the palette.
 - Tabs, line breaks and zero-width spaces count as spaces in a name. No space at all is different,
   so `7A` and `7 A` are two classes.
 - Back on a Saturday or a Sunday leaves Friday marked, and unticks from the Monday. The 26 weeks are

@@ -22,7 +22,12 @@ import ./today_question { TodayQuestion }
 const config = site.Config { base: "./" }
 
 view Page() {
-  <div class="app" on.keydown={if not office.is_unreadable { commands.press(event) }}>
+  // Space presses a button as it comes up, by which time the page has finished turning.
+  <div
+    class="app"
+    on.keydown={if not office.is_unreadable { commands.press(event) }}
+    on.keyup={if office.is_turning { event.prevent_default() }}
+  >
     if office.is_unreadable { <Stopped/> } else { <Running/> }
     <dialog.ConfirmDialog/>
     <toasts.ToastList/>

@@ -1,5 +1,7 @@
 // Saves a text field while the cursor is still in it. Each save writes the whole book and is a step
 // for Undo, so it waits for a pause in the typing.
+import ./office
+
 const pause = 2s
 
 // Show `text` in the field, and call `type` on its input, and `finish` on its change and its blur.
@@ -12,7 +14,7 @@ pub helper autosave(saved: Text, saves_early: Bool = true, on.save: Text) {
     if @draft is some(draft) and draft != saved { on.save(copy draft) }
   }
 
-  pub fn type(typed: Text) { @draft = typed }
+  pub fn type(typed: Text) { if not office.is_turning { @draft = typed } }
 
   pub fn finish() {
     save()

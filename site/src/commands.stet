@@ -130,6 +130,9 @@ fn perform(chosen: Action) {
 // A key that's held down only repeats a move, so that it can't assign the whole day.
 pub fn press(key: KeyEvent) {
   chosen = @listener.press(key, @available) else return
+
+  // This key is opening the new day, so it doesn't step off it.
+  if office.is_turning and chosen is (:previous_day | :next_day) { return }
   if not key.repeat or chosen is (:move_lesson(_) | :move_day(_)) { perform(chosen) }
 }
 
@@ -158,6 +161,7 @@ view Palette() {
       options={@commands.filter(listed => name_contains(listed.label, @typed))}
       on.input={@typed = value}
       on.pick={
+        if office.is_turning { return }
         @overlay = none
         perform(value.id)
       }

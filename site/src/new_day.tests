@@ -1,16 +1,19 @@
 // The first key of a new day, when it comes before the page has looked at the clock.
-import test_tabs { BrowserTab, css, open_tab, wait }
+import test_tabs { BrowserTab, css, open_blank_tab, wait }
 import ./pages { choose_lesson, enter, open_day, progress, said, saved_text, term_total }
 
 with test_tabs
 
 const tuesday = "Tuesday, March 2, 2027"
+const work_box = "Work set for 9B Science in period 3"
 
 // It's ten seconds to midnight on Monday, so the page's timer won't run until 20 seconds past.
 fn open_on_monday_night() -> BrowserTab {
-  open_tab("/").close()
+  tab = open_blank_tab()
   wait(15h - 10s)
-  open_tab("/")
+  tab.set_frame_rate(4)
+  tab.visit("/")
+  tab
 }
 
 fn pass_midnight(tab: BrowserTab) {
@@ -77,7 +80,9 @@ table Spot      | key: Str {
   period_count  | "down"
   lesson_form   | "enter"
   person_form   | "enter"
+  import_form   | "enter"
   term_form     | "enter"
+  holiday_form  | "enter"
   remove        | "enter"
   start_afresh  | "space"
 }
@@ -106,21 +111,33 @@ fn go_to_spot(tab: BrowserTab, spot: Spot) {
       tab.press("ctrl+k")
       tab.type(css("dialog input"), "Undo")
     }
-    :work => {
+    :work => {  // Tuesday is open already, so the box outlasts the turn.
+      for key in ["]", "f"] { tab.press(key) }
       tab.click("Notice & slips")
-      tab.focus("Work set for 11B Science in period 3")
+      tab.focus(work_box)
     }
     :period_count => {
       tab.click("School")
       tab.focus("Periods in a day")
     }
     :lesson_form => {
-      click_each(tab, ["Timetable", "Friday period 1: Free", "Planning"])
+      click_each(tab, ["Timetable", "Victor Lund", "Friday period 1: Free", "Planning"])
       tab.focus("Save")
     }
     :person_form => {
       click_each(tab, ["Timetable", "Add a person"])
       tab.type("Name", "Zed")
+    }
+    :import_form => {
+      tab.click("Sample: use your own")
+      _ = pages.drop_file(tab, pages.three_teachers)
+      tab.focus("Use this timetable")
+    }
+    :holiday_form => {
+      click_each(tab, ["Term tallies", "Set term dates"])
+      for end in ["First day of a holiday", "Last day of the holiday"] {
+        tab.type(end, "2027-03-09")
+      }
     }
     :term_form => click_each(tab, ["Term tallies", "Set term dates"])
     :remove => {
@@ -134,9 +151,11 @@ fn go_to_spot(tab: BrowserTab, spot: Spot) {
   }
 }
 
-// How many dialogs are open, what's in two fields, and what she has been told.
+// How many dialogs are open, what's in the fields, and what she has been told.
 fn unfinished(tab: BrowserTab) -> (Int, List<Text>, List<Text>) {
-  fields = ["Tick by name", "Periods in a day"].filter(field => tab.count(field) == 1)
+  fields = ["Tick by name", "Periods in a day", "Last day of the holiday", work_box].filter(
+    field => tab.count(field) == 1
+  )
   (tab.count(css("dialog")), fields.map(field => tab.value(field)), said(tab))
 }
 

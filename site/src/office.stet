@@ -4,6 +4,7 @@ import locale
 import storage
 import time { Date }
 import extra/undo
+import widgets/dialog
 import widgets/toasts
 import ./rules/book { Answer, Book, cover_at_stake }
 import ./rules/changes { Change }
@@ -24,6 +25,10 @@ const storage_key = "cover-book"
 data HeldEdit { before: Book, today: Date, revised: School, confirmation: Text? }
 
 pub var today = date_now()
+
+// A key that turns the page to a new day is down. It was meant for the day before, so
+// nothing is saved until it's let go.
+pub var is_turning = false
 
 var wanted_day = date_now()
 var history = undo.History<Book>.new(max_steps: 50)
@@ -80,6 +85,29 @@ task watch_for_waking {
   }
 }
 
+// This hears a key before any handler does, even in a dialog. If it's Ctrl that turns the page, the
+// Z that follows is part of the same press.
+task watch_for_the_first_key {
+  loop {
+    is_key = await Window.wait_for_input(false)
+    if not is_key or date_now() == @today { continue }
+    @is_turning = true
+    await Window.wait_for(["keyup", "pointerdown", "blur"])
+
+    // The task above doesn't hear a key that goes down in a dialog.
+    follow_the_calendar()
+    @is_turning = false
+  }
+}
+
+// Asks before something is removed or erased. A key that turns the page leaves the question open.
+pub fn confirm(question: Str, accept: Str, detail: Str = "") -> Bool {
+  loop {
+    is_yes = await dialog.confirm(question, detail: detail, accept: accept, is_destructive: true)
+    if not (is_yes and @is_turning) { return is_yes }
+  }
+}
+
 pub fn open_day(wanted: Date) { @wanted_day = first_school_day_from(wanted, @holidays) }
 
 // Takes in any save that this tab hasn't heard of. Returns false if the records can't be read.
@@ -90,9 +118,10 @@ fn read_newest() -> Bool {
 }
 
 // Every edit goes through here, so that it's saved at once and can be undone. While the saved
-// records can't be read, the book is only a stand-in, so this saves nothing and returns none.
+// records can't be read, the book is only a stand-in, so this saves nothing and returns none. It
+// does the same while the page is turning.
 pub fn edit_book<R: Owned>(make_change: pure fn(edit Book) -> R) -> ignorable R? {
-  if not read_newest() { return none }
+  if @is_turning or not read_newest() { return none }
   (before, outcome) = @saved.change(it => (copy it, make_change(edit it)))
   if before != @kept { @history.record(before) }
   outcome
@@ -100,7 +129,11 @@ pub fn edit_book<R: Owned>(make_change: pure fn(edit Book) -> R) -> ignorable R?
 
 // This is the only way to save over records that can't be read, and Undo can't go back to those.
 pub fn replace_book(replacement: Book) {
-  if edit_book(it => it = copy replacement) is not none { return }
+  if read_newest() {
+    edit_book(it => it = copy replacement)
+    return
+  }
+
   @saved.set(replacement)
 
   // The slot keeps a copy of the old text first. If there's no room for that, it has to go.
@@ -203,7 +236,7 @@ fn revise(make_change: pure fn(edit School), answer: Answer?, confirmation: Text
 
 // Returns the book as it was before the Undo, or none if there was nothing to undo.
 pub fn undo_edit() -> Book? {
-  if not read_newest() { return none }
+  if @is_turning or not read_newest() { return none }
   undone = copy @kept
   var version = copy undone
   if not @history.undo(edit version) { return none }
@@ -212,7 +245,7 @@ pub fn undo_edit() -> Book? {
 }
 
 pub fn redo_edit() {
-  if not read_newest() { return }
+  if @is_turning or not read_newest() { return }
   var version = copy @kept
   if @history.redo(edit version) { show_version(version) }
 }

@@ -86,7 +86,7 @@ view OfferList(session: Session) {
       if not key.repeat { picking.assign_numbered(number - 1) }
     } else if key.key != "Enter" {
       _ = @list.press(key)
-    } else if not key.repeat {
+    } else if not key.repeat and not office.is_turning {
       enter()
     }
   }

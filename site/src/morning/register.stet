@@ -111,6 +111,7 @@ view Search() {
       if @typed.is_empty() { commands.press_in_empty_field(event) }
     }
     on.pick={
+      if office.is_turning { return }
       tick_by_name(value)
       @typed = ""
     }

@@ -4,7 +4,6 @@ import icons { Icon }
 import json
 import locale
 import uploads
-import widgets/dialog
 import widgets/toasts
 import ../office
 import ../rules/book { Book }
@@ -28,7 +27,7 @@ action restore(file: File) {
 
 fn ask_to_replace(replacement: Book, question: Str) {
   detail = "This replaces the timetable, the cover and the tallies that are here now."
-  if await dialog.confirm(question, detail: detail, accept: "Replace them", is_destructive: true) {
+  if await office.confirm(question, "Replace them", detail: detail) {
     office.replace_book(replacement)
   }
 }
@@ -38,7 +37,7 @@ action forget_earlier_terms() {
 
   start = copy (@term_start else return)
   question = "Erase the absences and cover from before {locale.date(start)}?"
-  if await dialog.confirm(question, accept: "Erase them", is_destructive: true) {
+  if await office.confirm(question, "Erase them") {
     office.edit_book(it => it.forget_days_before(start))
   }
 }

@@ -1,6 +1,5 @@
 // The screen for the things that are set once.
 import time { TimeOfDay }
-import widgets/dialog
 import widgets/toasts
 import ../autosave { autosave }
 import ../office
@@ -19,11 +18,10 @@ fn rename(typed: Str) {
 action ask_to_erase_the_sample(name: Text) {
   skip if running
 
-  if await dialog.confirm(
+  if await office.confirm(
     "Erase the sample, and start {name}?",
+    "Erase it",
     detail: "Its made-up people, timetable, site plan and cover go. The periods and bell times stay.",
-    accept: "Erase it",
-    is_destructive: true,
   ) {
     // Another tab may have put a real school in its place meanwhile.
     office.edit_book(it => if it.is_sample { it = book_named(name, it.timetable) })

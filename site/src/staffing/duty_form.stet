@@ -78,6 +78,7 @@ pub view DutyForm(id: StaffId, slot: Slot, on.close) {
   <dialog.AlertDialog aria-labelledby="duty-title" on.close={on.close()}>
     <form
       on.submit={
+        if office.is_turning { return }
         save(@entered, id, slot)
         on.close()
       }

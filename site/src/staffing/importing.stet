@@ -59,6 +59,7 @@ pub view ImportDialog(on.close) {
   <dialog.Dialog aria-labelledby="import-title" on.close={on.close()}>
     <form
       on.submit={
+        if office.is_turning { return }
         if @preview is :ready(imported) { adopt(copy imported) }
         on.close()
       }

@@ -50,6 +50,7 @@ pub view PersonForm(editing: StaffId?, person: Person, on.save: Text, on.close) 
   <dialog.AlertDialog aria-labelledby="person-title" on.close={on.close()}>
     <form
       on.submit={
+        if office.is_turning { return }
         save(Details { ..@details, name: @name }, editing)
         on.save(@name)
       }

@@ -1,6 +1,5 @@
 // The screen for looking at the stored timetable, and changing it.
 import icons { Icon }
-import widgets/dialog
 import widgets/tabs
 import ../office
 import ../rules/school { Person, StaffId }
@@ -18,12 +17,7 @@ action remove(id: StaffId) {
 
   name = office.timetable.name_of(id)
   detail = "Their lessons leave the timetable. The cover that they gave before today still counts."
-  if await dialog.confirm(
-    "Has {name} left?",
-    detail: detail,
-    accept: "Remove {name}",
-    is_destructive: true,
-  ) {
+  if await office.confirm("Has {name} left?", "Remove {name}", detail: detail) {
     office.edit_timetable(it => it.staff[id].has_left = true)
   }
 }

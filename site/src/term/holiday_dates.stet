@@ -20,6 +20,7 @@ pub view HolidayDates() {
   var refusal: Text? = none
 
   fn add() {
+    if office.is_turning { return }
     (some(first), some(last)) = (@first_day, @last_day) else return
     holiday = Holiday(first, last) catch refused {
       @refusal = refused.reason()
