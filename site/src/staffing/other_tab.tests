@@ -3,7 +3,8 @@ import json
 import test_tabs { BrowserTab, css, open_tab }
 import ../pages { open_book, said, saved_text, select_tab }
 import ../rules/book { Book }
-import ../rules/school { Person, School }
+import ../rules/school { Person, School, Slot }
+import ../rules/small_school { maths_7a, monday }
 
 with test_tabs
 
@@ -40,4 +41,87 @@ test "Remove says why it did nothing, after another tab starts afresh" {
   tab.click("Remove Amara Okafor")
   expect said(tab) == ["Another tab has changed the staff, so Amara Okafor wasn't removed."]
   expect saved_text(tab) == saved
+}
+
+// The first two are absent, in period 6 only, and Zed's lesson in period 1 needs cover.
+fn morning_of(names: [Str]) -> Book {
+  var timetable = school_of(names)
+  zed = timetable.hire(Person { name: "Zed" })
+  timetable.staff[zed].set_duty(Slot { weekday: 1, period: 1 }, :teaching(maths_7a))
+
+  var kept = Book(timetable)
+  kept.apply(monday, :mark_absent(zed, :all_day))
+  for id in timetable.staff.keys()[..2] { kept.apply(monday, :mark_absent(id, :during(6))) }
+
+  kept
+}
+
+type Unfinished = remove | details | lesson | until | name_search | cover_search | palette
+
+// Gets ready to change something about Cy Dean, and returns the control that would do it.
+fn leave_open(tab: BrowserTab, unfinished: Unfinished) -> Text {
+  match unfinished {
+    :remove => for label in ["Timetable", "Remove"] { tab.click(label) }
+    :details => {
+      for label in ["Timetable", "Edit details"] { tab.click(label) }
+      tab.type("Role", "Substitute")
+    }
+    :lesson => for label in ["Timetable", "Monday period 2: Free", "Planning"] { tab.click(label) }
+    :until => {
+      tab.click("Until or back for Cy Dean")
+      tab.type("Day", "2027-03-04")
+    }
+    :name_search => tab.type("Tick by name", "Cy Dean")
+    :cover_search => tab.type("Choose cover", "Cy Dean")
+    :palette => {
+      tab.press("ctrl+k")
+      tab.type(css("dialog input"), "Cy Dean")
+    }
+  }
+
+  match unfinished {
+    :remove => "Remove Cy Dean"
+    :details | :lesson => "Save"
+    :until => "Until"
+    :name_search | :cover_search | :palette => css("[role=option]")
+  }
+}
+
+// What the records say about each person who isn't called Cy Dean.
+fn everyone_else(kept: Book) -> List<(Person, List<Int>, Int)> {
+  days = kept.days.values()
+  kept.timetable.staff
+    .filter((_, person) => person.name != "Cy Dean")
+    .map(
+      (id, person) => (
+        person,
+        days.filter_map(sheet => sheet.absent.periods.get(id)?.size),
+        days.sum(sheet => sheet.covers.values().count(holder => holder == id)),
+      )
+    )
+}
+
+test "nothing that's left open for one person reaches another, whatever the other tab saves" {
+  set_time_limit(10m)
+  unfinished = each(Unfinished.all)
+  tab = open_book(morning_of(["Cy Dean", "Di Eng"]))
+  control = leave_open(tab, unfinished)
+
+  // He stays, swaps ids, gives his id to someone new, or goes with everyone else.
+  (newest, keeps_his_id) = each(
+    (morning_of(["Cy Dean", "Di Eng", "Ed Fox"]), true),
+    (morning_of(["Di Eng", "Cy Dean"]), false),
+    (morning_of(["Ann Lee", "Ben Cole"]), false),
+    (Book(school_of([])), false),
+  )
+  tab.store(:local, "cover-book", json.encode(newest), is_heard: each(true, false))
+  was_offered = tab.count(control) > 0
+  if was_offered { tab.click(control) }
+
+  after = json.decode<Book>(saved_text(tab) else "")
+  expect everyone_else(after) == everyone_else(newest)
+  if keeps_his_id { expect after != newest }
+  if was_offered and after == newest {
+    expect said(tab).any(text => text.starts_with("Another tab has changed the staff"))
+  }
 }
