@@ -199,6 +199,8 @@ someone who couldn't be offered it. So are those with a holiday that couldn't ha
   what's typed is saved.
 - That a key that turns the page to a new day saves nothing. It's tried in each kind of field,
   button and dialog that saves (`new_day.tests`).
+- That no open question, form or search reaches somebody else after another tab has changed the
+  staff (`other_tab.tests`).
 - That the page stops, and saves nothing, while its records can't be read.
 
 ## Decisions
@@ -262,9 +264,13 @@ The owner has settled these.
 - **A slip that's too long for a page runs on to the next.** One that fits stays whole.
 - **When the page is due to turn to a new day, any key turns it.** If that key would have changed
   the records, it does nothing else. Yesterday can still be opened and corrected.
+- **A question or a form reaches only the person it names.** If another tab has replaced them,
+  confirming changes nothing, and says why.
 
 The brief leaves the rest open.
 
+- Someone whom another tab has renamed counts as replaced. A form whose person is no longer showing
+  may simply close.
 - A key that turns the page counts until it's let go, so Ctrl and then Z are one key. Other keys
   still do their job, except that **[** and **]** stop at the new day, Space presses no button, and
   Enter picks nothing in the palette.

@@ -13,7 +13,7 @@ import ./rules/entries { Entry }
 import ./rules/keep_on { keep_on }
 import ./rules/printouts { stood_down }
 import ./rules/sample { sample_book }
-import ./rules/school { School }
+import ./rules/school { Named, Person, School }
 import ./rules/school_days { day_title, first_school_day_from }
 import ./rules/span_words { keep_on_news, span_news }
 import ./rules/tallies { Tallies, term_of }
@@ -119,12 +119,22 @@ fn read_newest() -> Bool {
 
 // Every edit goes through here, so that it's saved at once and can be undone. While the saved
 // records can't be read, the book is only a stand-in, so this saves nothing and returns none. It
-// does the same while the page is turning.
+// does the same while the page is turning, or if an id no longer means the person who was showing.
 pub fn edit_book<R: Owned>(make_change: pure fn(edit Book) -> R) -> ignorable R? {
+  shown = @timetable.staff.keys().map(id => @timetable.named(id))
   if @is_turning or not read_newest() { return none }
+  if not shown.all(who => @timetable.still_has(who)) {
+    say_staff_changed("nothing was saved")
+    return none
+  }
+
   (before, outcome) = @saved.change(it => (copy it, make_change(edit it)))
   if before != @kept { @history.record(before) }
   outcome
+}
+
+fn say_staff_changed(outcome: Str) {
+  toasts.show("Another tab has changed the staff, so {outcome}.", kind: :warning)
 }
 
 // This is the only way to save over records that can't be read, and Undo can't go back to those.
@@ -191,6 +201,13 @@ action show_news(text: Text) {
 // `confirmation` is shown once it has been made.
 pub fn edit_timetable(make_change: pure fn(edit School), confirmation: Text? = none) {
   revise(make_change, none, confirmation)
+}
+
+// For a question or a form, which may have been open for some time. `verb` is as in "removed".
+pub fn edit_person(who: Named, verb: Str, make_change: pure fn(edit Person)) {
+  if not read_newest() { return }
+  if not @timetable.still_has(who) { return say_staff_changed("{who.name} wasn't {verb}") }
+  edit_timetable(it => make_change(edit it.staff[who.id]))
 }
 
 // With no answer, the edit is dropped.

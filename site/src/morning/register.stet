@@ -190,7 +190,7 @@ view EntryRow(entry: Entry) {
     </div>
     if @last_day is some(last) { <p class="until">"Until {day_title(last)}"</p> }
     if not @out.is_empty() {
-      <OtherDays key={office.date} entry={entry} on.choose={enter_span(entry, value)}/>
+      <OtherDays key={(office.date, @name)} entry={entry} on.choose={enter_span(entry, value)}/>
     }
     if @out.is_empty() and was_absent_last(entry) {
       <p class="reminder">

@@ -35,6 +35,10 @@ pub data Person {
   has_left: Bool = false,
 }
 
+// Someone as the page showed them. Their id isn't enough to keep, since a backup or a fresh start
+// gives it to somebody else.
+pub data Named { id: StaffId, name: Text }
+
 // `bells` has the time at which a period starts, for those that have been given one.
 pub data School {
   name: Text,
@@ -116,6 +120,10 @@ pub fn School.name_of(self, id: StaffId) -> Text {
 
   @staff.get(id)?.name else "Someone unknown"
 }
+
+pub fn School.named(self, id: StaffId) -> Named { Named { id, name: @name_of(id) } }
+
+pub fn School.still_has(self, who: Named) -> Bool { @staff.get(who.id)?.name == who.name }
 
 // Finds someone by name, even if they have left. Older records may have two whose names are spaced
 // differently, and then one who is still here comes first, and next a single-spaced one.

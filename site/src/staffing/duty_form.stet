@@ -3,7 +3,7 @@ import widgets/combobox
 import widgets/dialog
 import ../office
 import ../rules/names { name_contains, single_spaced }
-import ../rules/school { Duty, School, Slot, StaffId }
+import ../rules/school { Duty, Named, School, Slot, StaffId }
 import ../rules/school_days { weekday_name }
 import ../rules/spellings { Spellings, split_names }
 
@@ -63,28 +63,31 @@ fn Entered.duty(self, timetable: School) -> Duty {
   }
 }
 
-fn save(entered: Entered, id: StaffId, slot: Slot) {
+fn save(entered: Entered, who: Named, slot: Slot) {
   duty = entered.duty(office.timetable)
   periods = office.timetable.periods()
     .filter(period => period == slot.period or (entered.is_all_day and entered.kind != :teaching))
-  office.edit_timetable(
-    it => for period in periods { it.staff[id].set_duty(Slot { ..slot, period }, duty) }
+  office.edit_person(
+    who,
+    "edited",
+    it => for period in periods { it.set_duty(Slot { ..slot, period }, duty) }
   )
 }
 
 pub view DutyForm(id: StaffId, slot: Slot, on.close) {
+  var who = office.timetable.named(id)
   var entered = first_entry(office.timetable, id, slot)
 
   <dialog.AlertDialog aria-labelledby="duty-title" on.close={on.close()}>
     <form
       on.submit={
         if office.is_turning { return }
-        save(@entered, id, slot)
+        save(@entered, @who, slot)
         on.close()
       }
     >
       <h2 id="duty-title">
-        "{office.timetable.name_of(id)}, {weekday_name(slot.weekday)} period {slot.period}"
+        "{@who.name}, {weekday_name(slot.weekday)} period {slot.period}"
       </h2>
       <div class="segmented" role="group" aria-label="What they do">
         for kind in Kind.all {

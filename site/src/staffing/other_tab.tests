@@ -43,15 +43,15 @@ test "Remove says why it did nothing, after another tab starts afresh" {
   expect saved_text(tab) == saved
 }
 
-// The first two are absent, in period 6 only, and Zed's lesson in period 1 needs cover.
+// The first two names are absent in period 6, and Zed's lesson in period 1 needs cover.
 fn morning_of(names: [Str]) -> Book {
-  var timetable = school_of(names)
-  zed = timetable.hire(Person { name: "Zed" })
+  var timetable = school_of(["Zed"] + names)
+  zed = timetable.staff.keys()[0]
   timetable.staff[zed].set_duty(Slot { weekday: 1, period: 1 }, :teaching(maths_7a))
 
   var kept = Book(timetable)
   kept.apply(monday, :mark_absent(zed, :all_day))
-  for id in timetable.staff.keys()[..2] { kept.apply(monday, :mark_absent(id, :during(6))) }
+  for id in timetable.staff.keys()[1..3] { kept.apply(monday, :mark_absent(id, :during(6))) }
 
   kept
 }
@@ -83,7 +83,9 @@ fn leave_open(tab: BrowserTab, unfinished: Unfinished) -> Text {
     :remove => "Remove Cy Dean"
     :details | :lesson => "Save"
     :until => "Until"
-    :name_search | :cover_search | :palette => css("[role=option]")
+    :name_search => css(".register [role=option]")
+    :cover_search => css(".picker [role=option]")
+    :palette => css("dialog [role=option]")
   }
 }
 

@@ -4,27 +4,34 @@ import widgets/dialog
 import ../office
 import ../rules/name_search { named }
 import ../rules/names { is_same_name, single_spaced }
-import ../rules/school { Person, Role, School, StaffId }
+import ../rules/school { Named, Person, Role, School, StaffId }
 import ../rules/spellings { Spellings }
 
 data Details { name: Text, role: Role, subjects: List<Text> }
 
 // Adding the name of someone who has left brings them back, with their tally.
-fn is_name_taken(timetable: School, name: Str, editing: StaffId?) -> Bool {
+fn is_name_taken(timetable: School, name: Str, editing: Named?) -> Bool {
   holder = timetable.find(name) else return false
-  id = editing else return not timetable.staff[holder].has_left
+  who = editing else return not timetable.staff[holder].has_left
 
   // Someone can always keep their name, though older records may have it twice.
-  not is_same_name(timetable.name_of(id), name)
+  not is_same_name(who.name, name)
 }
 
-fn save(details: Details, editing: StaffId?) {
+fn set_details(edit person: Person, details: Details) {
+  person.name = details.name
+  person.role = details.role
+  person.other_subjects = details.subjects
+}
+
+fn save(details: Details, editing: Named?) {
+  if editing is some(who) {
+    return office.edit_person(who, "edited", it => set_details(edit it, details))
+  }
+
   office.edit_timetable(it => {
-    id = editing else it.find_or_hire(details.name)
-    edit person = it.staff[id]
-    person.name = details.name
-    person.role = details.role
-    person.other_subjects = details.subjects
+    id = it.find_or_hire(details.name)
+    set_details(edit it.staff[id], details)
   })
 }
 
@@ -41,23 +48,22 @@ fn subjects_in(chosen: [Option]) -> List<Text> {
 
 // `editing` is none for someone new. `on.save` is given the name that was saved.
 pub view PersonForm(editing: StaffId?, person: Person, on.save: Text, on.close) {
+  var who = editing.map(id => office.timetable.named(id))
   var details = Details { name: person.name, role: person.role, subjects: person.other_subjects }
   var typed_subject = ""
   live name = single_spaced(@details.name)
-  live is_taken = is_name_taken(office.timetable, @name, editing)
+  live is_taken = is_name_taken(office.timetable, @name, @who)
   live suggested = named(@typed_subject, office.timetable.subjects(), subject => subject)
 
   <dialog.AlertDialog aria-labelledby="person-title" on.close={on.close()}>
     <form
       on.submit={
         if office.is_turning { return }
-        save(Details { ..@details, name: @name }, editing)
+        save(Details { ..@details, name: @name }, @who)
         on.save(@name)
       }
     >
-      <h2 id="person-title">
-        if editing is none { "A new member of staff" } else { {person.name} }
-      </h2>
+      <h2 id="person-title">{@who?.name else "A new member of staff"}</h2>
       <label>"Name" <input autofocus autocomplete="off" value={edit @details.name}/></label>
       if @is_taken {
         <p class="danger" role="alert">

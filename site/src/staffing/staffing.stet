@@ -15,10 +15,10 @@ live selected = if @chosen is some(id) and @staff.has(id) { id } else { @staff.f
 action remove(id: StaffId) {
   skip if running
 
-  name = office.timetable.name_of(id)
+  who = office.timetable.named(id)
   detail = "Their lessons leave the timetable. The cover that they gave before today still counts."
-  if await office.confirm("Has {name} left?", "Remove {name}", detail: detail) {
-    office.edit_timetable(it => it.staff[id].has_left = true)
+  if await office.confirm("Has {who.name} left?", "Remove {who.name}", detail: detail) {
+    office.edit_person(who, "removed", it => it.has_left = true)
   }
 }
 
