@@ -133,3 +133,16 @@ test "an import moves the work of a lesson whose room changes, and counts the wo
   expect tab.value("Work set for 7A Maths in period 1") == "Page 40"
   expect tab.value("Work set for 9A Maths in period 2") == ""
 }
+
+test "a file with two weeks is refused, and the sample stays" {
+  tab = open_tab("/")
+  tab.click("Sample: use your own")
+  week_a = "Week,Teacher,Day,Period,Class,Subject,Room\nA,Ann Lee,Mon,1,7A,Maths,M1\n"
+  expect drop_file(tab, "{week_a}B,Ann Lee,Mon,1,8A,Maths,M1\n")
+    == "The timetable holds one week, but the Week column has both “A” and “B”."
+  expect tab.is_disabled("Use this timetable") and tab.is_visible("Alder Vale School")
+
+  expect drop_file(tab, week_a).starts_with("That makes 1 person and 1 class.")
+  tab.click("Use this timetable")
+  expect tab.texts(css(".register li label")) == ["Ann Lee", "7A"]
+}
