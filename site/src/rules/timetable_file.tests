@@ -1,4 +1,6 @@
+import random
 import ./day { Day }
+import ./random_school { one_of, random_school }
 import ./sample { sample_school }
 import ./school { Person }
 import ./small_school { ann, games, monday, small_school, sue }
@@ -83,4 +85,43 @@ test "nobody can be given cover in a period that the file says is planning, or n
   var sheet = Day { date: monday }
   for name in imported.classes() { sheet.trips.mark(name, :all_day) }
   expect not sheet.is_spare(imported, ann, 1)
+}
+
+// Each cell, with the week that it names.
+const week_cells: List<(Text, Int?)> = [
+  ("", none),
+  (" \u{a0}", none),
+  ("A", 1),
+  (" a ", 1),
+  ("B", 2),
+  ("Week 3", 3),
+  ("week  3", 3),
+]
+
+test "an extra column changes nothing, unless it's headed Week and names two" (seed: u32) {
+  var rng = random.new(seed)
+  file = write_timetable(random_school(edit rng))
+  (heading, is_week) = each(("Week", true), (" WEEK\u{a0}", true), ("Weeks", false), ("Set", false))
+
+  // Most rows have one cell, so that the other may come just once, and anywhere.
+  (usual, rare, place) = (one_of(edit rng, week_cells), one_of(edit rng, week_cells), rng.below(7))
+  var widened = "", weeks = Set<Int>()
+  for at, row in file.lines() {
+    (cell, week) = if rng.chance(0.03) { rare } else { usual }
+    if at > 0 and week is some(number) { weeks.add(number) }
+    var cells: List<Text> = row.split(',').list().map(it => "{it}")
+    cells.insert(place, if at == 0 { heading } else { cell })
+    widened.add("{cells.join(",")}\n")
+  }
+
+  if is_week and weeks.size > 1 {
+    expect problem_in(widened).starts_with("The timetable holds one week")
+  } else {
+    expect read_timetable(widened, small_school()) == read_timetable(file, small_school())
+  }
+}
+
+test "two weeks are given as the reason, and not the clash between their lessons" {
+  expect problem_in("Week,{top}1,Ann,Mon,1,7A,Art,A1\n2,Ann,Mon,1,8A,Maths,M1")
+    == "The timetable holds one week, but the Week column has both “1” and “2”."
 }
