@@ -266,6 +266,8 @@ The owner has settled these.
   the records, it does nothing else. Yesterday can still be opened and corrected.
 - **A question or a form reaches only the person it names.** If another tab has replaced them,
   confirming changes nothing, and says why.
+- **A file is refused if it has a column headed Week with more than one value in it,** since the
+  timetable holds one week. Blank cells don't count, and other extra columns are ignored.
 
 The brief leaves the rest open.
 
@@ -314,6 +316,7 @@ The brief leaves the rest open.
 - A walk starts from the person's lesson or cover in the period before, or else from the staff room.
   In period 1 a teacher starts from the room that they use most. The plan of the walk shrinks, or
   folds away, in a window that's too short for it and six offers.
+- Weeks are compared as names are, so `A` and `a` are one week.
 - An import refuses a row that has a class beside Planning, PPA, Not in or Off, since it could mean
   either a lesson or protected time.
 - Adding the name of someone who has left brings them back with their tally, and an empty week.

@@ -1,7 +1,7 @@
 // The timetable as a CSV file, with a row for each period in which someone isn't free.
 import csv
 import unicode
-import ./names { single_spaced }
+import ./names { is_same_name, single_spaced }
 import ./school { Duty, Period, School, Slot, max_periods }
 import ./school_days { weekday_name, weekdays }
 import ./spellings { Spellings, split_names }
@@ -84,8 +84,18 @@ fn read_rows(text: Str) -> List<Row> {
     fail FileProblem { message: "The first row has no “{missing}” heading." }
   }
 
+  week_heading = copy reader.names.first_where(name => is_same_name(name, "Week"))
+  var first_week = ""
   while reader.next() {
     if reader.row.all(cell => cell.is_blank()) { continue }
+    week = if week_heading is some(heading) { cell_under(reader, heading) } else { "" }
+    if first_week.is_empty() { first_week = week }
+    if not week.is_empty() and not is_same_name(week, first_week) {
+      fail FileProblem {
+        message: "The timetable holds one week, but the Week column has both “{first_week}” and “{week}”.",
+      }
+    }
+
     [teacher, day, period, class, subject, room] =
       headings.map(heading => cell_under(reader, heading)) else panic("there are six headings")
     row = Row { number: reader.row_number, teacher, day, period, class, subject, room }
