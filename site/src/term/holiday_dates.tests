@@ -145,6 +145,20 @@ test "cover that was already given for a holiday is set aside, until the holiday
   expect saved_text(tab) == saved and counts(tab) == [115, 43]
 }
 
+test "of two holidays that overlap, each promises only what removing it brings back" {
+  set_time_limit(2m)
+  tab = open_filled_sample()
+  keep_victor_on_for(tab, "Callum Fraser until 16 Mar")
+  for last in [12, 15] { add_holiday(tab, 8, last) }
+  expect counts(tab) == [99, 27]
+  rows = listed(tab)
+  expect rows[0] == half_term and rows[1].contains("The cover for 4 lessons is set aside")
+
+  remove_holiday(tab, "Monday, March 8, 2027 to Monday, March 15, 2027")
+  expect counts(tab) == [103, 31]
+  expect listed(tab)[0].contains("The cover for 12 lessons is set aside")
+}
+
 test "a last day in a holiday ends the spell before it, and there's a reminder after it" {
   set_time_limit(2m)
   tab = open_with_half_term()
