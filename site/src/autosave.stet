@@ -14,7 +14,9 @@ pub helper autosave(saved: Text, saves_early: Bool = true, on.save: Text) {
     if @draft is some(draft) and draft != saved { on.save(copy draft) }
   }
 
-  pub fn type(typed: Text) { if not office.is_turning { @draft = typed } }
+  pub fn type(typed: Text) {
+    if not office.is_turning { @draft = typed }
+  }
 
   pub fn finish() {
     save()

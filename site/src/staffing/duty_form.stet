@@ -50,7 +50,9 @@ fn first_entry(timetable: School, id: StaffId, slot: Slot) -> Entered {
 
 fn Entered.is_complete(self) -> Bool {
   @kind != :teaching
-    or not (split_names(@classes).is_empty() or single_spaced(@subject) == "" or single_spaced(@room) == "")
+    or not (split_names(@classes).is_empty()
+      or single_spaced(@subject) == ""
+      or single_spaced(@room) == "")
 }
 
 fn Entered.duty(self, timetable: School) -> Duty {
@@ -70,7 +72,7 @@ fn save(entered: Entered, who: Named, slot: Slot) {
   office.edit_person(
     who,
     "edited",
-    it => for period in periods { it.set_duty(Slot { ..slot, period }, duty) }
+    it => for period in periods { it.set_duty(Slot { ..slot, period }, duty) },
   )
 }
 
@@ -86,9 +88,7 @@ pub view DutyForm(id: StaffId, slot: Slot, on.close) {
         on.close()
       }
     >
-      <h2 id="duty-title">
-        "{@who.name}, {weekday_name(slot.weekday)} period {slot.period}"
-      </h2>
+      <h2 id="duty-title">"{@who.name}, {weekday_name(slot.weekday)} period {slot.period}"</h2>
       <div class="segmented" role="group" aria-label="What they do">
         for kind in Kind.all {
           <button
