@@ -113,6 +113,24 @@ pub proof fn assigning_moves_one_count(
   }
 }
 
+// The number on a holiday's row is just what the tallies gain, over all terms, if it's removed.
+pub proof fn a_holiday_promises_what_comes_back(
+  kept: Book,
+  holiday: Holiday,
+  others: Set<Holiday>,
+) {
+  spec all_time = Term { start: none, next_start: none }
+
+  require kept.holidays.has(holiday)
+  require every other: Holiday {
+    others.has(other) == (kept.holidays.has(other) and other != holiday)
+  }
+
+  claim kept.cover_set_aside(holiday)
+    == all_covered(kept.days.values(), others, all_time)
+      - all_covered(kept.days.values(), kept.holidays, all_time)
+}
+
 spec fn changed(before: Book, date: Date, change: Change) -> Book? {
   var after = copy before
   if after.apply(date, change) { after } else { none }
