@@ -148,8 +148,9 @@ Three limits apply throughout.
 - **A holiday is refused exactly when it ends before it begins, or over 26 weeks after**
   (`holidays.stet`).
 - **Changing a day, editing the timetable or erasing earlier terms leaves the holidays as they are**
-  (`book.stet`). That adding or removing a holiday erases nothing, and the count of cover that it
-  sets aside, are only tested.
+  (`book.stet`). That adding or removing a holiday erases nothing is only tested.
+- **The number of lessons that a holiday promises back is just what the tallies would gain,** over
+  all terms, if it were removed (`tallies.stet`). That its row shows that number is only tested.
 
 **Tallies and papers**
 
@@ -268,6 +269,8 @@ The owner has settled these.
   confirming changes nothing, and says why.
 - **A file is refused if it has a column headed Week with more than one value in it,** since the
   timetable holds one week. Blank cells don't count, and other extra columns are ignored.
+- **A holiday's row promises only as many lessons as removing it would bring back,** and nothing
+  when that's none. So cover on a day that two holidays share is on neither row.
 
 The brief leaves the rest open.
 

@@ -274,8 +274,10 @@ pub fn Book.days_unlike(self, other: Book) -> List<Date> {
 
 pub fn Book.cover_count(self) -> Int { @days.map((_, sheet) => sheet.covers.size).sum() }
 
+// The number of lessons that removing this holiday would bring back to the tallies.
 pub fn Book.cover_set_aside(self, holiday: Holiday) -> Int {
-  @days.map((date, sheet) => if holiday.has(date) { sheet.covers.size } else { 0 }).sum()
+  @days.values()
+    .sum(sheet => if holiday.has_alone(sheet.date, @holidays) { sheet.covers.size } else { 0 })
 }
 
 // The number of lessons, from today on, that lost their work in the edit that led from `before`.

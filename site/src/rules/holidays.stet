@@ -30,6 +30,13 @@ pub fn Holiday.new(first: Date, last: Date) -> Holiday {
 
 pub fn Holiday.has(self, date: Date) -> Bool { @first <= date <= @last }
 
+// Whether this holiday has the day, and none of the others does.
+pub fn Holiday.has_alone(self, date: Date, holidays: Set<Holiday>) -> Bool {
+  claim result == (@has(date) and every other in holidays { other == self or not other.has(date) })
+
+  @has(date) and holidays.all(other => other == self or not other.has(date))
+}
+
 pub fn is_holiday(date: Date, holidays: Set<Holiday>) -> Bool {
   // Other claims rely on this, so it's pinned down here.
   claim result == any holiday in holidays { not (date < holiday.first or date > holiday.last) }

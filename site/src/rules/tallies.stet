@@ -129,6 +129,42 @@ pub proof fn a_holiday_promises_what_comes_back(
   claim kept.cover_set_aside(holiday)
     == all_covered(kept.days.values(), others, all_time)
       - all_covered(kept.days.values(), kept.holidays, all_time)
+
+  each_sheet_adds_its_share(kept.days.values(), holiday, kept.holidays, others)
+}
+
+proof fn each_sheet_adds_its_share(
+  sheets: [Day],
+  holiday: Holiday,
+  holidays: Set<Holiday>,
+  others: Set<Holiday>,
+) {
+  spec all_time = Term { start: none, next_start: none }
+
+  require holidays.has(holiday)
+  require every other: Holiday {
+    others.has(other) == (holidays.has(other) and other != holiday)
+  }
+
+  claim sheets.sum(sheet => if holiday.has_alone(sheet.date, holidays) {
+    sheet.covers.size
+  } else {
+    0
+  }) == all_covered(sheets, others, all_time) - all_covered(sheets, holidays, all_time)
+
+  if sheets.size > 0 {
+    date = sheets[sheets.size - 1].date
+    prove every other in others { holidays.has(other) and other != holiday }
+    prove if holiday.has_alone(date, holidays) {
+      every other in others { not other.has(date) }
+    }
+
+    prove is_holiday(date, holidays) == (holiday.has(date) or is_holiday(date, others))
+    prove holiday.has_alone(date, holidays) == (holiday.has(date) and not is_holiday(date, others))
+    prove all_time.counts(date, others) == not is_holiday(date, others)
+    prove all_time.counts(date, holidays) == not is_holiday(date, holidays)
+    each_sheet_adds_its_share(sheets[..sheets.size - 1], holiday, holidays, others)
+  }
 }
 
 spec fn changed(before: Book, date: Date, change: Change) -> Book? {
