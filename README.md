@@ -9,13 +9,6 @@ It's written in Stet, whose pages are experimental, and has only been tried in C
     stet run --watch    # serves it locally, and needs Node 22.15 or later
     stet release        # writes the site to site/dist
 
-## Open question
-
-**What should become of cover that was arranged on a day before it became a holiday?** For now it's
-*set aside*: it's on no sheet and in no tally, and the holiday's row says for how many lessons. That
-goes for past and filed days too. Nothing is erased, so a holiday with the wrong dates costs
-nothing: removing it brings back its days' ticks, cover and work.
-
 ## Using it
 
 It opens on a sample school. A morning goes like this, and the mouse works too.
@@ -269,8 +262,21 @@ The owner has settled these.
   confirming changes nothing, and says why.
 - **A file is refused if it has a column headed Week with more than one value in it,** since the
   timetable holds one week. Blank cells don't count, and other extra columns are ignored.
+- **Cover that was arranged before its day became a holiday is *set aside*,** without a question.
+  It's on no sheet and in no tally, even on a past or filed day. Removing the holiday brings back
+  its days' ticks, cover and work, so check them then: they may be for someone who has since
+  returned or fallen ill, and a timetable edit may have taken some of that cover off for good.
 - **A holiday's row promises only as many lessons as removing it would bring back,** and nothing
   when that's none. So cover on a day that two holidays share is on neither row.
+- **The behavior behind each of the ten questions in REVIEWS.md stands.** Besides what's said
+  elsewhere here:
+  - A timetable edit asks about today's cover even when today is a holiday.
+  - The first import erases the sample's term dates and holidays, and naming the sample erases
+    people who were added to it. Neither warns of that.
+  - Back unticks a separate absence that a spell has run into, with its cover.
+  - An Undo that changes just one day opens that day, even if it undoes an Until.
+  - Someone who has a lesson, and is not in for the rest of that day, is free in a period that the
+    day gains.
 
 The brief leaves the rest open.
 

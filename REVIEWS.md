@@ -1,5 +1,8 @@
 # Reviews
 
+The owner has settled all ten questions below, and the behavior stands. Three of the bugs are still
+open: the first review's bug 2, and the second's bugs 3 and 5. The other five are fixed.
+
 ## 8 January 2027, at 0858be2
 
 I read the rules and the views, and drove the built page in Chromium with real keys and clicks. I
