@@ -353,8 +353,8 @@ Older records and backups may already hold one name under two spacings. They ope
 cover and tallies, but the two aren't joined: they look alike, and count as two people, classes or
 rooms, so one Ann Lee can still be offered while the other teaches. Importing the timetable again
 puts all the lessons under one spelling, the single-spaced one if there is one. The other teacher is
-then removed, and keeps her own tally. Ticks on the other class don't move. A substitute who is
-there twice has to be removed by hand.
+then removed, and keeps her own tally. Saving one lesson respells it in the same way. Ticks on
+the other class don't move, and a substitute who is there twice has to be removed by hand.
 
 A spelling's capitals can't be corrected. Retyping `10A` as `10a` changes nothing, even by an
 import. The palette ignores accents, so it can't tell Renee from Renée, though the cover search can.

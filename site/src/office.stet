@@ -26,8 +26,8 @@ data HeldEdit { before: Book, today: Date, revised: School, confirmation: Text? 
 
 pub var today = date_now()
 
-// A key that turns the page to a new day is down. It was meant for the day before, so
-// nothing is saved until it's let go.
+// A key that turns the page to a new day is down. It was meant for the day before, so nothing is
+// saved until it's let go.
 pub var is_turning = false
 
 var wanted_day = date_now()
@@ -94,7 +94,7 @@ task watch_for_the_first_key {
     @is_turning = true
     await Window.wait_for(["keyup", "pointerdown", "blur"])
 
-    // The task above doesn't hear a key that goes down in a dialog.
+    // `watch_for_waking` doesn't hear a key that goes down in a dialog.
     follow_the_calendar()
     @is_turning = false
   }

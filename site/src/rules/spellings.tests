@@ -9,7 +9,7 @@ import ./ticking { read_tick }
 import ./timetable_file { read_timetable, write_timetable }
 
 // Unicode's spaces, apart from those that end a line, and then the two that have no width.
-pub const spaces: List<Text> = [
+const spaces: List<Text> = [
   " ", "\t", "\u{a0}", "\u{1680}", "\u{2000}", "\u{2001}", "\u{2002}", "\u{2003}", "\u{2004}",
   "\u{2005}", "\u{2006}", "\u{2007}", "\u{2008}", "\u{2009}", "\u{200a}", "\u{202f}", "\u{205f}",
   "\u{3000}", "\u{200b}", "\u{feff}",

@@ -133,6 +133,7 @@ pub proof fn a_holiday_promises_what_comes_back(
   each_sheet_adds_its_share(kept.days.values(), holiday, kept.holidays, others)
 }
 
+// The same for any list of sheets, by induction on the last of them.
 proof fn each_sheet_adds_its_share(
   sheets: [Day],
   holiday: Holiday,
