@@ -86,3 +86,20 @@ test "after an Undo, a number assigns the lesson that it reopened" {
   expect tab.has_text(css(".period:has(.covered) h3"), "Period 1")
   expect covers(tab).count(cover => cover == "Needs cover") == 7
 }
+
+test "Undo goes back 50 changes, and a reload forgets them" {
+  set_time_limit(5m)
+  tab = open_tab("/")
+  for _ in 0..51 { tick(tab, "11A") }
+  for _ in 0..50 {
+    expect tab.is_enabled("Undo")
+    tab.click("Undo")
+  }
+
+  expect tab.is_disabled("Undo") and tab.is_checked(role(:checkbox, "11A"))
+  tab.click("Redo")
+  expect not tab.is_checked(role(:checkbox, "11A"))
+  expect tab.is_enabled("Undo") and tab.is_enabled("Redo")
+  tab.reload()
+  expect tab.is_disabled("Undo") and tab.is_disabled("Redo")
+}

@@ -38,6 +38,25 @@ test "the morning's first F only turns the page, and the second fills the new da
   }
 }
 
+test "a first F on Saturday only turns the page to Monday, and the second fills that" {
+  set_time_limit(2m)
+  on_monday = test_tabs.open_tab("/")
+  enter(on_monday, "Callum until 8 Mar")
+  on_monday.close()
+
+  wait(24h * 4 + 15h - 10s)
+  tab = test_tabs.open_tab("/")
+  wait(15s)
+  expect open_day(tab) == "Friday, March 5, 2027"
+
+  tab.press("f")
+  expect open_day(tab) == "Monday, March 8, 2027"
+  expect progress(tab) == "0 of 4 lessons covered, 4 to go." and term_total(tab) == 81
+  pages.select_tab(tab, "Cover")
+  tab.press("f")
+  expect progress(tab) == "4 of 4 lessons covered. Ready to print." and term_total(tab) == 85
+}
+
 // Monday is filled, Callum is out until Thursday, and one of Victor's lessons is selected.
 fn leave_monday_filled() -> BrowserTab {
   tab = open_on_monday_night()
@@ -197,6 +216,7 @@ test "a first key that's held down changes nothing, and the next press does" {
   pass_midnight(tab)
   saved = saved_text(tab)
   tab.key_down("enter")
+  expect open_day(tab) == tuesday
   tab.key_repeat("enter")
   tab.key_up("enter")
   expect open_day(tab) == tuesday and saved_text(tab) == saved

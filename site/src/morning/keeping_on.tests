@@ -168,3 +168,17 @@ test "the message about 26 weeks stays within the window" {
   toast = tab.bounding_box(css(".toast"))
   expect toast.y >= 0.0 and toast.y + toast.height <= F64(height)
 }
+
+test "the palette finds Keep on, though it's typed with two spaces" {
+  set_time_limit(2m)
+  tab = open_filled_sample()
+  enter(tab, "Callum until Thu")
+  choose_lesson(tab, "11B Science")
+  wait(1m)
+  tab.press("ctrl+k")
+  tab.type(css("dialog input"), "keep  on")
+  expect tab.texts(css("dialog [role=option]")) == ["Keep on this lesson's cover K"]
+  tab.press("enter")
+  expect said(tab)[0].starts_with("Victor Lund was given 5 lessons")
+  expect tallies_of(tab, ["Victor Lund"]) == [94, 22]
+}

@@ -217,3 +217,32 @@ test "typing in a row's date assigns nobody, and the form closes on Esc or anoth
   if each(true, false) { tab.press("escape") } else { tab.click("Next day") }
   expect tab.count(css(".span-form")) == 0 and tab.count(css(".other-days")) == 1
 }
+
+test "someone who is stood down is told the day only if a last day was typed" {
+  tab = open_filled_sample()
+  (typed, message) = each(
+    ("11A 5-6", "Eileen Burke is no longer needed in period 5."),
+    ("11A 5-6 until Mon", "Eileen Burke is no longer needed on Monday 1 March in period 5."),
+  )
+  wait(1m)
+  enter(tab, typed)
+  expect said(tab) == [message]
+  expect progress(tab) == "7 of 7 lessons covered. Ready to print." and pages.term_total(tab) == 88
+}
+
+test "a box and Back count the same lessons as reopened, and not one that never had cover" {
+  tab = open_filled_sample()
+  wait(1m)
+  is_by_box = each(true, false)
+  if is_by_box {
+    tick(tab, "8B")
+    expect said(tab) == ["2 lessons need cover again."]
+  } else {
+    enter(tab, "8B back")
+    expect said(tab) == ["2 lessons need cover again, on Monday 1 March."]
+  }
+
+  expect tab.texts(css(".lesson:not(.covered) b")).sorted()
+    == ["10A Maths", "7A Maths", "8B Science"]
+  expect progress(tab) == "6 of 9 lessons covered, 3 to go." and pages.term_total(tab) == 87
+}

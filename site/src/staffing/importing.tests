@@ -146,3 +146,23 @@ test "a file with two weeks is refused, and the sample stays" {
   tab.click("Use this timetable")
   expect tab.texts(css(".register li label")) == ["Ann Lee", "7A"]
 }
+
+test "a file may have tabs, its columns in any order, and a person with no lessons" {
+  with_commas = """
+    Room,Teacher,Day,Period,Class,Subject,week
+    M1,Ann Lee,Mo,1,7A,Maths,A
+    ,Ben Cole,,,,,
+    ,Cy Dean,Monday,1,,PPA,a
+    """
+  tab = open_tab("/")
+  tab.click("Sample: use your own")
+  expect drop_file(tab, with_commas.replace(",", "\t"))
+    .starts_with("That makes 3 people and 1 class.")
+  tab.click("Use this timetable")
+
+  pages.tick(tab, "Ann Lee")
+  expect tab.texts(css(".lesson b")) == ["7A Maths"]
+  expect tab.texts(css(".offer .name, .offer .source")) == ["Ben Cole", "Free period"]
+  select_tab(tab, "School")
+  expect tab.value("Periods in a day") == "1"
+}
