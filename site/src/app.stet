@@ -5,6 +5,7 @@ import widgets/tabs
 import widgets/toasts
 import widgets/tooltips
 import ./ahead/days_ahead { DaysAhead }
+import ./calendar
 import ./commands
 import ./filed_day { FiledDay }
 import ./morning/morning { Morning }
@@ -26,7 +27,7 @@ view Page() {
   <div
     class="app"
     on.keydown={if not office.is_unreadable { commands.press(event) }}
-    on.keyup={if office.is_turning { event.prevent_default() }}
+    on.keyup={if calendar.is_turning { event.prevent_default() }}
   >
     if office.is_unreadable { <Stopped/> } else { <Running/> }
     <dialog.ConfirmDialog/>

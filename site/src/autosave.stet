@@ -1,6 +1,6 @@
 // Saves a text field while the cursor is still in it. Each save writes the whole book and is a step
 // for Undo, so it waits for a pause in the typing.
-import ./office
+import ./calendar
 
 const pause = 2s
 
@@ -15,7 +15,7 @@ pub helper autosave(saved: Text, saves_early: Bool = true, on.save: Text) {
   }
 
   pub fn type(typed: Text) {
-    if not office.is_turning { @draft = typed }
+    if not calendar.is_turning { @draft = typed }
   }
 
   pub fn finish() {

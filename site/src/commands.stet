@@ -3,6 +3,7 @@ import widgets/combobox
 import widgets/dialog
 import widgets/shortcuts { Command, Keys }
 import ./ahead/days_ahead
+import ./calendar
 import ./morning/picking
 import ./office
 import ./rules/names { name_contains }
@@ -132,7 +133,7 @@ pub fn press(key: KeyEvent) {
   chosen = @listener.press(key, @available) else return
 
   // This key is opening the new day, so it doesn't step off it.
-  if office.is_turning and chosen is (:previous_day | :next_day) { return }
+  if calendar.is_turning and chosen is (:previous_day | :next_day) { return }
   if not key.repeat or chosen is (:move_lesson(_) | :move_day(_)) { perform(chosen) }
 }
 
@@ -161,7 +162,7 @@ view Palette() {
       options={@commands.filter(listed => name_contains(listed.label, @typed))}
       on.input={@typed = value}
       on.pick={
-        if office.is_turning { return }
+        if calendar.is_turning { return }
         @overlay = none
         perform(value.id)
       }

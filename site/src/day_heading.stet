@@ -2,6 +2,7 @@ import icons { Icon }
 import locale
 import time { Date }
 import widgets/menus
+import ./calendar
 import ./office
 import ./rules/school_days { first_school_day_from, next_school_day, previous_school_day }
 
@@ -11,8 +12,8 @@ pub view DayHeading(children: view()) {
     <div>
       <h1>
         {locale.date(office.date, :full)}
-        if office.date != office.today {
-          " " <span class="badge warning">{locale.relative_date(office.date, office.today)}</span>
+        if office.date != calendar.today {
+          " " <span class="badge warning">{locale.relative_date(office.date, calendar.today)}</span>
         }
       </h1>
       <p id="progress" role="status">{progress()}</p>
@@ -46,8 +47,8 @@ view DayPicker() {
     </button>
     <button
       class="ghost"
-      disabled={office.date == first_school_day_from(office.today, office.holidays)}
-      on.click={office.open_day(office.today)}
+      disabled={office.date == first_school_day_from(calendar.today, office.holidays)}
+      on.click={office.open_day(calendar.today)}
     >
       "Today"
     </button>

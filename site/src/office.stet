@@ -1,11 +1,11 @@
 // The state that every screen shares: the saved book, and the day that it's open at.
 import json
-import locale
 import storage
 import time { Date }
 import extra/undo
 import widgets/dialog
 import widgets/toasts
+import ./calendar
 import ./rules/book { Answer, Book, cover_at_stake }
 import ./rules/changes { Change }
 import ./rules/day { Session }
@@ -24,19 +24,12 @@ const storage_key = "cover-book"
 // A timetable edit that's waiting for an answer, with the book and the day that it was made on.
 data HeldEdit { before: Book, today: Date, revised: School, confirmation: Text? }
 
-pub var today = date_now()
-
-// A key that turns the page to a new day is down. It was meant for the day before, so nothing is
-// saved until it's let go.
-pub var is_turning = false
-
-var wanted_day = date_now()
 var history = undo.History<Book>.new(max_steps: 50)
 var held: HeldEdit? = none
 
 live saved = storage.slot(
   storage_key,
-  sample_book(@today),
+  sample_book(calendar.today),
   shows_notice: false,
   on.outside_change: @history.clear(),
 )
@@ -50,7 +43,7 @@ pub live timetable = @kept.timetable
 pub live holidays = @kept.holidays
 
 // It's a school day however the holidays change, as by Redo, a backup or another tab.
-pub live date = first_school_day_from(@wanted_day, @holidays)
+pub live date = first_school_day_from(calendar.wanted_day, @holidays)
 pub live sheet = @kept.day(@date)
 pub live gaps = @sheet.gaps(@timetable)
 pub live open_gaps = @sheet.open_gaps(@timetable)
@@ -61,54 +54,15 @@ pub live term_tallies = Tallies(@kept, @term)
 pub live lessons_at_stake: Int? =
   @held.map(it => cover_at_stake(it.before.day(it.today), it.revised))
 
-fn date_now() -> Date { locale.local_date(Clock.now()) else time.date(Clock.now()) }
-
-// An office computer is left on overnight, and the morning's absences mustn't go on yesterday.
-fn follow_the_calendar() {
-  if date_now() == @today { return }
-  @today = date_now()
-  @wanted_day = @today
-}
-
-task watch_the_clock {
-  loop {
-    await sleep(30s)
-    follow_the_calendar()
-  }
-}
-
-// Timers stop while a computer sleeps, so someone may get to the page before the next one does.
-task watch_for_waking {
-  loop {
-    await Window.wait_for(["focus", "pointerdown", "keydown"])
-    follow_the_calendar()
-  }
-}
-
-// This hears a key before any handler does, even in a dialog. If it's Ctrl that turns the page, the
-// Z that follows is part of the same press.
-task watch_for_the_first_key {
-  loop {
-    is_key = await Window.wait_for_input(false)
-    if not is_key or date_now() == @today { continue }
-    @is_turning = true
-    await Window.wait_for(["keyup", "pointerdown", "blur"])
-
-    // `watch_for_waking` doesn't hear a key that goes down in a dialog.
-    follow_the_calendar()
-    @is_turning = false
-  }
-}
-
 // Asks before something is removed or erased. A key that turns the page leaves the question open.
 pub fn confirm(question: Str, accept: Str, detail: Str = "") -> Bool {
   loop {
     is_yes = await dialog.confirm(question, detail: detail, accept: accept, is_destructive: true)
-    if not (is_yes and @is_turning) { return is_yes }
+    if not (is_yes and calendar.is_turning) { return is_yes }
   }
 }
 
-pub fn open_day(wanted: Date) { @wanted_day = first_school_day_from(wanted, @holidays) }
+pub fn open_day(wanted: Date) { calendar.want(first_school_day_from(wanted, @holidays)) }
 
 // Takes in any save that this tab hasn't heard of. Returns false if the records can't be read.
 fn read_newest() -> Bool {
@@ -122,7 +76,7 @@ fn read_newest() -> Bool {
 // does the same while the page is turning, or if an id no longer means the person who was showing.
 pub fn edit_book<R: Owned>(make_change: pure fn(edit Book) -> R) -> ignorable R? {
   shown = @timetable.staff.keys().map(id => @timetable.named(id))
-  if @is_turning or not read_newest() { return none }
+  if calendar.is_turning or not read_newest() { return none }
   if not shown.all(who => @timetable.still_has(who)) {
     say_staff_changed("nothing was saved")
     return none
@@ -216,7 +170,7 @@ pub fn settle_held_edit(answer: Answer?) {
   if answer is none { return }
 
   // The answer is only good for what was asked, and another tab or midnight may have changed that.
-  if not read_newest() or @kept != asked.before or @today != asked.today {
+  if not read_newest() or @kept != asked.before or calendar.today != asked.today {
     return toasts.show("The sheet has changed, so the timetable wasn't edited.", kind: :warning)
   }
 
@@ -224,7 +178,7 @@ pub fn settle_held_edit(answer: Answer?) {
 }
 
 fn revise(make_change: pure fn(edit School), answer: Answer?, confirmation: Text?) {
-  from = @today
+  from = calendar.today
   (before, revised, was_made) = edit_book(it => {
     var revised = copy it.timetable
     make_change(edit revised)
@@ -253,7 +207,7 @@ fn revise(make_change: pure fn(edit School), answer: Answer?, confirmation: Text
 
 // Returns the book as it was before the Undo, or none if there was nothing to undo.
 pub fn undo_edit() -> Book? {
-  if @is_turning or not read_newest() { return none }
+  if calendar.is_turning or not read_newest() { return none }
   undone = copy @kept
   var version = copy undone
   if not @history.undo(edit version) { return none }
@@ -262,7 +216,7 @@ pub fn undo_edit() -> Book? {
 }
 
 pub fn redo_edit() {
-  if @is_turning or not read_newest() { return }
+  if calendar.is_turning or not read_newest() { return }
   var version = copy @kept
   if @history.redo(edit version) { show_version(version) }
 }
@@ -270,7 +224,7 @@ pub fn redo_edit() {
 // If that changes just one day's sheet, the day is opened, so that nothing is undone out of sight.
 fn show_version(version: Book) {
   if version.timetable == @timetable and version.days_unlike(@kept) is [changed] {
-    @wanted_day = changed
+    calendar.want(changed)
   }
 
   @saved.set(version)

@@ -2,6 +2,7 @@
 import locale
 import time { Date }
 import extra/data_table
+import ../calendar
 import ../office
 import ../rules/coming_days { ComingDay, coming_days }
 import ../screens
@@ -20,7 +21,7 @@ fn open_sheet(date: Date) {
 }
 
 pub view DaysAhead() {
-  live days = coming_days(office.kept, office.today)
+  live days = coming_days(office.kept, calendar.today)
   live columns = [
     data_table.column("date", "Day", sortable: false),
     data_table.column("out", "Who is out", sortable: false, cell_class: "wrap"),

@@ -1,6 +1,7 @@
 // The selected lesson, and the list of people who could cover it.
 import icons { Icon }
 import widgets/combobox
+import ../calendar
 import ../commands
 import ../office
 import ../rules/day { Session }
@@ -86,7 +87,7 @@ view OfferList(session: Session) {
       if not key.repeat { picking.assign_numbered(number - 1) }
     } else if key.key != "Enter" {
       _ = @list.press(key)
-    } else if not key.repeat and not office.is_turning {
+    } else if not key.repeat and not calendar.is_turning {
       enter()
     }
   }

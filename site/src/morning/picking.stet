@@ -1,5 +1,6 @@
 // The lesson that the secretary is working on, and who is offered for it.
 import widgets/toasts
+import ../calendar
 import ../office
 import ../rules/day { Session }
 import ../rules/fill { fill_open_lessons }
@@ -47,7 +48,7 @@ pub fn assign_numbered(index: Int) { assign(copy (@offered.get(index) else retur
 
 // Gives the selected lesson to this person, and moves on to the next that's open.
 pub fn assign(offer: Offer) {
-  if office.is_turning { return }
+  if calendar.is_turning { return }
   session = copy (@selected else return)
   if not office.apply(:assign(session, offer.id)) {
     return toasts.show("The sheet has changed, so {offer.name} wasn't assigned.", kind: :warning)

@@ -1,5 +1,6 @@
 // The lists on which absent staff and classes on trips are ticked off.
 import widgets/combobox
+import ../calendar
 import ../commands
 import ../office
 import ../rules/away { When }
@@ -111,7 +112,7 @@ view Search() {
       if @typed.is_empty() { commands.press_in_empty_field(event) }
     }
     on.pick={
-      if office.is_turning { return }
+      if calendar.is_turning { return }
       tick_by_name(value)
       @typed = ""
     }

@@ -5,15 +5,16 @@ import json
 import locale
 import uploads
 import widgets/toasts
+import ../calendar
 import ../office
 import ../rules/book { Book }
 import ../rules/school
 import ../rules/tallies { term_of }
 
-live term_start = term_of(office.today, office.kept.term_starts).start
+live term_start = term_of(calendar.today, office.kept.term_starts).start
 
 fn download_backup() {
-  Files.download(File([json.encode(office.kept)], "cover-book-{office.today}.json"))
+  Files.download(File([json.encode(office.kept)], "cover-book-{calendar.today}.json"))
 }
 
 action restore(file: File) {

@@ -1,6 +1,7 @@
 // The dialog for changing what someone does in one slot of their week.
 import widgets/combobox
 import widgets/dialog
+import ../calendar
 import ../office
 import ../rules/names { name_contains, single_spaced }
 import ../rules/school { Duty, Named, School, Slot, StaffId }
@@ -83,7 +84,7 @@ pub view DutyForm(id: StaffId, slot: Slot, on.close) {
   <dialog.AlertDialog aria-labelledby="duty-title" on.close={on.close()}>
     <form
       on.submit={
-        if office.is_turning { return }
+        if calendar.is_turning { return }
         save(@entered, @who, slot)
         on.close()
       }

@@ -3,6 +3,7 @@ import browser
 import uploads
 import widgets/dialog
 import widgets/toasts
+import ../calendar
 import ../office
 import ../rules/book { Book }
 import ../rules/school { School }
@@ -59,7 +60,7 @@ pub view ImportDialog(on.close) {
   <dialog.Dialog aria-labelledby="import-title" on.close={on.close()}>
     <form
       on.submit={
-        if office.is_turning { return }
+        if calendar.is_turning { return }
         if @preview is :ready(imported) { adopt(copy imported) }
         on.close()
       }
@@ -98,7 +99,7 @@ fn summary(imported: School) -> Text {
 fn losses(imported: School) -> Text {
   if office.kept.is_sample { return "The sample school and its cover will be erased." }
   var after = copy office.kept, sentences = List<Text>()
-  after.revise(imported, office.today, :reopen)
+  after.revise(imported, calendar.today, :reopen)
   lost = office.kept.cover_count() - after.cover_count()
   if lost > 0 {
     lessons = lost.with_noun("lesson", "lessons")

@@ -1,6 +1,7 @@
 // The dialog for adding a member of staff, or changing their details.
 import widgets/combobox { Option }
 import widgets/dialog
+import ../calendar
 import ../office
 import ../rules/name_search { named }
 import ../rules/names { is_same_name, single_spaced }
@@ -58,7 +59,7 @@ pub view PersonForm(editing: StaffId?, person: Person, on.save: Text, on.close) 
   <dialog.AlertDialog aria-labelledby="person-title" on.close={on.close()}>
     <form
       on.submit={
-        if office.is_turning { return }
+        if calendar.is_turning { return }
         save(Details { ..@details, name: @name }, @who)
         on.save(@name)
       }

@@ -2,6 +2,7 @@
 import icons { Icon }
 import locale
 import time { Date }
+import ../calendar
 import ../office
 import ../rules/holidays { Holiday }
 
@@ -20,7 +21,7 @@ pub view HolidayDates() {
   var refusal: Text? = none
 
   fn add() {
-    if office.is_turning { return }
+    if calendar.is_turning { return }
     (some(first), some(last)) = (@first_day, @last_day) else return
     holiday = Holiday(first, last) catch refused {
       @refusal = refused.reason()

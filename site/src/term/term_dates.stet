@@ -3,6 +3,7 @@ import icons { Icon }
 import locale
 import time { Date }
 import widgets/dialog
+import ../calendar
 import ../office
 import ./holiday_dates { HolidayDates }
 
@@ -15,7 +16,7 @@ fn set_term_start(date: Date, is_start: Bool) {
 }
 
 pub view TermDates(on.close) {
-  var typed: Date? = office.today
+  var typed: Date? = calendar.today
 
   <dialog.Dialog aria-label="Term dates" on.close={on.close()}>
     <header class="row">
