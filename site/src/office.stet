@@ -7,15 +7,14 @@ import widgets/dialog
 import widgets/toasts
 import ./calendar
 import ./rules/book { Answer, Book, cover_at_stake }
+import ./rules/change_words { keep_on_news, reopened_news, span_news, stood_down_news }
 import ./rules/changes { Change }
 import ./rules/day { Session }
 import ./rules/entries { Entry }
 import ./rules/keep_on { keep_on }
-import ./rules/printouts { stood_down }
 import ./rules/sample { sample_book }
 import ./rules/school { Named, Person, School }
 import ./rules/school_days { day_title, first_school_day_from }
-import ./rules/span_words { keep_on_news, span_news }
 import ./rules/tallies { Tallies, term_of }
 import ./rules/until_and_back { Span, enter_span }
 
@@ -115,13 +114,9 @@ pub fn apply(change: Change) -> ignorable Bool {
   // showing.
   if @date != open_date { return was_allowed }
 
-  sentences = stood_down(@timetable, before, @sheet)
+  sentences = stood_down_news([before], @kept)
   if not sentences.is_empty() { show_news(sentences.join(" ")) }
-
-  reopened = @open_gaps.count(session => before.covers.has(session))
-  if reopened > 0 {
-    toasts.show("{reopened.with_noun("lesson needs", "lessons need")} cover again.")
-  }
+  for sentence in reopened_news([before], @kept) { toasts.show(sentence) }
 
   was_allowed
 }

@@ -4,8 +4,8 @@ import page
 import time { Date }
 import ../office
 import ../rules/away { When }
+import ../rules/change_words { preview }
 import ../rules/entries { Entry }
-import ../rules/span_words { preview }
 import ../rules/typed_day { out_of_reach }
 import ../rules/until_and_back { Span, back_on, out_through }
 

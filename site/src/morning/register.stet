@@ -4,20 +4,18 @@ import ../calendar
 import ../commands
 import ../office
 import ../rules/away { When }
+import ../rules/change_words { preview }
 import ../rules/changes { Change }
 import ../rules/entries { Entry, change_on_entering, classes_in, people_in }
 import ../rules/name_search { named }
 import ../rules/printouts { period_list }
 import ../rules/school { Period }
 import ../rules/school_days { day_title, previous_school_day, weekday_name }
-import ../rules/span_words { preview }
 import ../rules/spells { out_until }
-import ../rules/ticking { read_tick }
+import ../rules/ticking { Extent, read_tick }
 import ../rules/until_and_back { Span }
 import ./other_days { OtherDays }
 import ./picking
-
-type Extent = open_day(When) | days(Span)
 
 data Suggestion { entry: Entry, extent: Extent }
 
@@ -90,12 +88,7 @@ view Search() {
   live names = (@people + @classes).map(entry => name_of(entry))
   live reading =
     read_tick(@typed, @names, office.timetable.period_count, office.date, office.holidays)
-  live matches = match @reading {
-    :tick(name, when) => suggestions(name, :open_day(when))
-    :span(name, span) => suggestions(name, :days(span))
-    :refused(_) => []
-  }
-
+  live matches = if @reading is :tick(name, extent) { suggestions(name, extent) } else { [] }
   live refusal: Text? = if @reading is :refused(reason) { reason } else { none }
 
   <combobox.Combobox

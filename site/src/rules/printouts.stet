@@ -121,22 +121,3 @@ pub proof fn the_notice_agrees_with_the_slips(kept: Book, date: Date) {
     }
   }
 }
-
-// Each person whose slip has lessons that no longer need any cover, with the periods of those.
-pub fn needless_periods(
-  timetable: School,
-  before: Day,
-  after: Day,
-) -> List<(StaffId, List<Period>)> {
-  slips_for(timetable, before).filter_map(slip => {
-    needless = slip.sessions.filter(session => not after.needs_cover(timetable, session))
-    if needless.is_empty() { return none }
-    (slip.id, needless.map(session => session.period))
-  })
-}
-
-pub fn stood_down(timetable: School, before: Day, after: Day) -> List<Text> {
-  needless_periods(timetable, before, after).map(
-    ((id, periods)) => "{timetable.name_of(id)} is no longer needed in {period_list(periods)}."
-  )
-}

@@ -8,7 +8,10 @@ import ./school { Period }
 import ./typed_day { DayRefusal, read_day }
 import ./until_and_back { Span, back_on, out_through }
 
-pub type Reading = tick(name: Text, When) | span(name: Text, Span) | refused(reason: Text)
+// The days that a tick is for.
+pub type Extent = open_day(When) | days(Span)
+
+pub type Reading = tick(name: Text, Extent) | refused(reason: Text)
 
 pub fn read_tick(
   typed: Str,
@@ -33,8 +36,9 @@ pub fn read_tick(
   }
 
   match read_name_and_periods(who, names, period_count) {
-    :tick(name, when) if is_until => :span(name, out_through(when, open_day, date, holidays))
-    :tick(name, :all_day) => :span(name, back_on(date, holidays))
+    :tick(name, :open_day(when)) if is_until =>
+      :tick(name, :days(out_through(when, open_day, date, holidays)))
+    :tick(name, :open_day(:all_day)) => :tick(name, :days(back_on(date, holidays)))
     :tick(_, _) => :refused("Back unticks the whole spell, so leave out the periods.")
     refused => refused
   }
@@ -53,7 +57,7 @@ fn read_name_and_periods(typed: Str, names: [Text], period_count: Period) -> Rea
     return read_periods(name, rest.replace("–", "-"), period_count)
   }
 
-  :tick(spaced, :all_day)
+  :tick(spaced, :open_day(:all_day))
 }
 
 fn read_periods(name: Str, periods: Str, period_count: Period) -> Reading {
@@ -69,7 +73,7 @@ fn read_periods(name: Str, periods: Str, period_count: Period) -> Reading {
     return :refused("{first}-{last} runs backwards. Put the earlier period first.")
   }
 
-  :tick(name, if first == last { :during(first) } else { :between(first, last) })
+  :tick(name, :open_day(if first == last { :during(first) } else { :between(first, last) }))
 }
 
 fn is_number(text: Str) -> Bool {

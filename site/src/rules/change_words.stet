@@ -1,10 +1,11 @@
-// What the secretary is told about a change to several days, before it's made and after.
+// What the secretary is told about a change, before it's made and after.
 import time { Date }
 import ./book { Book }
+import ./day { Day }
 import ./entries { Entry }
 import ./holidays { Holiday }
 import ./keep_on { KeptOn }
-import ./printouts { needless_periods, period_list }
+import ./printouts { period_list, slips_for }
 import ./school { StaffId }
 import ./school_days { day_title, next_school_day, school_days_through }
 import ./until_and_back { Reach, Span, reach_of }
@@ -46,9 +47,10 @@ pub fn preview(kept: Book, entry: Entry, span: Span) -> Text {
 
 // The sentences that follow an Until or a Back. Those that can be very long come last.
 pub fn span_news(before: Book, after: Book, reach: Reach) -> List<Text> {
+  days = reach.changed.map(date => before.day(date))
   skipped_news(reach.skipped, after.holidays)
-    + reopened_on(before, after, reach.changed)
-    + stood_down_on(before, after, reach.changed)
+    + reopened_news(days, after, names_days: true)
+    + stood_down_news(days, after, names_days: true)
 }
 
 pub fn keep_on_news(kept: Book, done: KeptOn) -> List<Text> {
@@ -76,11 +78,18 @@ fn skipped_news(filed: [Date], holidays: Set<Holiday>) -> List<Text> {
   }
 }
 
-fn stood_down_on(before: Book, after: Book, dates: [Date]) -> List<Text> {
+// Who is no longer needed, and when. `before` has the days that a change reached, as they were.
+// Until and Back name the days, even if there's just one.
+pub fn stood_down_news(before: [Day], after: Book, names_days: Bool = false) -> List<Text> {
   var occasions = Map<StaffId, List<Text>>()
-  for date in dates {
-    for (id, periods) in needless_periods(after.timetable, before.day(date), after.day(date)) {
-      occasions.get_or_insert(id, []).push("on {day_title(date)} in {period_list(periods)}")
+  for was in before {
+    now = after.day(was.date)
+    on_day = if names_days { "on {day_title(was.date)} " } else { "" }
+    for slip in slips_for(after.timetable, was) {
+      needless = slip.sessions.filter(session => not now.needs_cover(after.timetable, session))
+      if needless.is_empty() { continue }
+      periods = period_list(needless.map(session => session.period))
+      occasions.get_or_insert(slip.id, []).push("{on_day}in {periods}")
     }
   }
 
@@ -89,19 +98,19 @@ fn stood_down_on(before: Book, after: Book, dates: [Date]) -> List<Text> {
   )
 }
 
-fn reopened_on(before: Book, after: Book, dates: [Date]) -> List<Text> {
+// The same for the lessons that have lost their cover and still need it, if there are any.
+pub fn reopened_news(before: [Day], after: Book, names_days: Bool = false) -> List<Text> {
   var count = 0, days = List<Date>()
-  for date in dates {
-    (was, now) = (before.day(date), after.day(date))
+  for was in before {
+    now = after.day(was.date)
     reopened = was.covers.count(
       (session, _) => not now.covers.has(session) and now.needs_cover(after.timetable, session)
     )
     count += reopened
-    if reopened > 0 { days.push(date) }
+    if reopened > 0 { days.push(was.date) }
   }
 
   if count == 0 { return [] }
-  [
-    "{count.with_noun("lesson needs", "lessons need")} cover again, on {day_list(days, after.holidays)}.",
-  ]
+  on_days = if names_days { ", on {day_list(days, after.holidays)}" } else { "" }
+  ["{count.with_noun("lesson needs", "lessons need")} cover again{on_days}."]
 }
