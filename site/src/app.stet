@@ -12,6 +12,7 @@ import ./morning/morning { Morning }
 import ./morning/picking
 import ./office
 import ./papers/papers { Papers }
+import ./saving
 import ./screens { Screen }
 import ./setup/setup { Setup }
 import ./staffing/importing { ImportDialog }
@@ -26,10 +27,10 @@ view Page() {
   // Space presses a button as it comes up, by which time the page has finished turning.
   <div
     class="app"
-    on.keydown={if not office.is_unreadable { commands.press(event) }}
+    on.keydown={if not saving.is_unreadable { commands.press(event) }}
     on.keyup={if calendar.is_turning { event.prevent_default() }}
   >
-    if office.is_unreadable { <Stopped/> } else { <Running/> }
+    if saving.is_unreadable { <Stopped/> } else { <Running/> }
     <dialog.ConfirmDialog/>
     <toasts.ToastList/>
     <tooltips.Tooltips/>
@@ -55,7 +56,7 @@ view Running() {
     </tabs.Tabs>
     <Tools/>
   </header>
-  if office.has_save_failed {
+  if saving.has_failed {
     <p class="alert danger storage-warning no-print" role="alert">
       "Changes aren't being saved. Back up on the School screen before you close this page, and erase earlier terms to make room."
     </p>
@@ -92,7 +93,7 @@ view Tools() {
       class="ghost icon"
       aria-label="Undo"
       data-tip="Undo"
-      disabled={not office.can_undo}
+      disabled={not saving.can_undo}
       on.click={picking.undo()}
     >
       <Icon name={icons.undo_2}/>
@@ -101,8 +102,8 @@ view Tools() {
       class="ghost icon"
       aria-label="Redo"
       data-tip="Redo"
-      disabled={not office.can_redo}
-      on.click={office.redo_edit()}
+      disabled={not saving.can_redo}
+      on.click={saving.redo_edit()}
     >
       <Icon name={icons.redo_2}/>
     </button>

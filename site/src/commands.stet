@@ -9,6 +9,7 @@ import ./office
 import ./rules/names { name_contains }
 import ./rules/school { StaffId }
 import ./rules/school_days { next_school_day, previous_school_day }
+import ./saving
 import ./screens { Screen }
 
 type Action =
@@ -123,7 +124,7 @@ fn perform(chosen: Action) {
     :previous_day => office.open_day(previous_school_day(office.date, office.holidays))
     :next_day => office.open_day(next_school_day(office.date, office.holidays))
     :undo => picking.undo()
-    :redo => office.redo_edit()
+    :redo => saving.redo_edit()
     :show(wanted) => @overlay = wanted
   }
 }

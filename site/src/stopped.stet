@@ -1,5 +1,5 @@
 // What's shown in place of the page when the saved records can't be read.
-import ./office
+import ./saving
 import ./setup/records { RestoreButton, StartAfreshButton }
 
 pub view Stopped() {
@@ -9,7 +9,7 @@ pub view Stopped() {
       <p class="alert danger storage-warning" role="alert">
         "Your saved records couldn't be read. Nothing will be saved until you restore a backup or start afresh."
       </p>
-      if office.has_save_failed {
+      if saving.has_failed {
         <p class="alert danger" role="alert">
           "That couldn't be saved. This browser's storage is full, or turned off."
         </p>

@@ -7,6 +7,7 @@ import ../rules/fill { fill_open_lessons }
 import ../rules/names { is_same_name }
 import ../rules/offers { Offer, offers_for }
 import ../rules/school { StaffId }
+import ../saving
 
 // The first offers can be assigned by the keys 1 to 9.
 pub const numbered_offers = 9
@@ -91,7 +92,7 @@ pub fn keep_on() {
 
 // An Undo that changes the cover of just one listed lesson selects it, so that it can be put right.
 pub fn undo() {
-  undone = office.undo_edit() else return
+  undone = saving.undo_edit() else return
   had = undone.day(office.date).covers
   [session] = office.gaps.filter(gap => had.get(gap) != office.sheet.covers.get(gap)) else return
   @chosen = session
@@ -104,7 +105,7 @@ pub fn undo() {
 pub fn fill_the_rest() {
   if office.open_gaps.is_empty() { return }
   open_date = office.date
-  filled = office.edit_book(it => fill_open_lessons(edit it, open_date)) else return
+  filled = saving.edit_book(it => fill_open_lessons(edit it, open_date)) else return
   left = office.open_gaps.size
   remainder = if left == 0 { "" } else { " Nobody is free for the {left} left." }
   toasts.show("Filled {filled.with_noun("lesson", "lessons")}.{remainder}")

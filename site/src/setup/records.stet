@@ -10,6 +10,7 @@ import ../office
 import ../rules/book { Book }
 import ../rules/school
 import ../rules/tallies { term_of }
+import ../saving
 
 live term_start = term_of(calendar.today, office.kept.term_starts).start
 
@@ -29,7 +30,7 @@ action restore(file: File) {
 fn ask_to_replace(replacement: Book, question: Str) {
   detail = "This replaces the timetable, the cover and the tallies that are here now."
   if await office.confirm(question, "Replace them", detail: detail) {
-    office.replace_book(replacement)
+    saving.replace_book(replacement)
   }
 }
 
@@ -39,7 +40,7 @@ action forget_earlier_terms() {
   start = copy (@term_start else return)
   question = "Erase the absences and cover from before {locale.date(start)}?"
   if await office.confirm(question, "Erase them") {
-    office.edit_book(it => it.forget_days_before(start))
+    saving.edit_book(it => it.forget_days_before(start))
   }
 }
 

@@ -5,6 +5,7 @@ import ../autosave { autosave }
 import ../office
 import ../rules/sample { book_named }
 import ../rules/school { Period, max_periods }
+import ../saving
 import ./plan_editor { PlanEditor }
 import ./records { Records }
 
@@ -24,7 +25,7 @@ action ask_to_erase_the_sample(name: Text) {
     detail: "Its made-up people, timetable, site plan and cover go. The periods and bell times stay.",
   ) {
     // Another tab may have put a real school in its place meanwhile.
-    office.edit_book(it => if it.is_sample { it = book_named(name, it.timetable) })
+    saving.edit_book(it => if it.is_sample { it = book_named(name, it.timetable) })
   }
 }
 

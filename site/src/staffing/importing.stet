@@ -8,6 +8,7 @@ import ../office
 import ../rules/book { Book }
 import ../rules/school { School }
 import ../rules/timetable_file { read_timetable, write_timetable }
+import ../saving
 
 const example = """
   Teacher,Day,Period,Class,Subject,Room
@@ -29,7 +30,7 @@ fn preview_of(text: Str) -> Preview {
 fn adopt(imported: School) {
   confirmation = "The timetable is in. Bell times and the site plan are on the School screen."
   if office.kept.is_sample {
-    if office.edit_book(it => it = Book(imported)) is not none { toasts.show(confirmation) }
+    if saving.edit_book(it => it = Book(imported)) is not none { toasts.show(confirmation) }
   } else {
     office.edit_timetable(it => it = copy imported, confirmation: confirmation)
   }

@@ -5,6 +5,7 @@ import time { Date }
 import ../calendar
 import ../office
 import ../rules/holidays { Holiday }
+import ../saving
 
 fn title_of(holiday: Holiday) -> Text {
   first = locale.date(holiday.first, :full)
@@ -28,7 +29,7 @@ pub view HolidayDates() {
       return
     }
 
-    _ = office.edit_book(it => it.holidays.add(holiday))
+    _ = saving.edit_book(it => it.holidays.add(holiday))
     (@first_day, @last_day) = (none, none)
   }
 
@@ -65,7 +66,7 @@ view HolidayRow(holiday: Holiday) {
       type="button"
       class="ghost icon"
       aria-label="Remove the holiday of {title_of(holiday)}"
-      on.click={_ = office.edit_book(it => it.holidays.swap_remove(holiday))}
+      on.click={_ = saving.edit_book(it => it.holidays.swap_remove(holiday))}
     >
       <Icon name={icons.x}/>
     </button>

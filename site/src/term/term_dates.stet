@@ -5,10 +5,11 @@ import time { Date }
 import widgets/dialog
 import ../calendar
 import ../office
+import ../saving
 import ./holiday_dates { HolidayDates }
 
 fn set_term_start(date: Date, is_start: Bool) {
-  _ = office.edit_book(it => if is_start {
+  _ = saving.edit_book(it => if is_start {
     it.term_starts.add(date)
   } else {
     it.term_starts.swap_remove(date)
