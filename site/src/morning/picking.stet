@@ -1,6 +1,7 @@
 // The lesson that the secretary is working on, and who is offered for it.
 import widgets/toasts
 import ../calendar
+import ../day_edits
 import ../office
 import ../rules/day { Session }
 import ../rules/fill { fill_open_lessons }
@@ -51,7 +52,7 @@ pub fn assign_numbered(index: Int) { assign(copy (@offered.get(index) else retur
 pub fn assign(offer: Offer) {
   if calendar.is_turning { return }
   session = copy (@selected else return)
-  if not office.apply(:assign(session, offer.id)) {
+  if not day_edits.apply(:assign(session, offer.id)) {
     return toasts.show("The sheet has changed, so {offer.name} wasn't assigned.", kind: :warning)
   }
 
@@ -80,13 +81,13 @@ fn next_open_after(session: Session) -> Session? {
 
 pub fn reopen() {
   session = copy (@selected else return)
-  office.apply(:reopen(session))
+  day_edits.apply(:reopen(session))
   @chosen = session
 }
 
 pub fn keep_on() {
   session = copy (@selected else return)
-  office.keep_cover_on(session)
+  day_edits.keep_cover_on(session)
   @chosen = session
 }
 

@@ -2,6 +2,7 @@
 import widgets/combobox
 import ../calendar
 import ../commands
+import ../day_edits
 import ../office
 import ../rules/away { When }
 import ../rules/change_words { preview }
@@ -37,7 +38,7 @@ fn was_absent_last(entry: Entry) -> Bool {
 fn mark(entry: Entry, when: When, is_out: Bool) { make_change(entry.marking(when, is_out)) }
 
 fn make_change(change: Change) {
-  office.apply(change)
+  day_edits.apply(change)
   picking.select_first_open()
 }
 
@@ -61,7 +62,7 @@ fn change_for(entry: Entry, when: When) -> Change? {
 }
 
 fn enter_span(entry: Entry, span: Span) {
-  office.apply_span(entry, span)
+  day_edits.apply_span(entry, span)
   picking.select_first_open()
 }
 

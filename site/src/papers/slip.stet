@@ -1,6 +1,7 @@
 // The slip that goes in a covering teacher's pigeonhole.
 import locale
 import ../autosave { autosave }
+import ../day_edits
 import ../office
 import ../rules/day { Session }
 import ../rules/lines { line_for, period_title }
@@ -21,7 +22,7 @@ pub view SlipPaper(slip: Slip) {
 view SlipLesson(session: Session) {
   live work = autosave(
     office.sheet.work_set.get(session) else "",
-    on.save: office.apply(:set_work(session, value.trim())),
+    on.save: day_edits.apply(:set_work(session, value.trim())),
   )
 
   line = line_for(office.timetable, office.sheet, session)

@@ -70,6 +70,25 @@ pub fn keep_on_news(kept: Book, done: KeptOn) -> List<Text> {
   ] + skipped_news(done.skipped, kept.holidays)
 }
 
+// The warnings that follow a timetable edit.
+pub fn revision_news(before: Book, after: Book, today: Date) -> List<Text> {
+  var sentences = List<Text>()
+  lost = before.cover_count() - after.cover_count()
+  if lost > 0 {
+    lessons = lost.with_noun("lesson", "lessons")
+    sentences.push("The cover for {lessons} no longer fits, and has been taken off.")
+  }
+
+  without_work = after.work_lost_since(before, today)
+  if without_work > 0 {
+    sentences.push(
+      "{without_work.with_noun("lesson has lost its", "lessons have lost their")} work."
+    )
+  }
+
+  sentences
+}
+
 fn skipped_news(filed: [Date], holidays: Set<Holiday>) -> List<Text> {
   match filed.size {
     0 => []

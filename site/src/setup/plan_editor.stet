@@ -3,6 +3,7 @@ import extra/data_table/cells { Cell }
 import ../autosave { autosave }
 import ../office
 import ../rules/plan { Floor, Square, short_label }
+import ../timetable_edits
 
 const last_cell = Cell { line: plan.rows - 1, column: plan.columns - 1 }
 
@@ -23,7 +24,7 @@ fn press_square(square: Square) {
   @cursor = Cell { line: square.row, column: square.column }
   occupant = copy office.timetable.plan.room_at(square)
   if occupant is none and copy @in_hand is some(room) {
-    office.edit_timetable(it => it.plan.move_room(room, square))
+    timetable_edits.edit_timetable(it => it.plan.move_room(room, square))
   }
 
   @chosen = if occupant == @chosen { none } else { occupant }
@@ -38,13 +39,13 @@ fn move_cursor(key: KeyEvent) {
 
 fn set_floor(room: Str, typed: Str) {
   floor = Floor.of(typed.to_int() else return) else return
-  office.edit_timetable(it => if edit it.plan.rooms.get(room) is some(place) {
+  timetable_edits.edit_timetable(it => if edit it.plan.rooms.get(room) is some(place) {
     place.floor = floor
   })
 }
 
 fn take_off(room: Str) {
-  office.edit_timetable(it => it.plan.rooms.retain((name, _) => name != room))
+  timetable_edits.edit_timetable(it => it.plan.rooms.retain((name, _) => name != room))
 }
 
 pub view PlanEditor() {

@@ -6,6 +6,7 @@ import ../office
 import ../rules/sample { book_named }
 import ../rules/school { Period, max_periods }
 import ../saving
+import ../timetable_edits
 import ./plan_editor { PlanEditor }
 import ./records { Records }
 
@@ -13,7 +14,7 @@ fn rename(typed: Str) {
   name = "{typed.trim()}"
   if name.is_empty() or name == office.timetable.name { return }
   if office.kept.is_sample { return ask_to_erase_the_sample(name) }
-  office.edit_timetable(it => it.name = name)
+  timetable_edits.edit_timetable(it => it.name = name)
 }
 
 action ask_to_erase_the_sample(name: Text) {
@@ -36,11 +37,11 @@ fn set_period_count(count: Period) {
     return toasts.show("There are still lessons in period {last}.", kind: :warning)
   }
 
-  office.edit_timetable(it => it.set_period_count(count))
+  timetable_edits.edit_timetable(it => it.set_period_count(count))
 }
 
 fn set_bell(period: Period, start: TimeOfDay?) {
-  office.edit_timetable(it => if start is some(bell) {
+  timetable_edits.edit_timetable(it => if start is some(bell) {
     it.bells[period] = bell
   } else {
     it.bells.swap_remove(period)

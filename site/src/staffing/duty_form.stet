@@ -7,6 +7,7 @@ import ../rules/names { name_contains, single_spaced }
 import ../rules/school { Duty, Named, School, Slot, StaffId }
 import ../rules/school_days { weekday_name }
 import ../rules/spellings { Spellings, split_names }
+import ../timetable_edits
 
 pub table Kind | label: Str {
   teaching     | "Lesson"
@@ -70,7 +71,7 @@ fn save(entered: Entered, who: Named, slot: Slot) {
   duty = entered.duty(office.timetable)
   periods = office.timetable.periods()
     .filter(period => period == slot.period or (entered.is_all_day and entered.kind != :teaching))
-  office.edit_person(
+  timetable_edits.edit_person(
     who,
     "edited",
     it => for period in periods { it.set_duty(Slot { ..slot, period }, duty) },

@@ -9,6 +9,7 @@ import ../rules/book { Book }
 import ../rules/school { School }
 import ../rules/timetable_file { read_timetable, write_timetable }
 import ../saving
+import ../timetable_edits
 
 const example = """
   Teacher,Day,Period,Class,Subject,Room
@@ -32,7 +33,7 @@ fn adopt(imported: School) {
   if office.kept.is_sample {
     if saving.edit_book(it => it = Book(imported)) is not none { toasts.show(confirmation) }
   } else {
-    office.edit_timetable(it => it = copy imported, confirmation: confirmation)
+    timetable_edits.edit_timetable(it => it = copy imported, confirmation: confirmation)
   }
 }
 

@@ -7,6 +7,7 @@ import ../rules/name_search { named }
 import ../rules/names { is_same_name, single_spaced }
 import ../rules/school { Named, Person, Role, School, StaffId }
 import ../rules/spellings { Spellings }
+import ../timetable_edits
 
 data Details { name: Text, role: Role, subjects: List<Text> }
 
@@ -27,10 +28,10 @@ fn set_details(edit person: Person, details: Details) {
 
 fn save(details: Details, editing: Named?) {
   if editing is some(who) {
-    return office.edit_person(who, "edited", it => set_details(edit it, details))
+    return timetable_edits.edit_person(who, "edited", it => set_details(edit it, details))
   }
 
-  office.edit_timetable(it => {
+  timetable_edits.edit_timetable(it => {
     id = it.find_or_hire(details.name)
     set_details(edit it.staff[id], details)
   })

@@ -3,6 +3,7 @@ import icons { Icon }
 import widgets/tabs
 import ../office
 import ../rules/school { Person, StaffId }
+import ../timetable_edits
 import ./importing { ImportDialog, export_timetable }
 import ./person_form { PersonForm }
 import ./week { Week }
@@ -18,7 +19,7 @@ action remove(id: StaffId) {
   who = office.timetable.named(id)
   detail = "Their lessons leave the timetable. The cover that they gave before today still counts."
   if await office.confirm("Has {who.name} left?", "Remove {who.name}", detail: detail) {
-    office.edit_person(who, "removed", it => it.has_left = true)
+    timetable_edits.edit_person(who, "removed", it => it.has_left = true)
   }
 }
 
