@@ -24,7 +24,7 @@ import ./today_question { TodayQuestion }
 const config = site.Config { base: "./" }
 
 view Page() {
-  // Space presses a button as it comes up, by which time the page has finished turning.
+  // Space presses a button as it comes up. The page has finished turning by then, so it would save.
   <div
     class="app"
     on.keydown={if not saving.is_unreadable { commands.press(event) }}

@@ -14,6 +14,7 @@ pub helper autosave(saved: Text, saves_early: Bool = true, on.save: Text) {
     if @draft is some(draft) and draft != saved { on.save(copy draft) }
   }
 
+  // A key that turns the page makes no draft, which would be saved once the key was let go.
   pub fn type(typed: Text) {
     if not calendar.is_turning { @draft = typed }
   }

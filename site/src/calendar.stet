@@ -9,7 +9,9 @@ pub var today = date_now()
 pub var wanted_day = date_now()
 
 // A key that turns the page to a new day is down. It was meant for the day before, so nothing is
-// saved until it's let go.
+// saved until it's let go. saving.stet sees to that, and asking.stet keeps forms and questions
+// open. Other code checks this only if the key would still do some harm that isn't a save, such as
+// clearing a search, and then it says what.
 pub var is_turning = false
 
 pub fn want(day: Date) { @wanted_day = day }

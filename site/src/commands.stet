@@ -163,6 +163,7 @@ view Palette() {
       options={@commands.filter(listed => name_contains(listed.label, @typed))}
       on.input={@typed = value}
       on.pick={
+        // A key that turns the page runs no command, so the palette stays open for the next Enter.
         if calendar.is_turning { return }
         @overlay = none
         perform(value.id)

@@ -1,7 +1,6 @@
 // The state that every screen shares: the saved book, and the day that it's open at. To change
 // the book, see day_edits.stet, timetable_edits.stet and saving.stet.
 import time { Date }
-import widgets/dialog
 import ./calendar
 import ./rules/school_days { first_school_day_from }
 import ./rules/tallies { Tallies, term_of }
@@ -18,13 +17,5 @@ pub live gaps = @sheet.gaps(@timetable)
 pub live open_gaps = @sheet.open_gaps(@timetable)
 pub live term = term_of(@date, @kept.term_starts)
 pub live term_tallies = Tallies(@kept, @term)
-
-// Asks before something is removed or erased. A key that turns the page leaves the question open.
-pub fn confirm(question: Str, accept: Str, detail: Str = "") -> Bool {
-  loop {
-    is_yes = await dialog.confirm(question, detail: detail, accept: accept, is_destructive: true)
-    if not (is_yes and calendar.is_turning) { return is_yes }
-  }
-}
 
 pub fn open_day(wanted: Date) { calendar.want(first_school_day_from(wanted, @holidays)) }

@@ -87,13 +87,16 @@ view OfferList(session: Session) {
       if not key.repeat { picking.assign_numbered(number - 1) }
     } else if key.key != "Enter" {
       _ = @list.press(key)
-    } else if not key.repeat and not calendar.is_turning {
+    } else if not key.repeat {
       enter()
     }
   }
 
-  // The whole name of someone who isn't free doesn't mean another person whose name has it inside.
   fn enter() {
+    // A key that turns the page assigns nobody, so it mustn't clear the search or answer it.
+    if calendar.is_turning { return }
+
+    // The whole name of someone who isn't free doesn't mean another whose name has it inside.
     if picking.not_free_named(@typed) is some(id) { return picking.say_not_free(id) }
     picking.assign(copy @matches[@list.active else return])
     start_over()

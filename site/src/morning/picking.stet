@@ -50,6 +50,7 @@ pub fn assign_numbered(index: Int) { assign(copy (@offered.get(index) else retur
 
 // Gives the selected lesson to this person, and moves on to the next that's open.
 pub fn assign(offer: Offer) {
+  // The refusal below would blame the sheet, when this key has only turned the page.
   if calendar.is_turning { return }
   session = copy (@selected else return)
   if not day_edits.apply(:assign(session, offer.id)) {

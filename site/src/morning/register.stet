@@ -106,6 +106,7 @@ view Search() {
       if @typed.is_empty() { commands.press_in_empty_field(event) }
     }
     on.pick={
+      // A key that turns the page ticks nobody, so what's typed stays for the next Enter.
       if calendar.is_turning { return }
       tick_by_name(value)
       @typed = ""

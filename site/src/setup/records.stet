@@ -5,6 +5,7 @@ import json
 import locale
 import uploads
 import widgets/toasts
+import ../asking
 import ../calendar
 import ../office
 import ../rules/book { Book }
@@ -29,7 +30,7 @@ action restore(file: File) {
 
 fn ask_to_replace(replacement: Book, question: Str) {
   detail = "This replaces the timetable, the cover and the tallies that are here now."
-  if await office.confirm(question, "Replace them", detail: detail) {
+  if await asking.confirm(question, "Replace them", detail: detail) {
     saving.replace_book(replacement)
   }
 }
@@ -39,7 +40,7 @@ action forget_earlier_terms() {
 
   start = copy (@term_start else return)
   question = "Erase the absences and cover from before {locale.date(start)}?"
-  if await office.confirm(question, "Erase them") {
+  if await asking.confirm(question, "Erase them") {
     saving.edit_book(it => it.forget_days_before(start))
   }
 }

@@ -1,6 +1,7 @@
 // The screen for the things that are set once.
 import time { TimeOfDay }
 import widgets/toasts
+import ../asking
 import ../autosave { autosave }
 import ../office
 import ../rules/sample { book_named }
@@ -20,7 +21,7 @@ fn rename(typed: Str) {
 action ask_to_erase_the_sample(name: Text) {
   skip if running
 
-  if await office.confirm(
+  if await asking.confirm(
     "Erase the sample, and start {name}?",
     "Erase it",
     detail: "Its made-up people, timetable, site plan and cover go. The periods and bell times stay.",

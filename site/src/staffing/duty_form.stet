@@ -1,7 +1,7 @@
 // The dialog for changing what someone does in one slot of their week.
 import widgets/combobox
 import widgets/dialog
-import ../calendar
+import ../asking { SavingForm }
 import ../office
 import ../rules/names { name_contains, single_spaced }
 import ../rules/school { Duty, Named, School, Slot, StaffId }
@@ -83,9 +83,8 @@ pub view DutyForm(id: StaffId, slot: Slot, on.close) {
   var entered = first_entry(office.timetable, id, slot)
 
   <dialog.AlertDialog aria-labelledby="duty-title" on.close={on.close()}>
-    <form
-      on.submit={
-        if calendar.is_turning { return }
+    <SavingForm
+      on.save={
         save(@entered, @who, slot)
         on.close()
       }
@@ -132,7 +131,7 @@ pub view DutyForm(id: StaffId, slot: Slot, on.close) {
         <button type="button" on.click={on.close()}>"Cancel"</button>
         <button class="primary" disabled={not @entered.is_complete()}>"Save"</button>
       </footer>
-    </form>
+    </SavingForm>
   </dialog.AlertDialog>
 }
 

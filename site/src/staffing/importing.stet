@@ -3,6 +3,7 @@ import browser
 import uploads
 import widgets/dialog
 import widgets/toasts
+import ../asking { SavingForm }
 import ../calendar
 import ../office
 import ../rules/book { Book }
@@ -60,9 +61,8 @@ pub view ImportDialog(on.close) {
   }
 
   <dialog.Dialog aria-labelledby="import-title" on.close={on.close()}>
-    <form
-      on.submit={
-        if calendar.is_turning { return }
+    <SavingForm
+      on.save={
         if @preview is :ready(imported) { adopt(copy imported) }
         on.close()
       }
@@ -89,7 +89,7 @@ pub view ImportDialog(on.close) {
         <button type="button" on.click={on.close()}>"Cancel"</button>
         <button class="primary" disabled={@preview is not :ready(_)}>"Use this timetable"</button>
       </footer>
-    </form>
+    </SavingForm>
   </dialog.Dialog>
 }
 

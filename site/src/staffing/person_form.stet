@@ -1,7 +1,7 @@
 // The dialog for adding a member of staff, or changing their details.
 import widgets/combobox { Option }
 import widgets/dialog
-import ../calendar
+import ../asking { SavingForm }
 import ../office
 import ../rules/name_search { named }
 import ../rules/names { is_same_name, single_spaced }
@@ -58,9 +58,8 @@ pub view PersonForm(editing: StaffId?, person: Person, on.save: Text, on.close) 
   live suggested = named(@typed_subject, office.timetable.subjects(), subject => subject)
 
   <dialog.AlertDialog aria-labelledby="person-title" on.close={on.close()}>
-    <form
-      on.submit={
-        if calendar.is_turning { return }
+    <SavingForm
+      on.save={
         save(Details { ..@details, name: @name }, @who)
         on.save(@name)
       }
@@ -93,6 +92,6 @@ pub view PersonForm(editing: StaffId?, person: Person, on.save: Text, on.close) 
         <button type="button" on.click={on.close()}>"Cancel"</button>
         <button class="primary" disabled={@name.is_empty() or @is_taken}>"Save"</button>
       </footer>
-    </form>
+    </SavingForm>
   </dialog.AlertDialog>
 }

@@ -1,6 +1,7 @@
 // The screen for looking at the stored timetable, and changing it.
 import icons { Icon }
 import widgets/tabs
+import ../asking
 import ../office
 import ../rules/school { Person, StaffId }
 import ../timetable_edits
@@ -18,7 +19,7 @@ action remove(id: StaffId) {
 
   who = office.timetable.named(id)
   detail = "Their lessons leave the timetable. The cover that they gave before today still counts."
-  if await office.confirm("Has {who.name} left?", "Remove {who.name}", detail: detail) {
+  if await asking.confirm("Has {who.name} left?", "Remove {who.name}", detail: detail) {
     timetable_edits.edit_person(who, "removed", it => it.has_left = true)
   }
 }

@@ -2,7 +2,7 @@
 import icons { Icon }
 import locale
 import time { Date }
-import ../calendar
+import ../asking { SavingForm }
 import ../office
 import ../rules/holidays { Holiday }
 import ../saving
@@ -22,7 +22,6 @@ pub view HolidayDates() {
   var refusal: Text? = none
 
   fn add() {
-    if calendar.is_turning { return }
     (some(first), some(last)) = (@first_day, @last_day) else return
     holiday = Holiday(first, last) catch refused {
       @refusal = refused.reason()
@@ -33,7 +32,7 @@ pub view HolidayDates() {
     (@first_day, @last_day) = (none, none)
   }
 
-  <form aria-label="Holidays" on.submit={add()} on.input={@refusal = none}>
+  <SavingForm aria-label="Holidays" on.save={add()} on.input={@refusal = none}>
     <h3>"Holidays"</h3>
     <p class="muted">"Holidays and training days are skipped, as weekends are."</p>
     <ul class="list holidays">
@@ -47,7 +46,7 @@ pub view HolidayDates() {
       <label>"Last day of the holiday" <input type="date" required value={edit @last_day}/></label>
       <button>"Add this holiday"</button>
     </div>
-  </form>
+  </SavingForm>
 }
 
 view HolidayRow(holiday: Holiday) {

@@ -3,6 +3,7 @@ import icons { Icon }
 import locale
 import time { Date }
 import widgets/dialog
+import ../asking { SavingForm }
 import ../calendar
 import ../office
 import ../saving
@@ -25,7 +26,7 @@ pub view TermDates(on.close) {
       <button class="end" on.click={on.close()}>"Close"</button>
     </header>
     <div class="parts">
-      <form on.submit={set_term_start(copy (@typed else return), true)}>
+      <SavingForm on.save={set_term_start(copy (@typed else return), true)}>
         <p class="muted">
           "Tallies start from zero on the first day of each term. Changing these dates erases no cover."
         </p>
@@ -50,7 +51,7 @@ pub view TermDates(on.close) {
           </label>
           <button>"Add this term"</button>
         </div>
-      </form>
+      </SavingForm>
       <HolidayDates/>
     </div>
   </dialog.Dialog>
