@@ -1,6 +1,6 @@
 import json
 import test_tabs { css, open_tab, wait }
-import ./pages { open_without, progress }
+import ./pages { open_without, progress, saved_text }
 import ./rules/book { Book }
 
 with test_tabs
@@ -78,7 +78,7 @@ test "random use of any screen leaves a book that can be read" {
   tab = open_without(["Ann", "8A"])
   pages.select_tab(tab, each(Screen.all).title)
   tab.run_random_steps(60)
-  expect json.try_decode<Book>(tab.stored(:local, "cover-book") else "") is not none
+  expect json.try_decode<Book>(saved_text(tab) else "") is not none
 }
 
 test "every screen's tab shows whole on a phone" {

@@ -5,11 +5,41 @@ import time { Date }
 import ./rules/book { Book }
 import ./rules/small_school { small_school }
 
-pub fn open_book(kept: Book) -> BrowserTab {
+// It isn't taken from saving.stet, since records that were saved under it have to go on opening.
+const storage_key = "cover-book"
+
+pub fn saved_text(tab: BrowserTab) -> Text? { tab.stored(:local, storage_key) }
+
+pub fn saved_book(tab: BrowserTab) -> Book { json.decode<Book>(saved_text(tab) else "") }
+
+// These two save as another tab would.
+pub fn store_text(tab: BrowserTab, records: Text?, is_heard: Bool = true) {
+  tab.store(:local, storage_key, records, is_heard: is_heard)
+}
+
+pub fn store_book(tab: BrowserTab, kept: Book, is_heard: Bool = true) {
+  store_text(tab, json.encode(kept), is_heard: is_heard)
+}
+
+pub fn open_saved(records: Text) -> BrowserTab {
   tab = open_tab("/")
-  tab.store(:local, "cover-book", json.encode(kept))
+  store_text(tab, records)
   tab.reload()
   tab
+}
+
+pub fn open_book(kept: Book) -> BrowserTab { open_saved(json.encode(kept)) }
+
+// Gives a file to Restore, which is on the School screen and the stopped page.
+pub fn choose_backup(tab: BrowserTab, contents: [u8]) {
+  name = "{contents.size}.json"
+  tab.add_file(name, "application/json", contents)
+  tab.type(css("input[type=file]"), name)
+}
+
+pub fn restore(tab: BrowserTab, backup: [u8]) {
+  choose_backup(tab, backup)
+  tab.click("Replace them")
 }
 
 pub fn open_filled_sample() -> BrowserTab {
@@ -110,8 +140,6 @@ pub fn open_slot(tab: BrowserTab, name: Str, slot: Str) {
   for label in ["Timetable", name] { select_tab(tab, label) }
   tab.click(slot)
 }
-
-pub fn saved_text(tab: BrowserTab) -> Text? { tab.stored(:local, "cover-book") }
 
 pub fn enter(tab: BrowserTab, text: Str) {
   tab.type("Tick by name", text)

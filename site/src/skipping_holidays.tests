@@ -1,8 +1,7 @@
 // How the page passes over the holidays in its records.
-import json
 import test_tabs { BrowserTab, css, wait }
 import ./pages {
-  enter, go_to, open_book, open_day, said, saved_text, suggestions_for, tick, ticked,
+  enter, go_to, open_book, open_day, said, saved_book, store_book, suggestions_for, tick, ticked,
 }
 import ./rules/book { Book }
 import ./rules/day { Session }
@@ -61,10 +60,9 @@ test "the reminder is about the last school day, however long ago" {
 test "Until skips a holiday that another tab has added, though this one hasn't heard of it" {
   tab = open_book(book_with([]))
   expect suggestions_for(tab, "Ann until 16 Mar") == ["Ann until Tuesday 16 March, 12 school days"]
-  tab.store(:local, "cover-book", json.encode(book_with([half_term])), is_heard: false)
+  store_book(tab, book_with([half_term]), is_heard: false)
   tab.press("enter")
-  expect json.decode<Book>(saved_text(tab) else "").days.keys()
-    == [1, 2, 3, 4, 5, 15, 16].map(day => march(day))
+  expect saved_book(tab).days.keys() == [1, 2, 3, 4, 5, 15, 16].map(day => march(day))
 }
 
 test "if another tab makes the open day a holiday, a tick meant for it doesn't go on the next" {
@@ -73,7 +71,7 @@ test "if another tab makes the open day a holiday, a tick meant for it doesn't g
   kept.apply(monday, :assign(Session { period: 1, lesson: maths_7a }, cat))
   tab = open_book(kept)
   kept.holidays.add(Holiday(monday, monday))
-  tab.store(:local, "cover-book", json.encode(kept), is_heard: false)
+  store_book(tab, kept, is_heard: false)
   tick(tab, "Ben")
   expect open_day(tab) == "Tuesday, March 2, 2027" and ticked(tab) == [] and said(tab) == []
   expect not tab.is_checked(test_tabs.role(:checkbox, "Ben"))

@@ -1,9 +1,8 @@
 // A run of spaces inside a name counts as one space, whatever kind they are.
-import json
 import test_tabs { BrowserTab, css, open_tab }
 import ./pages {
-  covers, drop_file, enter, import_timetable, progress, select_tab, tallies, term_total, tick,
-  ticked,
+  covers, drop_file, enter, import_timetable, open_saved, progress, saved_book, select_tab, tallies,
+  term_total, tick, ticked,
 }
 import ./rules/book { Book }
 import ./rules/school { Lesson, Person, School, Slot }
@@ -55,13 +54,6 @@ test "a class that's in the file under two spacings goes on its trip whole" {
 // These were saved while spaces still told names apart.
 const two_anns: Str = embed "older_records/two_anns.json"
 const one_spaced_ann: Str = embed "older_records/one_spaced_ann.json"
-
-fn open_saved(records: Str) -> BrowserTab {
-  tab = open_tab("/")
-  tab.store(:local, "cover-book", records)
-  tab.reload()
-  tab
-}
 
 test "older records that have both spacings open with their cover and tallies" {
   tab = open_saved(two_anns)
@@ -164,7 +156,7 @@ test "no form makes a new name out of a known one, however it's spaced there and
   }
 
   tab.click("Save")
-  after = json.decode<Book>(pages.saved_text(tab) else "").timetable
+  after = saved_book(tab).timetable
   dan = after.staff.values()[2]
   expect dan.name == "Dan Leeson" and dan.lessons() == before.timetable.lessons()
   expect dan.subjects() == ["Food{stored}Tech", "Road Safety"]

@@ -1,5 +1,7 @@
 import test_tabs { BrowserTab, css }
-import ./pages { open_filled_sample, progress, saved_text, select_tab }
+import ./pages {
+  choose_backup, open_filled_sample, progress, restore, saved_text, select_tab, store_text,
+}
 
 with test_tabs
 
@@ -17,7 +19,7 @@ test "records that can't be read stop the page, and are left alone until a backu
   select_tab(tab, "School")
   tab.click("Back up")
   damaged = cut_short(tab)
-  tab.store(:local, "cover-book", damaged)
+  store_text(tab, damaged)
   for _ in 0..2 {
     tab.reload()
     expect is_stopped(tab) and tab.count(css(".lesson")) == 0
@@ -25,9 +27,7 @@ test "records that can't be read stop the page, and are left alone until a backu
     expect saved_text(tab) == damaged
   }
 
-  tab.add_file("backup.json", "application/json", tab.downloads()[0].body)
-  tab.type(css("input[type=file]"), "backup.json")
-  tab.click("Replace them")
+  restore(tab, tab.downloads()[0].body)
   expect progress(tab) == "8 of 8 lessons covered. Ready to print." and not is_stopped(tab)
 }
 
@@ -43,7 +43,7 @@ test "however the records are damaged, the page offers just two ways on, and sav
   // The last gives the lesson to Dev, who has planning time then.
   whole = saved_text(tab) else panic("something has been saved")
   damaged = each(cut_short(tab), "", "null", "\{}", whole.replace(`"M1"}},3]`, `"M1"}},4]`))
-  tab.store(:local, "cover-book", damaged)
+  store_text(tab, damaged)
   if each(true, false) { tab.reload() }
 
   for key in all_keys { tab.press(key) }
@@ -60,7 +60,7 @@ test "no edit saves over damage that this tab hasn't yet heard of" {
   tab = pages.open_without(["Ann"])
   chosen = each(Edit.tick, :until, :assign, :fill, :undo, :timetable, :typing, :term, :holiday)
   damaged = cut_short(tab)
-  tab.store(:local, "cover-book", damaged, is_heard: false)
+  store_text(tab, damaged, is_heard: false)
   match chosen {
     :tick => pages.tick(tab, "Ben")
     :until => pages.enter(tab, "Ben until Fri")
@@ -89,14 +89,14 @@ test "no edit saves over damage that this tab hasn't yet heard of" {
 
 fn open_stopped() -> BrowserTab {
   tab = test_tabs.open_blank_tab()
-  tab.store(:local, "cover-book", "damaged")
+  store_text(tab, "damaged")
   tab.visit("/")
   tab
 }
 
 test "starting afresh gets every tab going again, and Undo can't bring in the sample" {
   (tab, other) = (pages.open_without(["Ann"]), test_tabs.open_tab("/"))
-  tab.store(:local, "cover-book", "damaged")
+  store_text(tab, "damaged")
   other.reload()
   expect is_stopped(tab) and is_stopped(other)
   chooser = each(tab, other)
@@ -109,8 +109,7 @@ test "starting afresh gets every tab going again, and Undo can't bring in the sa
 
 test "a file that isn't a backup, or a change of mind, leaves the page stopped" {
   tab = open_stopped()
-  tab.add_file("other.json", "application/json", "[]")
-  tab.type(css("input[type=file]"), "other.json")
+  choose_backup(tab, "[]")
   expect tab.is_visible("That isn't a backup from this page.")
   for label in ["Start afresh", "Cancel"] { tab.click(label) }
   expect is_stopped(tab) and saved_text(tab) == "damaged"
@@ -132,7 +131,7 @@ test "damaged records that fill most of the browser's storage can still be repla
 
   // Measuring moves the test to Chromium, whose storage has its real limit.
   expect not tab.overflows_horizontally(css("html"))
-  tab.store(:local, "cover-book", "damaged ".repeat(500_000))
+  store_text(tab, "damaged ".repeat(500_000))
   for label in ["Start afresh", "Replace them"] { tab.click(label) }
   expect tab.count(css(".storage-warning")) == 0
   tab.reload()

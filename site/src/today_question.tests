@@ -2,7 +2,7 @@
 import test_tabs { BrowserTab, css }
 import ./pages {
   import_timetable, open_filled_sample, open_slot, open_without, pick, progress, saved_text,
-  select_tab, tallies, term_total, three_teachers,
+  select_tab, store_text, tallies, term_total, three_teachers,
 }
 
 with test_tabs
@@ -128,7 +128,7 @@ test "an edit asks about cover from another tab that this one hasn't heard of" {
   tab.click("Undo")
   open_slot(tab, "Cat", "Monday period 1: Free")
   tab.click("Planning")
-  tab.store(:local, "cover-book", with_cover, is_heard: false)
+  store_text(tab, with_cover, is_heard: false)
   tab.click("Save")
   expect question(tab) == "This takes off today's cover for 1 lesson"
 }

@@ -2,7 +2,8 @@
 import test_tabs { BrowserTab, css, wait }
 import ../pages {
   choose_lesson, covers, enter, keep_victor_on, open_filled_sample, open_without, pick, progress,
-  progress_over, said, saved_text, select_tab, suggestions_for, tallies_of, tick, ticked,
+  progress_over, said, saved_text, select_tab, store_text, suggestions_for, tallies_of, tick,
+  ticked,
 }
 
 with test_tabs
@@ -145,10 +146,10 @@ test "K goes by the newest records, though another tab's change hasn't been hear
   before = saved_text(tab)
   enter(tab, "Sue 1 until Tue")
   newest = saved_text(tab)
-  tab.store(:local, "cover-book", before)
+  store_text(tab, before)
   choose_lesson(tab, "7A Maths")
 
-  tab.store(:local, "cover-book", newest, is_heard: false)
+  store_text(tab, newest, is_heard: false)
   tab.press("k")
   expect saved_text(tab) == newest and said(tab).has("This lesson has nobody to keep on.")
 }

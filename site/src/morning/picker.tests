@@ -1,5 +1,5 @@
 import test_tabs { BrowserTab, css, open_tab }
-import ../pages { covers, open_without, pick, progress, tick }
+import ../pages { covers, open_without, pick, progress, saved_text, store_text, tick }
 import ../rules/book { Book }
 import ../rules/small_school { cat, small_school, sue }
 
@@ -104,9 +104,9 @@ test "two tabs share one sheet" {
 
 test "a pick is refused if another tab has just marked that person absent" {
   tab = open_without(["Ann", "Sue"])
-  with_sue_absent = tab.stored(:local, "cover-book")
+  with_sue_absent = saved_text(tab)
   tick(tab, "Sue")
-  tab.store(:local, "cover-book", with_sue_absent, is_heard: false)
+  store_text(tab, with_sue_absent, is_heard: false)
   pick(tab, "Sue")
   expect covers(tab) == ["Needs cover", "Needs cover"]
   expect tab.is_visible("The sheet has changed, so Sue wasn't assigned.")

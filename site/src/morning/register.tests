@@ -1,8 +1,7 @@
-import json
 import test_tabs { BrowserTab, css, role, wait }
 import ../pages {
-  classes_away, enter, open_filled_sample, open_without, progress, staff_absent, suggestions_for,
-  tallies_of, tick,
+  classes_away, enter, open_filled_sample, open_without, progress, saved_book, saved_text,
+  staff_absent, store_text, suggestions_for, tallies_of, tick,
 }
 import ../rules/book { Book }
 import ../rules/day { Day }
@@ -175,12 +174,12 @@ test "a class's name alone adds the rest of the day, and says who is no longer n
 
 test "the name of someone who is out all day changes nothing" {
   tab = open_filled_sample()
-  saved = tab.stored(:local, "cover-book")
+  saved = saved_text(tab)
   expect suggestions_for(tab, "Amara") == ["Amara Okafor (already out)"]
   tab.press("enter")
   expect tab.is_checked(role(:checkbox, "Amara Okafor"))
   expect progress(tab) == "8 of 8 lessons covered. Ready to print."
-  expect tab.stored(:local, "cover-book") == saved
+  expect saved_text(tab) == saved
 }
 
 test "a period that the school hasn't got, or a backwards range, marks nothing and says why" {
@@ -241,9 +240,7 @@ test "a whole name ticks its owner, whichever other names have it in them" {
   }
 }
 
-fn saved_sheet(tab: BrowserTab) -> Day {
-  json.decode<Book>(tab.stored(:local, "cover-book") else "").day(monday)
-}
+fn saved_sheet(tab: BrowserTab) -> Day { saved_book(tab).day(monday) }
 
 fn saved_periods(sheet: Day, name: Str) -> List<Int> {
   person = small_school().find(name)
@@ -259,11 +256,11 @@ test "either way of marking any range adds just those periods, and keeps the oth
   tab = open_without(["Ann", "Ben"])
   if each(false, true) { enter(tab, "{name} 3") }
   tab.press("f")
-  (saved, before) = (tab.stored(:local, "cover-book"), saved_sheet(tab))
+  (saved, before) = (saved_text(tab), saved_sheet(tab))
   was_out = saved_periods(before, name)
 
   for (first, last) in [(1, 1), (1, 2), (1, 3), (2, 2), (2, 3), (3, 3)] {
-    tab.store(:local, "cover-book", saved)
+    store_text(tab, saved)
     added = [1, 2, 3].filter(period => first <= period <= last and not was_out.has(period))
     if is_typed {
       enter(tab, if first == last { "{name} {first}" } else { "{name} {first}-{last}" })
@@ -286,9 +283,9 @@ test "whatever is marked, a name alone leaves the whole day marked, as its sugge
   set_time_limit(2m)
   name = each("Ann", "Sue", "8A")
   tab = open_without([])
-  saved = tab.stored(:local, "cover-book")
+  saved = saved_text(tab)
   for bits in 0..8 {
-    tab.store(:local, "cover-book", saved)
+    store_text(tab, saved)
     marked = [1, 2, 3].filter(period => (bits >> (period - 1)) & 1 == 1)
     for period in marked { tab.click("{name} is out in period {period}") }
 
@@ -313,11 +310,11 @@ test "no tick or untick takes off cover in silence, or stands down someone who i
   name = each("Ann", "Ben", "Cat", "Sue", "7A", "8A", "10A")
   tab = open_without(["Ann", "Ben", "Cat", "10A"])
   tab.press("f")
-  (saved, before) = (tab.stored(:local, "cover-book"), saved_sheet(tab))
+  (saved, before) = (saved_text(tab), saved_sheet(tab))
 
   period_buttons = [1, 2, 3].map(period => "{name} is out in period {period}")
   for control in period_buttons + [role(:checkbox, name)] {
-    tab.store(:local, "cover-book", saved)
+    store_text(tab, saved)
     wait(1m)
     tab.click(control)
 

@@ -1,7 +1,8 @@
 // Where the names and periods are drawn in "Who is out?", and what a click there does.
-import json
 import test_tabs { BoundingBox, BrowserTab, css }
-import ../pages { open_book, open_filled_sample, progress, select_tab, staff_absent, tick }
+import ../pages {
+  open_book, open_filled_sample, progress, select_tab, staff_absent, store_book, tick,
+}
 import ../rules/book { Book }
 import ../rules/school { Lesson, Period, Person, School, Slot }
 import ../rules/school_days { previous_school_day }
@@ -174,7 +175,7 @@ test "a name of any length shows whole, with any number of periods, in any windo
   tab = open_book(awkward_book(1, is_ticked))
   for period_count in 1..=16 {
     kept = awkward_book(period_count, is_ticked)
-    tab.store(:local, "cover-book", json.encode(kept))
+    store_book(tab, kept)
 
     // Rows are at their narrowest at 600, and the screen changes its layout after 1088.
     for width in [390, 600, 768, 1088, 1089, 1920] { expect_whole_rows(tab, period_count, width) }

@@ -1,5 +1,5 @@
 import test_tabs { BrowserTab, css, open_tab }
-import ../pages { covers, open_without, pick, select_tab, tick }
+import ../pages { choose_backup, covers, open_without, pick, restore, select_tab, store_text, tick }
 
 with test_tabs
 
@@ -33,12 +33,9 @@ test "a backup brings everything back, and any other file is refused" {
   for label in ["Back up", "Start afresh", "Replace them"] { tab.click(label) }
   expect tab.is_visible("Our school")
 
-  tab.add_file("other.json", "application/json", "[]")
-  tab.type(css("input[type=file]"), "other.json")
+  choose_backup(tab, "[]")
   expect tab.is_visible("That isn't a backup from this page.")
-  tab.add_file("backup.json", "application/json", tab.downloads()[0].body)
-  tab.type(css("input[type=file]"), "backup.json")
-  tab.click("Replace them")
+  restore(tab, tab.downloads()[0].body)
   select_tab(tab, "Cover")
   expect covers(tab) == ["Cat", "Needs cover"]
 }
@@ -52,7 +49,7 @@ test "declining to start afresh keeps the school" {
 
 test "the page says when what was saved can't be read, and when it can't save" {
   tab = open_without([])
-  tab.store(:local, "cover-book", "damaged")
+  store_text(tab, "damaged")
   tab.reload()
   expect tab.has_text(css(".storage-warning"), "couldn't be read")
   for label in ["Start afresh", "Replace them"] { tab.click(label) }

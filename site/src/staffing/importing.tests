@@ -1,6 +1,5 @@
-import json
 import test_tabs { BrowserTab, css, open_tab }
-import ../pages { covers, drop_file, open_without, pick, select_tab }
+import ../pages { covers, drop_file, open_without, pick, saved_book, select_tab, store_book }
 import ../rules/fill { fill_open_lessons }
 import ../rules/school { Duty, Slot }
 import ../rules/small_school { ann, monday, small_school, sue }
@@ -86,10 +85,6 @@ test "an import that would take off today's cover doesn't say that tallies are k
     == "That makes 5 people and 1 class. The cover for 2 lessons from today on will be taken off."
 }
 
-fn cover_count(tab: BrowserTab) -> Int {
-  json.decode<Book>(tab.stored(:local, "cover-book") else "").cover_count()
-}
-
 test "what an import says about cover beforehand is what it then does" {
   set_time_limit(5m)
   var kept = Book(small_school())
@@ -109,10 +104,10 @@ test "what an import says about cover beforehand is what it then does" {
       tab.click("Use this timetable")
       if room == "M9" or others.starts_with("Sue") { tab.click("Reopen") }
 
-      lost = kept.cover_count() - cover_count(tab)
+      lost = kept.cover_count() - saved_book(tab).cover_count()
       expect said.contains("The cover for {lost} lessons") == (lost > 0)
       expect said.contains("Tallies are kept.") == (lost == 0 and others != "")
-      tab.store(:local, "cover-book", json.encode(kept))
+      store_book(tab, kept)
     }
   }
 }

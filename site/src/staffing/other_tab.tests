@@ -1,7 +1,7 @@
 // A question or a form that's left open while another tab changes who is on the staff.
 import json
 import test_tabs { BrowserTab, css, open_tab }
-import ../pages { open_book, said, saved_text, select_tab }
+import ../pages { open_book, restore, said, saved_book, saved_text, select_tab, store_book }
 import ../rules/book { Book }
 import ../rules/school { Person, School, Slot }
 import ../rules/small_school { maths_7a, monday }
@@ -21,10 +21,7 @@ test "Remove takes nobody else off the staff, after a backup is restored in anot
 
   other = open_tab("/")
   select_tab(other, "School")
-  backup = json.encode(Book(school_of(["Ann Lee", "Ben Cole"])))
-  other.add_file("backup.json", "application/json", backup)
-  other.type(css("input[type=file]"), "backup.json")
-  other.click("Replace them")
+  restore(other, json.encode(Book(school_of(["Ann Lee", "Ben Cole"]))))
 
   tab.click("Remove Cy Dean")
   expect tab.texts(css("#staff [role=tab]")) == ["Ann Lee", "Ben Cole"]
@@ -116,11 +113,11 @@ test "nothing that's left open for one person reaches another, whatever the othe
     (morning_of(["Ann Lee", "Ben Cole"]), false),
     (Book(school_of([])), false),
   )
-  tab.store(:local, "cover-book", json.encode(newest), is_heard: each(true, false))
+  store_book(tab, newest, is_heard: each(true, false))
   was_offered = tab.count(control) > 0
   if was_offered { tab.click(control) }
 
-  after = json.decode<Book>(saved_text(tab) else "")
+  after = saved_book(tab)
   expect everyone_else(after) == everyone_else(newest)
   if keeps_his_id { expect after != newest }
   if was_offered and after == newest {

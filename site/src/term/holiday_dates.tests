@@ -1,8 +1,8 @@
 // Holidays, from adding one in Term dates to what the other screens then do.
 import test_tabs { BrowserTab, css, open_tab, wait }
 import ../pages {
-  choose_lesson, enter, go_to, open_day, open_filled_sample, open_without, said, saved_text,
-  select_tab, staff_absent, suggestions_for, tallies_of, ticked,
+  choose_lesson, enter, go_to, open_day, open_filled_sample, open_without, restore, said,
+  saved_text, select_tab, staff_absent, suggestions_for, tallies_of, ticked,
 }
 import ../rules/small_school { march }
 
@@ -227,13 +227,6 @@ test "a holiday that has the open day shows the next school day, until it's undo
   expect open_day(tab) == "Wednesday, March 3, 2027"
 }
 
-fn restore(tab: BrowserTab, name: Str, backup: [u8]) {
-  select_tab(tab, "School")
-  tab.add_file(name, "application/json", backup)
-  tab.type(css("input[type=file]"), name)
-  tab.click("Replace them")
-}
-
 test "holidays are saved and backed up, and an older backup has none" {
   set_time_limit(2m)
   first_visit = open_filled_sample()
@@ -249,9 +242,11 @@ test "holidays are saved and backed up, and an older backup has none" {
   expect open_day(tab) == "Monday, March 15, 2027"
   for label in ["School", "Start afresh", "Replace them"] { tab.click(label) }
   expect listed(tab) == [] and open_day(tab) == "Wednesday, March 10, 2027"
-  restore(tab, "newer.json", backup)
+  select_tab(tab, "School")
+  restore(tab, backup)
   expect listed(tab) == [half_term] and open_day(tab) == "Monday, March 15, 2027"
-  restore(tab, "older.json", older)
+  select_tab(tab, "School")
+  restore(tab, older)
   expect listed(tab) == [] and counts(tab) == [89, 17]
 }
 
