@@ -52,7 +52,6 @@ test "a first F on Saturday only turns the page to Monday, and the second fills 
   tab.press("f")
   expect open_day(tab) == "Monday, March 8, 2027"
   expect progress(tab) == "0 of 4 lessons covered, 4 to go." and term_total(tab) == 81
-  pages.select_tab(tab, "Cover")
   tab.press("f")
   expect progress(tab) == "4 of 4 lessons covered. Ready to print." and term_total(tab) == 85
 }

@@ -97,13 +97,22 @@ fn notice_lists(tab: BrowserTab) -> List<Text> {
   lists
 }
 
-pub fn term_total(tab: BrowserTab) -> Int { tallies(tab).values().sum() }
-
-// Each person's count on the Term tallies screen, which is left showing.
+// Each person's count on the Term tallies screen. These three go back to the Cover screen.
 pub fn tallies(tab: BrowserTab) -> Map<Text, Int> {
   select_tab(tab, "Term tallies")
   rows = tab.texts(css(".shares tbody td:not([colspan])")).chunks(3).list()
-  Map.of(rows, row => (row[0], row[2].to_int() else panic("a tally is a number")))
+  select_tab(tab, "Cover")
+  counts = Map.of(rows, row => (row[0], row[2].to_int() else panic("a tally is a number")))
+  expect counts.size == rows.size
+  counts
+}
+
+pub fn term_total(tab: BrowserTab) -> Int { tallies(tab).values().sum() }
+
+// The term's total, and then these people's tallies.
+pub fn tallies_of(tab: BrowserTab, names: [Str]) -> List<Int> {
+  counts = tallies(tab)
+  [counts.values().sum()] + names.map(name => counts[name])
 }
 
 // Gives the import dialog a file, and returns what it says about it.
@@ -151,15 +160,6 @@ pub fn suggestions_for(tab: BrowserTab, text: Str) -> List<Text> {
   tab.texts(css(".register [role=option]"))
 }
 
-// The term's total, and then these people's tallies.
-pub fn tallies_of(tab: BrowserTab, names: [Str]) -> List<Int> {
-  select_tab(tab, "Term tallies")
-  listed = tab.texts(css("tr:has(.tally) td:first-child"))
-  counts = tab.texts(css(".tally")).map(text => text.to_int() else panic("a tally is a number"))
-  select_tab(tab, "Cover")
-  [counts.sum()] + names.map(name => counts[listed.find(name) else panic("they are listed")])
-}
-
 // The messages that are showing, oldest first, without their buttons.
 pub fn said(tab: BrowserTab) -> List<Text> {
   tab.texts(css(".toast")).map(text => text.cut_last('.').0 + ".").reversed()
@@ -186,9 +186,9 @@ pub fn choose_lesson(tab: BrowserTab, title: Str) {
   tab.press("escape")
 }
 
-// Callum is out until Thursday, and Victor has been kept on for him.
-pub fn keep_victor_on(tab: BrowserTab) {
-  enter(tab, "Callum Fraser until Thu")
+// Callum is out until this day, and Victor has been kept on for him.
+pub fn keep_victor_on(tab: BrowserTab, until: Str = "Thu") {
+  enter(tab, "Callum Fraser until {until}")
   choose_lesson(tab, "11B Science")
   test_tabs.wait(1m)
   tab.press("k")

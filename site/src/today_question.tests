@@ -2,14 +2,14 @@
 import test_tabs { BrowserTab, css }
 import ./pages {
   import_timetable, open_filled_sample, open_slot, open_without, pick, progress, saved_text,
-  select_tab, store_text, tallies, term_total, three_teachers,
+  select_tab, store_text, tallies, tallies_of, term_total, three_teachers,
 }
 
 with test_tabs
 
 fn question(tab: BrowserTab) -> Text { tab.texts(css("#today-title")).join("") }
 
-fn victor_and_term(tab: BrowserTab) -> (Int, Int) { (tallies(tab)["Victor Lund"], term_total(tab)) }
+fn term_and_victor(tab: BrowserTab) -> List<Int> { tallies_of(tab, ["Victor Lund"]) }
 
 fn progress_today(tab: BrowserTab) -> Text {
   select_tab(tab, "Cover")
@@ -23,7 +23,7 @@ fn remove_victor() -> BrowserTab {
   tab.click("Next day")
   pages.tick(tab, "Callum Fraser")
   tab.press("f")
-  expect victor_and_term(tab) == (19, 91)
+  expect term_and_victor(tab) == [91, 19]
 
   for label in ["Timetable", "Victor Lund"] { select_tab(tab, label) }
   for label in ["Remove", "Remove Victor Lund"] { tab.click(label) }
@@ -35,31 +35,30 @@ test "someone who leaves once today is over keeps today's cover in their tally" 
   tab = remove_victor()
   expect tab.has_text(css("dialog"), "can't then be edited")
   tab.click("Today is over")
-  expect victor_and_term(tab) == (17, 89)
-  select_tab(tab, "Cover")
+  expect term_and_victor(tab) == [89, 17]
   expect pages.covers(tab) == ["Needs cover", "Needs cover"]
   expect progress_today(tab) == "8 lessons were covered."
   expect tab.is_visible("This day has been filed")
 
   tab.click("Undo")
   expect progress_today(tab) == "8 of 8 lessons covered. Ready to print."
-  expect victor_and_term(tab) == (19, 91)
+  expect term_and_victor(tab) == [91, 19]
 }
 
 test "Reopen takes a leaver's cover off today too, until it's undone" {
   tab = remove_victor()
   tab.click("Reopen")
   expect progress_today(tab) == "5 of 8 lessons covered, 3 to go."
-  expect victor_and_term(tab) == (14, 86)
+  expect term_and_victor(tab) == [86, 14]
   tab.click("Undo")
-  expect victor_and_term(tab) == (19, 91)
+  expect term_and_victor(tab) == [91, 19]
 }
 
 test "Cancel, or Esc, leaves them on the staff" {
   tab = remove_victor()
   if each(true, false) { tab.click("Cancel") } else { tab.press("escape") }
   expect question(tab) == "" and tab.texts(css("#about")) == ["Substitute · Science"]
-  expect victor_and_term(tab) == (19, 91)
+  expect term_and_victor(tab) == [91, 19]
 }
 
 test "an import asks too, but an edit that takes none of today's cover doesn't" {
@@ -81,7 +80,6 @@ test "an import asks too, but an edit that takes none of today's cover doesn't" 
   tab.click(answer)
   expect tab.has_text(css("body"), "The timetable is in.")
   expect tallies(tab)["Mr Hill"] == tally
-  select_tab(tab, "Cover")
   expect tab.texts(css(".lesson b, .lesson .cover"))
     == if tally == 0 { ["8A Maths", "Needs cover"] } else { [] }
 }

@@ -1,6 +1,6 @@
 // Which lesson is selected after an Undo.
 import test_tabs { BrowserTab, css }
-import ../pages { open_slot, open_without, select_tab, tick }
+import ../pages { choose_lesson, open_slot, open_without, select_tab, tick }
 
 with test_tabs
 
@@ -19,11 +19,6 @@ table Slip      | selects: Str {
 type Way = key | button | empty_search | palette | other_day
 
 fn selection(tab: BrowserTab) -> Text { tab.texts(css("#selected-lesson b")).join("") }
-
-fn choose(tab: BrowserTab, title: Str) {
-  tab.click(css(".lesson b", text: title))
-  tab.press("escape")
-}
 
 fn make(tab: BrowserTab, slip: Slip) {
   match slip {
@@ -60,9 +55,9 @@ test "an Undo selects a lesson just when it changes the cover of that one alone"
   for way in Way.all {
     // Undoing a timetable edit doesn't go to any day, so no lesson would be listed.
     if slip == :planning and way == :other_day { continue }
-    choose(tab, "8A Art")
+    choose_lesson(tab, "8A Art")
     make(tab, slip)
-    choose(tab, "8A Maths")
+    choose_lesson(tab, "8A Maths")
     undo_by(tab, way)
     expect pages.covers(tab) == ["Cat", "Needs cover", "Needs cover"]
     expect (way, selection(tab)) == (way, "{slip.selects}")

@@ -1,7 +1,7 @@
 import test_tabs { BrowserTab, css, role, wait }
 import ../pages {
   classes_away, enter, open_filled_sample, open_without, progress, saved_book, saved_text,
-  staff_absent, store_text, suggestions_for, tallies_of, tick,
+  staff_absent, store_text, suggestions_for, tallies_of, term_total, tick,
 }
 import ../rules/book { Book }
 import ../rules/day { Day }
@@ -87,7 +87,7 @@ test "the suggestion shows the periods, and one Undo takes them all back" {
   tab.press("ctrl+z")
   expect not tab.is_checked(role(:checkbox, "11A"))
   expect progress(tab) == "8 of 8 lessons covered. Ready to print."
-  expect tallies_of(tab, []) == [89]
+  expect term_total(tab) == 89
 }
 
 test "typed periods add to those that are marked" {
@@ -168,7 +168,7 @@ test "a class's name alone adds the rest of the day, and says who is no longer n
   for text in ["11A 5-6", "11A"] { enter(tab, text) }
   expect tab.is_visible("Grace Mensah is no longer needed in period 2.")
   expect progress(tab) == "6 of 6 lessons covered. Ready to print."
-  expect tallies_of(tab, []) == [87]
+  expect term_total(tab) == 87
   expect classes_away(tab) == "8A, 8B, 11A"
 }
 

@@ -1,8 +1,8 @@
 // Holidays, from adding one in Term dates to what the other screens then do.
 import test_tabs { BrowserTab, css, open_tab, wait }
 import ../pages {
-  choose_lesson, enter, go_to, open_day, open_filled_sample, open_without, restore, said,
-  saved_text, select_tab, staff_absent, suggestions_for, tallies_of, ticked,
+  go_to, keep_victor_on, open_day, open_filled_sample, open_without, restore, said, saved_text,
+  select_tab, staff_absent, suggestions_for, tallies_of, ticked,
 }
 import ../rules/small_school { march }
 
@@ -69,14 +69,6 @@ fn open_with_half_term() -> BrowserTab {
   tab
 }
 
-// Enters the absence, and presses K on a lesson that Victor has.
-fn keep_victor_on_for(tab: BrowserTab, absence: Str) {
-  enter(tab, absence)
-  choose_lesson(tab, "11B Science")
-  wait(1m)
-  tab.press("k")
-}
-
 test "a holiday is skipped, starts no term, and is one Undo" {
   set_time_limit(2m)
   tab = open_with_half_term()
@@ -95,7 +87,7 @@ test "Until, Keep on, Days ahead and Back all go across half term" {
   tab = open_with_half_term()
   expect suggestions_for(tab, "Callum Fraser until 16 Mar")
     == ["Callum Fraser until Tuesday 16 March, 7 school days"]
-  keep_victor_on_for(tab, "Callum Fraser until 16 Mar")
+  keep_victor_on(tab, until: "16 Mar")
   expect said(tab) == [
     "Victor Lund was given 14 lessons for Callum Fraser, on Tuesday 2 March and Thursday 4 March to Tuesday 16 March. 3 are left open, on Wednesday 3 March.",
   ]
@@ -113,7 +105,7 @@ test "Until, Keep on, Days ahead and Back all go across half term" {
 test "removing a holiday leaves its days empty, and those after it as they were" {
   set_time_limit(2m)
   tab = open_with_half_term()
-  keep_victor_on_for(tab, "Callum Fraser until 16 Mar")
+  keep_victor_on(tab, until: "16 Mar")
   remove_holiday(tab, half_term)
   expect ticked(tab)[1..3] == ["Callum Fraser", "Until Friday 5 March"] and counts(tab) == [103, 31]
   expect days_ahead(tab) == [1, 2, 3, 4, 5, 15, 16]
@@ -130,7 +122,7 @@ test "removing a holiday leaves its days empty, and those after it as they were"
 test "cover that was already given for a holiday is set aside, until the holiday is removed" {
   set_time_limit(2m)
   tab = open_filled_sample()
-  keep_victor_on_for(tab, "Callum Fraser until 16 Mar")
+  keep_victor_on(tab, until: "16 Mar")
   expect counts(tab) == [115, 43]
   saved = saved_text(tab)
 
@@ -148,7 +140,7 @@ test "cover that was already given for a holiday is set aside, until the holiday
 test "of two holidays that overlap, each promises only what removing it brings back" {
   set_time_limit(2m)
   tab = open_filled_sample()
-  keep_victor_on_for(tab, "Callum Fraser until 16 Mar")
+  keep_victor_on(tab, until: "16 Mar")
   for last in [12, 15] { add_holiday(tab, 8, last) }
   expect counts(tab) == [99, 27]
   rows = listed(tab)
@@ -177,7 +169,7 @@ test "a holiday may be a single day" {
   expect listed(tab) == ["Wednesday, March 3, 2027"]
   expect suggestions_for(tab, "Callum Fraser until Thu")
     == ["Callum Fraser until Thursday 4 March, 3 school days"]
-  keep_victor_on_for(tab, "Callum Fraser until Thu")
+  keep_victor_on(tab)
   expect said(tab) == [
     "Victor Lund was given 5 lessons for Callum Fraser, on Tuesday 2 March and Thursday 4 March. None are left open.",
   ]
