@@ -5,8 +5,8 @@ import ./pages {
   term_total, tick, ticked,
 }
 import ./rules/book { Book }
-import ./rules/school { Lesson, Person, School, Slot }
-import ./rules/small_school { monday }
+import ./rules/one_lesson { one_lesson_book }
+import ./rules/school { Lesson }
 
 with test_tabs
 
@@ -94,15 +94,8 @@ const gaps: List<(Text, Text)> = [
 
 // Ann Lee is absent from the one lesson. Jordan Lee is offered first for it, and then Dan Lee.
 fn book_with(gap: Str) -> Book {
-  var timetable = School { name: "Any School" }
   lesson = Lesson { classes: ["Year{gap}3"], subject: "Food{gap}Tech", room: "Old{gap}Hall" }
-  teacher = timetable.hire(Person { name: "Ann{gap}Lee" })
-  timetable.staff[teacher].set_duty(Slot { weekday: 1, period: 1 }, :teaching(lesson))
-  for name in ["Jordan{gap}Lee", "Dan{gap}Lee"] { _ = timetable.hire(Person { name }) }
-
-  var kept = Book(timetable)
-  kept.apply(monday, :mark_absent(teacher, :all_day))
-  kept
+  one_lesson_book(["Jordan{gap}Lee", "Dan{gap}Lee"], teacher: "Ann{gap}Lee", lesson: lesson)
 }
 
 test "every search finds a name, however it's spaced there and in the records" {

@@ -3,6 +3,7 @@
 import test_tabs { BrowserTab, css }
 import ./pages { covers, open_book, select_tab }
 import ./rules/book { Book }
+import ./rules/one_lesson { first_slot, one_lesson_book }
 import ./rules/school { Duty, Lesson, Person, School, Slot }
 import ./rules/small_school { art_8a, maths_7a, monday }
 
@@ -15,21 +16,9 @@ const nested_names: List<Text> = [
   "Joanna", "Anna", "Ann",
 ]
 
-const first_slot = Slot { weekday: 1, period: 1 }
-
-// These substitutes are offered, in this order, for the one lesson that needs cover.
-fn book_offering(names: [Text]) -> Book {
-  var timetable = School { name: "Any School" }
-  teacher = timetable.hire(Person { name: "Zed" })
-  timetable.staff[teacher].set_duty(first_slot, :teaching(maths_7a))
-  for name in names { _ = timetable.hire(Person { name, role: :substitute }) }
-
-  var kept = Book(timetable)
-  kept.apply(monday, :mark_absent(teacher, :all_day))
-  kept
+fn open_offering(names: [Text]) -> BrowserTab {
+  open_book(one_lesson_book(names, role: :substitute))
 }
-
-fn open_offering(names: [Text]) -> BrowserTab { open_book(book_offering(names)) }
 
 test "a whole name in the cover search gives the lesson to its owner" {
   set_time_limit(2m)
@@ -60,7 +49,7 @@ test "a whole name in the palette gives the lesson to its owner" {
 
 // These people aren't free, for each reason in turn.
 fn open_with_some_busy(busy: [Text]) -> BrowserTab {
-  var kept = book_offering(nested_names), timetable = copy kept.timetable
+  var kept = one_lesson_book(nested_names, role: :substitute), timetable = copy kept.timetable
   for index, name in busy {
     id = timetable.find(name) else panic("they have all been hired")
     duty = [Duty.planning, :off, :teaching(art_8a), :free][index % 4]
@@ -93,7 +82,8 @@ test "a whole name never gives the lesson to someone else, whoever isn't free" {
 }
 
 test "a name isn't refused for a leaver, or for one of two people who share it" {
-  var kept = book_offering(["Ann", "Ann", "Lee", "Dan Lee"]), timetable = copy kept.timetable
+  var kept = one_lesson_book(["Ann", "Ann", "Lee", "Dan Lee"], role: :substitute)
+  var timetable = copy kept.timetable
   for name in ["Ann", "Lee"] {
     id = timetable.find(name) else panic("they have been hired")
     if name == "Ann" {

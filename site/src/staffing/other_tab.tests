@@ -3,8 +3,9 @@ import json
 import test_tabs { BrowserTab, css, open_tab }
 import ../pages { open_book, restore, said, saved_book, saved_text, select_tab, store_book }
 import ../rules/book { Book }
-import ../rules/school { Person, School, Slot }
-import ../rules/small_school { maths_7a, monday }
+import ../rules/one_lesson { one_lesson_book }
+import ../rules/school { Person, School }
+import ../rules/small_school { monday }
 
 with test_tabs
 
@@ -41,14 +42,9 @@ test "Remove says why it did nothing, after another tab starts afresh" {
 }
 
 // The first two names are absent in period 6, and Zed's lesson in period 1 needs cover.
-fn morning_of(names: [Str]) -> Book {
-  var timetable = school_of(["Zed"] + names)
-  zed = timetable.staff.keys()[0]
-  timetable.staff[zed].set_duty(Slot { weekday: 1, period: 1 }, :teaching(maths_7a))
-
-  var kept = Book(timetable)
-  kept.apply(monday, :mark_absent(zed, :all_day))
-  for id in timetable.staff.keys()[1..3] { kept.apply(monday, :mark_absent(id, :during(6))) }
+fn morning_of(names: [Text]) -> Book {
+  var kept = one_lesson_book(names)
+  for id in kept.timetable.staff.keys()[1..3] { kept.apply(monday, :mark_absent(id, :during(6))) }
 
   kept
 }
