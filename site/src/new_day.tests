@@ -30,7 +30,8 @@ test "the morning's first F only turns the page, and the second fills the new da
   tab.press("f")
   expect open_day(tab) == tuesday and progress(tab) == "0 of 2 lessons covered, 2 to go."
   expect said(tab) == []
-  if each(true, false) {
+  is_pressed_just_once = each(true, false)
+  if is_pressed_just_once {
     expect term_total(tab) == 81
   } else {
     tab.press("f")

@@ -29,7 +29,8 @@ test "the arrows and the date picker skip a holiday" {
 test "in a holiday, today is the next school day, even for a page that was left open" {
   tab = open_book(book_with([Holiday(march(2), march(3))]))
   wait(22h)
-  if each(true, false) { tab.reload() }
+  is_reloaded = each(true, false)
+  if is_reloaded { tab.reload() }
   expect open_day(tab) == "Thursday, March 4, 2027" and tab.is_disabled("Today")
   for label in ["Next day", "Today"] { tab.click(label) }
   expect open_day(tab) == "Thursday, March 4, 2027"

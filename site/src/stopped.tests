@@ -44,7 +44,8 @@ test "however the records are damaged, the page offers just two ways on, and sav
   whole = saved_text(tab) else panic("something has been saved")
   damaged = each(cut_short(tab), "", "null", "\{}", whole.replace(`"M1"}},3]`, `"M1"}},4]`))
   store_text(tab, damaged)
-  if each(true, false) { tab.reload() }
+  is_reloaded = each(true, false)
+  if is_reloaded { tab.reload() }
 
   for key in all_keys { tab.press(key) }
   test_tabs.wait(1m)

@@ -56,7 +56,8 @@ test "Reopen takes a leaver's cover off today too, until it's undone" {
 
 test "Cancel, or Esc, leaves them on the staff" {
   tab = remove_victor()
-  if each(true, false) { tab.click("Cancel") } else { tab.press("escape") }
+  is_by_button = each(true, false)
+  if is_by_button { tab.click("Cancel") } else { tab.press("escape") }
   expect question(tab) == "" and tab.texts(css("#about")) == ["Substitute · Science"]
   expect term_and_victor(tab) == [91, 19]
 }
@@ -106,13 +107,15 @@ fn ask_about_cats_lesson() -> BrowserTab {
 test "neither a stray Enter nor a reload answers the question" {
   tab = ask_about_cats_lesson()
   before = saved_text(tab)
-  if each(true, false) { tab.press("enter") } else { tab.reload() }
+  is_stray_enter = each(true, false)
+  if is_stray_enter { tab.press("enter") } else { tab.reload() }
   expect question(tab) == "" and saved_text(tab) == before and term_total(tab) == 1
 }
 
 test "an answer is refused if another tab has changed the sheet since, or the day has turned" {
   tab = ask_about_cats_lesson()
-  if each(true, false) { test_tabs.open_tab("/").press("f") } else { test_tabs.wait(22h) }
+  is_other_tab = each(true, false)
+  if is_other_tab { test_tabs.open_tab("/").press("f") } else { test_tabs.wait(22h) }
   before = saved_text(tab)
   tab.click(each("Reopen", "Today is over"))
   expect saved_text(tab) == before

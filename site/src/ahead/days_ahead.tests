@@ -24,7 +24,8 @@ test "each day has who is out and its cover, and choosing one opens its sheet" {
   expect tab.is_visible("3 lessons are open, on 1 day.")
   expect tab.texts(css("tr:has(.has-open) button")) == ["Wednesday, March 3, 2027"]
 
-  if each(true, false) {
+  is_by_mouse = each(true, false)
+  if is_by_mouse {
     tab.click("Wednesday, March 3, 2027")
   } else {
     for key in ["g", "c", "g", "d", "down", "up", "down", "down", "down", "down", "up", "enter"] {

@@ -74,7 +74,8 @@ test "a name that's typed in full gets the lesson, though it's inside a better o
 
 test "a double click, or an Enter that's held down, assigns one lesson" {
   tab = open_without(["Ann"])
-  if each(true, false) {
+  is_double_click = each(true, false)
+  if is_double_click {
     tab.double_click(css(".offer .name", text: "Sue"))
   } else {
     tab.focus("Choose cover")
@@ -163,7 +164,8 @@ test "the whole name of someone who isn't free gives the lesson to nobody" {
   expect covers(tab) == ["Needs cover", "Needs cover"]
   expect tab.is_visible("Mr Hill isn't free in period 1.")
 
-  if each(true, false) {
+  is_typed = each(true, false)
+  if is_typed {
     tab.type("Choose cover", "Mr Hillm")
     tab.press("enter")
   } else {

@@ -254,7 +254,8 @@ test "either way of marking any range adds just those periods, and keeps the oth
   set_time_limit(2m)
   (name, is_typed) = (each("7A", "8A", "10A", "Cat", "Sue"), each(true, false))
   tab = open_without(["Ann", "Ben"])
-  if each(false, true) { enter(tab, "{name} 3") }
+  is_out_in_period_3 = each(false, true)
+  if is_out_in_period_3 { enter(tab, "{name} 3") }
   tab.press("f")
   (saved, before) = (saved_text(tab), saved_sheet(tab))
   was_out = saved_periods(before, name)

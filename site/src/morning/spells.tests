@@ -214,7 +214,8 @@ test "typing in a row's date assigns nobody, and the form closes on Esc or anoth
   tab.click("Until or back for Ann")
   for key in ["1", "2", "f"] { tab.press(key) }
   expect tab.is_focused("Day") and progress(tab) == "0 of 2 lessons covered, 2 to go."
-  if each(true, false) { tab.press("escape") } else { tab.click("Next day") }
+  is_by_escape = each(true, false)
+  if is_by_escape { tab.press("escape") } else { tab.click("Next day") }
   expect tab.count(css(".span-form")) == 0 and tab.count(css(".other-days")) == 1
 }
 

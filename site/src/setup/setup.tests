@@ -125,6 +125,8 @@ test "a pause in naming the sample asks nothing and saves nothing, and nor does 
   expect pages.saved_text(tab) is none and tab.is_visible("Alder Vale School")
 }
 
+type Exit = tab_key | click_outside | other_screen
+
 test "leaving the sample's name asks once, wherever the cursor goes" {
   set_time_limit(2m)
   tab = open_tab("/")
@@ -132,10 +134,10 @@ test "leaving the sample's name asks once, wherever the cursor goes" {
   tab.type("Periods in a day", "7")
   tab.type("Period 7 starts", "15:20")
   tab.type("School name", "Oak Lane")
-  match each(0..3) {
-    0 => tab.press("tab")
-    1 => tab.click(css("h1"))
-    else => select_tab(tab, "Cover")
+  match each(Exit.all) {
+    :tab_key => tab.press("tab")
+    :click_outside => tab.click(css("h1"))
+    :other_screen => select_tab(tab, "Cover")
   }
 
   tab.click("Erase it")

@@ -58,7 +58,8 @@ test "however the day gets longer, a substitute is offered in the new period jus
   }
 
   tab = pages.open_book(Book(timetable))
-  if each(true, false) {
+  is_lengthened_by_hand = each(true, false)
+  if is_lengthened_by_hand {
     select_tab(tab, "School")
     tab.type("Periods in a day", "5")
   }
