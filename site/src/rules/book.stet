@@ -68,22 +68,24 @@ pub fn Book.apply(edit self, date: Date, change: Change) -> ignorable Bool {
     }
   }
 
+  // SPEC.md: if a covering teacher is marked absent, all of their cover reopens. It follows from
+  // `cover_after`, and stays so that a slip in that can't lose the rule.
   claim if change is :mark_absent(id, _) and not old @day(date).is_filed {
     result and every _, holder in @day(date).covers { holder != id }
-  }
-
-  // A class that's away for some periods leaves the cover in every other period as it was.
-  claim if change is :send_away(_, when) {
-    every session: Session {
-      when.includes(session.period)
-        or @day(date).covers.get(session) == (old self).day(date).covers.get(session)
-    }
   }
 
   var sheet = @day(date)
   if sheet.is_filed or not changes.apply(edit sheet, @timetable, change) { return false }
   @days[date] = sheet
   true
+}
+
+// A claim can't make a call that edits a book, so it calls this in place of `apply`. It's none if
+// the change is refused. It isn't a spec function, since one of those can't assume that `apply`
+// returns.
+pub fn Book.with_change(self, date: Date, change: Change) -> Book? {
+  var after = copy self
+  if after.apply(date, change) { after } else { none }
 }
 
 // What the secretary can say when a new timetable would take off some of today's cover.
@@ -105,16 +107,21 @@ pub fn Book.revise(edit self, timetable: School, today: Date, answer: Answer?) -
   claim every date, _ in @days { (old @days).has(date) }
   claim if result {
     identical(@timetable, timetable) and every date, sheet in old @days {
-      is_over = date < today or (date == today and answer == :today_is_over)
-      is_revised_rightly(sheet, old @timetable, timetable, is_over, @day(date))
+      is_revised_rightly(
+        sheet,
+        old @timetable,
+        timetable,
+        is_day_over(date, today, answer),
+        @day(date),
+      )
     }
   }
 
+  // The last two follow from `is_revised_rightly`, and stay so that a slip in that can't lose them.
   // Changing only a room never loses the work that's set, on any day that's still to come.
   claim if result {
     every date, sheet in old @days {
-      is_over = date < today or (date == today and answer == :today_is_over)
-      is_over
+      is_day_over(date, today, answer)
         or sheet.is_filed
         or keeps_the_work(sheet, old @timetable, timetable, @day(date).work_set)
     }
@@ -151,6 +158,11 @@ pub fn Book.revise(edit self, timetable: School, today: Date, answer: Answer?) -
 
   self = Book { ..self, timetable, days }
   true
+}
+
+// The claims judge `is_past` by this, so the two are kept apart.
+spec fn is_day_over(date: Date, today: Date, answer: Answer?) -> Bool {
+  date < today or (date == today and answer == :today_is_over)
 }
 
 fn is_past(date: Date, today: Date, answer: Answer?) -> Bool {

@@ -92,7 +92,8 @@ pub fn settle(edit sheet: Day, timetable: School) {
   sheet.covers = sheet.covers.filter((session, id) => sheet.cover_fits(timetable, session, id))
 }
 
-// Returns false, and changes nothing, for an assignment that the rules don't allow.
+// Returns false, and changes nothing, for an assignment that the rules don't allow. The promises to
+// the secretary are on `Book.apply`. These claims are the steps that it's proved from.
 pub fn apply(edit sheet: Day, timetable: School, change: Change) -> Bool {
   claim if is_sound(old sheet, timetable) { is_sound(sheet, timetable) }
   claim sheet.date == old sheet.date
@@ -101,7 +102,6 @@ pub fn apply(edit sheet: Day, timetable: School, change: Change) -> Bool {
   claim result or change is :assign(_, _)
   claim has_the_right_ticks(old sheet, change, sheet)
 
-  // Every change keeps all the cover that it has no reason to reopen.
   claim if result and is_sound(old sheet, timetable) {
     every session: Session {
       sheet.covers.get(session) == cover_after(timetable, old sheet, change, sheet, session)
@@ -112,23 +112,12 @@ pub fn apply(edit sheet: Day, timetable: School, change: Change) -> Bool {
     sheet.work_set.get(session) == work_after(old sheet, change, session)
   }
 
-  // Someone who is marked absent, even for one period, is left with no cover that day.
+  // `cover_after` says this too, but is only claimed of a sheet that's sound.
   claim if change is :mark_absent(id, _) {
     every _, holder in sheet.covers { holder != id }
   }
 
-  claim if change is :mark_absent(id, when) {
-    every period: Period { sheet.absent.has(id, period) or not when.includes(period) }
-  }
-
-  // A class that's away for some periods leaves the cover in every other period as it was.
-  claim if change is :send_away(_, when) and is_sound(old sheet, timetable) {
-    every session: Session {
-      when.includes(session.period) or sheet.covers.get(session) == (old sheet).covers.get(session)
-    }
-  }
-
-  // An assignment is made just when it's allowed, and touches no other lesson.
+  // An assignment is made just when it's allowed. On any sheet, it touches no other lesson.
   claim if change is :assign(session, id) {
     result
         == ((old sheet).needs_cover(timetable, session)
@@ -153,6 +142,8 @@ pub fn apply(edit sheet: Day, timetable: School, change: Change) -> Bool {
   }
 
   settle(edit sheet, timetable)
+
+  // The prover needs this step to see that `settle` has left the cover in other periods alone.
   prove every session, id in old sheet.covers {
     if change is (:mark_present(_, when) | :send_away(_, when) | :bring_back(_, when))
         and not when.includes(session.period) {

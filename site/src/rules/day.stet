@@ -90,11 +90,15 @@ pub fn Day.can_cover(self, school: School, id: StaffId, session: Session) -> Boo
 
 // Every lesson that needs cover, whether or not it has any yet, in order of period and class.
 pub fn Day.gaps(self, school: School) -> List<Session> {
-  claim every session: Session { result.has(session) == @needs_cover(school, session) }
   claim every session: Session { result.has(session) == is_left_alone(school, self, session) }
   claim result.all_distinct(session => session)
 
-  in_order(@missed(school).keys().filter(session => @needs_cover(school, session)))
+  found = in_order(@missed(school).keys().filter(session => @needs_cover(school, session)))
+
+  // The prover needs this step to get from what `missed` claims to `is_left_alone`.
+  prove every session: Session { found.has(session) == @needs_cover(school, session) }
+
+  found
 }
 
 pub fn Day.open_gaps(self, school: School) -> List<Session> {

@@ -57,43 +57,36 @@ pub proof fn entering_ticks_all_that_it_names(
   date: Date,
   entry: Entry,
   when: When,
-  after: Day,
+  after: Book,
 ) {
   require not kept.day(date).is_filed
-  require identical(day_after_entering(kept, date, entry, when), some(after))
+  require match change_on_entering(kept.timetable, kept.day(date), entry, when) {
+    some(change) => identical(kept.with_change(date, change), some(after))
+    none => identical(kept, after)
+  }
 
   spec before = kept.day(date)
+  spec now = after.day(date)
   spec last = kept.timetable.period_count
 
   // A name alone leaves them out for the whole day, whatever was marked before.
   claim if when is :all_day {
-    every period: Period { period > last or entry.is_out(after, period) }
+    every period: Period { period > last or entry.is_out(now, period) }
   }
 
   // Just the periods that were entered are added. Nobody is unticked, and nobody else is ticked.
   claim every anyone: Entry {
     every period: Period {
       period > last
-        or anyone.is_out(after, period)
+        or anyone.is_out(now, period)
           == (anyone.is_out(before, period) or (anyone == entry and when.includes(period)))
     }
   }
 
   // If they were all marked already, nothing changes, so a lesson that was given back stays given.
-  claim identical(after, before) or any period: Period {
+  claim identical(now, before) or any period: Period {
     period <= last and when.includes(period) and not entry.is_out(before, period)
   }
-}
-
-// Only the claims above use this. The prover needs it to be a plain function with an optional
-// result, since a spec function can't assume that `apply` returns.
-fn day_after_entering(kept: Book, date: Date, entry: Entry, when: When) -> Day? {
-  var after = copy kept
-  if change_on_entering(kept.timetable, kept.day(date), entry, when) is some(change) {
-    after.apply(date, change)
-  }
-
-  after.day(date)
 }
 
 // Ticking or unticking sets just those periods, for just that person or class.
@@ -103,23 +96,16 @@ pub proof fn marking_reaches_just_its_own_periods(
   entry: Entry,
   when: When,
   is_out: Bool,
-  after: Day,
+  after: Book,
 ) {
   require not kept.day(date).is_filed
-  require identical(day_after(kept, date, entry.marking(when, is_out)), some(after))
+  require identical(kept.with_change(date, entry.marking(when, is_out)), some(after))
 
   claim every anyone: Entry {
     every period: Period {
       is_reached = anyone == entry and when.includes(period)
-      anyone.is_out(after, period)
+      anyone.is_out(after.day(date), period)
         == if is_reached { is_out } else { anyone.is_out(kept.day(date), period) }
     }
   }
-}
-
-// This is only for the claim above, in the same way.
-fn day_after(kept: Book, date: Date, change: Change) -> Day? {
-  var after = copy kept
-  after.apply(date, change)
-  after.day(date)
 }

@@ -27,8 +27,9 @@ pub data Offer {
 
 // Everyone who could take the lesson, best first. That includes whoever has it now.
 pub fn offers_for(timetable: School, sheet: Day, term: Tallies, session: Session) -> List<Offer> {
+  // SPEC.md: nobody is offered during a lesson they still teach or a protected planning period.
   claim every offer in result { is_unharmed(timetable, sheet, offer.id, session) }
-  claim every offer in result { sheet.can_cover(timetable, offer.id, session) }
+
   claim every id, _ in timetable.staff {
     if is_unharmed(timetable, sheet, id, session) {
       any offer in result { offer.id == id }

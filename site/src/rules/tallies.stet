@@ -2,7 +2,6 @@
 // from the days' sheets, so there's no counter for a reassignment to leave behind.
 import time { Date }
 import ./book { Book }
-import ./changes { Change }
 import ./day { Day, Session }
 import ./facts { lessons_held }
 import ./holidays { Holiday, is_holiday }
@@ -65,7 +64,7 @@ pub fn Tallies.new(kept: Book, term: Term) -> Tallies {
     result.of(id) == lessons_covered(kept.days.values(), kept.holidays, term, id)
   }
 
-  // Between them, the tallies have each of the term's covered lessons exactly once.
+  // SPEC.md: term tallies count each covered lesson exactly once.
   claim result.counts.values().sum() == all_covered(kept.days.values(), kept.holidays, term)
 
   sheets = kept.days.values()
@@ -105,7 +104,7 @@ pub proof fn assigning_moves_one_count(
   anyone: StaffId,
 ) {
   require term.counts(date, before.holidays)
-  claim if changed(before, date, :assign(session, chosen)) is some(after) {
+  claim if before.with_change(date, :assign(session, chosen)) is some(after) {
     gained = if anyone == chosen { 1 } else { 0 }
     lost = if before.day(date).covers.get(session) == anyone { 1 } else { 0 }
     lessons_covered(after.days.values(), after.holidays, term, anyone)
@@ -166,9 +165,4 @@ proof fn each_sheet_adds_its_share(
     prove all_time.counts(date, holidays) == not is_holiday(date, holidays)
     each_sheet_adds_its_share(sheets[..sheets.size - 1], holiday, holidays, others)
   }
-}
-
-spec fn changed(before: Book, date: Date, change: Change) -> Book? {
-  var after = copy before
-  if after.apply(date, change) { after } else { none }
 }
