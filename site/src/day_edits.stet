@@ -5,9 +5,9 @@ import ./office
 import ./rules/change_words { keep_on_news, reopened_news, span_news, stood_down_news }
 import ./rules/changes { Change }
 import ./rules/day { Session }
-import ./rules/entries { Entry }
 import ./rules/keep_on { keep_on }
 import ./rules/school_days { day_title }
+import ./rules/ticks { Entry }
 import ./rules/until_and_back { Span, enter_span }
 import ./saving
 

@@ -2,9 +2,9 @@
 // them the right ones, by opening a day that isn't today.
 import test_tabs { BrowserTab, css }
 import ./pages { covers, go_to, open_book, select_tab, table_rows }
+import ./rules/book { Book }
 import ./rules/day { Session }
 import ./rules/small_school { ann, cat, dev, maths_7a, maths_8a, monday, small_school }
-import ./rules/book { Book }
 
 with test_tabs
 

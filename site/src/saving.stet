@@ -39,7 +39,7 @@ fn get_ready_to_save() -> Bool { not calendar.is_turning and read_newest() }
 // Every edit goes through here, so that it's saved at once and can be undone. It returns none if
 // nothing may be saved now, or if an id no longer means the person who was showing.
 pub fn edit_book<R: Owned>(make_change: pure fn(edit Book) -> R) -> ignorable R? {
-  shown = @kept.timetable.staff.keys().map(id => @kept.timetable.named(id))
+  shown = @kept.timetable.staff.keys().map(id => @kept.timetable.as_shown(id))
   if not get_ready_to_save() { return none }
   if not shown.all(who => @kept.timetable.still_has(who)) {
     say_staff_changed("nothing was saved")

@@ -5,7 +5,7 @@ import ./calendar
 import ./office
 import ./rules/book { Answer, Book, cover_at_stake }
 import ./rules/change_words { revision_news }
-import ./rules/school { Named, Person, School }
+import ./rules/school { Person, School, ShownPerson }
 import ./saving
 
 // A timetable edit that's waiting for an answer, with the book and the day that it was made on.
@@ -24,7 +24,7 @@ pub fn edit_timetable(make_change: pure fn(edit School), confirmation: Text? = n
 }
 
 // For a question or a form, which may have been open for some time. `verb` is as in "removed".
-pub fn edit_person(who: Named, verb: Str, make_change: pure fn(edit Person)) {
+pub fn edit_person(who: ShownPerson, verb: Str, make_change: pure fn(edit Person)) {
   if not saving.read_newest() { return }
   if not office.timetable.still_has(who) {
     return saving.say_staff_changed("{who.name} wasn't {verb}")

@@ -5,7 +5,7 @@ import time { Date }
 import ../office
 import ../rules/away { When }
 import ../rules/change_words { preview }
-import ../rules/entries { Entry }
+import ../rules/ticks { Entry }
 import ../rules/typed_day { out_of_reach }
 import ../rules/until_and_back { Span, back_on, out_through }
 

@@ -6,7 +6,7 @@ import ../commands
 import ../office
 import ../rules/day { Session }
 import ../rules/lines { line_for, period_title }
-import ../rules/name_search { named }
+import ../rules/name_search { search_by_name }
 import ../rules/offers { Offer }
 import ./picking
 import ./walk_map { WalkMap }
@@ -67,7 +67,7 @@ view LessonHeading(session: Session) {
 
 view OfferList(session: Session) {
   var typed = ""
-  live matches = named(@typed, picking.offered, offer => offer.name)
+  live matches = search_by_name(@typed, picking.offered, offer => offer.name)
   live list = combobox.choices(@matches, mode: :always_open, on.pick: pick_by_pointer(value))
 
   fn start_over() {

@@ -7,13 +7,13 @@ import ../office
 import ../rules/away { When }
 import ../rules/change_words { preview }
 import ../rules/changes { Change }
-import ../rules/entries { Entry, change_on_entering, classes_in, people_in }
-import ../rules/name_search { named }
+import ../rules/name_search { search_by_name }
 import ../rules/printouts { period_list }
 import ../rules/school { Period }
 import ../rules/school_days { day_title, previous_school_day, weekday_name }
 import ../rules/spells { out_until }
-import ../rules/ticking { Extent, read_tick }
+import ../rules/ticks { Entry, change_on_entering, classes_in, people_in }
+import ../rules/typed_tick { Extent, read_tick }
 import ../rules/until_and_back { Span }
 import ./other_days { OtherDays }
 import ./picking
@@ -61,14 +61,14 @@ fn change_for(entry: Entry, when: When) -> Change? {
   change_on_entering(office.timetable, office.sheet, entry, when)
 }
 
-fn enter_span(entry: Entry, span: Span) {
+fn change_days(entry: Entry, span: Span) {
   day_edits.apply_span(entry, span)
   picking.select_first_open()
 }
 
 fn suggestions(name: Str, extent: Extent) -> List<Suggestion> {
   if name.is_blank() { return [] }
-  named(name, @people + @classes, entry => name_of(entry))
+  search_by_name(name, @people + @classes, entry => name_of(entry))
     .map(entry => Suggestion { entry, extent })
 }
 
@@ -76,7 +76,7 @@ fn suggestions(name: Str, extent: Extent) -> List<Suggestion> {
 fn tick_by_name(suggestion: Suggestion) {
   match suggestion.extent {
     :open_day(when) => if change_for(suggestion.entry, when) is some(change) { make_change(change) }
-    :days(span) => enter_span(suggestion.entry, span)
+    :days(span) => change_days(suggestion.entry, span)
   }
 
   @last_typed = suggestion.entry
@@ -186,7 +186,7 @@ view EntryRow(entry: Entry) {
     </div>
     if @last_day is some(last) { <p class="until">"Until {day_title(last)}"</p> }
     if not @out.is_empty() {
-      <OtherDays key={(office.date, @name)} entry={entry} on.choose={enter_span(entry, value)}/>
+      <OtherDays key={(office.date, @name)} entry={entry} on.choose={change_days(entry, value)}/>
     }
     if @out.is_empty() and was_absent_last(entry) {
       <p class="reminder">

@@ -2,12 +2,12 @@
 import time { Date }
 import ./book { Book }
 import ./day { Day }
-import ./entries { Entry }
 import ./holidays { Holiday }
 import ./keep_on { KeptOn }
 import ./printouts { period_list, slips_for }
 import ./school { StaffId }
 import ./school_days { day_title, next_school_day, school_days_through }
+import ./ticks { Entry }
 import ./until_and_back { Reach, Span, reach_of }
 
 const longest_run_in_full = 3

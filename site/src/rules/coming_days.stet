@@ -3,11 +3,11 @@ import fields
 import time { Date }
 import ./book { Book }
 import ./day { Day, Session }
-import ./entries { Entry, classes_in, people_in }
 import ./facts { is_left_alone }
 import ./printouts { when_out }
 import ./school { Period, School }
 import ./school_days { is_school_day }
+import ./ticks { Entry, classes_in, people_in }
 
 // A filed day is only a record of its cover, so it has no open lessons.
 pub data ComingDay { date: Date, out: Text, covered: Int, open: Int, is_filed: Bool }

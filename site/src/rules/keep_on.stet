@@ -42,17 +42,17 @@ spec fn is_kept_on(
 }
 
 // Returns none, and changes nothing, if the lesson has no cover.
-pub fn keep_on(edit kept: Book, first: Date, lesson: Session) -> KeptOn? {
+pub fn keep_on(edit kept: Book, first: Date, chosen: Session) -> KeptOn? {
   claim identical(kept.timetable, old kept.timetable) and has_the_same_settings(kept, old kept)
   claim result is not none or identical(kept, old kept)
 
   // A covered lesson is always kept on, with its own cover and for one of its own teachers.
   spec opened = (old kept).day(first)
-  claim opened.is_filed or (result is none) == not opened.covers.has(lesson)
+  claim opened.is_filed or (result is none) == not opened.covers.has(chosen)
   claim if result is some(done) {
-    slot = Slot { weekday: first.weekday(), period: lesson.period }
-    opened.covers.get(lesson) == done.cover
-      and duty_in(kept.timetable, done.teacher, slot) == :teaching(lesson.lesson)
+    slot = Slot { weekday: first.weekday(), period: chosen.period }
+    opened.covers.get(chosen) == done.cover
+      and duty_in(kept.timetable, done.teacher, slot) == :teaching(chosen.lesson)
   }
 
   claim if result is some(done) {
@@ -72,8 +72,8 @@ pub fn keep_on(edit kept: Book, first: Date, lesson: Session) -> KeptOn? {
   }
 
   sheet = kept.day(first)
-  cover = try sheet.covers.get(lesson)
-  teacher = try sheet.teachers_of(kept.timetable, lesson).first()
+  cover = try sheet.covers.get(chosen)
+  teacher = try sheet.teachers_of(kept.timetable, chosen).first()
   spell = spell_from(kept, :person(teacher), first)
 
   var done = KeptOn { teacher, cover, days: [], skipped: [] }
@@ -122,9 +122,9 @@ fn keep_on_for_a_day(edit kept: Book, date: Date, teacher: StaffId, cover: Staff
     }
 
     invariant identical(kept.day(date), Day { ..sheet, covers: kept.day(date).covers })
-    invariant every lesson: Session {
-      is_given = open[..at].has(lesson) and is_unharmed(kept.timetable, sheet, cover, lesson)
-      kept.day(date).covers.get(lesson) == if is_given { cover } else { sheet.covers.get(lesson) }
+    invariant every listed: Session {
+      is_given = open[..at].has(listed) and is_unharmed(kept.timetable, sheet, cover, listed)
+      kept.day(date).covers.get(listed) == if is_given { cover } else { sheet.covers.get(listed) }
     }
 
     if kept.apply(date, :assign(session, cover)) { given += 1 }

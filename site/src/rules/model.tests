@@ -6,7 +6,6 @@ import ./book { Book }
 import ./changes { Change }
 import ./coming_days { coming_days }
 import ./day { Session }
-import ./entries { Entry }
 import ./fill { fill_open_lessons }
 import ./holidays { Holiday }
 import ./keep_on { keep_on }
@@ -19,6 +18,7 @@ import ./school_days { first_school_day_from }
 import ./small_school { monday, small_school }
 import ./spells { spell_from }
 import ./tallies { Tallies, term_of }
+import ./ticks { Entry }
 import ./until_and_back { Span, enter_span }
 
 pub data Both { kept: Book, model: Model }
@@ -48,7 +48,7 @@ pub fn Both.remove_holiday(edit self, first: Date, last: Date) {
 
 // Returns the day that opens when this one is chosen.
 pub fn Both.open(self, date: Date) -> Date {
-  opened = if @model.is_shut(date) { @model.day_after(date) } else { date }
+  opened = if @model.is_shut(date) { @model.school_day_after(date) } else { date }
   expect first_school_day_from(date, @kept.holidays) == opened
   opened
 }
@@ -65,11 +65,11 @@ pub fn Both.enter_span(edit self, entry: Entry, span: Span) {
   expect enter_span(edit @kept, entry, span).changed == changed
 }
 
-pub fn Both.keep_on(edit self, first: Date, lesson: Session) {
-  done = keep_on(edit @kept, first, lesson) else panic("the lesson is covered")
+pub fn Both.keep_on(edit self, first: Date, chosen: Session) {
+  done = keep_on(edit @kept, first, chosen) else panic("the lesson is covered")
   given = done.days.flat_map(day => List.filled(day.given, day.date))
   left = done.days.flat_map(day => List.filled(day.left, day.date))
-  expect (given, left) == @model.keep_on(first, lesson)
+  expect (given, left) == @model.keep_on(first, chosen)
 }
 
 pub fn Both.expect_agreement(self, date: Date) {

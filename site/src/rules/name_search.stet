@@ -5,7 +5,7 @@ import ./names { is_same_name, name_contains, single_spaced }
 
 // A name that's typed in full comes first. Then come those with a word that begins this way, so
 // "an" finds Ann before Daniel. Otherwise they keep their order.
-pub fn named<T: Copy + Owned>(typed: Str, items: [T], name_of: fn(T) -> Text) -> List<T> {
+pub fn search_by_name<T: Copy + Owned>(typed: Str, items: [T], name_of: fn(T) -> Text) -> List<T> {
   part = single_spaced(typed)
   start = text_search.fold(part)
   items.filter(item => name_contains(name_of(item), part)).sorted_by(item => {

@@ -26,7 +26,7 @@ pub data Offer {
 }
 
 // Everyone who could take the lesson, best first. That includes whoever has it now.
-pub fn offers_for(timetable: School, sheet: Day, term: Tallies, session: Session) -> List<Offer> {
+pub fn offers_for(timetable: School, sheet: Day, counts: Tallies, session: Session) -> List<Offer> {
   // SPEC.md: nobody is offered during a lesson they still teach or a protected planning period.
   claim every offer in result { is_unharmed(timetable, sheet, offer.id, session) }
 
@@ -37,13 +37,13 @@ pub fn offers_for(timetable: School, sheet: Day, term: Tallies, session: Session
   }
 
   claim result.all_distinct(offer => offer.id)
-  claim every offer in result { tells_the_truth(offer, timetable, sheet, term, session) }
+  claim every offer in result { tells_the_truth(offer, timetable, sheet, counts, session) }
   claim every later in 0..result.size {
     every earlier in 0..later { not is_better(result[later], result[earlier]) }
   }
 
   available = timetable.staff.keys().filter(id => sheet.can_cover(timetable, id, session))
-  available.map(id => describe(timetable, sheet, term, session, id)).sorted_by(rank)
+  available.map(id => describe(timetable, sheet, counts, session, id)).sorted_by(rank)
 }
 
 // What is shown beside a name. Where a walk starts, and how long it is, are only tested.
@@ -51,14 +51,14 @@ spec fn tells_the_truth(
   offer: Offer,
   timetable: School,
   sheet: Day,
-  term: Tallies,
+  counts: Tallies,
   session: Session,
 ) -> Bool {
   person = timetable.staff.get(offer.id) else return false
   is_freed = is_freed_by_a_trip(timetable, sheet, offer.id, session.period)
 
   offer.name == person.name
-    and offer.term_count == term.of(offer.id)
+    and offer.term_count == counts.of(offer.id)
     and offer.day_count == lessons_held(sheet, offer.id)
     and (offer.source == :freed) == is_freed
     and (offer.source == :substitute) == (person.role == :substitute and not is_freed)
@@ -98,9 +98,15 @@ pub proof fn each_offer_shows_its_tally(kept: Book, term: Term, date: Date, sess
   }
 }
 
-fn describe(timetable: School, sheet: Day, term: Tallies, session: Session, id: StaffId) -> Offer {
+fn describe(
+  timetable: School,
+  sheet: Day,
+  counts: Tallies,
+  session: Session,
+  id: StaffId,
+) -> Offer {
   claim result.id == id
-  claim tells_the_truth(result, timetable, sheet, term, session)
+  claim tells_the_truth(result, timetable, sheet, counts, session)
 
   person = timetable.staff[id]
   comes_from = room_before(timetable, sheet, id, session.period) else staff_room
@@ -111,7 +117,7 @@ fn describe(timetable: School, sheet: Day, term: Tallies, session: Session, id: 
     teaches_subject: teaches(person, session.lesson.subject),
     comes_from,
     metres: timetable.plan.metres(comes_from, session.lesson.room),
-    term_count: term.of(id),
+    term_count: counts.of(id),
     day_count: tallies.covers_by(sheet, id),
   }
 }

@@ -4,9 +4,9 @@ import time { Date }
 import ./away { When }
 import ./changes { Change }
 import ./day { Session }
-import ./entries { Entry }
 import ./offers { Offer }
 import ./school { Duty, Lesson, Period, School, Slot, StaffId }
+import ./ticks { Entry }
 
 pub data Model {
   timetable: School,
@@ -247,9 +247,9 @@ pub fn Model.has_anyone_out(self, date: Date) -> Bool {
   })
 }
 
-pub fn Model.day_after(self, date: Date) -> Date {
+pub fn Model.school_day_after(self, date: Date) -> Date {
   next = date.plus_days(1) else panic("it's within the calendar")
-  if @is_shut(next) { @day_after(next) } else { next }
+  if @is_shut(next) { @school_day_after(next) } else { next }
 }
 
 pub fn Model.spell(self, entry: Entry, first: Date) -> List<Date> {
@@ -257,7 +257,7 @@ pub fn Model.spell(self, entry: Entry, first: Date) -> List<Date> {
   out = @periods_out(first, entry)
   while not out.is_empty() and @periods_out(date, entry) == out {
     days.push(date)
-    date = @day_after(date)
+    date = @school_day_after(date)
   }
 
   days
@@ -282,7 +282,7 @@ pub fn Model.enter_until(
     }
 
     if is_new and @apply(date, tick) { changed.push(date) }
-    date = @day_after(date)
+    date = @school_day_after(date)
   }
 
   changed
@@ -303,8 +303,8 @@ pub fn Model.come_back(edit self, entry: Entry, first: Date) -> List<Date> {
 }
 
 // Returns the day of each lesson that was given, and of each that was left.
-pub fn Model.keep_on(edit self, first: Date, lesson: Session) -> (List<Date>, List<Date>) {
-  (teacher, cover) = (@teachers(first, lesson)[0], @covers[(first, lesson)])
+pub fn Model.keep_on(edit self, first: Date, chosen: Session) -> (List<Date>, List<Date>) {
+  (teacher, cover) = (@teachers(first, chosen)[0], @covers[(first, chosen)])
   var given = List<Date>(), left = List<Date>()
   for date in @spell(:person(teacher), first) {
     for session in @gaps(date) {

@@ -2,11 +2,11 @@
 import time { Date }
 import ./book { Book }
 import ./day { Day, Session, in_order }
-import ./entries { Entry, classes_in, people_in }
 import ./lines { Line, lines_for, lists_the_day, period_title }
 import ./school { Period, School, StaffId }
 import ./school_days { day_title }
 import ./spells { out_until }
+import ./ticks { Entry, classes_in, people_in }
 
 pub const not_covered = "NOT COVERED"
 

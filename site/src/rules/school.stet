@@ -37,7 +37,7 @@ pub data Person {
 
 // Someone as the page showed them. Their id isn't enough to keep, since a backup or a fresh start
 // gives it to somebody else.
-pub data Named { id: StaffId, name: Text }
+pub data ShownPerson { id: StaffId, name: Text }
 
 // `bells` has the time at which a period starts, for those that have been given one.
 pub data School {
@@ -121,9 +121,9 @@ pub fn School.name_of(self, id: StaffId) -> Text {
   @staff.get(id)?.name else "Someone unknown"
 }
 
-pub fn School.named(self, id: StaffId) -> Named { Named { id, name: @name_of(id) } }
+pub fn School.as_shown(self, id: StaffId) -> ShownPerson { ShownPerson { id, name: @name_of(id) } }
 
-pub fn School.still_has(self, who: Named) -> Bool { @staff.get(who.id)?.name == who.name }
+pub fn School.still_has(self, who: ShownPerson) -> Bool { @staff.get(who.id)?.name == who.name }
 
 // Finds someone by name, even if they have left. Older records may have two whose names are spaced
 // differently, and then one who is still here comes first, and next a single-spaced one.

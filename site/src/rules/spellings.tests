@@ -1,12 +1,12 @@
 // However a name's words are spaced, as it comes in or as it's stored, it's the same name.
 import random { Rng }
-import ./name_search { named }
+import ./name_search { search_by_name }
 import ./plan { Place, Square }
 import ./random_school { one_of, random_school }
 import ./school { Person }
 import ./small_school { monday }
-import ./ticking { read_tick }
 import ./timetable_file { read_timetable, write_timetable }
+import ./typed_tick { read_tick }
 
 // Unicode's spaces, apart from those that end a line, and then the two that have no width.
 const spaces: List<Text> = [
@@ -104,8 +104,8 @@ test "what's typed finds the same names and reads the same, however it's spaced"
   stored = names.map(name => respaced(edit rng, name))
   for typed in names + ["n Le", "Year 3 3", "Ann Lee 2 - 3 until 12 Mar", "Jo Back back Thu"] {
     spaced = respaced(edit rng, typed)
-    expect named(spaced, [0, 1, 2, 3, 4], at => stored[at])
-      == named(typed, [0, 1, 2, 3, 4], at => names[at])
+    expect search_by_name(spaced, [0, 1, 2, 3, 4], at => stored[at])
+      == search_by_name(typed, [0, 1, 2, 3, 4], at => names[at])
     expect read_tick(spaced, stored, 6, monday, Set()) == read_tick(typed, names, 6, monday, Set())
   }
 }

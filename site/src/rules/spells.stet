@@ -2,9 +2,9 @@
 // out in just the same periods. Nothing is stored for it: it's read from the days' ticks.
 import time { Date }
 import ./book { Book }
-import ./entries { Entry }
 import ./school { Period }
 import ./school_days { is_school_day, school_days_through }
+import ./ticks { Entry }
 
 spec fn is_out_alike(kept: Book, entry: Entry, one: Date, other: Date) -> Bool {
   opaque

@@ -4,13 +4,13 @@ import ./away { When }
 import ./book { Book, has_the_same_settings }
 import ./changes { Change, cover_after, has_the_right_ticks, work_after }
 import ./day { Day, Session }
-import ./entries { Entry, change_on_entering }
 import ./holidays { Holiday }
 import ./school { Period, School }
 import ./school_days {
   first_school_day_from, is_school_day, previous_school_day, school_days_through,
 }
 import ./spells { is_in_spell, spell_from }
+import ./ticks { Entry, change_on_entering }
 
 pub type Span = until(When, first: Date, last: Date) | back(first: Date)
 

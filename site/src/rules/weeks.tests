@@ -6,13 +6,13 @@ import time { Date }
 import ./away { When }
 import ./book { Answer, Book }
 import ./changes { Change }
-import ./entries { Entry }
 import ./model { Both }
 import ./plain_model { Model }
 import ./random_school { any_period, change_rooms, classes, edit_at_random, one_of, random_school }
 import ./school { School }
 import ./school_days { school_days_through }
 import ./tallies { term_of }
+import ./ticks { Entry }
 
 // Thursday, Friday, Monday and Thursday, so they cross a year and a weekend, and two share lessons.
 const days = [

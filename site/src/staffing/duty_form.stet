@@ -4,7 +4,7 @@ import widgets/dialog
 import ../asking { SavingForm }
 import ../office
 import ../rules/names { name_contains, single_spaced }
-import ../rules/school { Duty, Named, School, Slot, StaffId }
+import ../rules/school { Duty, School, ShownPerson, Slot, StaffId }
 import ../rules/school_days { weekday_name }
 import ../rules/spellings { Spellings, split_names }
 import ../timetable_edits
@@ -67,7 +67,7 @@ fn Entered.duty(self, timetable: School) -> Duty {
   }
 }
 
-fn save(entered: Entered, who: Named, slot: Slot) {
+fn save(entered: Entered, who: ShownPerson, slot: Slot) {
   duty = entered.duty(office.timetable)
   periods = office.timetable.periods()
     .filter(period => period == slot.period or (entered.is_all_day and entered.kind != :teaching))
@@ -79,7 +79,7 @@ fn save(entered: Entered, who: Named, slot: Slot) {
 }
 
 pub view DutyForm(id: StaffId, slot: Slot, on.close) {
-  var who = office.timetable.named(id)
+  var who = office.timetable.as_shown(id)
   var entered = first_entry(office.timetable, id, slot)
 
   <dialog.AlertDialog aria-labelledby="duty-title" on.close={on.close()}>

@@ -3,16 +3,16 @@ import widgets/combobox { Option }
 import widgets/dialog
 import ../asking { SavingForm }
 import ../office
-import ../rules/name_search { named }
+import ../rules/name_search { search_by_name }
 import ../rules/names { is_same_name, single_spaced }
-import ../rules/school { Named, Person, Role, School, StaffId }
+import ../rules/school { Person, Role, School, ShownPerson, StaffId }
 import ../rules/spellings { Spellings }
 import ../timetable_edits
 
 data Details { name: Text, role: Role, subjects: List<Text> }
 
 // Adding the name of someone who has left brings them back, with their tally.
-fn is_name_taken(timetable: School, name: Str, editing: Named?) -> Bool {
+fn is_name_taken(timetable: School, name: Str, editing: ShownPerson?) -> Bool {
   holder = timetable.find(name) else return false
   who = editing else return not timetable.staff[holder].has_left
 
@@ -26,7 +26,7 @@ fn set_details(edit person: Person, details: Details) {
   person.other_subjects = details.subjects
 }
 
-fn save(details: Details, editing: Named?) {
+fn save(details: Details, editing: ShownPerson?) {
   if editing is some(who) {
     return timetable_edits.edit_person(who, "edited", it => set_details(edit it, details))
   }
@@ -50,12 +50,12 @@ fn subjects_in(chosen: [Option]) -> List<Text> {
 
 // `editing` is none for someone new. `on.save` is given the name that was saved.
 pub view PersonForm(editing: StaffId?, person: Person, on.save: Text, on.close) {
-  var who = editing.map(id => office.timetable.named(id))
+  var who = editing.map(id => office.timetable.as_shown(id))
   var details = Details { name: person.name, role: person.role, subjects: person.other_subjects }
   var typed_subject = ""
   live name = single_spaced(@details.name)
   live is_taken = is_name_taken(office.timetable, @name, @who)
-  live suggested = named(@typed_subject, office.timetable.subjects(), subject => subject)
+  live suggested = search_by_name(@typed_subject, office.timetable.subjects(), subject => subject)
 
   <dialog.AlertDialog aria-labelledby="person-title" on.close={on.close()}>
     <SavingForm

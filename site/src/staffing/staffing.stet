@@ -17,7 +17,7 @@ live selected = if @chosen is some(id) and @staff.has(id) { id } else { @staff.f
 action remove(id: StaffId) {
   skip if running
 
-  who = office.timetable.named(id)
+  who = office.timetable.as_shown(id)
   detail = "Their lessons leave the timetable. The cover that they gave before today still counts."
   if await asking.confirm("Has {who.name} left?", "Remove {who.name}", detail: detail) {
     timetable_edits.edit_person(who, "removed", it => it.has_left = true)

@@ -46,7 +46,7 @@ fn listed(tab: BrowserTab) -> List<Text> {
   rows
 }
 
-fn day_after(tab: BrowserTab, day: Int) -> Text {
+fn school_day_after(tab: BrowserTab, day: Int) -> Text {
   go_to(tab, march(day))
   tab.press("]")
   open_day(tab)
@@ -72,14 +72,14 @@ fn open_with_half_term() -> BrowserTab {
 test "a holiday is skipped, starts no term, and is one Undo" {
   set_time_limit(2m)
   tab = open_with_half_term()
-  expect day_after(tab, 5) == "Monday, March 15, 2027"
+  expect school_day_after(tab, 5) == "Monday, March 15, 2027"
   tab.press("[")
   expect open_day(tab) == "Friday, March 5, 2027"
   go_to(tab, march(10))
   expect open_day(tab) == "Monday, March 15, 2027" and counts(tab) == [89, 17]
 
   tab.click("Undo")
-  expect listed(tab) == [] and day_after(tab, 5) == "Monday, March 8, 2027"
+  expect listed(tab) == [] and school_day_after(tab, 5) == "Monday, March 8, 2027"
 }
 
 test "Until, Keep on, Days ahead and Back all go across half term" {
@@ -109,7 +109,7 @@ test "removing a holiday leaves its days empty, and those after it as they were"
   remove_holiday(tab, half_term)
   expect ticked(tab)[1..3] == ["Callum Fraser", "Until Friday 5 March"] and counts(tab) == [103, 31]
   expect days_ahead(tab) == [1, 2, 3, 4, 5, 15, 16]
-  expect day_after(tab, 5) == "Monday, March 8, 2027" and ticked(tab) == []
+  expect school_day_after(tab, 5) == "Monday, March 8, 2027" and ticked(tab) == []
   for day in [15, 16] {
     go_to(tab, march(day))
     expect ticked(tab)[0] == "Callum Fraser" and Set.of(pages.covers(tab)).keys() == ["Victor Lund"]
@@ -197,10 +197,10 @@ test "holidays may overlap, and a day is skipped while any of them has it" {
   set_time_limit(2m)
   tab = open_with_half_term()
   add_holiday(tab, 11, 15)
-  expect day_after(tab, 5) == "Tuesday, March 16, 2027"
+  expect school_day_after(tab, 5) == "Tuesday, March 16, 2027"
   remove_holiday(tab, half_term)
-  expect day_after(tab, 5) == "Monday, March 8, 2027"
-  expect day_after(tab, 10) == "Tuesday, March 16, 2027"
+  expect school_day_after(tab, 5) == "Monday, March 8, 2027"
+  expect school_day_after(tab, 10) == "Tuesday, March 16, 2027"
 }
 
 test "holidays are listed in date order, once each" {
