@@ -176,7 +176,7 @@ someone who couldn't be offered it. So are those with a holiday that couldn't ha
   and with the print styles at three widths of paper.
 - That every line of every slip is printed once, in order and with nothing over it, and that no slip
   is split if it fits on a page. `test/printed_slips.mjs` prints work of many lengths to PDF, on
-  three sizes of paper, and reads it back. `page_breaks.tests` checks that slips begin a new page.
+  three sizes of paper, and reads it back. It also checks that slips begin a new page.
 - That nothing in "Who is out?" lies over a name or its box, or cuts it off, and that a click on a
   name does what its box does. The lists are measured with 1 to 16 periods, in windows from 390 to
   1920 wide.

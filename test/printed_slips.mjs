@@ -32,18 +32,32 @@ async function enterWork({ run, send }, work, paper) {
   return texts.map((text, at) => ({ text: withoutSpaces(text), inches: heights[at] / 96 }));
 }
 
-// The slips are in two columns. This is the text as someone reads it, down one and then the other.
 async function print({ send }, paper) {
   const margins = { marginTop: margin, marginBottom: margin, marginLeft: margin, marginRight: margin };
   const { data } = await send("Page.printToPDF", { ...paper, ...margins });
-  return piecesIn(Buffer.from(data, "base64"))
-    .filter(piece => piece.page > 0) // The first page has the notice.
+  return piecesIn(Buffer.from(data, "base64"));
+}
+
+// The slips are in two columns. This is the text as someone reads it, down one and then the other.
+function inReadingOrder(pieces, paper) {
+  return pieces
     .map(piece => ({ ...piece, column: piece.x < 72 * paper.paperWidth / 2 ? 0 : 1 }))
     .sort((a, b) => a.column - b.column || a.page - b.page || Math.round(a.y - b.y) || a.x - b.x);
 }
 
+// The page on which the notice begins, and then the page on which each slip does.
+async function pagesOfPapers(tab, paper) {
+  const pieces = await print(tab, paper);
+  const pageOf = pieces.flatMap(piece => [...withoutSpaces(piece.text)].map(() => piece.page));
+  const printed = pieces.map(piece => withoutSpaces(piece.text)).join("");
+  const pagesWith = heading => [...printed.matchAll(withoutSpaces(heading))].map(found => pageOf[found.index]);
+  return { notice: pagesWith("Staff room notice"), slips: pagesWith("Cover · Monday") };
+}
+
 async function expectReadable(tab, title, work, paper) {
-  const slips = await enterWork(tab, work, paper), pieces = await print(tab, paper);
+  const slips = await enterWork(tab, work, paper);
+  const afterNotice = (await print(tab, paper)).filter(piece => piece.page > 0);
+  const pieces = inReadingOrder(afterNotice, paper);
   pieces.forEach((piece, at) => {
     assert(!piece.isClipped, `${title}: "${piece.text}" is cut off.`);
     const above = pieces[at - 1];
@@ -88,6 +102,11 @@ await withTab(process.env.SITE, async tab => {
   }
 
   await tab.waitFor(".slip:nth-child(5)");
+  assert.equal(await tab.run(`document.querySelectorAll(".slip section").length`), 8);
+
+  // There's room for slips under the notice, but they begin a page of their own, and share it.
+  assert.deepEqual(await pagesOfPapers(tab, a4), { notice: [0], slips: [1, 1, 1, 1, 1] });
+
   await expectReadable(tab, "No work", shortLines([0, 0, 0, 0, 0, 0, 0, 0]), a4);
   await expectReadable(tab, "Victor's three lessons", shortLines([0, 0, 0, 0, 0, 25, 25, 25]), a4);
   await expectReadable(tab, "Eileen's period 5", shortLines([0, 0, 60, 0, 0, 0, 0, 0]), a4);
@@ -100,4 +119,9 @@ await withTab(process.env.SITE, async tab => {
   for (let seed = 1; seed <= 45; seed++) {
     await expectReadable(tab, `Seed ${seed}`, randomWork(seed), papers[seed % papers.length]);
   }
+
+  // Without the notice, no blank page comes before them.
+  await enterWork(tab, shortLines([0, 0, 0, 0, 0, 0, 0, 0]), a4);
+  await tab.run(`[...document.querySelectorAll(".segmented button")].find(it => it.textContent === "Slips").click()`);
+  assert.deepEqual(await pagesOfPapers(tab, a4), { notice: [], slips: [0, 0, 0, 0, 0] });
 });
