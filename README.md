@@ -271,7 +271,7 @@ when.
 - A key that turns the page saves nothing until it's let go, so Ctrl and then Z are one key. Any
   other job that it has is still done, except that **[** and **]** stop at the new day, Space
   presses no button, and Enter picks nothing in the palette. A form that would have saved stays
-  open.
+  open. Enter on an answer about today's cover closes that question, with no message.
 
 ## Limits
 
